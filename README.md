@@ -1,0 +1,3 @@
+# Schema Walker
+
+A terminal program that shows the tables that a SQL file defines.

@@ -1,0 +1,60 @@
+// These tests run the real main on a fake terminal. Time is simulated, so waiting takes no time.
+import sockets { FakeSignals }
+import system { FakeDisk, FakeEnv, FakeLog, FakeStdin, FakeStdout }
+import unix { FakeTerminal }
+
+fn disk_with(sql: Str) -> FakeDisk {
+  var disk = FakeDisk.new()
+  disk.write_file("shop.sql", sql)
+  disk
+}
+
+with Env = FakeEnv { arguments: ["shop.sql"] },
+  Fs, Disk, FileInfo, FileControl = disk_with("create table customers (id int primary key);"),
+  Log = FakeLog.new(),
+  Signals = FakeSignals.new(),
+  Stdin = FakeStdin { input: [], stays_open: true },
+  Stdout, Console = FakeStdout.new(),
+  Terminal = FakeTerminal.new()
+
+test "q quits, and the terminal is put back" {
+  // If the q were lost, the program would rightly keep running.
+  run_as_written()
+  Stdin.after(2s, "q")
+  expect main() == 0 and Terminal.mode is :normal
+  expect Stdout.out.contains("customers")
+}
+
+test "Ctrl-C isn't a success" {
+  run_as_written()
+  Stdin.after(1s, "\x03")
+  expect main() == 130
+}
+
+test "the terminal is put back after SIGTERM" {
+  run_as_written()  // If the signal were lost, the program would rightly keep running.
+  Signals.after(1s, :term)
+  _ = main()
+  expect Terminal.mode is :normal and Signals.exit_signal == :term
+}
+
+test "it says so if there's no terminal" {
+  Terminal.attached = false
+  expect main() == 1 and Log.lines.any(line => line.contains("can't use the terminal"))
+}
+
+test "a mistake in the file is reported with its line" {
+  Fs.write_file("shop.sql", "\ncreate table (")
+  expect main() == 1
+  expect Log.lines == [`schema-walker: shop.sql, line 2: expected a name, but found (`]
+}
+
+test "a file with no tables is refused" {
+  Fs.write_file("shop.sql", "select 1;")
+  expect main() == 1 and Log.lines == [`schema-walker: shop.sql defines no tables`]
+}
+
+test "a missing file is reported" {
+  _ = Fs.files.swap_remove("shop.sql")
+  expect main() == 1 and Log.lines == [`schema-walker: "shop.sql": no such file or folder`]
+}

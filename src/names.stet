@@ -1,0 +1,30 @@
+// Names as a SQL file writes them.
+import ./tokens { Token }
+
+// `text` is for people to read. `sql` keeps the file's quotes, so that the database which the file
+// came from reads it as the same name.
+pub data Name { text: Text, sql: Text }
+
+pub fn Name.of(token: Token) -> Name {
+  if token.kind == :word { return Name { text: token.text, sql: token.text } }
+  quote = token.text[token.text.size - 1..]
+  text = token.text[1..token.text.size - 1].replace(quote.repeat(2), quote)
+
+  // SQLite accepts a string where a name is declared, but in a join it would be a string.
+  sql: Text = if token.kind == :string {
+    "\"" + text.replace("\"", "\"\"") + "\""
+  } else {
+    token.text
+  }
+
+  Name { text, sql }
+}
+
+// In `shop.public.orders`, the qualifiers are `shop` and `public`.
+pub data TableName { qualifiers: List<Name>, name: Name }
+
+fn TableName.parts(self) -> List<Name> { @qualifiers + [@name] }
+
+pub fn TableName.text(self) -> Text { @parts().map(part => part.text).join(".") }
+
+pub fn TableName.sql(self) -> Text { @parts().map(part => part.sql).join(".") }

@@ -1,0 +1,58 @@
+// A position in a statement's tokens, with methods that consume what comes next.
+import ./names { Name, TableName }
+import ./tokens { Problem, Token }
+
+// `line` is that of the last token that was consumed.
+pub type Reader { pub readonly rest: [Token], line: Int }
+
+pub fn Reader.new(tokens: [Token], line: Int) -> Reader { Reader { rest: tokens, line } }
+
+pub fn Reader.next_line(self) -> Int { @rest.first()?.line else @line }
+
+pub fn Reader.expected(self, what: Str) -> Problem {
+  found = if @rest.first() is some(token) { ", but found {token.text}" } else { "" }
+  Problem { line: @next_line(), message: "expected {what}{found}" }
+}
+
+fn Reader.advance(edit self, count: Size) {
+  @line = @rest[count - 1].line
+  @rest = @rest[count..]
+}
+
+// Returns whether these keywords or symbols come next, as in `sees("primary key")`.
+pub fn Reader.sees(self, phrase: Str) -> Bool {
+  var at = 0
+  for word in phrase.words() {
+    if not (@rest.get(at) is some(token) and token.matches(word)) { return false }
+    at += 1
+  }
+
+  true
+}
+
+pub fn Reader.eat(edit self, phrase: Str) -> ignorable Bool {
+  if not @sees(phrase) { return false }
+  @advance(phrase.words().count())
+  true
+}
+
+pub fn Reader.eat_any(edit self, phrases: [Str]) -> ignorable Bool {
+  for phrase in phrases {
+    if @eat(phrase) { return true }
+  }
+
+  false
+}
+
+pub fn Reader.name(edit self) -> Name {
+  if not (@rest.first() is some(token) and token.kind != :symbol) { fail @expected("a name") }
+  name = Name.of(@rest[0])
+  @advance(1)
+  name
+}
+
+pub fn Reader.table_name(edit self) -> TableName {
+  var qualifiers = List<Name>(), name = @name()
+  while @eat(".") { qualifiers.push(replace(edit name, @name())) }
+  TableName { qualifiers, name }
+}
