@@ -36,11 +36,12 @@ fn run_on_screen(schema: Schema, edit app: App) -> ui.Ending {
 fn main() -> u8 {
   options = cli.read<Options>("schema-walker") catch e { return cli.report(e) }
   text = io.read_text(options.file.path()) catch e { return io.report(1, "schema-walker: {e}") }
-  schema = load.from_sql(text) catch problem {
+  loaded = load.from_sql(text) catch problem {
     message = system.unquoted_line(problem.message)
     return io.report(1, "schema-walker: {options.file}, line {problem.line}: {message}")
   }
 
+  schema = loaded.schema
   if schema.tables.is_empty() {
     return io.report(1, "schema-walker: {options.file} defines no tables")
   }

@@ -20,6 +20,18 @@ pub fn Name.of(token: Token) -> Name {
   Name { text, sql }
 }
 
+// The name as PostgreSQL reads it, where quotes make the case matter.
+pub fn Name.identity(self) -> Text {
+  if @sql == @text { @text.lower_ascii() } else { @text }
+}
+
+pub fn Name.is_same(self, other: Name) -> Bool {
+  @is_like(other) and @identity() == other.identity()
+}
+
+// Most other databases ignore case even inside quotes.
+pub fn Name.is_like(self, other: Name) -> Bool { @text.equals_no_case_ascii(other.text) }
+
 // In `shop.public.orders`, the qualifiers are `shop` and `public`.
 pub data TableName { qualifiers: List<Name>, name: Name }
 

@@ -56,3 +56,51 @@ pub fn Reader.table_name(edit self) -> TableName {
   while @eat(".") { qualifiers.push(replace(edit name, @name())) }
   TableName { qualifiers, name }
 }
+
+// Consumes and returns one token, or an opening bracket and everything up to its closing one.
+pub fn Reader.item(edit self) -> [Token] {
+  tokens = @rest
+  var depth = 0
+  for at, token in tokens {
+    if token.matches_any(["(", "["]) { depth += 1 }
+    if token.matches_any([")", "]"]) { depth -= 1 }
+    if depth < 0 {
+      fail Problem { line: token.line, message: "this {token.text} closes nothing" }
+    }
+
+    if depth == 0 {
+      @advance(at + 1)
+      return tokens[..at + 1]
+    }
+  }
+
+  opener = tokens.first() else fail @expected("more")
+  fail Problem { line: opener.line, message: "this {opener.text} is never closed" }
+}
+
+// Consumes and returns the tokens before the first of these phrases that's outside any brackets.
+pub fn Reader.until(edit self, phrases: [Str]) -> [Token] {
+  tokens = @rest
+  while not @rest.is_empty() and not phrases.any(phrase => @sees(phrase)) { _ = @item() }
+  tokens[..tokens.size - @rest.size]
+}
+
+// Consumes all that's left, and returns a Reader for each part between commas.
+pub fn Reader.split_at_commas(edit self) -> List<Reader> {
+  var parts = List<Reader>()
+  while not @rest.is_empty() {
+    line = @next_line()
+    parts.push(Reader.new(@until([","]), line))
+    @eat(",")
+  }
+
+  parts
+}
+
+// Consumes a list in parentheses, and returns a Reader for each of its parts.
+pub fn Reader.list(edit self) -> List<Reader> {
+  if not @sees("(") { fail @expected("a list in parentheses") }
+  group = @item()
+  var inside = Reader.new(group[1..group.size - 1], group[0].line)
+  inside.split_at_commas()
+}

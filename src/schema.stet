@@ -2,7 +2,19 @@
 
 pub type TableId = index of Schema.tables
 
-// `name` is for the screen, and `sql` is how a query has to spell it.
-pub data Table { name: Text, sql: Text }
+// A position in a table's list of columns.
+pub type ColumnId = Size
+
+// Here and in a Table, `name` is for the screen, and `sql` is how a query has to spell it.
+pub data Column { name: Text, sql: Text, declared_type: Text }
+
+// No two rows agree on all of these columns.
+pub data Unique { columns: List<ColumnId>, is_primary: Bool }
+
+pub data Table { name: Text, sql: Text, columns: List<Column>, uniques: List<Unique> }
 
 pub data Schema { tables: List<Table> }
+
+pub fn Table.column_names(self, columns: [ColumnId]) -> Text {
+  columns.map(column => @columns[column].name).join(", ")
+}

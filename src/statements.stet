@@ -1,20 +1,26 @@
 // Parses the statements that define tables, and passes over all others.
+import ./members { Members }
 import ./names { TableName }
 import ./reader { Reader }
 import ./tokens
 
-pub data Statement { line: Int, table: TableName }
+pub data Statement { line: Int, table: TableName, members: Members }
 
 pub fn parse(text: Str) -> List<Statement> {
   var statements = List<Statement>()
   tokens.each_statement(text, words => {
-    line = words[0].line
-    var reader = Reader.new(words, line)
-    if reader.eat("create table") {
-      reader.eat("if not exists")
-      statements.push(Statement { line, table: reader.table_name() })
-    }
+    var reader = Reader.new(words, words[0].line)
+    if reader.eat("create table") { statements.push(create_table(edit reader)) }
   })
 
   statements
+}
+
+fn create_table(edit reader: Reader) -> Statement {
+  line = reader.next_line()
+  reader.eat("if not exists")
+  table = reader.table_name()
+  var members = Members {}, parts = reader.list()
+  for edit part in parts { members.parse(edit part) }
+  Statement { line, table, members }
 }

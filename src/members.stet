@@ -1,0 +1,109 @@
+// Parses what's between the commas of a CREATE TABLE: columns and constraints.
+import ./names { Name }
+import ./reader { Reader }
+import ./tokens { Token }
+
+pub data ColumnDef { line: Int, name: Name, declared_type: Text }
+
+pub data UniqueDef { line: Int, columns: List<Name>, is_primary: Bool }
+
+pub data Members { columns: List<ColumnDef> = [], uniques: List<UniqueDef> = [] }
+
+const constraint_starts: List<Str> = ["constraint", "primary key", "unique", "foreign key", "check"]
+
+// What can follow a column's type.
+const type_ends: List<Str> = constraint_starts + [
+  "not", "null", "default", "references", "collate", "generated", "as", "auto_increment",
+  "identity", "comment", "character set",
+]
+
+pub fn Members.parse(edit self, edit reader: Reader) {
+  if constraint_starts.any(start => reader.sees(start)) {
+    @parse_constraints(edit reader, none)
+  } else if not is_unrelated(reader) {
+    line = reader.next_line()
+    name = reader.name()
+    @columns.push(ColumnDef { line, name, declared_type: as_written(reader.until(type_ends)) })
+    @parse_constraints(edit reader, name)
+  }
+}
+
+// Returns whether this is a plain index, or some other clause that's neither a column nor a key.
+fn is_unrelated(reader: Reader) -> Bool {
+  is_plain_index(reader)
+    or ["exclude using", "exclude (", "period for"].any(start => reader.sees(start))
+}
+
+// In MySQL, `KEY by_name (name)` is an index. In PostgreSQL, `key varchar(20)` is a column.
+fn is_plain_index(take reader: Reader) -> Bool {
+  has_kind = reader.eat_any(["fulltext", "spatial"])
+  if not (reader.eat_any(["key", "index"]) or has_kind) { return false }
+  if reader.sees("using") { return true }
+
+  // These types take a word in their parentheses, where others take a number or a string.
+  if reader.eat_any(["varchar", "nvarchar", "varbinary", "geometry", "geography"]) { return false }
+  if not reader.sees("(") {
+    _ = reader.name() catch _ { return false }
+  }
+
+  if reader.eat_any(["using", "clustered", "nonclustered"]) { return true }
+  reader.eat("(")
+    and reader.rest.first() is some(first)
+    and first.kind != :string
+    and not first.text[0].is_digit()
+}
+
+fn as_written(tokens: [Token]) -> Text {
+  var text = ""
+  for token in tokens {
+    if token.follows_space and not text.is_empty() { text.push(' ') }
+    text.add(token.text)
+  }
+
+  text
+}
+
+// `column` is the column that these follow, if any. SQLite needs no comma between a table's
+// constraints either, so this goes on after the first.
+fn Members.parse_constraints(edit self, edit reader: Reader, column: Name?) {
+  while not reader.rest.is_empty() {
+    line = reader.next_line()
+    is_primary = reader.sees("primary key")
+    if reader.eat_any(["primary key", "unique"]) {
+      if unique_columns(edit reader, column) is some(columns) {
+        @uniques.push(UniqueDef { line, columns, is_primary })
+      }
+    } else {
+      _ = reader.item()
+    }
+  }
+}
+
+fn unique_columns(edit reader: Reader, column: Name?) -> List<Name>? {
+  reader.eat_any(["clustered", "nonclustered"])
+  if column is some(name) and not reader.sees("(") { return [name] }
+  _ = reader.until(["("])
+  indexed_columns(edit reader)
+}
+
+// Parses an index's list of columns. Returns none if it has an expression or a collation, since
+// rows that such an index tells apart may still be equal in a join.
+pub fn indexed_columns(edit reader: Reader) -> List<Name>? {
+  var columns = List<Name>(), parts = reader.list()
+  if parts.is_empty() { fail reader.expected("a column in the parentheses") }
+  for edit part in parts {
+    if part.sees("(") { return none }
+    columns.push(part.name())
+
+    // MySQL's `name(10)` makes the first ten characters unique, and so the whole value too.
+    if part.rest is [_, length, _, ..] and part.sees("(") and length.text.to_int() is not none {
+      _ = part.item()
+    }
+
+    part.eat_any(["asc", "desc", "autoincrement"])
+    part.eat_any(["nulls first", "nulls last"])
+    if not part.rest.is_empty() { return none }
+  }
+
+  columns
+}
