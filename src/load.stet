@@ -1,8 +1,8 @@
 // Builds a Schema from the statements of a SQL file.
-import ./members { Members }
-import ./names { Name, TableName }
-import ./schema { Column, ColumnId, Schema, Table, Unique }
-import ./statements
+import ./members { KeyDef, Members }
+import ./names { Fit, Name, TableName }
+import ./schema { Column, ColumnId, ColumnPair, ForeignKey, Schema, Table, TableId, Unique }
+import ./statements { Statement }
 import ./tokens { Problem }
 
 // `warnings` lists what the file declares but the schema leaves out.
@@ -14,11 +14,87 @@ type Draft { name: TableName, members: Members }
 // Why a constraint can't be used.
 type Unusable { reason: Text }
 
+// `by_name` finds the drafts that have a name, in lower case and without its qualifiers.
+type Catalog { drafts: List<Draft> = [], by_name: Map<Text, List<Size>> = Map() }
+
 pub fn from_sql(text: Str) -> Loaded {
-  drafts = statements.parse(text).map(each => Draft { name: each.table, members: each.members })
-  var warnings = List<Problem>(), tables = List<Table>()
-  for draft in drafts { tables.push(draft.to_table(edit warnings)) }
-  Loaded { schema: Schema { tables }, warnings }
+  var catalog = Catalog {}, warnings = List<Problem>()
+  for statement in statements.parse(text) { catalog.define(statement) }
+
+  // Keys come last, since one can point to a table that's defined after it.
+  var schema = Schema { tables: [], keys: [] }
+  for draft in catalog.drafts { schema.tables.push(draft.to_table(edit warnings)) }
+  schema.keys = catalog.foreign_keys(schema, edit warnings)
+  Loaded { schema, warnings: warnings.sorted_by(warning => warning.line) }
+}
+
+fn Catalog.define(edit self, statement: Statement) {
+  name = statement.table
+  if not @fitting(name, :exact).is_empty() {
+    if statement.only_if_new { return }
+    fail Problem { line: statement.line, message: "{name.text()} is defined twice" }
+  }
+
+  @by_name.get_or_insert(name.name.text.lower_ascii(), []).push(@drafts.size)
+  @drafts.push(Draft { name, members: statement.members })
+}
+
+fn Catalog.fitting(self, reference: TableName, fit: Fit) -> List<Size> {
+  candidates = @by_name.get(reference.name.text.lower_ascii()) else return []
+  candidates.filter(at => @drafts[at].name.fit(reference) == fit)
+}
+
+fn Catalog.find(self, reference: TableName) -> Size {
+  for fit in Fit.all {
+    match @fitting(reference, fit) {
+      [] => {}
+      [only] => return only
+      else => fail Unusable { reason: "{reference.text()} could be several tables" }
+    }
+  }
+
+  fail Unusable { reason: "the file doesn't define {reference.text()}" }
+}
+
+fn Catalog.foreign_keys(self, schema: Schema, edit warnings: List<Problem>) -> List<ForeignKey> {
+  var keys = Set<ForeignKey>()  // A key that's declared twice is still one way to join.
+  for child, draft in @drafts {
+    for declared in draft.members.keys {
+      key = @foreign_key(schema, child, declared) catch e {
+        message = "A foreign key of {draft.name.text()} is left out: {e.reason}."
+        warnings.push(Problem { line: declared.line, message })
+        continue
+      }
+
+      keys.add(key)
+    }
+  }
+
+  keys.into_list()
+}
+
+fn Catalog.foreign_key(self, schema: Schema, child: Size, key: KeyDef) -> ForeignKey {
+  parent = @find(key.parent)
+  sources = @drafts[child].find_columns(key.columns)
+  targets = @drafts[parent].find_columns(key.parent_columns else @drafts[parent].primary_key())
+  if sources.size != targets.size {
+    count = sources.size.with_noun("column", "columns")
+    fail Unusable { reason: "it has {count}, and points to {targets.size}" }
+  }
+
+  pairs = List.filled_by(sources.size, at => ColumnPair { child: sources[at], parent: targets[at] })
+  ForeignKey {
+    child: TableId.at(schema.tables, child),
+    parent: TableId.at(schema.tables, parent),
+    pairs,
+  }
+}
+
+fn Draft.primary_key(self) -> List<Name> {
+  match @members.uniques.filter(unique => unique.is_primary) {
+    [only] => only.columns
+    else => fail Unusable { reason: "{@name.text()} has no single primary key to point to" }
+  }
 }
 
 fn Draft.to_table(self, edit warnings: List<Problem>) -> Table {

@@ -9,6 +9,17 @@ fn uniques_of(members: Str) -> List<Text> {
   table.uniques.map(unique => table.column_names(unique.columns))
 }
 
+fn keys_of(sql: Str) -> List<Text> {
+  schema = from_sql(sql).schema
+  schema.keys.map(key => {
+    child = schema.tables[key.child]
+    parent = schema.tables[key.parent]
+    sources = child.column_names(key.pairs.map(pair => pair.child))
+    targets = parent.column_names(key.pairs.map(pair => pair.parent))
+    "{child.name}({sources}) {parent.name}({targets})"
+  })
+}
+
 fn warnings_of(sql: Str) -> List<Text> {
   from_sql(sql).warnings.map(warning => "{warning.line}: {warning.message}")
 }
@@ -77,4 +88,80 @@ test "a broken definition is refused" {
     message: "expected a column in the parentheses",
     ..,
   }
+}
+
+test "a table is defined once" {
+  expect from_sql("create table t (a);\ncreate table T (b)") fails Problem {
+    line: 2,
+    message: "T is defined twice",
+  }
+
+  loaded = from_sql("create table t (a); create table if not exists t (b)")
+  expect loaded.schema.tables == [table_of("a")]
+}
+
+test "a key can be on a column or on the table, and can point to a later table" {
+  expect keys_of(`
+    create table c (
+      a int not null references p (x) on delete set null,
+      b int constraint k foreign key references P (Y),
+      constraint both_of_them foreign key by_both (b, a) references p (x, y) match full
+    );
+    create table p (x, y)
+    `)
+    == ["c(a) p(x)", "c(b) p(y)", "c(b, a) p(x, y)"]
+}
+
+test "a key that names no columns points to the primary key, in its order" {
+  expect keys_of(
+    "create table t (a, b, c unique, d, primary key (b, a), foreign key (c, d) references t)"
+  ) == ["t(c, d) t(b, a)"]
+}
+
+test "a key that's declared twice counts once" {
+  expect keys_of("create table t (a primary key, b references t, foreign key (b) references t (a))")
+    == ["t(b) t(a)"]
+}
+
+test "a key finds its table whatever the case, and with or without a schema" {
+  (defined, reference, found) = each(
+    ("public.p", "p", "public.p"),
+    ("p", "public.p", "p"),
+    (`"P"`, "p", "P"),
+    ("dbo.p", "shop.dbo.p", "dbo.p"),
+    (`"P" (x); create table p`, "P", "p"),
+    (`p (x); create table "P"`, `"P"`, "P"),
+    ("a.p (x); create table b.p", "b.p", "b.p"),
+  )
+  expect keys_of("create table {defined} (x); create table c (a references {reference} (x))")
+    == ["c(a) {found}(x)"]
+}
+
+test "a key that can't be understood is left out whole, with a warning" {
+  (key, reason) = each(
+    ("(a) references gone (x)", "the file doesn't define gone"),
+    ("(a) references auth.p (x)", "the file doesn't define auth.p"),
+    ("(a) references three.q (x)", "the file doesn't define three.q"),
+    ("(a) references q (x)", "q could be several tables"),
+    ("(a, z) references p (x, y)", "c has no column z"),
+    ("(a, b) references p (x, z)", "p has no column z"),
+    ("(a, b) references p (x)", "it has 2 columns, and points to 1"),
+    ("(a) references p", "it has 1 column, and points to 2"),
+    ("(a) references one.q", "one.q has no single primary key to point to"),
+  )
+  sql = """
+    create table p (x, y, primary key (x, y)); create table one.q (x); create table two.q (x);
+    create table c (a, b, foreign key {key})
+    """
+  expect keys_of(sql) == []
+  expect warnings_of(sql) == ["2: A foreign key of c is left out: {reason}."]
+}
+
+test "a key that compares more than columns is refused" {
+  expect table_of("a, b, foreign key (a, period b) references t (a, period b)") fails Problem {
+    message: "expected only a column's name in a foreign key, but found b",
+    ..,
+  }
+
+  expect table_of("a, foreign key (a)") fails Problem { message: "expected REFERENCES", .. }
 }

@@ -1,5 +1,5 @@
 // Parses what's between the commas of a CREATE TABLE: columns and constraints.
-import ./names { Name }
+import ./names { Name, TableName }
 import ./reader { Reader }
 import ./tokens { Token }
 
@@ -7,7 +7,14 @@ pub data ColumnDef { line: Int, name: Name, declared_type: Text }
 
 pub data UniqueDef { line: Int, columns: List<Name>, is_primary: Bool }
 
-pub data Members { columns: List<ColumnDef> = [], uniques: List<UniqueDef> = [] }
+// If `parent_columns` is none, the key points to the parent's primary key.
+pub data KeyDef { line: Int, columns: List<Name>, parent: TableName, parent_columns: List<Name>? }
+
+pub data Members {
+  columns: List<ColumnDef> = [],
+  uniques: List<UniqueDef> = [],
+  keys: List<KeyDef> = [],
+}
 
 const constraint_starts: List<Str> = ["constraint", "primary key", "unique", "foreign key", "check"]
 
@@ -73,10 +80,44 @@ fn Members.parse_constraints(edit self, edit reader: Reader, column: Name?) {
       if unique_columns(edit reader, column) is some(columns) {
         @uniques.push(UniqueDef { line, columns, is_primary })
       }
+    } else if reader.sees("foreign key") or reader.sees("references") {
+      @keys.push(foreign_key(edit reader, column))
     } else {
       _ = reader.item()
     }
   }
+}
+
+fn foreign_key(edit reader: Reader, column: Name?) -> KeyDef {
+  line = reader.next_line()
+  reader.eat("foreign key")
+  columns: List<Name> = if column is some(name) and reader.sees("references") {
+    [name]
+  } else {
+    _ = reader.until(["(", "references"])  // MySQL can name an index here.
+    key_columns(edit reader)
+  }
+
+  if not reader.eat("references") { fail reader.expected("REFERENCES") }
+  parent = reader.table_name()
+  parent_columns: List<Name>? = if reader.sees("(") { key_columns(edit reader) } else { none }
+  KeyDef { line, columns, parent, parent_columns }
+}
+
+fn key_columns(edit reader: Reader) -> List<Name> {
+  var columns = List<Name>(), parts = column_list(edit reader)
+  for edit part in parts {
+    columns.push(part.name())
+    if not part.rest.is_empty() { fail part.expected("only a column's name in a foreign key") }
+  }
+
+  columns
+}
+
+fn column_list(edit reader: Reader) -> List<Reader> {
+  parts = reader.list()
+  if parts.is_empty() { fail reader.expected("a column in the parentheses") }
+  parts
 }
 
 fn unique_columns(edit reader: Reader, column: Name?) -> List<Name>? {
@@ -89,8 +130,7 @@ fn unique_columns(edit reader: Reader, column: Name?) -> List<Name>? {
 // Parses an index's list of columns. Returns none if it has an expression or a collation, since
 // rows that such an index tells apart may still be equal in a join.
 pub fn indexed_columns(edit reader: Reader) -> List<Name>? {
-  var columns = List<Name>(), parts = reader.list()
-  if parts.is_empty() { fail reader.expected("a column in the parentheses") }
+  var columns = List<Name>(), parts = column_list(edit reader)
   for edit part in parts {
     if part.sees("(") { return none }
     columns.push(part.name())

@@ -40,3 +40,26 @@ fn TableName.parts(self) -> List<Name> { @qualifiers + [@name] }
 pub fn TableName.text(self) -> Text { @parts().map(part => part.text).join(".") }
 
 pub fn TableName.sql(self) -> Text { @parts().map(part => part.sql).join(".") }
+
+const default_schemas: List<Str> = ["public", "dbo", "main"]
+
+// How well a reference fits a table's name, from best to worst.
+pub type Fit = exact | other_case | other_qualifiers
+
+pub fn TableName.fit(self, reference: TableName) -> Fit? {
+  mine = @parts().reversed()
+  theirs = reference.parts().reversed()
+  var is_exact = true
+  for at in 0..min(mine.size, theirs.size) {
+    if not mine[at].is_like(theirs[at]) { return none }
+    if not mine[at].is_same(theirs[at]) { is_exact = false }
+  }
+
+  if mine.size == theirs.size {
+    return if is_exact { :exact } else { :other_case }
+  }
+
+  // `public.users` can mean the table that's defined as `users`, but `auth.users` is another one.
+  if mine.size == 1 and not default_schemas.has(theirs[1].text.lower_ascii()) { return none }
+  :other_qualifiers
+}

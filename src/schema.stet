@@ -1,4 +1,4 @@
-// A database's tables. This module knows nothing about SQL's syntax or the screen.
+// A database's tables and foreign keys. This module knows nothing about SQL's syntax or the screen.
 
 pub type TableId = index of Schema.tables
 
@@ -13,7 +13,14 @@ pub data Unique { columns: List<ColumnId>, is_primary: Bool }
 
 pub data Table { name: Text, sql: Text, columns: List<Column>, uniques: List<Unique> }
 
-pub data Schema { tables: List<Table> }
+// A column of a foreign key, and the column that it points to.
+pub data ColumnPair { child: ColumnId, parent: ColumnId }
+
+// `child` is the table that declares the key, and `parent` is the one that it points to.
+pub data ForeignKey { child: TableId, parent: TableId, pairs: List<ColumnPair> }
+  where not pairs.is_empty()
+
+pub data Schema { tables: List<Table>, keys: List<ForeignKey> }
 
 pub fn Table.column_names(self, columns: [ColumnId]) -> Text {
   columns.map(column => @columns[column].name).join(", ")

@@ -4,7 +4,7 @@ import ./names { TableName }
 import ./reader { Reader }
 import ./tokens
 
-pub data Statement { line: Int, table: TableName, members: Members }
+pub data Statement { line: Int, table: TableName, members: Members, only_if_new: Bool }
 
 pub fn parse(text: Str) -> List<Statement> {
   var statements = List<Statement>()
@@ -18,9 +18,9 @@ pub fn parse(text: Str) -> List<Statement> {
 
 fn create_table(edit reader: Reader) -> Statement {
   line = reader.next_line()
-  reader.eat("if not exists")
+  only_if_new = reader.eat("if not exists")
   table = reader.table_name()
   var members = Members {}, parts = reader.list()
   for edit part in parts { members.parse(edit part) }
-  Statement { line, table, members }
+  Statement { line, table, members, only_if_new }
 }
