@@ -18,8 +18,16 @@ type Unusable { reason: Text }
 type Catalog { drafts: List<Draft> = [], by_name: Map<Text, List<Size>> = Map() }
 
 pub fn from_sql(text: Str) -> Loaded {
-  var catalog = Catalog {}, warnings = List<Problem>()
-  for statement in statements.parse(text) { catalog.define(statement) }
+  script = statements.parse(text)
+  var catalog = Catalog {}, warnings = copy script.warnings
+  for statement in script.statements {
+    if statement.action == :create { catalog.define(statement) }
+    if statement.action == :change { catalog.refuse_change(statement) }
+  }
+
+  for statement in script.statements {
+    if statement.action == :add { catalog.extend(statement, edit warnings) }
+  }
 
   // Keys come last, since one can point to a table that's defined after it.
   var schema = Schema { tables: [], keys: [] }
@@ -37,6 +45,35 @@ fn Catalog.define(edit self, statement: Statement) {
 
   @by_name.get_or_insert(name.name.text.lower_ascii(), []).push(@drafts.size)
   @drafts.push(Draft { name, members: statement.members })
+}
+
+// Dumps often drop a table before they define it, which is harmless. But passing over a later drop
+// would leave keys and constraints that the database no longer has.
+fn Catalog.refuse_change(self, statement: Statement) {
+  if Fit.all.all(fit => @fitting(statement.table, fit).is_empty()) { return }
+  message =
+    "this drops or renames all or part of {statement.table.text()}, which is defined above. "
+      + "Open a dump of the schema as it is now"
+  fail Problem { line: statement.line, message }
+}
+
+fn Catalog.extend(edit self, statement: Statement, edit warnings: List<Problem>) {
+  added = statement.members
+  at = @find(statement.table) catch e {
+    if added != Members {} {
+      message = "What this adds to {statement.table.text()} is left out: {e.reason}."
+      warnings.push(Problem { line: statement.line, message })
+    }
+
+    return
+  }
+
+  edit members = @drafts[at].members
+  is_known = added.columns.any(new => members.columns.any(known => known.name.is_same(new.name)))
+  if statement.only_if_new and is_known { return }
+  members.columns.extend(added.columns)
+  members.uniques.extend(added.uniques)
+  members.keys.extend(added.keys)
 }
 
 fn Catalog.fitting(self, reference: TableName, fit: Fit) -> List<Size> {

@@ -165,3 +165,80 @@ test "a key that compares more than columns is refused" {
 
   expect table_of("a, foreign key (a)") fails Problem { message: "expected REFERENCES", .. }
 }
+
+test "ALTER TABLE adds columns, constraints and keys, even before the table is defined" {
+  sql = """
+    alter table only public.c add constraint k foreign key (a) references public.p(x) not valid;
+    create table public.p (x int); create unlogged table public.c (a int);
+    alter table public.p owner to ann;
+    alter table p add primary key (x), add key by_x (x), alter column x drop default;
+    alter table if exists c add column b int references p, add column if not exists a int unique;
+    alter table c with check add default ((0)) for a;
+    alter table c add (d int, unique (d));
+    alter table c add constraint u unique using index by_d;
+    """
+  expect keys_of(sql) == ["public.c(a) public.p(x)", "public.c(b) public.p(x)"]
+  table = from_sql(sql).schema.tables[1]
+  expect table.columns.map(column => column.name) == ["a", "b", "d"]
+  expect table.uniques == [Unique { columns: [2], is_primary: false }]
+  expect warnings_of(sql) == []
+}
+
+test "a unique index counts unless it's partial or on an expression" {
+  table = from_sql(`
+    create table t (a, b, c, d);
+    create unique index one on t using btree (a desc nulls last, b) include (c);
+    create unique index on only t (d);
+    create unique index live on t (b) where deleted_at is null;
+    create unique index folded on t (c, lower(b));
+    create index plain on t (c);
+    `).schema.tables[0]
+  expect table.uniques.map(unique => table.column_names(unique.columns)) == ["a, b", "d"]
+}
+
+test "a drop or a rename is refused after its table is defined, and harmless before" {
+  change = each(
+    "drop table if exists other, t",
+    "rename table t to u",
+    "alter table t drop constraint k",
+    "alter table t add b int, rename column a to c",
+    "alter table t change a b int",
+    "drop index if exists public.by_a",
+    "drop index k on t",
+  )
+  definition = "create table t (a); create unique index by_a on t (a)"
+  expect from_sql("{definition};\n{change}") fails Problem { line: 2, .. }
+  expect from_sql("{change};\n{definition}; drop index plain").schema.tables.size == 1
+}
+
+test "whatever else is left out has a warning" {
+  (sql, warning) = each(
+    ("create table u as select 1", "The table u is left out: it has no list of columns."),
+    ("create table u (like t)", "The columns that u takes from another table are left out."),
+    (
+      "create table u (b) inherits (t)",
+      "The columns that u takes from another table are left out.",
+    ),
+    (
+      "alter table u add foreign key (a) references t",
+      "What this adds to u is left out: the file doesn't define u.",
+    ),
+    (
+      "alter table t modify a int references t",
+      "A foreign key is left out: this way of declaring it isn't understood.",
+    ),
+    (
+      "do 'begin alter table t add b int REFERENCES t; end'",
+      "A foreign key is left out: this way of declaring it isn't understood.",
+    ),
+  )
+  expect warnings_of("create table t (a primary key);\n{sql}") == ["2: {warning}"]
+}
+
+test "statements that define no table are passed over" {
+  loaded = from_sql(`
+    create temporary table a (x); create table #b (x); create view v as select 1;
+    grant references on t to ann; insert into t values ('references'); alter table v owner to ann;
+    `)
+  expect loaded.schema.tables.is_empty() and loaded.warnings.is_empty()
+}

@@ -1,4 +1,4 @@
-// Parses what's between the commas of a CREATE TABLE: columns and constraints.
+// Parses what's between the commas of a CREATE TABLE, or after an ADD: columns and constraints.
 import ./names { Name, TableName }
 import ./reader { Reader }
 import ./tokens { Token }
@@ -24,6 +24,10 @@ const type_ends: List<Str> = constraint_starts + [
   "identity", "comment", "character set",
 ]
 
+const unrelated_starts: List<Str> = [
+  "exclude using", "exclude (", "period for", "like", "default", "partition (", "supplemental log",
+]
+
 pub fn Members.parse(edit self, edit reader: Reader) {
   if constraint_starts.any(start => reader.sees(start)) {
     @parse_constraints(edit reader, none)
@@ -37,8 +41,7 @@ pub fn Members.parse(edit self, edit reader: Reader) {
 
 // Returns whether this is a plain index, or some other clause that's neither a column nor a key.
 fn is_unrelated(reader: Reader) -> Bool {
-  is_plain_index(reader)
-    or ["exclude using", "exclude (", "period for"].any(start => reader.sees(start))
+  is_plain_index(reader) or unrelated_starts.any(start => reader.sees(start))
 }
 
 // In MySQL, `KEY by_name (name)` is an index. In PostgreSQL, `key varchar(20)` is a column.
@@ -123,6 +126,7 @@ fn column_list(edit reader: Reader) -> List<Reader> {
 fn unique_columns(edit reader: Reader, column: Name?) -> List<Name>? {
   reader.eat_any(["clustered", "nonclustered"])
   if column is some(name) and not reader.sees("(") { return [name] }
+  if reader.sees("using index") { return none }  // The index is counted where it's created.
   _ = reader.until(["("])
   indexed_columns(edit reader)
 }

@@ -1,26 +1,152 @@
 // Parses the statements that define tables, and passes over all others.
-import ./members { Members }
+import ./members { Members, UniqueDef }
 import ./names { TableName }
 import ./reader { Reader }
-import ./tokens
+import ./tokens { Problem, Token }
 
-pub data Statement { line: Int, table: TableName, members: Members, only_if_new: Bool }
+pub type Action =
+  | create
+  | add
+  | change  // It drops or renames the table, or a part of it.
 
-pub fn parse(text: Str) -> List<Statement> {
-  var statements = List<Statement>()
-  tokens.each_statement(text, words => {
-    var reader = Reader.new(words, words[0].line)
-    if reader.eat("create table") { statements.push(create_table(edit reader)) }
-  })
-
-  statements
+// `only_if_new` stands for IF NOT EXISTS.
+pub data Statement {
+  line: Int,
+  action: Action,
+  table: TableName,
+  members: Members = Members {},
+  only_if_new: Bool = false,
 }
 
-fn create_table(edit reader: Reader) -> Statement {
+pub type Script {
+  pub readonly statements: List<Statement> = [],
+  pub readonly warnings: List<Problem> = [],
+  // The table of each unique index so far, by the index's name in lower case.
+  indexed_tables: Map<Text, TableName> = Map(),
+}
+
+pub fn parse(text: Str) -> Script {
+  var script = Script {}
+  tokens.each_statement(text, words => script.read(words))
+  script
+}
+
+fn Script.read(edit self, words: [Token]) {
+  var reader = Reader.new(words, words[0].line)
+  first_new = @statements.size
+  if reader.eat("create") {
+    reader.eat("or replace")
+    reader.eat_any(["unlogged", "foreign", "virtual", "external"])
+    if reader.eat("table") {
+      @create_table(edit reader)
+    } else if reader.eat("unique") {
+      @create_unique_index(edit reader)
+    }
+  } else if reader.eat("alter table") {
+    @alter_table(edit reader)
+  } else if reader.eat_any(["drop table", "rename table"]) {
+    reader.eat("if exists")
+    var parts = reader.split_at_commas()
+    for edit part in parts { @change(words[0].line, part.table_name()) }
+  } else if reader.eat("drop index") {
+    @drop_index(edit reader)
+  }
+
+  if declared_key_count(words) > @statements[first_new..].sum(each => each.members.keys.size) {
+    @warn(words[0].line, "A foreign key is left out: this way of declaring it isn't understood.")
+  }
+}
+
+// Counts a statement's foreign keys without parsing it, so that none is passed over in silence.
+fn declared_key_count(words: [Token]) -> Int {
+  if words.any(word => word.matches_any(["grant", "revoke"])) { return 0 }
+  is_code = words[0].matches("do")
+  words.count(word => {
+    word.matches("references") or (is_code and word.text.lower_ascii().contains("references"))
+  })
+}
+
+fn Script.warn(edit self, line: Int, message: Str) { @warnings.push(Problem { line, message }) }
+
+fn Script.change(edit self, line: Int, table: TableName) {
+  @statements.push(Statement { line, action: :change, table })
+}
+
+fn Script.create_table(edit self, edit reader: Reader) {
   line = reader.next_line()
   only_if_new = reader.eat("if not exists")
+  if reader.sees("#") { return }  // This is a temporary table in SQL Server.
   table = reader.table_name()
+  if not reader.sees("(") {
+    return @warn(line, "The table {table.text()} is left out: it has no list of columns.")
+  }
+
   var members = Members {}, parts = reader.list()
+  if reader.sees("inherits") or parts.any(part => part.sees("like")) {
+    @warn(line, "The columns that {table.text()} takes from another table are left out.")
+  }
+
   for edit part in parts { members.parse(edit part) }
-  Statement { line, table, members, only_if_new }
+  @statements.push(Statement { line, action: :create, table, members, only_if_new })
+}
+
+fn Script.alter_table(edit self, edit reader: Reader) {
+  reader.eat("if exists")
+  reader.eat("only")
+  if reader.sees("#") { return }
+  table = reader.table_name()
+  reader.eat_any(["with check", "with nocheck"])
+  var parts = reader.split_at_commas()
+  for edit part in parts {
+    line = part.next_line()
+    if part.eat_any(["drop", "rename", "change", "set schema"]) {
+      @change(line, table)
+    } else if part.eat("add") or part.sees("constraint") {
+      part.eat("column")
+      only_if_new = part.eat("if not exists")
+      var members = Members {}
+      var added: List<Reader> = if part.sees("(") { part.list() } else { [part] }
+      for edit each in added { members.parse(edit each) }
+      @statements.push(Statement { line, action: :add, table, members, only_if_new })
+    }
+  }
+}
+
+fn Script.create_unique_index(edit self, edit reader: Reader) {
+  line = reader.next_line()
+  reader.eat_any(["clustered", "nonclustered"])
+  if not reader.eat("index") { return }
+  reader.eat("concurrently")
+  reader.eat("if not exists")
+  index: TableName? = if reader.sees("on") { none } else { reader.table_name() }
+  _ = reader.until(["on"])
+  if not reader.eat("on") { fail reader.expected("ON") }
+  reader.eat("only")
+  if reader.sees("#") { return }
+  table = reader.table_name()
+  _ = reader.until(["("])
+  columns = members.indexed_columns(edit reader) else return
+
+  // A partial index says nothing about the rows outside it.
+  _ = reader.until(["where"])
+  if reader.sees("where") { return }
+
+  if index is some(named) { @indexed_tables[named.name.text.lower_ascii()] = table }
+  uniques: List<UniqueDef> = [UniqueDef { line, columns, is_primary: false }]
+  @statements.push(Statement { line, action: :add, table, members: Members { uniques } })
+}
+
+fn Script.drop_index(edit self, edit reader: Reader) {
+  reader.eat("concurrently")
+  reader.eat("if exists")
+  var parts = reader.split_at_commas()
+  for edit part in parts {
+    line = part.next_line()
+    index = part.table_name()
+    if part.eat("on") {
+      @change(line, part.table_name())
+    } else if @indexed_tables.get(index.name.text.lower_ascii()) is some(table) {
+      @change(line, table)
+    }
+  }
 }
