@@ -242,3 +242,59 @@ test "statements that define no table are passed over" {
     `)
   expect loaded.schema.tables.is_empty() and loaded.warnings.is_empty()
 }
+
+test "a MySQL dump" {
+  sql = """
+    /*!40101 SET NAMES utf8mb4 */;
+    DROP TABLE IF EXISTS `order`;
+    CREATE TABLE `order` (
+      `id` int unsigned NOT NULL AUTO_INCREMENT COMMENT 'it\\'s unique',
+      `key` enum('a','b') CHARACTER SET utf8mb4 DEFAULT NULL,
+      `parent_id` int unsigned,
+      PRIMARY KEY (`id`) USING BTREE,
+      KEY `by_parent` (`parent_id`),
+      CONSTRAINT `fk` FOREIGN KEY (`parent_id`) REFERENCES `order` (`id`) ON DELETE CASCADE
+    ) ENGINE=InnoDB DEFAULT CHARSET=utf8mb4;
+    INSERT INTO `order` VALUES (1,'a\\';',NULL);
+    """
+  table = from_sql(sql).schema.tables[0]
+  expect table.sql == "`order`" and table.uniques == [Unique { columns: [0], is_primary: true }]
+  expect table.columns.map(column => column.declared_type)
+    == ["int unsigned", "enum('a','b')", "int unsigned"]
+  expect keys_of(sql) == ["order(parent_id) order(id)"] and warnings_of(sql) == []
+}
+
+test "a SQL Server script" {
+  sql = `
+    SET ANSI_NULLS ON
+    GO
+    CREATE TABLE [dbo].[Order Lines](
+      [Id] [int] IDENTITY(1,1) NOT NULL,
+      [Next] [int] NULL,
+      CONSTRAINT [PK] PRIMARY KEY CLUSTERED ([Id] ASC) WITH (PAD_INDEX = OFF) ON [PRIMARY]
+    ) ON [PRIMARY]
+    GO
+    ALTER TABLE [dbo].[Order Lines] WITH CHECK ADD CONSTRAINT [FK] FOREIGN KEY([Next])
+    REFERENCES [dbo].[Order Lines] ([Id])
+    GO
+    ALTER TABLE [dbo].[Order Lines] CHECK CONSTRAINT [FK]
+    GO
+    `
+  table = from_sql(sql).schema.tables[0]
+  expect table.sql == "[dbo].[Order Lines]"
+    and table.uniques == [Unique { columns: [0], is_primary: true }]
+  expect keys_of(sql) == ["dbo.Order Lines(Next) dbo.Order Lines(Id)"] and warnings_of(sql) == []
+}
+
+const fragments = "create table t|create table t (a|alter table t|create unique index|drop index|"
+  + "add|on|(|)|,|;|a|t|é|.|primary key|unique|foreign key|references|key|10|"
+  + "'|\"|`|[|]|$$|/*|*/|/*!|\n|go|delimiter|\\|E'"
+
+test "any jumble of SQL is read or refused, at a line that it has" (picks: List<u8>) {
+  choices = fragments.split('|').list()
+  sql = picks.map(pick => choices[pick % choices.size]).join(" ")
+  _ = from_sql(sql) catch problem {
+    expect 1 <= problem.line <= sql.count("\n") + 1
+    return
+  }
+}

@@ -44,8 +44,12 @@ pub fn Reader.eat_any(edit self, phrases: [Str]) -> ignorable Bool {
   false
 }
 
+fn can_be_name(token: Token) -> Bool {
+  token.kind is :word | :quoted_name or token.text.starts_with("'")
+}
+
 pub fn Reader.name(edit self) -> Name {
-  if not (@rest.first() is some(token) and token.kind != :symbol) { fail @expected("a name") }
+  if not (@rest.first() is some(token) and can_be_name(token)) { fail @expected("a name") }
   name = Name.of(@rest[0])
   @advance(1)
   name

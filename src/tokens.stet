@@ -1,4 +1,5 @@
-// Splits a SQL file into statements, and each statement into tokens.
+// Splits a SQL file into statements, and each statement into tokens. It knows the quoting and
+// the client commands that dumps of PostgreSQL, MySQL, SQLite and SQL Server use.
 import scan { Scanner }
 
 // Something in the file that the user should hear about.
@@ -20,30 +21,97 @@ fn is_word_char(char: Char) -> Bool {
   char is 'a'..='z' | 'A'..='Z' | '0'..='9' | '_' | '$' or Int(char) > 127
 }
 
-type Lexer { scanner: Scanner, line: Int = 1 }
+const word_chars = ascii_set_where(c => c is 'a'..='z' | 'A'..='Z' | '0'..='9' | '_')
+
+type Lexer {
+  scanner: Scanner,
+  line: Int = 1,
+  // MySQL's strings have backslash escapes, and its comments can begin with #.
+  is_mysql: Bool,
+  comments_nest: Bool,
+  // MySQL's DELIMITER command changes this.
+  terminator: Text = ";",
+  // How many of an array's brackets are open.
+  array_depth: Int = 0,
+}
 
 // Calls `handle` with each statement's tokens, which leave out the comments and the semicolon.
 pub fn each_statement(text: Str, handle: fn([Token]) fails Problem) {
-  var lexer = Lexer { scanner: scan.new(text.trim_prefix("\u{feff}")) }
+  is_mysql = looks_like_mysql(text)
+  scanner = scan.new(text.trim_prefix("\u{feff}"))
+  var lexer = Lexer { scanner, is_mysql, comments_nest: not is_mysql }
   while not lexer.scanner.is_at_end() {
     tokens = lexer.statement()
-    if not tokens.is_empty() { handle(tokens) }
+    if tokens.is_empty() { continue }
+    handle(tokens)
+    if tokens[0].matches("copy") and tokens.any(token => token.matches("stdin")) {
+      lexer.skip_copied_rows()
+    }
   }
+}
+
+// Its dumps have lines that begin with /*!, and its tables name their engine.
+fn looks_like_mysql(text: Str) -> Bool {
+  text.starts_with("/*!")
+    or ["\n/*!", ") ENGINE", ")ENGINE", ") engine", "\nENGINE"].any(sign => text.contains(sign))
 }
 
 fn Lexer.statement(edit self) -> List<Token> {
   var tokens = List<Token>()
+  @array_depth = 0
   loop {
     gap_start = @scanner.offset()
+    line_before = @line
     @skip_gap()
-    if @scanner.is_at_end() or @scanner.eat(";") { return tokens }
+    if @scanner.is_at_end() or @scanner.eat(@terminator) { return tokens }
+    if tokens.is_empty() and @eat_client_command() { return tokens }
+    if @line > line_before and not tokens.is_empty() and @sees_boundary() { return tokens }
 
     start = @scanner.offset()
-    kind = @eat_token()
+    follows_space = start > gap_start
+    kind = @eat_token(tokens.last(), follows_space)
     text = @scanner.text[start..@scanner.offset()]
-    tokens.push(Token { kind, text, line: @line, follows_space: start > gap_start })
+    tokens.push(Token { kind, text, line: @line, follows_space })
     @count_lines_since(start)
   }
+}
+
+// Consumes a line that's meant for the database's client, such as psql, and isn't SQL.
+fn Lexer.eat_client_command(edit self) -> Bool {
+  word = first_word(@scanner.rest)
+  is_delimiter = word.equals_no_case_ascii("delimiter")
+  if not (is_delimiter or @sees_go() or @scanner.peek() is some('\\' | '#')) { return false }
+
+  command = @scanner.eat_until('\n')
+  if is_delimiter and command.words().get(1) is some(terminator) { @terminator = terminator }
+  true
+}
+
+fn first_word(text: Str) -> Str { text[..text.skip(0, word_chars)] }
+
+fn Lexer.sees_go(self) -> Bool {
+  first_word(@scanner.rest).equals_no_case_ascii("go") and @scanner.rest[2..].cut('\n').0.is_blank()
+}
+
+// SQL Server needs no semicolons, so a line that begins a definition ends the statement before it.
+// Under another delimiter, such a line may be in the body of a procedure.
+fn Lexer.sees_boundary(self) -> Bool {
+  word = first_word(@scanner.rest)
+  next_word = first_word(@scanner.rest[word.size..].trim_start())
+  is_definition = match word.lower_ascii() {
+    "create" => true
+    "alter" | "drop" => next_word.equals_no_case_ascii("table")
+    else => false
+  }
+
+  @sees_go() or (is_definition and @terminator == ";")
+}
+
+// The rows after PostgreSQL's COPY aren't SQL, and end at a line of their own.
+fn Lexer.skip_copied_rows(edit self) {
+  start = @scanner.offset()
+  @skip_past("\n\\.", "COPY")
+  @count_lines_since(start)
 }
 
 fn Lexer.count_lines_since(edit self, start: Size) {
@@ -58,10 +126,10 @@ fn Lexer.unclosed(self, what: Str) -> Problem {
 fn Lexer.skip_gap(edit self) {
   loop {
     start = @scanner.offset()
-    if @scanner.eat("--") {
+    if @scanner.eat("--") or (@is_mysql and @scanner.eat("#")) {
       _ = @scanner.eat_until('\n')
     } else if @scanner.eat("/*") {
-      @skip_past("*/", "comment")
+      @skip_block_comment()
     } else if @scanner.eat_while(spaces).is_empty() {
       return
     }
@@ -75,19 +143,94 @@ fn Lexer.skip_past(edit self, end: Str, what: Str) {
   if not @scanner.eat(end) { fail @unclosed(what) }
 }
 
-fn Lexer.eat_token(edit self) -> Kind {
-  if @scanner.eat("'") {
-    @skip_quoted("'", "string")
+fn Lexer.skip_block_comment(edit self) {
+  if @comments_nest {
+    var ahead = @scanner, depth = 1
+    while depth > 0 and not ahead.is_at_end() {
+      if ahead.eat("/*") {
+        depth += 1
+      } else if ahead.eat("*/") {
+        depth -= 1
+      } else {
+        _ = ahead.next()
+      }
+    }
+
+    if depth == 0 {
+      @scanner = ahead
+      return
+    }
+
+    @comments_nest = false  // So the file is for a database whose comments don't, such as SQLite.
+  }
+
+  @skip_past("*/", "comment")
+}
+
+fn Lexer.eat_token(edit self, previous: read Token?, follows_space: Bool) -> Kind {
+  if @scanner.eat(`'`) {
+    if @is_mysql { @skip_escaped(`'`) } else { @skip_quoted(`'`, "string") }
     :string
-  } else if @scanner.eat("\"") {
-    @skip_quoted("\"", "name")
+  } else if @scanner.eat("E'") or @scanner.eat("e'") {
+    @skip_escaped(`'`)
+    :string
+  } else if dollar_quote(@scanner.rest) is some(quote) and not @is_mysql {
+    _ = @scanner.eat(quote)
+    @skip_past(quote, "string")
+    :string
+  } else if @scanner.eat(`"`) {
+    if @is_mysql { @skip_escaped(`"`) } else { @skip_quoted(`"`, "name") }
     :quoted_name
-  } else if not @scanner.eat_chars_while(is_word_char).is_empty() {
+  } else if @scanner.eat("`") {
+    @skip_quoted("`", "name")
+    :quoted_name
+  } else if @scanner.eat("[") {
+    if @opens_array(previous, follows_space) {
+      @array_depth += 1
+      return :symbol
+    }
+
+    @skip_quoted("]", "name")
+    :quoted_name
+  } else if @scanner.peek() is some(char) and is_word_char(char) {
+    // A terminator such as $$ can come straight after a word.
+    while not @scanner.rest.starts_with(@terminator)
+        and @scanner.peek() is some(next)
+        and is_word_char(next) {
+      _ = @scanner.next()
+    }
+
     :word
   } else {
-    _ = @scanner.next()
+    if @scanner.next() == ']' and @array_depth > 0 { @array_depth -= 1 }
     :symbol
   }
+}
+
+// Returns the `$$` or `$tag$` that the text begins with, which opens a string in PostgreSQL.
+fn dollar_quote(text: Str) -> Str? {
+  tag = first_word(try text.strip_prefix("$"))
+  if text.get(tag.size + 1) == '$' { text[..tag.size + 2] } else { none }
+}
+
+// A bracket opens an array in `int[3]` and `ARRAY [1, 2]`, and a name in `[dbo].[orders]`.
+fn Lexer.opens_array(self, previous: read Token?, follows_space: Bool) -> Bool {
+  if @array_depth > 0 or @scanner.rest.starts_with("]") { return true }
+  before = previous else return false
+  before.matches("array") or not (follows_space or before.matches_any(["(", ",", "."]))
+}
+
+// Like `skip_quoted`, but a backslash also takes the character after it.
+fn Lexer.skip_escaped(edit self, quote: Str) {
+  while not @scanner.is_at_end() {
+    if @scanner.eat(quote) {
+      if not @scanner.eat(quote) { return }
+    } else if @scanner.next() == '\\' {
+      _ = @scanner.next()
+    }
+  }
+
+  fail @unclosed("string")
 }
 
 // Skips past the closing quote. A doubled quote stands for itself.

@@ -18,3 +18,41 @@ test "what's never closed is reported at the line where it opens" {
   expect split("\n\"a") fails Problem { line: 2, message: "this name is never closed" }
   expect split("/*\n*/ /* a\n") fails Problem { line: 2, message: "this comment is never closed" }
 }
+
+test "a backslash escapes a quote only in MySQL and in an E string" {
+  expect split(`a '\'; b E'\';'; c`) == [`a '\'`, `b E'\';'`, "c"]
+  expect split(`/*!40101 x */; a '\';' "\";"; b '\\'; c # ;`) == [`a '\';' "\";"`, `b '\\'`, "c"]
+}
+
+test "brackets make a name or an array" {
+  expect split("[a;b].[c]]d] ([e],[f]) `g;`") == ["[a;b] . [c]]d] ( [e] , [f] ) `g;`"]
+  expect split("int[3][] text [] array ['a]', [1]]")
+    == ["int [ 3 ] [ ] text [ ] array [ 'a]' , [ 1 ] ]"]
+}
+
+test "the body of a function is one string" {
+  expect split("a $f$ b; $$ ' $f$; c $1 $$;$$") == ["a $f$ b; $$ ' $f$", "c $1 $$;$$"]
+}
+
+test "comments nest, unless that leaves one open" {
+  expect split("/* a /* b */ c */ d") == ["d"]
+  expect split("/* see sql/*.sql */ d /* e */ f") == ["d f"]
+}
+
+test "psql's commands and copied rows aren't SQL" {
+  expect split("\\connect it's\nCOPY t FROM stdin;\n1\tit's;\n\\.\nb") == ["COPY t FROM stdin", "b"]
+  expect split("copy t from stdin;\n1\n") fails Problem {
+    line: 1,
+    message: "this COPY is never closed",
+  }
+}
+
+test "DELIMITER keeps a procedure in one piece" {
+  expect split("/*!1 */\nDELIMITER $$\nbegin a;\ndrop table t; end$$\nDELIMITER ;\nb; c")
+    == ["begin a ; drop table t ; end", "b", "c"]
+}
+
+test "GO or the next definition ends a statement that has no semicolon" {
+  expect split("a\r\nGO\r\nb\n go int\ncreate table c\nalter table d\n drop column e")
+    == ["a", "b go int", "create table c", "alter table d drop column e"]
+}
