@@ -1,7 +1,10 @@
 // Where the user is in the schema. This module knows nothing about the screen.
+import ./filter
 import ./schema { Schema, Step, TableId }
 
 pub type App {
+  pub readonly query: Text = "",
+  // The tables that match the query.
   pub readonly listed: List<TableId>,
   pub readonly table_row: Size = 0,
   // The selected one of the current table's steps.
@@ -10,17 +13,28 @@ pub type App {
   pub readonly walk: List<Step> = [],
 }
 
-pub fn App.new(schema: Schema) -> App {
-  var listed = List<TableId>()
-  for id: TableId, _ in schema.tables { listed.push(id) }
-  App { listed: listed.sorted_by(id => schema.tables[id].name.lower_ascii()) }
-}
+pub fn App.new(schema: Schema) -> App { App { listed: filter.matching_tables(schema, "") } }
 
 pub fn App.current(self) -> TableId? { @listed.get(@table_row) }
+
+// Selects the best match. But when the filter is cleared, the table that it found stays selected.
+pub fn App.set_query(edit self, schema: Schema, query: Str) {
+  if query == @query { return }
+  before = @current()
+  @query = query
+  @listed = filter.matching_tables(schema, query)
+  @table_row = 0
+  if query.is_blank() and before is some(table) { @show(schema, table) }
+  if @current() != before { @start_walk() }
+}
 
 pub fn App.select_table(edit self, row: Size) {
   if row == @table_row { return }
   @table_row = row
+  @start_walk()
+}
+
+fn App.start_walk(edit self) {
   @step_row = 0
   @walk.clear()
 }
@@ -31,7 +45,7 @@ pub fn App.follow_key(edit self, schema: Schema) {
   table = @current() else return
   step = schema.steps_from(table).get(@step_row) else return
   @walk.push(step)
-  @show(schema.target(step))
+  @show(schema, schema.target(step))
   @step_row = 0
 }
 
@@ -39,11 +53,17 @@ pub fn App.follow_key(edit self, schema: Schema) {
 pub fn App.go_back(edit self, schema: Schema) -> Bool {
   step = @walk.pop() else return false
   table = schema.source(step)
-  @show(table)
+  @show(schema, table)
   @step_row = schema.steps_from(table).find(step) else panic("a step is listed at its source")
   true
 }
 
-fn App.show(edit self, table: TableId) {
-  @table_row = @listed.find(table) else panic("every table is listed")
+// Selects a table, and clears the filter if that hides it.
+fn App.show(edit self, schema: Schema, table: TableId) {
+  if not @listed.has(table) {
+    @query.clear()
+    @listed = filter.matching_tables(schema, "")
+  }
+
+  @table_row = @listed.find(table) else panic("with no filter, every table is listed")
 }

@@ -1,14 +1,16 @@
 // The panels that show one table: its columns, and the keys that lead from it.
 import unicode
 import extra/term_ui as ui
+import extra/tui { Style }
 import ./app { App }
+import ./filter
 import ./labels { accent, caution, muted }
 import ./schema { ColumnId, Schema, Step, Table, TableId, Unique }
 
 pub fn show(schema: Schema, id: TableId, edit app: App) {
   steps = schema.steps_from(id)
   ui.column(width: :fill, () => {
-    columns_panel(schema, id, steps)
+    columns_panel(schema, id, steps, app.query)
     keys_panel(schema, steps, edit app)
   })
 }
@@ -19,7 +21,7 @@ fn column_width(texts: [Text], room: Size) -> ui.Length {
 }
 
 // A constraint on several columns has a row of its own, below the columns.
-fn columns_panel(schema: Schema, id: TableId, steps: [Step]) {
+fn columns_panel(schema: Schema, id: TableId, steps: [Step], query: Str) {
   table = schema.tables[id]
   wide_uniques = table.uniques.filter(unique => unique.columns.size > 1)
   ui.panel(table.name, height: :fill, padding: (1, 0), () => ui.with_size((room, _) => {
@@ -28,7 +30,12 @@ fn columns_panel(schema: Schema, id: TableId, steps: [Step]) {
     ui.scroll_list("columns of {Int(id)}", table.columns.size + wide_uniques.size, row => {
       if table.columns.get(row) is some(column) {
         ui.row(gap: 2, () => {
-          ui.label(column.name, width: name_width)
+          is_found = filter.highlights(column.name, query)
+          ui.label(
+            column.name,
+            style: Style { bold: is_found, underline: is_found },
+            width: name_width,
+          )
           ui.label(column.declared_type, style: muted, width: type_width)
           ui.label(column_notes(schema, table, steps, row), style: accent, width: :fill)
         })

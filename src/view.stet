@@ -1,28 +1,59 @@
 // What the screen shows, and what each key does.
 import extra/term_ui as ui
+import extra/tui { Run }
 import ./app { App }
-import ./labels
-import ./schema { Schema }
+import ./filter
+import ./labels { muted }
+import ./schema { Schema, TableId }
 import ./table_view
 
 // This runs again after every key, so the state changes only inside a handler.
 pub fn show(schema: Schema, edit app: App) {
   ui.row(height: :fill, () => {
     tables_panel(schema, edit app)
-    if app.current() is some(table) { table_view.show(schema, table, edit app) }
+    if app.current() is some(table) {
+      table_view.show(schema, table, edit app)
+    } else {
+      ui.panel("", width: :fill, padding: (1, 0), () => ui.text("No table or column matches."))
+    }
   })
 
   ui.styled_text(labels.path(schema, app.walk))
+  if ui.is_pressed(:char('/'), help: "filter") { ui.focus("filter") }
   if ui.is_pressed(:char('q'), help: "quit") { ui.quit() }
   ui.key_help()
 }
 
 fn tables_panel(schema: Schema, edit app: App) {
-  ui.panel("Tables", width: :percent(33), () => {
+  ui.panel("Tables: {app.listed.size} of {schema.tables.size}", width: :percent(33), () => {
+    var query = copy app.query
+    is_entered = ui.text_input("filter", edit query, placeholder: "/ table or column")
+    app.set_query(schema, query)
+    ui.separator()
     app.select_table(ui.list("tables", app.listed.size, app.table_row, row => {
-      ui.label(schema.tables[app.listed[row]].name)
+      table_row(schema, app.listed[row], app)
     }))
 
-    if ui.is_pressed(:enter, help: "keys") or ui.is_pressed(:right) { ui.focus("keys") }
+    ui.autofocus("tables")
+    if ui.has_focus("filter") {
+      if is_entered or ui.is_pressed(:down, help: "to the list") { ui.focus("tables") }
+    } else if ui.is_pressed(:enter, help: "keys") or ui.is_pressed(:right) {
+      ui.focus("keys")
+    }
+
+    if ui.is_pressed(:escape, help: if app.query.is_empty() { "" } else { "clear" }) {
+      app.set_query(schema, "")
+      ui.focus("tables")
+    }
   })
+}
+
+fn table_row(schema: Schema, id: TableId, app: App) {
+  table = schema.tables[id]
+  var runs: List<Run> = [Run { text: table.name }]
+  if filter.found_by(table, app.query) is some(column) {
+    runs.push(Run { text: " .{column}", style: muted })
+  }
+
+  ui.styled_text(runs, wraps: false)
 }

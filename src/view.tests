@@ -5,42 +5,45 @@ import ./load
 const shop_sql: [u8] = embed "../examples/shop.sql"
 
 const down = "\x1b[B"
+const escape = "\x1b"
 const left = "\x1b[D"
 
-type Run { schema: Schema, app: App, session: ui.Session }
+type Driver { schema: Schema, app: App, session: ui.Session }
 
-fn Run.new(sql: Str) -> Run {
+fn Driver.new(sql: Str) -> Driver {
   schema = load.from_sql(sql).schema
-  var run = Run { app: App.new(schema), schema, session: ui.Session.new((80, 24)) }
-  _ = run.frame()
-  run
+  var user = Driver { app: App.new(schema), schema, session: ui.Session.new((80, 24)) }
+  _ = user.frame()
+  user
 }
 
-fn shop() -> Run { Run.new(shop_sql.utf8_lossy()) }
+fn shop() -> Driver { Driver.new(shop_sql.utf8_lossy()) }
 
-fn Run.frame(edit self) -> Frame {
+fn Driver.frame(edit self) -> Frame {
   @session.render((edit provider) => with ui.View = edit provider { show(@schema, edit @app) })
 }
 
 // Returns the screen after these keys, with each run of spaces as one.
-fn Run.press(edit self, keys: Str) -> ignorable Text {
+fn Driver.press(edit self, keys: Str) -> ignorable Text {
   @session.send_keys(keys, uses_alt: false)
   @frame().text().lines().map(line => line.words().list().join(" ")).join("\n")
 }
 
-fn Run.current(self) -> Str {
+fn Driver.current(self) -> Str {
   if @app.current() is some(table) { @schema.tables[table].name } else { "" }
 }
 
+fn Driver.listed(self) -> List<Text> { @app.listed.map(table => @schema.tables[table].name) }
+
 test "the tables are listed by name" {
-  var run = Run.new("create table b (x int); create table A (x int)")
-  run.press(down)
-  expect run.current() == "b"
+  var user = Driver.new("create table b (x int); create table A (x int)")
+  user.press(down)
+  expect user.current() == "b"
 }
 
 test "a table shows its columns, its constraints and its keys both ways" {
-  var run = shop()
-  screen = run.press(down.repeat(5))
+  var user = shop()
+  screen = user.press(down.repeat(5))
   expect screen.contains("sku text → products")
   expect screen.contains("primary key (order_id, line_number)")
   expect screen.contains("→ orders one order_id → id")
@@ -48,23 +51,63 @@ test "a table shows its columns, its constraints and its keys both ways" {
 }
 
 test "keys can be followed either way, and retraced" {
-  var run = shop()
-  screen = run.press("{down}{down}\r{down}{down}\r{down}\r")
-  expect run.current() == "addresses" and screen.contains("customers ← orders → addresses")
+  var user = shop()
+  screen = user.press("{down}{down}\r{down}{down}\r{down}\r")
+  expect user.current() == "addresses" and screen.contains("customers ← orders → addresses")
 
-  run.press(left)
-  expect run.current() == "orders" and run.app.step_row == 1
-  run.press(left + left)
-  expect run.current() == "customers" and run.session.focused_name() == "tables"
+  user.press(left)
+  expect user.current() == "orders" and user.app.step_row == 1
+  user.press(left + left)
+  expect user.current() == "customers" and user.session.focused_name() == "tables"
 }
 
 test "choosing a table in the list starts a new walk" {
-  var run = shop()
-  run.press("\r\r\t{down}")
-  expect run.current() == "customers" and run.app.walk.is_empty()
+  var user = shop()
+  user.press("\r\r\t\t{down}")
+  expect user.current() == "customers" and user.app.walk.is_empty()
 }
 
 test "a table with no keys leads nowhere" {
-  var run = Run.new("create table t ()")
-  expect run.press("\r\r").contains("0 out") and run.app.walk.is_empty()
+  var user = Driver.new("create table t ()")
+  expect user.press("\r\r").contains("0 out") and user.app.walk.is_empty()
+}
+
+test "the filter finds tables by name, and then by column" {
+  var user = shop()
+  screen = user.press("/ORDER")
+  expect user.listed() == ["order_lines", "orders", "refunds"]
+  expect screen.contains("refunds .order_id") and screen.contains("3 of 10")
+}
+
+test "a table's whole name comes first" {
+  var user = Driver.new("create table a_user (x); create table user (x); create table a (user)")
+  user.press("/user ")
+  expect user.listed() == ["user", "a_user", "a"]
+}
+
+test "a letter that's typed in the filter isn't a command" {
+  var user = shop()
+  user.press("/quantity\r")
+  expect user.current() == "order_lines" and not user.session.has_quit()
+  user.press("q")
+  expect user.session.has_quit()
+}
+
+test "clearing the filter keeps the table that it found" {
+  var user = shop()
+  user.press("/refu{escape}")
+  expect user.current() == "refunds" and user.listed().size == 10
+}
+
+test "a key can be followed to a table that the filter hides" {
+  var user = shop()
+  user.press("/loyal\r\r\r")
+  expect user.current() == "customers" and user.app.query == "" and user.app.walk.size == 1
+}
+
+test "it says so when nothing matches" {
+  var user = shop()
+  expect user.press("/zzz\r\r").contains("No table or column matches.")
+  user.press(escape)
+  expect user.current() == "addresses"
 }
