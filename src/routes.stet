@@ -1,0 +1,128 @@
+// Finds the shortest routes between two tables.
+//
+// A route visits no table twice, except that it may end where it began, and it uses no key twice.
+// There can be exponentially many, so the search works out for each unfinished route what its best
+// ending would cost, and only ever extends the most promising one.
+import ./schema { KeyId, Schema, Step, TableId }
+
+pub type Route = List<Step> where not it.is_empty()
+
+// `has_more` says that the limit left some routes out.
+pub data Found { routes: List<Route>, has_more: Bool }
+
+// Fewer joins are better, and among equals, fewer steps that can multiply rows.
+data Cost { joins: Int = 0, multiplying: Int = 0 }
+
+Cost is Ordered
+
+fn Cost.plus(self, other: Cost) -> Cost {
+  Cost { joins: @joins + other.joins, multiplying: @multiplying + other.multiplying }
+}
+
+// A step, with all that the search asks about it.
+type Edge { step: Step, target: TableId, cost: Cost, cost_back: Cost }
+
+// The start of a route. No route that begins this way costs less than `best_total`.
+// `choices` has each step's position among its table's edges.
+type Prefix {
+  steps: List<Step> = [],
+  choices: List<Size> = [],
+  cost: Cost = Cost {},
+  best_total: Cost = Cost {},
+}
+
+// Ties go to the keys that were loaded first. That also makes the search finish one route before
+// it starts on another that's as good.
+fn is_better(a: Prefix, b: Prefix) -> Bool {
+  (a.best_total, a.choices[..]) < (b.best_total, b.choices[..])
+}
+
+// Returns the best `limit` routes, in order.
+pub fn shortest(schema: Schema, from: TableId, to: TableId, limit: Size) -> Found {
+  edges = edges_by_table(schema)
+  var routes = List<Route>(), open = Heap<Prefix>()
+  open.push(Prefix {}, is_better)
+  while open.pop(is_better) is some(prefix) {
+    end = if prefix.steps.last() is some(last) { schema.target(last) } else { from }
+    if end == to and not prefix.steps.is_empty() {
+      if routes.size == limit { return Found { routes, has_more: true } }
+      routes.push(prefix.steps)
+      continue
+    }
+
+    remaining = costs_to(to, schema, edges, from, prefix.steps)
+    for choice, edge in edges[end] {
+      rest = remaining[edge.target] else continue
+      if is_turning_back(prefix.steps, edge.step) { continue }
+      cost = prefix.cost.plus(edge.cost)
+      longer = Prefix {
+        steps: prefix.steps + [edge.step],
+        choices: prefix.choices + [choice],
+        cost,
+        best_total: cost.plus(rest),
+      }
+
+      open.push(longer, is_better)
+    }
+  }
+
+  Found { routes, has_more: false }
+}
+
+// With no table visited twice, a key can only be reused by going back to the start along it.
+fn is_turning_back(taken: [Step], step: Step) -> Bool { taken.first()?.key == step.key }
+
+fn edges_by_table(schema: Schema) -> SideTable<TableId, List<Edge>> {
+  var edges = SideTable<TableId, List<Edge>>.filled(schema.tables, [])
+  for key: KeyId, _ in schema.keys {
+    up = Step { key, direction: :to_parent }
+    for step in [up, up.reversed()] {
+      edges[schema.source(step)].push(Edge {
+        step,
+        target: schema.target(step),
+        cost: cost_of(schema, step),
+        cost_back: cost_of(schema, step.reversed()),
+      })
+    }
+  }
+
+  edges
+}
+
+fn cost_of(schema: Schema, step: Step) -> Cost {
+  Cost { joins: 1, multiplying: if schema.can_multiply(step) { 1 } else { 0 } }
+}
+
+// Returns the least cost from each table to the goal, for a route that has `taken` these steps from
+// `start`. It's none for a table that has been visited, or that's cut off by those that have.
+fn costs_to(
+  goal: TableId,
+  schema: Schema,
+  edges: SideTable<TableId, List<Edge>>,
+  start: TableId,
+  taken: [Step],
+) -> SideTable<TableId, Cost?> {
+  var is_visited = SideTable<TableId, Bool>.filled(schema.tables, false)
+  is_visited[start] = true
+  for step in taken { is_visited[schema.target(step)] = true }
+
+  // This is breadth first, so a table's cost is final by the time that it leaves the queue.
+  var costs = SideTable<TableId, Cost?>.filled(schema.tables, none), queue = Deque<TableId>()
+  costs[goal] = Cost {}
+  queue.push_back(goal)
+  while queue.pop_front() is some(table) {
+    onward = costs[table] else panic("a table has a cost before it's queued")
+    for edge in edges[table] {
+      if is_visited[edge.target] or is_turning_back(taken, edge.step) { continue }
+      cost = onward.plus(edge.cost_back)
+      if costs[edge.target] is some(known) {
+        if cost < known { costs[edge.target] = cost }
+      } else {
+        costs[edge.target] = cost
+        queue.push_back(edge.target)
+      }
+    }
+  }
+
+  costs
+}
