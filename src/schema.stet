@@ -62,6 +62,11 @@ pub fn Schema.can_multiply(self, step: Step) -> Bool {
   not @tables[@target(step)].uniques.any(unique => unique.columns.all(column => joined.has(column)))
 }
 
+// Returns whether each step begins where the one before it ends.
+pub fn Schema.is_connected(self, steps: [Step]) -> Bool {
+  every at in 1..steps.size { @source(steps[at]) == @target(steps[at - 1]) }
+}
+
 // Returns the table's own keys, and then those that point to it. A key from the table to itself is
 // among both.
 pub fn Schema.steps_from(self, table: TableId) -> List<Step> {
