@@ -1,5 +1,7 @@
 // Where the user is in the schema. This module knows nothing about the screen.
 import ./filter
+import ./route_list { RouteList }
+import ./routes { Route }
 import ./schema { Schema, Step, TableId }
 
 pub type App {
@@ -11,6 +13,12 @@ pub type App {
   pub readonly step_row: Size = 0,
   // The keys that were followed to reach the current table.
   pub readonly walk: List<Step> = [],
+  // The first of the two tables to connect, until the second is marked.
+  pub readonly marked: TableId? = none,
+  // While this is set, it's shown in place of the tables.
+  pub routes: RouteList? = none,
+  // What to print. Setting it ends the program.
+  pub readonly choice: Route? = none,
 }
 
 pub fn App.new(schema: Schema) -> App { App { listed: filter.matching_tables(schema, "") } }
@@ -66,4 +74,22 @@ fn App.show(edit self, schema: Schema, table: TableId) {
   }
 
   @table_row = @listed.find(table) else panic("with no filter, every table is listed")
+}
+
+// The second mark opens the routes. It may be on the same table as the first.
+pub fn App.mark(edit self, schema: Schema) {
+  table = @current() else return
+  if @marked.take() is some(first) {
+    @routes = RouteList.new(schema, first, table)
+  } else {
+    @marked = table
+  }
+}
+
+pub fn App.unmark(edit self) { @marked = none }
+
+pub fn App.close_routes(edit self) { @routes = none }
+
+pub fn App.choose_route(edit self) {
+  if @routes is some(list) { @choice = list.selected() }
 }

@@ -2,6 +2,8 @@
 import ./routes { Route }
 import ./schema { ColumnId, Schema, Step, TableId }
 
+pub const flag = "  -- can multiply rows"
+
 // A column of the table that's being joined, which has to equal one of the table before it.
 data Comparison { joined: ColumnId, earlier: ColumnId }
 
@@ -70,15 +72,11 @@ pub fn to_sql(schema: Schema, route: Route) -> Text {
 fn join_clause(schema: Schema, join: Join, earlier_alias: Str, alias: Str) -> Text {
   table = schema.tables[join.table]
   earlier = schema.tables[join.earlier]
-  flag = if join.is_flagged {
-    "  -- can multiply rows: many {alias} per {earlier_alias}"
-  } else {
-    ""
-  }
+  comment = if join.is_flagged { "{flag}: many {alias} per {earlier_alias}" } else { "" }
 
   comparisons = join.on.map(pair => {
     "{alias}.{table.columns[pair.joined].sql} = {earlier_alias}.{earlier.columns[pair.earlier].sql}"
   })
 
-  "\nJOIN {table.sql} {alias}{flag}\n  ON " + comparisons.join("\n  AND ")
+  "\nJOIN {table.sql} {alias}{comment}\n  ON " + comparisons.join("\n  AND ")
 }

@@ -1,18 +1,20 @@
 // schema-walker FILE
 //
-// Shows the tables that a SQL file defines.
+// Shows the tables that a SQL file defines, and prints the joins that connect two of them.
 import cli
 import io
+import printf
 import screen_io { ScreenIo }
 import system
 import terminal
 import extra/term_ui as ui
 import ./app { App }
+import ./joins
 import ./load
 import ./schema { Schema }
 import ./view
 
-// Browses the tables that a SQL file defines.
+// Browses the tables that a SQL file defines, and prints the joins between two of them.
 data Options { file: cli.File }
 
 Options is cli.Cli { file as "FILE" }
@@ -47,12 +49,17 @@ fn main() -> u8 {
   }
 
   var app = App.new(schema)
-  ending = run_on_screen(schema, edit app) catch e {
+  ending = terminal.take_over_output(() => run_on_screen(schema, edit app)) catch e {
     return io.report(1, "schema-walker: can't use the terminal: {e}")
   }
 
-  match ending {
-    :quit => 0
-    :interrupted => 130  // as a shell reports Ctrl-C
-  }
+  if ending is :interrupted { return 130 }  // as a shell reports Ctrl-C
+  if app.choice is some(route) { print_sql(joins.to_sql(schema, route)) }
+  0
+}
+
+// A quoted name can hold any character. A query needs it exactly, but a terminal would obey it.
+fn print_sql(sql: Str) {
+  if not Terminal.is_terminal(:output) { return Console.print(sql) }
+  for line in sql.split('\n') { Console.print(printf.replace_control_chars(line)) }
 }

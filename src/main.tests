@@ -3,6 +3,9 @@ import sockets { FakeSignals }
 import system { FakeDisk, FakeEnv, FakeLog, FakeStdin, FakeStdout }
 import unix { FakeTerminal }
 
+const shop =
+  "create table customers (id int primary key); create table orders (c int references customers);"
+
 fn disk_with(sql: Str) -> FakeDisk {
   var disk = FakeDisk.new()
   disk.write_file("shop.sql", sql)
@@ -10,7 +13,7 @@ fn disk_with(sql: Str) -> FakeDisk {
 }
 
 with Env = FakeEnv { arguments: ["shop.sql"] },
-  Fs, Disk, FileInfo, FileControl = disk_with("create table customers (id int primary key);"),
+  Fs, Disk, FileInfo, FileControl = disk_with(shop),
   Log = FakeLog.new(),
   Signals = FakeSignals.new(),
   Stdin = FakeStdin { input: [], stays_open: true },
@@ -23,6 +26,26 @@ test "q quits, and the terminal is put back" {
   Stdin.after(2s, "q")
   expect main() == 0 and Terminal.mode is :normal
   expect Stdout.out.contains("customers")
+}
+
+test "the chosen route is printed after the screen has closed" {
+  run_as_written()
+  Terminal.has_piped_output = each(false, true)
+  Stdin.after(1s, "m/ord\rm\r")
+  expect main() == 0 and Terminal.mode is :normal
+  expect Stdout.out.ends_with("""
+    FROM customers c1
+    JOIN orders o1  -- can multiply rows: many o1 per c1
+      ON o1.c = c1.id
+
+    """)
+}
+
+test "a name can't send a command to the terminal" {
+  run_as_written()
+  Fs.write_file("shop.sql", "create table t (\"\x1b]0;x\x07\" primary key, up references t)")
+  Stdin.after(1s, "mm\r")
+  expect main() == 0 and Stdout.out.contains("FROM t t1") and not Stdout.out.contains("\x1b]0;x")
 }
 
 test "Ctrl-C isn't a success" {

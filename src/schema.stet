@@ -62,6 +62,10 @@ pub fn Schema.can_multiply(self, step: Step) -> Bool {
   not @tables[@target(step)].uniques.any(unique => unique.columns.all(column => joined.has(column)))
 }
 
+pub fn Schema.any_can_multiply(self, steps: [Step]) -> Bool {
+  steps.any(step => @can_multiply(step))
+}
+
 // Returns whether each step begins where the one before it ends.
 pub fn Schema.is_connected(self, steps: [Step]) -> Bool {
   every at in 1..steps.size { @source(steps[at]) == @target(steps[at - 1]) }

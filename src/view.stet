@@ -3,12 +3,19 @@ import extra/term_ui as ui
 import extra/tui { Run }
 import ./app { App }
 import ./filter
-import ./labels { muted }
+import ./labels { accent, muted }
+import ./routes_view
 import ./schema { Schema, TableId }
 import ./table_view
 
 // This runs again after every key, so the state changes only inside a handler.
 pub fn show(schema: Schema, edit app: App) {
+  if app.routes is none { browser(schema, edit app) } else { routes_view.show(schema, edit app) }
+  if ui.is_pressed(:char('q'), help: "quit") or app.choice is not none { ui.quit() }
+  ui.key_help()
+}
+
+fn browser(schema: Schema, edit app: App) {
   ui.row(height: :fill, () => {
     tables_panel(schema, edit app)
     if app.current() is some(table) {
@@ -18,10 +25,17 @@ pub fn show(schema: Schema, edit app: App) {
     }
   })
 
-  ui.styled_text(labels.path(schema, app.walk))
+  if not app.walk.is_empty() { ui.styled_text(labels.path(schema, app.walk)) }
+  if app.marked is some(first) {
+    ui.label(
+      "● {schema.tables[first].name} is marked. Mark a second table to see the routes.",
+      style: accent,
+    )
+  }
+
   if ui.is_pressed(:char('/'), help: "filter") { ui.focus("filter") }
-  if ui.is_pressed(:char('q'), help: "quit") { ui.quit() }
-  ui.key_help()
+  if ui.is_pressed(:char('m'), help: "mark") or ui.is_pressed(:char(' ')) { app.mark(schema) }
+  if app.marked is not none and ui.is_pressed(:char('u'), help: "unmark") { app.unmark() }
 }
 
 fn tables_panel(schema: Schema, edit app: App) {
@@ -50,7 +64,10 @@ fn tables_panel(schema: Schema, edit app: App) {
 
 fn table_row(schema: Schema, id: TableId, app: App) {
   table = schema.tables[id]
-  var runs: List<Run> = [Run { text: table.name }]
+  var runs: List<Run> = [
+    Run { text: if app.marked == id { "●" } else { " " }, style: accent },
+    Run { text: table.name },
+  ]
   if filter.found_by(table, app.query) is some(column) {
     runs.push(Run { text: " .{column}", style: muted })
   }

@@ -1,5 +1,6 @@
 // A Session runs the view with no terminal.
 import extra/tui { Frame }
+import ./joins
 import ./load
 
 const shop_sql: [u8] = embed "../examples/shop.sql"
@@ -34,6 +35,11 @@ fn Driver.current(self) -> Str {
 }
 
 fn Driver.listed(self) -> List<Text> { @app.listed.map(table => @schema.tables[table].name) }
+
+fn Driver.printed(self) -> Text? {
+  route = try @app.choice
+  joins.to_sql(@schema, route)
+}
 
 test "the tables are listed by name" {
   var user = Driver.new("create table b (x int); create table A (x int)")
@@ -110,4 +116,61 @@ test "it says so when nothing matches" {
   expect user.press("/zzz\r\r").contains("No table or column matches.")
   user.press(escape)
   expect user.current() == "addresses"
+}
+
+test "marking two tables lists their routes, and Enter chooses one" {
+  var user = shop()
+  expect user.press("/customers\rm").contains("● customers is marked")
+  screen = user.press("{escape}/refunds\rm")
+  expect screen.contains("2 routes from customers to refunds")
+  expect screen.contains("2 joins customers → employees ← refunds")
+  expect screen.contains("! multiplies customers(sales_rep_id), refunds(approved_by)")
+
+  expect user.press(down).contains("AND r1.line_number = ol1.line_number")
+  user.press("\r")
+  expect user.session.has_quit() and user.printed() == """
+    FROM customers c1
+    JOIN orders o1  -- can multiply rows: many o1 per c1
+      ON o1.customer_id = c1.id
+    JOIN order_lines ol1  -- can multiply rows: many ol1 per o1
+      ON ol1.order_id = o1.id
+    JOIN refunds r1  -- can multiply rows: many r1 per ol1
+      ON r1.order_id = ol1.order_id
+      AND r1.line_number = ol1.line_number
+    """
+}
+
+test "two keys between the same tables are two routes, which multiply in only one direction" {
+  var user = shop()
+  screen = user.press("m/orders\rm")
+  expect screen.contains("! multiplies orders(billing_address_id)")
+  expect screen.contains("! multiplies orders(shipping_address_id)")
+
+  reversed = user.press("r")
+  expect reversed.contains("2 routes from orders to addresses") and not reversed.contains("multipl")
+}
+
+test "a table can be marked twice" {
+  var user = shop()
+  expect user.press("/employees\rmm").contains("JOIN employees e2")
+}
+
+test "with no route there's nothing to print, and Escape goes back" {
+  var user = shop()
+  expect user.press("m/settings\rm\r").contains("No chain of foreign keys connects them.")
+  expect user.printed() is none and not user.session.has_quit()
+  expect user.press(escape).contains("Tables") and user.session.focused_name() == "tables"
+}
+
+test "a mark can be taken back" {
+  var user = shop()
+  expect user.press("mu{down}m").contains("● countries is marked")
+}
+
+test "more routes are listed on request" {
+  keys = List.filled_by(25, at => "k{at} references a").join(", ")
+  var user = Driver.new("create table a (id primary key); create table b ({keys})")
+  expect user.press("m{down}m").contains("The 20 shortest routes")
+  screen = user.press("+")
+  expect screen.contains("25 routes") and screen.contains("ON b1.k20 = a1.id")
 }

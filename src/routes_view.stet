@@ -1,0 +1,76 @@
+// The screen that lists the routes between two tables, above the selected one's join clauses.
+import extra/term_ui as ui
+import extra/tui { Run, Style }
+import ./app { App }
+import ./joins
+import ./labels { caution, muted }
+import ./route_list { RouteList }
+import ./routes { Route }
+import ./schema { Schema }
+
+pub fn show(schema: Schema, edit app: App) {
+  edit list = app.routes else return
+  routes_panel(schema, edit list)
+  selected = list.selected()
+  if selected is some(route) { preview_panel(schema, route, list.row) }
+
+  is_chosen = selected is not none and ui.is_pressed(:enter, help: "print and quit")
+  if list.found.has_more and ui.is_pressed(:char('+'), help: "more") { list.show_more(schema) }
+  if ui.is_pressed(:char('r'), help: "reverse") { list.reverse(schema) }
+  if is_chosen { app.choose_route() }
+  if ui.is_pressed(:escape, help: "back") or ui.is_pressed(:left) or ui.is_pressed(:backspace) {
+    app.close_routes()
+  }
+}
+
+fn routes_panel(schema: Schema, edit list: RouteList) {
+  count = list.found.routes.size
+  amount = if list.found.has_more {
+    "The {count} shortest routes"
+  } else {
+    count.with_noun("route", "routes")
+  }
+
+  title = "{amount} from {schema.tables[list.from].name} to {schema.tables[list.to].name}"
+  ui.panel(title, height: :fill, padding: (1, 0), () => {
+    if count == 0 { return ui.text("No chain of foreign keys connects them.") }
+    list.select(
+      ui.list("routes", count, list.row, row => route_row(schema, list.found.routes[row]))
+    )
+  })
+}
+
+// The second line tells apart routes that pass through the same tables by different keys.
+fn route_row(schema: Schema, route: Route) {
+  keys = route.map(step => {
+    "{schema.tables[schema.keys[step.key].child].name}({labels.key_columns(schema, step).0})"
+  })
+
+  ui.row(gap: 2, () => {
+    ui.column(width: :fixed(12), () => {
+      ui.label(route.size.with_noun("join", "joins"))
+      if schema.any_can_multiply(route) { ui.label("! multiplies", style: caution) }
+    })
+
+    ui.column(width: :fill, () => {
+      ui.styled_text(labels.path(schema, route))
+      ui.text(keys.join(", "), style: muted)
+    })
+  })
+}
+
+fn preview_panel(schema: Schema, route: Route, row: Size) {
+  sql = joins.to_sql(schema, route)
+  lines = sql.lines()
+  ui.panel("Joins", height: :percent(45), padding: (1, 0), () => {
+    ui.scroll_list("joins of {row}", lines.size, at => {
+      (code, comment) = lines[at].cut_text(joins.flag)
+      var runs: List<Run> = [Run { text: code }]
+      if comment is some(rest) {
+        runs.push(Run { text: "{joins.flag}{rest}", style: caution })
+      }
+
+      ui.styled_text(runs)
+    })
+  })
+}
