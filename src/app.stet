@@ -93,3 +93,6 @@ pub fn App.close_routes(edit self) { @routes = none }
 pub fn App.choose_route(edit self) {
   if @routes is some(list) { @choice = list.selected() }
 }
+
+// A walk can go where no listed route does, such as through one table several times.
+pub fn App.choose_walk(edit self) { @choice = Route.of(@walk) }

@@ -36,6 +36,7 @@ fn browser(schema: Schema, edit app: App) {
   if ui.is_pressed(:char('/'), help: "filter") { ui.focus("filter") }
   if ui.is_pressed(:char('m'), help: "mark") or ui.is_pressed(:char(' ')) { app.mark(schema) }
   if app.marked is not none and ui.is_pressed(:char('u'), help: "unmark") { app.unmark() }
+  if not app.walk.is_empty() and ui.is_pressed(:char('p'), help: "print walk") { app.choose_walk() }
 }
 
 fn tables_panel(schema: Schema, edit app: App) {

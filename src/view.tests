@@ -174,3 +174,57 @@ test "more routes are listed on request" {
   screen = user.press("+")
   expect screen.contains("25 routes") and screen.contains("ON b1.k20 = a1.id")
 }
+
+test "a walk can be printed, with an alias for each visit to a table" {
+  var user = shop()
+  user.press("p")
+  expect not user.session.has_quit()
+
+  user.press("/customers\r\r\r\r\rp")
+  expect user.printed() == """
+    FROM customers c1
+    JOIN employees e1
+      ON e1.id = c1.sales_rep_id
+    JOIN employees e2
+      ON e2.id = e1.manager_id
+    JOIN employees e3
+      ON e3.id = e2.manager_id
+    """
+}
+
+const all_keys: List<Str> = [
+  "\r",
+  "\r",
+  "\t",
+  down,
+  down,
+  left,
+  escape,
+  "\x7f",
+  "/",
+  "m",
+  "u",
+  "r",
+  "+",
+  "p",
+  "w",
+  "o",
+]
+
+type Picks = List<u8> where it.size <= 60
+
+test "whatever is pressed, the walk is unbroken and ends at the table that's shown" (
+  picks: Picks,
+  columns: u8,
+  rows: u8,
+) {
+  var user = shop()
+  user.session.resize((columns, rows % 50))
+  for pick in picks {
+    user.press(all_keys[pick % all_keys.size])
+    if user.printed() is not none { return }
+    walk = user.app.walk
+    expect user.schema.is_connected(walk)
+    if walk.last() is some(last) { expect user.app.current() == user.schema.target(last) }
+  }
+}
