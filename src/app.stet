@@ -17,6 +17,7 @@ pub type App {
   pub readonly marked: TableId? = none,
   // While this is set, it's shown in place of the tables.
   pub routes: RouteList? = none,
+  pub is_showing_warnings: Bool = false,
   // What to print. Setting it ends the program.
   pub readonly choice: Route? = none,
 }

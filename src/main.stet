@@ -10,8 +10,7 @@ import terminal
 import extra/term_ui as ui
 import ./app { App }
 import ./joins
-import ./load
-import ./schema { Schema }
+import ./load { Loaded }
 import ./view
 
 // Browses the tables that a SQL file defines, and prints the joins between two of them.
@@ -23,10 +22,10 @@ Options is cli.Cli { file as "FILE" }
 const time_to_stop = 5s
 
 // Takes over the terminal, runs the view until it ends, and then puts the terminal back.
-fn run_on_screen(schema: Schema, edit app: App) -> ui.Ending {
+fn run_on_screen(loaded: Loaded, edit app: App) -> ui.Ending {
   (ending, received) = terminal.full_screen(time_to_stop, screen => with ScreenIo = screen.io() {
     ui.run(edit app, (edit draft, edit provider) => with ui.View = edit provider {
-      view.show(schema, edit draft)
+      view.show(loaded.schema, loaded.warnings, edit draft)
     })
   })
 
@@ -49,7 +48,7 @@ fn main() -> u8 {
   }
 
   var app = App.new(schema)
-  ending = terminal.take_over_output(() => run_on_screen(schema, edit app)) catch e {
+  ending = terminal.take_over_output(() => run_on_screen(loaded, edit app)) catch e {
     return io.report(1, "schema-walker: can't use the terminal: {e}")
   }
 

@@ -3,16 +3,43 @@ import extra/term_ui as ui
 import extra/tui { Run }
 import ./app { App }
 import ./filter
-import ./labels { accent, muted }
+import ./labels { accent, caution, muted }
 import ./routes_view
 import ./schema { Schema, TableId }
 import ./table_view
+import ./tokens { Problem }
 
 // This runs again after every key, so the state changes only inside a handler.
-pub fn show(schema: Schema, edit app: App) {
+pub fn show(schema: Schema, warnings: [Problem], edit app: App) {
   if app.routes is none { browser(schema, edit app) } else { routes_view.show(schema, edit app) }
   if ui.is_pressed(:char('q'), help: "quit") or app.choice is not none { ui.quit() }
-  ui.key_help()
+  if not warnings.is_empty() { warnings_notice(warnings, edit app) }
+  ui.row(gap: 2, () => {
+    ui.key_help()
+    if not app.is_showing_warnings {
+      ui.label("tab next panel", style: muted, align: :right, width: :fill)
+    }
+  })
+}
+
+// This stays on every screen, since a key that was left out may be the route that the user wants.
+fn warnings_notice(warnings: [Problem], edit app: App) {
+  count = warnings.size.with_noun("definition", "definitions")
+  ui.label("! {count} couldn't be used, so routes may be missing.", style: caution)
+  if ui.is_pressed(:char('w'), help: "why") { app.is_showing_warnings = true }
+  if not app.is_showing_warnings { return }
+
+  ui.dialog("warnings", "Left out", width: :percent(90), height: :percent(70), () => {
+    ui.scroll_list("warnings", warnings.size, at => {
+      ui.text("Line {warnings[at].line}: {warnings[at].message}")
+    })
+
+    if ui.is_pressed(:escape, help: "close")
+        or ui.is_pressed(:char('w'))
+        or ui.is_pressed(:char('q')) {
+      app.is_showing_warnings = false
+    }
+  })
 }
 
 fn browser(schema: Schema, edit app: App) {

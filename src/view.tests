@@ -9,11 +9,11 @@ const down = "\x1b[B"
 const escape = "\x1b"
 const left = "\x1b[D"
 
-type Driver { schema: Schema, app: App, session: ui.Session }
+type Driver { schema: Schema, warnings: List<Problem>, app: App, session: ui.Session }
 
 fn Driver.new(sql: Str) -> Driver {
-  schema = load.from_sql(sql).schema
-  var user = Driver { app: App.new(schema), schema, session: ui.Session.new((80, 24)) }
+  load.Loaded { schema, warnings } = load.from_sql(sql)
+  var user = Driver { app: App.new(schema), schema, warnings, session: ui.Session.new((80, 24)) }
   _ = user.frame()
   user
 }
@@ -21,7 +21,9 @@ fn Driver.new(sql: Str) -> Driver {
 fn shop() -> Driver { Driver.new(shop_sql.utf8_lossy()) }
 
 fn Driver.frame(edit self) -> Frame {
-  @session.render((edit provider) => with ui.View = edit provider { show(@schema, edit @app) })
+  @session.render((edit provider) => with ui.View = edit provider {
+    show(@schema, @warnings, edit @app)
+  })
 }
 
 // Returns the screen after these keys, with each run of spaces as one.
@@ -227,4 +229,12 @@ test "whatever is pressed, the walk is unbroken and ends at the table that's sho
     expect user.schema.is_connected(walk)
     if walk.last() is some(last) { expect user.app.current() == user.schema.target(last) }
   }
+}
+
+test "a key that was left out is announced on every screen, and explained" {
+  var user = Driver.new("create table a (x);\ncreate table b (y references gone)")
+  expect user.press("").contains("1 definition couldn't be used")
+  expect user.press("m{down}m").contains("1 definition couldn't be used")
+  expect user.press("w").contains("Line 2: A foreign key of b is left out")
+  expect not user.press(escape).contains("Line 2") and user.app.routes is not none
 }
