@@ -1,6 +1,6 @@
 // Turns a route into SQL's join clauses.
 import ./routes { Route }
-import ./schema { ColumnId, Schema, Step, TableId }
+import ./schema { ColumnId, ForeignKey, Schema, Step, Table, TableId }
 
 pub const flag = "  -- can multiply rows"
 
@@ -9,7 +9,60 @@ data Comparison { joined: ColumnId, earlier: ColumnId }
 
 data Join { earlier: TableId, table: TableId, on: List<Comparison>, is_flagged: Bool }
 
+// The join is between the key's two tables, and compares the key's columns and no others.
+spec fn follows(join: Join, key: ForeignKey) -> Bool {
+  goes_up = join.earlier == key.child
+    and join.table == key.parent
+    and join.on == key.pairs.map(pair => Comparison { earlier: pair.child, joined: pair.parent })
+  goes_down = join.earlier == key.parent
+    and join.table == key.child
+    and join.on == key.pairs.map(pair => Comparison { earlier: pair.parent, joined: pair.child })
+  goes_up or goes_down
+}
+
+// The join fixes every column of one of the table's unique constraints.
+spec fn fixes_a_unique(join: Join, table: Table) -> Bool {
+  any unique in table.uniques {
+    every column in unique.columns {
+      any comparison in join.on { comparison.joined == column }
+    }
+  }
+}
+
+// In these two, a row is a list with a value for each column.
+spec fn is_match(join: Join, earlier_row: [Int], row: [Int]) -> Bool {
+  every comparison in join.on {
+    row.get(comparison.joined) == earlier_row.get(comparison.earlier)
+  }
+}
+
+spec fn can_hold_both(table: Table, first: [Int], second: [Int]) -> Bool {
+  every unique in table.uniques {
+    any column in unique.columns { first.get(column) != second.get(column) }
+  }
+}
+
+// Joins that fix a unique constraint are the only ones without a flag. With one of those, no row
+// can match two rows of the table that's joined.
+pub proof fn unflagged_never_multiplies(
+  join: Join,
+  table: Table,
+  row: [Int],
+  first: [Int],
+  second: [Int],
+) {
+  claim if fixes_a_unique(join, table)
+      and is_match(join, row, first)
+      and is_match(join, row, second) {
+    not can_hold_both(table, first, second)
+  }
+}
+
 fn join_for(schema: Schema, step: Step) -> Join {
+  claim follows(result, schema.keys[step.key])
+  claim result.earlier == schema.source(step) and result.table == schema.target(step)
+  claim result.is_flagged == not fixes_a_unique(result, schema.tables[result.table])
+
   joined = schema.target_columns(step)
   earlier = schema.source_columns(step)
   Join {
@@ -38,12 +91,19 @@ fn initials(table_name: Str) -> Text {
 // Returns an alias for each name. One or two letters and a number are never a reserved word, as
 // `or` is.
 fn aliases_for(table_names: [Text]) -> List<Text> {
+  claim result.size == table_names.size
+  claim every at in 0..result.size {
+    every other in 0..at { result[at] != result[other] }
+  }
+
   var aliases = List<Text>()
   for name in table_names { aliases.push(unused_alias(initials(name), aliases)) }
   aliases
 }
 
 fn unused_alias(letters: Str, taken: [Text]) -> Text {
+  claim not taken.has(result)
+
   var number = 1
   loop {
     alias = "{letters}{number}"
@@ -52,15 +112,35 @@ fn unused_alias(letters: Str, taken: [Text]) -> Text {
   }
 }
 
+// The first alias is for the table that the query starts from, and each of the others for a join.
+data Query { joins: List<Join>, aliases: List<Text> }
+
+fn query_for(schema: Schema, route: Route) -> Query {
+  require schema.is_connected(route)
+  claim result.joins.size == route.size and result.aliases.size == route.size + 1
+  claim every at, join in result.joins { follows(join, schema.keys[route[at].key]) }
+  claim every at in 1..route.size { result.joins[at].earlier == result.joins[at - 1].table }
+  claim every join in result.joins {
+    join.is_flagged == not fixes_a_unique(join, schema.tables[join.table])
+  }
+
+  claim every at, alias in result.aliases { not result.aliases[..at].has(alias) }
+
+  // The list of routes flags just those that have a flagged join.
+  claim if schema.any_can_multiply(route) returns is_flagged {
+    is_flagged == result.joins.any(join => join.is_flagged)
+  }
+
+  joins = route.map(step => join_for(schema, step))
+  tables = [joins[0].earlier] + joins.map(join => join.table)
+  Query { joins, aliases: aliases_for(tables.map(table => schema.tables[table].name)) }
+}
+
 // Returns the clauses with no line break at the end. The last line never has a comment, so the
 // query can go on from there.
 pub fn to_sql(schema: Schema, route: Route) -> Text {
-  require schema.is_connected(route)
-
-  joins = route.map(step => join_for(schema, step))
-  first = schema.tables[joins[0].earlier]
-  aliases = aliases_for([first.name] + joins.map(join => schema.tables[join.table].name))
-  var sql = "FROM {first.sql} {aliases[0]}"
+  Query { joins, aliases } = query_for(schema, route)
+  var sql = "FROM {schema.tables[joins[0].earlier].sql} {aliases[0]}"
   for at, join in joins {
     sql.add(join_clause(schema, join, aliases[at], aliases[at + 1]))
   }

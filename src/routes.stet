@@ -37,12 +37,31 @@ fn is_better(a: Prefix, b: Prefix) -> Bool {
   (a.best_total, a.choices[..]) < (b.best_total, b.choices[..])
 }
 
+// The steps go from one table to the other, without a gap.
+spec fn leads(schema: Schema, steps: [Step], from: TableId, to: TableId) -> Bool {
+  if steps.size == 0 { return from == to }
+  schema.source(steps[0]) == from
+    and schema.target(steps[steps.size - 1]) == to
+    and every at in 1..steps.size { schema.source(steps[at]) == schema.target(steps[at - 1]) }
+}
+
+spec fn end_of(schema: Schema, steps: [Step], start: TableId) -> TableId {
+  if steps.size == 0 { start } else { schema.target(steps[steps.size - 1]) }
+}
+
 // Returns the best `limit` routes, in order.
 pub fn shortest(schema: Schema, from: TableId, to: TableId, limit: Size) -> Found {
+  claim every route in result.routes { leads(schema, route, from, to) }
+
   edges = edges_by_table(schema)
   var routes = List<Route>(), open = Heap<Prefix>()
   open.push(Prefix {}, is_better)
   while open.pop(is_better) is some(prefix) {
+    invariant every route in routes { leads(schema, route, from, to) }
+    invariant every each in open.items() {
+      leads(schema, each.steps, from, end_of(schema, each.steps, from))
+    }
+
     end = if prefix.steps.last() is some(last) { schema.target(last) } else { from }
     if end == to and not prefix.steps.is_empty() {
       if routes.size == limit { return Found { routes, has_more: true } }
@@ -73,6 +92,10 @@ pub fn shortest(schema: Schema, from: TableId, to: TableId, limit: Size) -> Foun
 fn is_turning_back(taken: [Step], step: Step) -> Bool { taken.first()?.key == step.key }
 
 fn edges_by_table(schema: Schema) -> SideTable<TableId, List<Edge>> {
+  claim every table: TableId, _ in schema.tables {
+    every edge in result[table] { schema.source(edge.step) == table }
+  }
+
   var edges = SideTable<TableId, List<Edge>>.filled(schema.tables, [])
   for key: KeyId, _ in schema.keys {
     up = Step { key, direction: :to_parent }
