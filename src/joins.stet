@@ -96,12 +96,17 @@ fn aliases_for(table_names: [Text]) -> List<Text> {
     every other in 0..at { result[at] != result[other] }
   }
 
-  var aliases = List<Text>()
-  for name in table_names { aliases.push(unused_alias(initials(name), aliases)) }
-  aliases
+  var aliases = Set<Text>()
+  for at, name in table_names {
+    invariant aliases.size == at
+
+    aliases.add(unused_alias(initials(name), aliases))
+  }
+
+  aliases.into_list()
 }
 
-fn unused_alias(letters: Str, taken: [Text]) -> Text {
+fn unused_alias(letters: Str, taken: Set<Text>) -> Text {
   claim not taken.has(result)
 
   var number = 1

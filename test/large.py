@@ -1,0 +1,36 @@
+#!/usr/bin/env python3
+"""Runs a schema of the size that the spec names, one that's far larger, and two awkward shapes."""
+import random
+import sys
+import time
+
+sys.dont_write_bytecode = True
+from driver import printed
+
+
+def joins(label, parents, start, end):
+    """`parents` lists, for each table, those that it points to."""
+    with open("large.sql", "w") as file:
+        for table, targets in enumerate(parents):
+            columns = ", ".join(f"column_{at} varchar(20) not null" for at in range(20))
+            keys = "".join(f", k{at} int references t{target}" for at, target in enumerate(targets))
+            file.write(f"create table t{table} (id int primary key, {columns}{keys});\n")
+
+    began = time.monotonic()
+    home = "\x1b[H"
+    sql = printed("large.sql", f"/t{start}\rm/\x15t{end}\rm+{home}\r")
+    print(f"{label}: {time.monotonic() - began:.1f} s")
+    assert sql.startswith(f"FROM t{start} ") and sql.split("\nJOIN ")[-1].startswith(f"t{end} ")
+    return sql.count("\nJOIN ")
+
+
+def tenanted(count):
+    """Each table points to t0, and to three others, but never to t1 or the last."""
+    rng = random.Random(1)
+    return [[0] + rng.sample(range(2, count - 1), 3) for _ in range(count)]
+
+
+assert joins("300 tables", tenanted(300), 1, 299) == 2
+assert joins("10,000 tables", tenanted(10_000), 1, 9_999) == 2
+assert joins("the hub of 3,000 tables, to itself", tenanted(3_000), 0, 0) == 1
+assert joins("a chain of 2,000", [[]] + [[at] for at in range(1_999)], 0, 1_999) == 1_999
