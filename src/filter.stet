@@ -6,7 +6,12 @@ import ./schema { Schema, Table, TableId }
 type Reason = whole_name | part_of_name | column
 
 fn reason(table: Table, query: Str) -> Reason? {
-  if text_search.equals_no_case(table.name, query) { return :whole_name }
+  (whole, unqualified) = table.name.cut_last('.')
+  if text_search.equals_no_case(unqualified else whole, query)
+      or text_search.equals_no_case(table.name, query) {
+    return :whole_name
+  }
+
   if text_search.contains(table.name, query) { return :part_of_name }
   if matching_column(table, query) is none { none } else { :column }
 }

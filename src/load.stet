@@ -31,7 +31,12 @@ pub fn from_sql(text: Str) -> Loaded {
 
   // Keys come last, since one can point to a table that's defined after it.
   var schema = Schema { tables: [], keys: [] }
-  for draft in catalog.drafts { schema.tables.push(draft.to_table(edit warnings)) }
+  is_one_schema = catalog.drafts.all(draft => draft.name.is_beside(catalog.drafts[0].name))
+  for draft in catalog.drafts {
+    label = if is_one_schema { draft.name.name.text } else { draft.name.text() }
+    schema.tables.push(draft.to_table(label, edit warnings))
+  }
+
   schema.keys = catalog.foreign_keys(schema, edit warnings)
   Loaded { schema, warnings: warnings.sorted_by(warning => warning.line) }
 }
@@ -134,7 +139,7 @@ fn Draft.primary_key(self) -> List<Name> {
   }
 }
 
-fn Draft.to_table(self, edit warnings: List<Problem>) -> Table {
+fn Draft.to_table(self, label: Str, edit warnings: List<Problem>) -> Table {
   var columns = List<Column>(), taken = Set<Text>(), uniques = List<Unique>()
   for column in @members.columns {
     name = column.name
@@ -155,7 +160,7 @@ fn Draft.to_table(self, edit warnings: List<Problem>) -> Table {
     uniques.push_unique(Unique { columns: found, is_primary: unique.is_primary })
   }
 
-  Table { name: @name.text(), sql: @name.sql(), columns, uniques }
+  Table { name: label, sql: @name.sql(), columns, uniques }
 }
 
 fn Draft.find_columns(self, wanted: [Name]) -> List<ColumnId> {

@@ -177,7 +177,7 @@ test "ALTER TABLE adds columns, constraints and keys, even before the table is d
     alter table c add (d int, unique (d));
     alter table c add constraint u unique using index by_d;
     """
-  expect keys_of(sql) == ["public.c(a) public.p(x)", "public.c(b) public.p(x)"]
+  expect keys_of(sql) == ["c(a) p(x)", "c(b) p(x)"]
   table = from_sql(sql).schema.tables[1]
   expect table.columns.map(column => column.name) == ["a", "b", "d"]
   expect table.uniques == [Unique { columns: [2], is_primary: false }]
@@ -243,6 +243,38 @@ test "statements that define no table are passed over" {
   expect loaded.schema.tables.is_empty() and loaded.warnings.is_empty()
 }
 
+test "a PostgreSQL dump, whose only schema is printed but not shown" {
+  sql = `
+    \restrict abc123
+    SELECT pg_catalog.set_config('search_path', '', false);
+    CREATE FUNCTION public.reset() RETURNS void LANGUAGE plpgsql AS $$
+    BEGIN
+      ALTER TABLE public."User" DROP CONSTRAINT user_pkey;
+    END $$;
+    CREATE TABLE public."User" (
+        id bigint NOT NULL,
+        tags character varying(20)[] DEFAULT '{}'::character varying[],
+        "invitedBy" bigint,
+        CONSTRAINT positive CHECK ((id > 0))
+    );
+    ALTER TABLE public."User" OWNER TO shop;
+    COMMENT ON COLUMN public."User".id IS 'references C:\';
+    ALTER TABLE public."User" ALTER COLUMN id ADD GENERATED ALWAYS AS IDENTITY (
+        SEQUENCE NAME public.user_id_seq START WITH 1
+    );
+    ALTER TABLE ONLY public."User"
+        ADD CONSTRAINT user_pkey PRIMARY KEY (id);
+    ALTER TABLE ONLY public."User"
+        ADD CONSTRAINT invited FOREIGN KEY ("invitedBy") REFERENCES public."User"(id) DEFERRABLE;
+    `
+  table = from_sql(sql).schema.tables[0]
+  expect table.name == "User" and table.sql == `public."User"`
+  expect table.columns.map(column => column.declared_type)
+    == ["bigint", "character varying(20)[]", "bigint"]
+  expect table.uniques == [Unique { columns: [0], is_primary: true }]
+  expect keys_of(sql) == ["User(invitedBy) User(id)"] and warnings_of(sql) == []
+}
+
 test "a MySQL dump" {
   sql = """
     /*!40101 SET NAMES utf8mb4 */;
@@ -283,7 +315,7 @@ test "a SQL Server script" {
   table = from_sql(sql).schema.tables[0]
   expect table.sql == "[dbo].[Order Lines]"
     and table.uniques == [Unique { columns: [0], is_primary: true }]
-  expect keys_of(sql) == ["dbo.Order Lines(Next) dbo.Order Lines(Id)"] and warnings_of(sql) == []
+  expect keys_of(sql) == ["Order Lines(Next) Order Lines(Id)"] and warnings_of(sql) == []
 }
 
 const fragments = "create table t|create table t (a|alter table t|create unique index|drop index|"

@@ -41,6 +41,10 @@ pub fn TableName.text(self) -> Text { @parts().map(part => part.text).join(".") 
 
 pub fn TableName.sql(self) -> Text { @parts().map(part => part.sql).join(".") }
 
+pub fn TableName.is_beside(self, other: TableName) -> Bool {
+  @qualifiers.map(part => part.identity()) == other.qualifiers.map(part => part.identity())
+}
+
 const default_schemas: List<Str> = ["public", "dbo", "main"]
 
 // How well a reference fits a table's name, from best to worst.

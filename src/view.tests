@@ -93,6 +93,12 @@ test "a table's whole name comes first" {
   expect user.listed() == ["user", "a_user", "a"]
 }
 
+test "a whole name comes first without its schema too" {
+  var user = Driver.new("create table a.a_user (x); create table b.user (x)")
+  user.press("/user")
+  expect user.listed() == ["b.user", "a.a_user"]
+}
+
 test "a letter that's typed in the filter isn't a command" {
   var user = shop()
   user.press("/quantity\r")
