@@ -54,6 +54,11 @@ test "an index isn't a column, but a column may be named key" {
   expect columns_of("key {declared_type}") == ["key: {declared_type}"]
 }
 
+test "a partial index inside a table is neither a column nor a constraint" {
+  table = table_of("key text unique, b int, index by_b unique (b) where b > 0")
+  expect table.columns.size == 2 and table.uniques == [Unique { columns: [0], is_primary: false }]
+}
+
 test "unique constraints are read from columns and from the table" {
   expect uniques_of("a int primary key, b int unique check (a > b), c text default 'unique'")
     == ["a", "b"]

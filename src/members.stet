@@ -56,6 +56,8 @@ fn is_plain_index(take reader: Reader) -> Bool {
     _ = reader.name() catch _ { return false }
   }
 
+  // SQL Server's `INDEX by_name UNIQUE (name)` may be partial, so it isn't relied on.
+  reader.eat("unique")
   if reader.eat_any(["using", "clustered", "nonclustered"]) { return true }
   reader.eat("(")
     and reader.rest.first() is some(first)
