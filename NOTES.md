@@ -10,3 +10,25 @@
 3. A table that appears twice gets two distinct aliases.
 4. A listed route leads from the first marked table to the second, and no shorter route is left out.
 5. A key that can't be understood is never guessed at, and never dropped without telling me.
+
+## Other rules
+Routes:
+- They're listed by the number of joins, and then by how many of those can multiply rows.
+- A listed route visits no table twice, unless both marks are on one table, and uses no key twice. A walk may do both.
+- Whether a step multiplies is judged in the direction of travel, from the first marked table. A step to a parent is flagged too if the columns that the key points to aren't unique.
+- Leaving the routes clears both marks.
+- Every join is an inner join. Every table gets an alias, which is up to two initials and a number.
+
+The file:
+- A unique index doesn't count if it's partial, or if it names an expression, a collation or an operator class. The step is then flagged.
+- A constraint that's declared counts even if the database doesn't enforce it. A key that's declared twice counts once.
+- A key or a unique constraint is left out whole, with a warning, if its table or one of its columns is missing or ambiguous, or if its columns don't pair up. So is a key inside a DO block, a table with no list of columns, and the columns that come from LIKE or INHERITS. Temporary tables are passed over with no warning.
+- The file is refused, with the line, if a definition can't be parsed, if it defines a table or a column twice, or if it drops or renames any part of a table after defining it, as a history of migrations does. So is a file with no tables.
+- A name matches as in PostgreSQL if it can, and otherwise whatever its case. `users` finds `x.users` if there's only one. Of qualified names, only those in `public`, `dbo` or `main` find a table that's defined with no schema. USE and search_path are ignored.
+- The file is taken to be MySQL's, with backslash escapes in its strings, if a line begins with `/*!` or a table names its ENGINE.
+
+The screen and the output:
+- The filter matches any part of a name, whatever its case and accents. It lists a table with that whole name first, then other matching names, then tables with a matching column. Following a key to a table that it hides clears it.
+- If all the tables are in one schema, the screen leaves that schema's name out. Printed names are always qualified and quoted as their definitions are.
+- Control characters in a name are replaced when printing to a terminal, and kept otherwise.
+- The exit code is 0 after a choice or `q`, 1 if the file or the terminal can't be used, 2 for a wrong command line and 130 after Ctrl-C.
