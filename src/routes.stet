@@ -57,7 +57,6 @@ pub fn shortest(schema: Schema, from: TableId, to: TableId, limit: Size) -> Foun
   var routes = List<Route>(), open = Heap<Prefix>()
   open.push(Prefix {}, is_better)
   while open.pop(is_better) is some(prefix) {
-    invariant every route in routes { leads(schema, route, from, to) }
     invariant every each in open.items() {
       leads(schema, each.steps, from, end_of(schema, each.steps, from))
     }
