@@ -162,6 +162,86 @@ test "a key that can't be understood is left out whole, with a warning" {
   expect warnings_of(sql) == ["2: A foreign key of c is left out: {reason}."]
 }
 
+// Returns `c0, c1, c2` for the numbers 0, 1 and 2.
+fn numbered(letter: Str, numbers: [Int]) -> Text { numbers.map(at => "{letter}{at}").join(", ") }
+
+// PostgreSQL and SQL Server allow 32 columns in a key.
+test "a key keeps all of its columns, however many it has" {
+  width = each(1..=33)
+  rising = List.filled_by(width, at => Int(at))
+  sources = numbered("c", rising.reversed())
+  targets = numbered("p", rising)
+  columns = numbered("c", rising)
+  key = "foreign key ({sources}) references p" + each(" ({targets})", "")
+  child =
+    each("create table c ({columns}, {key})", "create table c ({columns}); alter table c add {key}")
+  parent = "create table p ({numbered("p", rising.reversed())}, primary key ({targets}))"
+  expect keys_of("{child}; {parent}") == ["c({sources}) p({targets})"]
+}
+
+// A constraint that lost a column would take the flag off a join that multiplies.
+test "a unique constraint keeps all of its columns, however many it has" {
+  width = each(1..=33)
+  rising = List.filled_by(width, at => Int(at))
+  columns = numbered("c", rising)
+  wanted = numbered("c", rising.reversed())
+  table = from_sql(
+    each(
+      "create table t ({columns}, primary key ({wanted}))",
+      "create table t ({columns}); alter table t add constraint k unique ({wanted})",
+      "create table t ({columns}); create unique index k on t ({wanted})",
+    )
+  ).schema.tables[0]
+  expect table.uniques.map(unique => table.column_names(unique.columns)) == [wanted]
+}
+
+// The file defines the tables t0 to t2, each with the columns c0 to c6. So t3 and c7 are missing.
+type TableNumber = Int where 0 <= it <= 3
+type ColumnNumber = Int where 0 <= it <= 7
+type Pairs = List<(ColumnNumber, ColumnNumber)> where 1 <= it.size <= 7
+type Spelling = bare | capitals | quoted | bracketed | backticked
+data Declared { child: TableNumber, parent: TableNumber, pairs: Pairs, spelling: Spelling }
+
+fn Spelling.of(self, name: Str) -> Text {
+  match self {
+    :bare => name
+    :capitals => name.upper_ascii()
+    :quoted => "\"{name}\""
+    :bracketed => "[{name}]"
+    :backticked => "`{name}`"
+  }
+}
+
+fn Declared.sql(self) -> Text {
+  sources = @pairs.map(pair => @spelling.of("c{pair.0}")).join(", ")
+  targets = @pairs.map(pair => @spelling.of("c{pair.1}")).join(", ")
+  "alter table {@spelling.of("t{@child}")} add foreign key ({sources}) "
+    + "references {@spelling.of("t{@parent}")} ({targets});\n"
+}
+
+test "each key is loaded just as it's declared, or else has a warning at its line" (
+  keys: List<Declared>,
+) {
+  var sql = "", expected = List<Text>(), warned_lines = List<Int>()
+  for at, key in keys {
+    sql.add(key.sql())
+    if key.child == 3 or key.parent == 3 or key.pairs.any(pair => pair.0 == 7 or pair.1 == 7) {
+      warned_lines.push(at + 1)
+    } else {
+      sources = numbered("c", key.pairs.map(pair => Int(pair.0)))
+      targets = numbered("c", key.pairs.map(pair => Int(pair.1)))
+      expected.push_unique("t{key.child}({sources}) t{key.parent}({targets})")
+    }
+  }
+
+  for table in 0..3 {
+    sql.add("create table t{table} (c0, c1, c2, c3, c4, c5, c6);")
+  }
+
+  expect keys_of(sql).sorted() == expected.sorted()
+  expect from_sql(sql).warnings.map(warning => warning.line) == warned_lines
+}
+
 test "a key that compares more than columns is refused" {
   expect table_of("a, b, foreign key (a, period b) references t (a, period b)") fails Problem {
     message: "expected only a column's name in a foreign key, but found b",

@@ -12,7 +12,7 @@ sys.dont_write_bytecode = True
 from driver import printed
 
 TABLES = ["order", "order lines", "offers", "on", 'o"r', "users"]
-COLUMNS = ["a", "group", "c d", "key"]
+COLUMNS = ["a", "group", "c d", "key", "e", "f"]
 DOWN = "\x1b[B"
 
 
@@ -29,15 +29,16 @@ def column_list(rng, count):
     return "(" + ", ".join(spelled(rng, name) for name in rng.sample(COLUMNS, count)) + ")"
 
 
-def random_database(rng):
+def random_database(rng, widest):
+    """`widest` is the most columns that a key or a unique constraint has."""
     db = sqlite3.connect(":memory:")
     for at, table in enumerate(TABLES):
         parts = [f"{spelled(rng, name)} int" for name in COLUMNS]
-        parts += [f"unique {column_list(rng, rng.randint(1, 3))}" for _ in range(rng.randint(0, 2))]
+        parts += [f"unique {column_list(rng, rng.randint(1, widest))}" for _ in range(rng.randint(0, 2))]
 
         # The first key puts every table on one ring, so there's always a route.
         for parent in [TABLES[at - 1]] + rng.sample(TABLES, rng.randint(0, 2)):
-            count = rng.randint(1, 3)
+            count = rng.randint(1, widest)
             parts.append(
                 f"foreign key {column_list(rng, count)} "
                 f"references {spelled(rng, parent)} {column_list(rng, count)}"
@@ -47,7 +48,8 @@ def random_database(rng):
         condition = rng.choice(["", "where a > 1"])
         db.execute(f"create unique index i{at} on {quoted(table)} {column_list(rng, 2)} {condition}")
         rows = [[rng.randrange(3) for _ in COLUMNS] for _ in range(30)]
-        db.executemany(f"insert or ignore into {quoted(table)} values (?, ?, ?, ?)", rows)
+        holes = ", ".join("?" for _ in COLUMNS)
+        db.executemany(f"insert or ignore into {quoted(table)} values ({holes})", rows)
 
     return db
 
@@ -108,9 +110,9 @@ def check(db, sql, start, end):
 
 
 flags = []
-for seed in range(60):
+for seed in range(90):
     rng = random.Random(seed)
-    db = random_database(rng)
+    db = random_database(rng, 3 if seed < 60 else len(COLUMNS))
     with open("dump.sql", "w") as file:
         file.write("\n".join(db.iterdump()))
 
