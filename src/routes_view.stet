@@ -42,6 +42,8 @@ fn routes_panel(schema: Schema, edit list: RouteList) {
 
 // The second line tells apart routes that pass through the same tables by different keys.
 fn route_row(schema: Schema, route: Route) {
+  claim if schema.any_can_multiply(route) returns is_flagged { (draw_flag called) == is_flagged }
+
   keys = route.map(step => {
     "{schema.tables[schema.keys[step.key].child].name}({labels.key_columns(schema, step).0})"
   })
@@ -49,7 +51,7 @@ fn route_row(schema: Schema, route: Route) {
   ui.row(gap: 2, () => {
     ui.column(width: :fixed(12), () => {
       ui.label(route.size.with_noun("join", "joins"))
-      if schema.any_can_multiply(route) { ui.label("! multiplies", style: caution) }
+      if schema.any_can_multiply(route) { draw_flag() }
     })
 
     ui.column(width: :fill, () => {
@@ -58,6 +60,8 @@ fn route_row(schema: Schema, route: Route) {
     })
   })
 }
+
+fn draw_flag() { ui.label("! multiplies", style: caution) }
 
 fn preview_panel(schema: Schema, route: Route, row: Size) {
   sql = joins.to_sql(schema, route)

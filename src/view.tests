@@ -158,6 +158,59 @@ test "two keys between the same tables are two routes, which multiply in only on
   expect reversed.contains("2 routes from orders to addresses") and not reversed.contains("multipl")
 }
 
+// Returns a chain of tables from t0, in which each step can multiply rows or not, as `steps` says.
+fn chain(steps: [Bool]) -> Text {
+  var sql = "create table t0 (id primary key);"
+  for at, multiplies in steps {
+    unique = if multiplies { "" } else { "unique" }
+    sql.add("create table t{at + 1} (id primary key, up {unique} references t{at});")
+  }
+
+  sql
+}
+
+// Returns the text that's drawn in the color of a caution.
+fn Driver.cautions(edit self) -> List<Text> {
+  runs = @frame().runs().flat_map(row => row.filter(run => run.style.color == caution.color))
+  runs.map(run => "{run.text.trim()}")
+}
+
+test "a route is flagged in the list whichever of its steps multiplies, and only then" {
+  count = each(1..=5)
+  pattern = each(0..(1 << count))
+  steps = List.filled_by(count, at => ((pattern >> at) & 1) == 1)
+  var user = Driver.new(chain(steps))
+  user.session.resize((80, 40))
+  screen = user.press("m{down.repeat(count)}m")
+  expect screen.contains("! multiplies") == steps.has(true)
+
+  // The path and the joins point out the steps that do it.
+  cautions = user.cautions().join("\n")
+  for at, multiplies in steps {
+    expect cautions.contains("← t{at + 1}") == multiplies
+    expect cautions.contains("-- can multiply rows: many t{at + 2} per t{at + 1}") == multiplies
+  }
+
+  expect not user.press("r").contains("multipl")
+}
+
+test "each route in the list has its own flag, and the selected one is printed" {
+  var user = Driver.new(`
+    create table a (id primary key, direct references z, near references near);
+    create table link (a references a, z references z);
+    create table near (id primary key, far references far);
+    create table far (id primary key, z references z);
+    create table z (id primary key);
+    `)
+  screen = user.press("m/z\rm")
+  expect screen.count("! multiplies") == 1 and screen.contains("! multiplies link(a), link(z)")
+
+  moves = each(0..3)
+  user.press(down.repeat(moves) + "\r")
+  printed = user.printed() else panic("nothing was chosen")
+  expect printed.count("JOIN") == moves + 1 and printed.contains(joins.flag) == (moves == 1)
+}
+
 test "a table can be marked twice" {
   var user = shop()
   expect user.press("/employees\rmm").contains("JOIN employees e2")
