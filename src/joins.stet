@@ -1,4 +1,5 @@
 // Turns a route into SQL's join clauses.
+import ./join_text
 import ./routes { Route }
 import ./schema { ColumnId, ForeignKey, Schema, Step, Table, TableId }
 
@@ -18,6 +19,22 @@ spec fn follows(join: Join, key: ForeignKey) -> Bool {
     and join.table == key.child
     and join.on == key.pairs.map(pair => Comparison { earlier: pair.parent, joined: pair.child })
   goes_up or goes_down
+}
+
+// The join follows the step's key in the step's direction, and has its flag.
+spec fn takes(schema: Schema, join: Join, step: Step) -> Bool {
+  if not schema.has_key_for(step) { return false }
+  pairs = schema.keys[step.key].pairs
+  on = if step.direction == :to_parent {
+    pairs.map(pair => Comparison { earlier: pair.child, joined: pair.parent })
+  } else {
+    pairs.map(pair => Comparison { earlier: pair.parent, joined: pair.child })
+  }
+
+  join.earlier == schema.start_of(step)
+    and join.table == schema.end_of(step)
+    and join.on == on
+    and join.is_flagged == schema.multiplies(step)
 }
 
 // The join fixes every column of one of the table's unique constraints.
@@ -59,7 +76,7 @@ pub proof fn unflagged_never_multiplies(
 }
 
 fn join_for(schema: Schema, step: Step) -> Join {
-  claim follows(result, schema.keys[step.key])
+  claim follows(result, schema.keys[step.key]) and takes(schema, result, step)
   claim result.earlier == schema.source(step) and result.table == schema.target(step)
   claim result.is_flagged == not fixes_a_unique(result, schema.tables[result.table])
 
@@ -124,6 +141,7 @@ fn query_for(schema: Schema, route: Route) -> Query {
   require schema.is_connected(route)
   claim result.joins.size == route.size and result.aliases.size == route.size + 1
   claim every at, join in result.joins { follows(join, schema.keys[route[at].key]) }
+  claim every at, join in result.joins { takes(schema, join, route[at]) }
   claim every at in 1..route.size { result.joins[at].earlier == result.joins[at - 1].table }
   claim every join in result.joins {
     join.is_flagged == not fixes_a_unique(join, schema.tables[join.table])
@@ -144,9 +162,14 @@ fn query_for(schema: Schema, route: Route) -> Query {
 // Returns the clauses with no line break at the end. The last line never has a comment, so the
 // query can go on from there.
 pub fn to_sql(schema: Schema, route: Route) -> Text {
+  claim join_text.spells(result, schema, route)
+  claim schema.has_no_gap(route)
+
   Query { joins, aliases } = query_for(schema, route)
   var sql = "FROM {schema.tables[joins[0].earlier].sql} {aliases[0]}"
   for at, join in joins {
+    invariant sql.bytes == join_text.query(schema, route, aliases, at)
+
     sql.add(join_clause(schema, join, aliases[at], aliases[at + 1]))
   }
 
@@ -155,6 +178,12 @@ pub fn to_sql(schema: Schema, route: Route) -> Text {
 
 // The comment has only aliases, since a line break in a quoted name would end it.
 fn join_clause(schema: Schema, join: Join, earlier_alias: Str, alias: Str) -> Text {
+  claim every step: Step {
+    if takes(schema, join, step) {
+      result.bytes == join_text.clause(schema, step, earlier_alias, alias)
+    }
+  }
+
   table = schema.tables[join.table]
   earlier = schema.tables[join.earlier]
   comment = if join.is_flagged { "{flag}: many {alias} per {earlier_alias}" } else { "" }

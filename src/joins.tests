@@ -48,6 +48,28 @@ test "names are quoted as the file quotes them, and only the step that multiplie
       `
 }
 
+test "a wide key has all of its comparisons" {
+  width = each(1..=33)
+  sources = List.filled_by(width, at => "c{at}").join(", ")
+  targets = List.filled_by(width, at => "p{at}").join(", ")
+  sql = best_sql("""
+    create table c ({sources}, foreign key ({sources}) references p);
+    create table p ({targets}, primary key ({targets}))
+    """)
+  comparisons = List.filled_by(width, at => "p1.p{at} = c1.c{at}")
+  expect sql == "FROM c c1\nJOIN p p1\n  ON " + comparisons.join("\n  AND ")
+}
+
+test "each step of a long route is joined to the one before it" {
+  var sql = "create table t0 (id primary key);", expected = "FROM t0 t1"
+  for at in 1..=12 {
+    sql.add("create table t{at} (id primary key, k{at} unique references t{at - 1});")
+    expected.add("\nJOIN t{at} t{at + 1}\n  ON t{at + 1}.k{at} = t{at}.id")
+  }
+
+  expect best_sql(sql) == expected
+}
+
 test "tables with the same initials are numbered" {
   expect aliases_for(["orders", "Offers", "order_refunds", "a.orders", "i_n_t", "_1"])
     == ["o1", "o2", "or1", "o3", "in1", "t1"]

@@ -42,7 +42,7 @@ fn routes_panel(schema: Schema, edit list: RouteList) {
 
 // The second line tells apart routes that pass through the same tables by different keys.
 fn route_row(schema: Schema, route: Route) {
-  claim if schema.any_can_multiply(route) returns is_flagged { (draw_flag called) == is_flagged }
+  claim (draw_flag called) == any step in route { schema.multiplies(step) }
 
   keys = route.map(step => {
     "{schema.tables[schema.keys[step.key].child].name}({labels.key_columns(schema, step).0})"

@@ -36,9 +36,44 @@ pub fn Step.reversed(self) -> Step {
   Step { key: @key, direction: if @direction == :to_parent { :to_child } else { :to_parent } }
 }
 
-pub fn Schema.source(self, step: Step) -> TableId { @target(step.reversed()) }
+// Claims describe a step with these five, so that they don't depend on the code that they check.
+pub spec fn Schema.has_key_for(self, step: Step) -> Bool { Int(step.key) < @keys.size }
+
+pub spec fn Schema.start_of(self, step: Step) -> TableId {
+  if not @has_key_for(step) { return TableId(0) }
+  if step.direction == :to_parent { @keys[step.key].child } else { @keys[step.key].parent }
+}
+
+pub spec fn Schema.end_of(self, step: Step) -> TableId {
+  if not @has_key_for(step) { return TableId(0) }
+  if step.direction == :to_parent { @keys[step.key].parent } else { @keys[step.key].child }
+}
+
+// Each unique constraint of the table that the step leads to has a column that the key leaves free.
+pub spec fn Schema.multiplies(self, step: Step) -> Bool {
+  if not @has_key_for(step) or Int(@end_of(step)) >= @tables.size { return true }
+  every unique in @tables[@end_of(step)].uniques {
+    any column in unique.columns {
+      every pair in @keys[step.key].pairs {
+        column != if step.direction == :to_parent { pair.parent } else { pair.child }
+      }
+    }
+  }
+}
+
+pub spec fn Schema.has_no_gap(self, steps: [Step]) -> Bool {
+  every at in 1..steps.size { @start_of(steps[at]) == @end_of(steps[at - 1]) }
+}
+
+pub fn Schema.source(self, step: Step) -> TableId {
+  claim @has_key_for(step) and result == @start_of(step)
+
+  @target(step.reversed())
+}
 
 pub fn Schema.target(self, step: Step) -> TableId {
+  claim @has_key_for(step) and result == @end_of(step)
+
   key = @keys[step.key]
   if step.direction == :to_parent { key.parent } else { key.child }
 }
@@ -58,11 +93,15 @@ pub fn Schema.target_columns(self, step: Step) -> List<ColumnId> {
 // Returns whether one row of the source can match several of the target. That's possible in either
 // direction, since MySQL lets a key point to columns that aren't unique.
 pub fn Schema.can_multiply(self, step: Step) -> Bool {
+  claim result == @multiplies(step)
+
   joined = @target_columns(step)
   not @tables[@target(step)].uniques.any(unique => unique.columns.all(column => joined.has(column)))
 }
 
 pub fn Schema.any_can_multiply(self, steps: [Step]) -> Bool {
+  claim result == any step in steps { @multiplies(step) }
+
   steps.any(step => @can_multiply(step))
 }
 
