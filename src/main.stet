@@ -9,9 +9,19 @@ import system
 import terminal
 import extra/term_ui as ui
 import ./app { App }
+import ./join_text
 import ./joins
 import ./load { Loaded }
+import ./routes { Route }
+import ./schema { Schema }
 import ./view
+
+// Apart from the help and the screen, all that's printed is joins, of the schema that was loaded.
+claim never uses Console except [print_joins, cli.read, cli.report, run_on_screen]
+
+claim before print_joins(schema, _) {
+  any load.from_sql(_) returned loaded { schema == loaded.schema }
+}
 
 // Browses the tables that a SQL file defines, and prints the joins between two of them.
 data Options { file: cli.File }
@@ -53,12 +63,19 @@ fn main() -> u8 {
   }
 
   if ending is :interrupted { return 130 }  // as a shell reports Ctrl-C
-  if app.choice is some(route) { print_sql(joins.to_sql(schema, route)) }
+  if app.choice is some(route) { print_joins(schema, route) }
   0
 }
 
 // A quoted name can hold any character. A query needs it exactly, but a terminal would obey it.
-fn print_sql(sql: Str) {
+fn print_joins(schema: Schema, route: Route) {
+  claim if Terminal.is_terminal(:output) returned false {
+    any sql: Text {
+      join_text.spells(sql, schema, route) and io.printed() == sql.bytes + "\n".bytes
+    }
+  }
+
+  sql = joins.to_sql(schema, route)
   if not Terminal.is_terminal(:output) { return Console.print(sql) }
   for line in sql.split('\n') { Console.print(printf.replace_control_chars(line)) }
 }
