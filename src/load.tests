@@ -320,6 +320,40 @@ test "whatever else is left out has a warning" {
   expect warnings_of("create table t (a primary key);\n{sql}") == ["2: {warning}"]
 }
 
+test "a key that isn't understood has a warning, whatever else its statement says" {
+  sql = each(
+    "if 1 = 1 alter table t add foreign key (a) references t\ngrant select on t to ann",
+    "alter table t modify revoke int references t",
+    "exec('alter table t add foreign key (a) references t')",
+    "if 1 = 1 execute sp_executesql N'ALTER TABLE t ADD b int REFERENCES t'",
+    "create temporary table u (b references t)",
+    "set @sql = 'alter table t add foreign key (a) references t (a)'",
+  )
+  expect warnings_of("create table t (a primary key);\n{sql}")
+    == ["2: A foreign key is left out: this way of declaring it isn't understood."]
+}
+
+test "a privilege or a remark isn't taken for a key" {
+  sql = each(
+    "grant select, references, insert on t to ann",
+    "revoke references (a) on t from ann",
+    "deny references to ann",
+    "alter default privileges revoke references on tables from ann",
+    "exec sp_addextendedproperty N'MS_Description', N'This table references t'",
+    "insert into log values ('alter table t add b int references t')",
+    "create function f() returns void as $$ alter table t add b int references t $$",
+  )
+  expect warnings_of("create table t (a primary key);\n{sql}") == []
+}
+
+test "IF NOT EXISTS skips a column that's there, but not the others that are added with it" {
+  expect keys_of(`
+    create table t (a primary key, b);
+    alter table t add if not exists (b int references t, c int references t)
+    `)
+    == ["t(c) t(a)"]
+}
+
 test "statements that define no table are passed over" {
   loaded = from_sql(`
     create temporary table a (x); create table #b (x); create view v as select 1;

@@ -59,11 +59,29 @@ fn Script.read(edit self, words: [Token]) {
 
 // Counts a statement's foreign keys without parsing it, so that none is passed over in silence.
 fn declared_key_count(words: [Token]) -> Int {
-  if words.any(word => word.matches_any(["grant", "revoke"])) { return 0 }
-  is_code = words[0].matches("do")
-  words.count(word => {
-    word.matches("references") or (is_code and word.text.lower_ascii().contains("references"))
-  })
+  is_block = words[0].matches("do")
+  may_run_strings = words[0].matches_any(["set", "declare", "prepare"])
+    or (not words[0].matches("create") and words.any(word => word.matches_any(["exec", "execute"])))
+  var count = 0
+  for at, word in words {
+    if word.matches("references") {
+      // A table's name follows a key's REFERENCES, and one of these follows the privilege.
+      next = words.get(at + 1)
+      if not (next is some(token) and token.matches_any([",", "(", "on", "to", "from"])) {
+        count += 1
+      }
+    } else if is_block or may_run_strings {
+      code = word.text.lower_ascii()
+      if code.contains("references") and (is_block or defines_a_table(code)) { count += 1 }
+    }
+  }
+
+  count
+}
+
+fn defines_a_table(code: Str) -> Bool {
+  spaced = code.words().list().join(" ")
+  spaced.contains("create table") or spaced.contains("alter table")
 }
 
 fn Script.warn(edit self, line: Int, message: Str) { @warnings.push(Problem { line, message }) }
@@ -104,10 +122,12 @@ fn Script.alter_table(edit self, edit reader: Reader) {
     } else if part.eat("add") or part.sees("constraint") {
       part.eat("column")
       only_if_new = part.eat("if not exists")
-      var members = Members {}
       var added: List<Reader> = if part.sees("(") { part.list() } else { [part] }
-      for edit each in added { members.parse(edit each) }
-      @statements.push(Statement { line, action: :add, table, members, only_if_new })
+      for edit each in added {
+        var members = Members {}
+        members.parse(edit each)
+        @statements.push(Statement { line, action: :add, table, members, only_if_new })
+      }
     }
   }
 }
