@@ -68,6 +68,15 @@ test "unique constraints are read from columns and from the table" {
     == [false, true]
 }
 
+test "a partial constraint makes no column unique" {
+  expect uniques_of("a, b, unique index live (a asc) storing (b) where b is null") == []
+}
+
+test "a constraint that follows a column with no comma has the columns that it lists" {
+  kind = each("", "clustered", "nonclustered hash")
+  expect uniques_of("a int, b int primary key {kind} (a, b)") == ["a, b"]
+}
+
 test "a constraint on an expression makes no column unique" {
   part = each("(lower(b))", "lower(b)", "b collate nocase", "b + 1")
   expect uniques_of("a, b, unique (a, {part})") == []

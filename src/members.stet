@@ -127,10 +127,18 @@ fn column_list(edit reader: Reader) -> List<Reader> {
 
 fn unique_columns(edit reader: Reader, column: Name?) -> List<Name>? {
   reader.eat_any(["clustered", "nonclustered"])
+  reader.eat("hash")
   if column is some(name) and not reader.sees("(") { return [name] }
   if reader.sees("using index") { return none }  // The index is counted where it's created.
   _ = reader.until(["("])
-  indexed_columns(edit reader)
+  columns = indexed_columns(edit reader)
+  if is_partial(reader) { none } else { columns }
+}
+
+// In CockroachDB, a unique constraint can end with a WHERE, as an index can.
+fn is_partial(take reader: Reader) -> Bool {
+  _ = reader.until(constraint_starts + ["where"])
+  reader.sees("where")
 }
 
 // Parses an index's list of columns. Returns none if it has an expression or a collation, since
