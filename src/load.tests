@@ -299,10 +299,18 @@ test "a drop or a rename is refused after its table is defined, and harmless bef
     "alter table t change a b int",
     "drop index if exists public.by_a",
     "drop index k on t",
+    "alter index by_a rename to by_b",
+    "exec sp_rename 't.a', 'b', 'COLUMN'",
+    "execute sys.sp_rename @objname = N'[dbo].[t]', @newname = N'u'",
   )
   definition = "create table t (a); create unique index by_a on t (a)"
   expect from_sql("{definition};\n{change}") fails Problem { line: 2, .. }
   expect from_sql("{change};\n{definition}; drop index plain").schema.tables.size == 1
+}
+
+test "a DROP INDEX that begins a line is noticed with no semicolon before it" {
+  change = each("select 1\ndrop index k on t", "alter table t\ndrop index k")
+  expect from_sql("create table t (a);\n{change}") fails Problem { line: 3, .. }
 }
 
 test "whatever else is left out has a warning" {
@@ -444,6 +452,23 @@ test "a SQL Server script" {
   expect table.sql == "[dbo].[Order Lines]"
     and table.uniques == [Unique { columns: [0], is_primary: true }]
   expect keys_of(sql) == ["Order Lines(Next) Order Lines(Id)"] and warnings_of(sql) == []
+}
+
+test "the body of a SQL Server procedure neither defines nor drops anything" {
+  sql = """
+    create table t (a primary key)
+    GO
+    {each("create procedure", "CREATE OR ALTER PROC", "alter trigger")} refresh as begin
+      create table copied (a unique);
+      drop index k on t
+      exec sp_rename 't', 'u';
+      drop table t;
+    end
+    GO
+    create table c (b references t);
+    """
+  expect from_sql(sql).schema.tables.map(table => table.name) == ["t", "c"]
+  expect keys_of(sql) == ["c(b) t(a)"] and warnings_of(sql) == []
 }
 
 const fragments = "create table t|create table t (a|alter table t|create unique index|drop index|"

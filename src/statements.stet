@@ -1,6 +1,6 @@
 // Parses the statements that define tables, and passes over all others.
 import ./members { Members, UniqueDef }
-import ./names { TableName }
+import ./names { Name, TableName }
 import ./reader { Reader }
 import ./tokens { Problem, Token }
 
@@ -50,6 +50,13 @@ fn Script.read(edit self, words: [Token]) {
     for edit part in parts { @change(words[0].line, part.table_name()) }
   } else if reader.eat("drop index") {
     @drop_index(edit reader)
+  } else if reader.eat("alter index") and words.any(word => word.matches("rename")) {
+    @drop_index(edit reader)  // Under its new name, it could be dropped unnoticed.
+  }
+
+  if words.find_where(word => word.matches("sp_rename")) is some(at)
+      and not tokens.defines_a_routine(words) {
+    @rename_by_procedure(words[at..])
   }
 
   if declared_key_count(words) > @statements[first_new..].sum(each => each.members.keys.size) {
@@ -168,5 +175,14 @@ fn Script.drop_index(edit self, edit reader: Reader) {
     } else if @indexed_tables.get(index.name.text.lower_ascii()) is some(table) {
       @change(line, table)
     }
+  }
+}
+
+// SQL Server renames by `sp_rename 'dbo.orders.id', …`, where any of the parts may be the table.
+fn Script.rename_by_procedure(edit self, words: [Token]) {
+  path = words.first_where(word => word.kind == :string) else return
+  for part in path.text.split('.') {
+    text = part.trim_chars(ascii_set("'\"[]"))
+    @change(path.line, TableName { qualifiers: [], name: Name { text, sql: text } })
   }
 }

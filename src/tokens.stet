@@ -31,6 +31,8 @@ type Lexer {
   comments_nest: Bool,
   // MySQL's DELIMITER command changes this.
   terminator: Text = ";",
+  // A GO has been seen, so the file is in SQL Server's batches.
+  has_batches: Bool = false,
   // How many of an array's brackets are open.
   array_depth: Int = 0,
 }
@@ -63,9 +65,12 @@ fn Lexer.statement(edit self) -> List<Token> {
     gap_start = @scanner.offset()
     line_before = @line
     @skip_gap()
-    if @scanner.is_at_end() or @scanner.eat(@terminator) { return tokens }
+    is_in_routine = @has_batches and defines_a_routine(tokens)
+    if @scanner.is_at_end() or (not is_in_routine and @scanner.eat(@terminator)) { return tokens }
     if tokens.is_empty() and @eat_client_command() { return tokens }
-    if @line > line_before and not tokens.is_empty() and @sees_boundary() { return tokens }
+    if @line > line_before and not tokens.is_empty() {
+      if @sees_go() or (not is_in_routine and @sees_definition()) { return tokens }
+    }
 
     start = @scanner.offset()
     follows_space = start > gap_start
@@ -82,6 +87,7 @@ fn Lexer.eat_client_command(edit self) -> Bool {
   is_delimiter = word.equals_no_case_ascii("delimiter")
   if not (is_delimiter or @sees_go() or @scanner.peek() is some('\\' | '#')) { return false }
 
+  if @sees_go() { @has_batches = true }
   command = @scanner.eat_until('\n')
   if is_delimiter and command.words().get(1) is some(terminator) { @terminator = terminator }
   true
@@ -95,16 +101,29 @@ fn Lexer.sees_go(self) -> Bool {
 
 // SQL Server needs no semicolons, so a line that begins a definition ends the statement before it.
 // Under another delimiter, such a line may be in the body of a procedure.
-fn Lexer.sees_boundary(self) -> Bool {
+fn Lexer.sees_definition(self) -> Bool {
   word = first_word(@scanner.rest)
   next_word = first_word(@scanner.rest[word.size..].trim_start())
   is_definition = match word.lower_ascii() {
     "create" => true
-    "alter" | "drop" => next_word.equals_no_case_ascii("table")
+    "alter" => next_word.equals_no_case_ascii("table")
+    "drop" if next_word.equals_no_case_ascii("index") => {
+      // With no ON, it may be a clause of MySQL's ALTER TABLE.
+      @scanner.rest.cut('\n').0.words().any(each => each.equals_no_case_ascii("on"))
+    }
+    "drop" => next_word.equals_no_case_ascii("table")
     else => false
   }
 
-  @sees_go() or (is_definition and @terminator == ";")
+  is_definition and @terminator == ";"
+}
+
+// In SQL Server, the body of one of these is the rest of its batch, and doesn't run with the file.
+pub fn defines_a_routine(tokens: [Token]) -> Bool {
+  if not (tokens.first() is some(first) and first.matches_any(["create", "alter"])) { return false }
+  kind =
+    tokens.get(if tokens.size > 1 and tokens[1].matches("or") { 3 } else { 1 }) else return false
+  kind.matches_any(["proc", "procedure", "function", "trigger"])
 }
 
 // The rows after PostgreSQL's COPY aren't SQL, and end at a line of their own.
