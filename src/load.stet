@@ -99,8 +99,9 @@ fn Catalog.find(self, reference: TableName) -> Size {
 }
 
 fn Catalog.foreign_keys(self, schema: Schema, edit warnings: List<Problem>) -> List<ForeignKey> {
-  var keys = Set<ForeignKey>()  // A key that's declared twice is still one way to join.
+  var keys = List<ForeignKey>()
   for child, draft in @drafts {
+    first = keys.size
     for declared in draft.members.keys {
       key = @foreign_key(schema, child, declared) catch e {
         message = "A foreign key of {draft.name.text()} is left out: {e.reason}."
@@ -108,11 +109,19 @@ fn Catalog.foreign_keys(self, schema: Schema, edit warnings: List<Problem>) -> L
         continue
       }
 
-      keys.add(key)
+      // A key that's declared twice is still one way to join.
+      if not keys[first..].any(known => is_same_key(known, key)) { keys.push(key) }
     }
   }
 
-  keys.into_list()
+  keys
+}
+
+fn is_same_key(a: ForeignKey, b: ForeignKey) -> Bool {
+  a.child == b.child
+    and a.parent == b.parent
+    and a.pairs.all(pair => b.pairs.has(pair))
+    and b.pairs.all(pair => a.pairs.has(pair))
 }
 
 fn Catalog.foreign_key(self, schema: Schema, child: Size, key: KeyDef) -> ForeignKey {

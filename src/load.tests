@@ -137,6 +137,16 @@ test "a key that's declared twice counts once" {
     == ["t(b) t(a)"]
 }
 
+test "a key is the same whatever the order of its pairs, but not if they're paired another way" {
+  expect keys_of(`
+    create table t (a, b, x, y, foreign key (a, b) references t (x, y));
+    alter table t add foreign key (b, a) references t (y, x);
+    alter table t add foreign key (b, a) references t (x, y);
+    alter table t add foreign key (a) references t (x);
+    `)
+    == ["t(a, b) t(x, y)", "t(b, a) t(x, y)", "t(a) t(x)"]
+}
+
 test "a key finds its table whatever the case, and with or without a schema" {
   (defined, reference, found) = each(
     ("public.p", "p", "public.p"),
@@ -232,14 +242,15 @@ test "each key is loaded just as it's declared, or else has a warning at its lin
   keys: List<Declared>,
 ) {
   var sql = "", expected = List<Text>(), warned_lines = List<Int>()
+  var seen = Set<(Int, Int, List<(ColumnNumber, ColumnNumber)>)>()
   for at, key in keys {
     sql.add(key.sql())
     if key.child == 3 or key.parent == 3 or key.pairs.any(pair => pair.0 == 7 or pair.1 == 7) {
       warned_lines.push(at + 1)
-    } else {
+    } else if seen.add((key.child, key.parent, Set.of(key.pairs).keys().sorted())) {
       sources = numbered("c", key.pairs.map(pair => Int(pair.0)))
       targets = numbered("c", key.pairs.map(pair => Int(pair.1)))
-      expected.push_unique("t{key.child}({sources}) t{key.parent}({targets})")
+      expected.push("t{key.child}({sources}) t{key.parent}({targets})")
     }
   }
 
