@@ -1,4 +1,6 @@
 // Builds a Schema from the statements of a SQL file.
+part load_rules
+
 import ./members { KeyDef, Members }
 import ./names { Fit, Name, TableName }
 import ./schema { Column, ColumnId, ColumnPair, ForeignKey, Schema, Table, TableId, Unique }
@@ -18,30 +20,84 @@ type Unusable { reason: Text }
 type Catalog { drafts: List<Draft> = [], by_name: Map<Text, List<Size>> = Map() }
 
 pub fn from_sql(text: Str) -> Loaded {
+  claim if succeeds and statements.parse(text) returns script {
+    is_faithful(result, script.statements)
+      and every warning in script.warnings { result.warnings.has(warning) }
+  }
+
   script = statements.parse(text)
-  var catalog = Catalog {}, warnings = copy script.warnings
-  for statement in script.statements {
+  var warnings = copy script.warnings
+  catalog = Catalog.gather(script.statements, edit warnings)
+  spec gathered = warnings
+  schema = catalog.to_schema(edit warnings)
+  spec unsorted = warnings
+  sorted = warnings.sorted_by(warning => warning.line)
+  prove every line: Int {
+    if warns(unsorted, line) { warns(sorted, line) }
+  }
+
+  prove every line: Int {
+    if warns(gathered, line) { warns(sorted, line) }
+  }
+
+  prove gathers(catalog.drafts, script.statements, sorted)
+  prove builds(schema, catalog.drafts, sorted)
+  Loaded { schema, warnings: sorted }
+}
+
+fn Catalog.gather(script: [Statement], edit warnings: List<Problem>) -> Catalog {
+  claim if succeeds { gathers(result.drafts, script, warnings) }
+  claim (old warnings).is_prefix_of(warnings)
+
+  var catalog = Catalog {}
+  for at, statement in script {
+    invariant adds_nothing(catalog.drafts, script)
+    invariant every done in script[..at] {
+      done.action == :add or is_gathered(done, catalog.drafts, warnings)
+    }
+
     if statement.action == :create { catalog.define(statement) }
     if statement.action == :change { catalog.refuse_change(statement) }
   }
 
-  for statement in script.statements {
+  for at, statement in script {
+    invariant adds_nothing(catalog.drafts, script)
+    invariant (old warnings).is_prefix_of(warnings)
+    invariant every index, done in script {
+      (done.action == :add and index >= at) or is_gathered(done, catalog.drafts, warnings)
+    }
+
     if statement.action == :add { catalog.extend(statement, edit warnings) }
   }
 
+  catalog
+}
+
+fn Catalog.to_schema(self, edit warnings: List<Problem>) -> Schema {
+  claim if succeeds { builds(result, @drafts, warnings) }
+  claim (old warnings).is_prefix_of(warnings)
+
   // Keys come last, since one can point to a table that's defined after it.
   var schema = Schema { tables: [], keys: [] }
-  is_one_schema = catalog.drafts.all(draft => draft.name.is_beside(catalog.drafts[0].name))
-  for draft in catalog.drafts {
+  is_one_schema = @drafts.all(draft => draft.name.is_beside(@drafts[0].name))
+  for at, draft in @drafts {
+    invariant schema.tables.size == at and (old warnings).is_prefix_of(warnings)
+    invariant every done in 0..at { describes(schema.tables[done], @drafts[done]) }
+
     label = if is_one_schema { draft.name.name.text } else { draft.name.text() }
     schema.tables.push(draft.to_table(label, edit warnings))
   }
 
-  schema.keys = catalog.foreign_keys(schema, edit warnings)
-  Loaded { schema, warnings: warnings.sorted_by(warning => warning.line) }
+  schema.keys = @foreign_keys(schema, edit warnings)
+  schema
 }
 
 fn Catalog.define(edit self, statement: Statement) {
+  claim if succeeds {
+    @drafts == old @drafts + [Draft { name: statement.table, members: statement.members }]
+      or (statement.only_if_new and @drafts == old @drafts)
+  }
+
   name = statement.table
   if not @fitting(name, :exact).is_empty() {
     if statement.only_if_new { return }
@@ -63,6 +119,13 @@ fn Catalog.refuse_change(self, statement: Statement) {
 }
 
 fn Catalog.extend(edit self, statement: Statement, edit warnings: List<Problem>) {
+  claim (old warnings).is_prefix_of(warnings)
+  claim is_gathered(statement, @drafts, warnings)
+  claim @drafts.size == old @drafts.size
+  claim every at, draft in @drafts {
+    draft == (old @drafts)[at] or is_extended(draft, (old @drafts)[at], statement)
+  }
+
   added = statement.members
   at = @find(statement.table) catch e {
     if added != Members {} {
@@ -82,11 +145,17 @@ fn Catalog.extend(edit self, statement: Statement, edit warnings: List<Problem>)
 }
 
 fn Catalog.fitting(self, reference: TableName, fit: Fit) -> List<Size> {
+  claim every at in result { at < @drafts.size and reference.can_mean(@drafts[at].name) }
+
   candidates = @by_name.get(reference.name.text.lower_ascii()) else return []
   candidates.filter(at => @drafts[at].name.fit(reference) == fit)
 }
 
 fn Catalog.find(self, reference: TableName) -> Size {
+  claim if succeeds {
+    result < @drafts.size and reference.can_mean(@drafts[result].name)
+  }
+
   for fit in Fit.all {
     match @fitting(reference, fit) {
       [] => {}
@@ -99,6 +168,15 @@ fn Catalog.find(self, reference: TableName) -> Size {
 }
 
 fn Catalog.foreign_keys(self, schema: Schema, edit warnings: List<Problem>) -> List<ForeignKey> {
+  claim every key in result { is_declared(key, @drafts) }
+  claim every child, draft in @drafts {
+    every declared in draft.members.keys {
+      has_key(result, @drafts, child, declared) or warns(warnings, declared.line)
+    }
+  }
+
+  claim (old warnings).is_prefix_of(warnings)
+
   var keys = List<ForeignKey>()
   for child, draft in @drafts {
     first = keys.size
@@ -125,6 +203,8 @@ fn is_same_key(a: ForeignKey, b: ForeignKey) -> Bool {
 }
 
 fn Catalog.foreign_key(self, schema: Schema, child: Size, key: KeyDef) -> ForeignKey {
+  claim if succeeds { resolves(result, @drafts, child, key) }
+
   parent = @find(key.parent)
   sources = @drafts[child].find_columns(key.columns)
   targets = @drafts[parent].find_columns(key.parent_columns else @drafts[parent].primary_key())
@@ -149,6 +229,9 @@ fn Draft.primary_key(self) -> List<Name> {
 }
 
 fn Draft.to_table(self, label: Str, edit warnings: List<Problem>) -> Table {
+  claim if succeeds { describes(result, self) }
+  claim (old warnings).is_prefix_of(warnings)
+
   var columns = List<Column>(), taken = Set<Text>(), uniques = List<Unique>()
   for column in @members.columns {
     name = column.name
@@ -173,10 +256,16 @@ fn Draft.to_table(self, label: Str, edit warnings: List<Problem>) -> Table {
 }
 
 fn Draft.find_columns(self, wanted: [Name]) -> List<ColumnId> {
+  claim if succeeds { are_named(result, wanted, self) }
+
   wanted.map(name => @find_column(name))
 }
 
 fn Draft.find_column(self, name: Name) -> ColumnId {
+  claim if succeeds {
+    result < @members.columns.size and name.can_mean(@members.columns[result].name)
+  }
+
   columns = @members.columns
   if columns.find_where(column => column.name.is_same(name)) is some(at) { return at }
   if columns.count(column => column.name.is_like(name)) > 1 {

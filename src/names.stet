@@ -32,6 +32,11 @@ pub fn Name.is_same(self, other: Name) -> Bool {
 // Most other databases ignore case even inside quotes.
 pub fn Name.is_like(self, other: Name) -> Bool { @text.equals_no_case_ascii(other.text) }
 
+// For claims, this is the least that any database asks of a reference to a name.
+pub spec fn Name.can_mean(self, defined: Name) -> Bool {
+  defined.text.bytes.equals_no_case_ascii(@text.bytes)
+}
+
 // In `shop.public.orders`, the qualifiers are `shop` and `public`.
 pub data TableName { qualifiers: List<Name>, name: Name }
 
@@ -50,7 +55,19 @@ const default_schemas: List<Str> = ["public", "dbo", "main"]
 // How well a reference fits a table's name, from best to worst.
 pub type Fit = exact | other_case | other_qualifiers
 
+// The names agree, and so do the qualifiers that both have.
+pub spec fn TableName.can_mean(self, defined: TableName) -> Bool {
+  @name.can_mean(defined.name)
+    and every back in 1..=min(@qualifiers.size, defined.qualifiers.size) {
+      @qualifiers[@qualifiers.size - back].can_mean(
+        defined.qualifiers[defined.qualifiers.size - back]
+      )
+    }
+}
+
 pub fn TableName.fit(self, reference: TableName) -> Fit? {
+  claim if result is not none { reference.can_mean(self) }
+
   mine = @parts().reversed()
   theirs = reference.parts().reversed()
   var is_exact = true
