@@ -3,6 +3,8 @@
 // A route visits no table twice, except that it may end where it began, and it uses no key twice.
 // There can be exponentially many, so the search works out for each unfinished route what its best
 // ending would cost, and only ever extends the most promising one.
+part route_rules
+
 import ./schema { KeyId, Schema, Step, TableId }
 
 pub type Route = List<Step> where not it.is_empty()
@@ -22,6 +24,9 @@ fn Cost.plus(self, other: Cost) -> Cost {
 // A step, with all that the search asks about it.
 type Edge { step: Step, target: TableId, cost: Cost, cost_back: Cost }
 
+// The edges that lead from each table.
+type Edges = SideTable<TableId, List<Edge>>
+
 // The start of a route. No route that begins this way costs less than `best_total`.
 // `choices` has each step's position among its table's edges.
 type Prefix {
@@ -37,29 +42,15 @@ fn is_better(a: Prefix, b: Prefix) -> Bool {
   (a.best_total, a.choices[..]) < (b.best_total, b.choices[..])
 }
 
-// The steps go from one table to the other, without a gap.
-spec fn leads(schema: Schema, steps: [Step], from: TableId, to: TableId) -> Bool {
-  if steps.size == 0 { return from == to }
-  schema.source(steps[0]) == from
-    and schema.target(steps[steps.size - 1]) == to
-    and every at in 1..steps.size { schema.source(steps[at]) == schema.target(steps[at - 1]) }
-}
-
-spec fn end_of(schema: Schema, steps: [Step], start: TableId) -> TableId {
-  if steps.size == 0 { start } else { schema.target(steps[steps.size - 1]) }
-}
-
 // Returns the best `limit` routes, in order.
 pub fn shortest(schema: Schema, from: TableId, to: TableId, limit: Size) -> Found {
-  claim every route in result.routes { leads(schema, route, from, to) }
+  claim every route in result.routes { is_route(schema, route, from, to) }
 
   edges = edges_by_table(schema)
   var routes = List<Route>(), open = Heap<Prefix>()
   open.push(Prefix {}, is_better)
   while open.pop(is_better) is some(prefix) {
-    invariant every each in open.items() {
-      leads(schema, each.steps, from, end_of(schema, each.steps, from))
-    }
+    invariant every each in open.items() { is_start(schema, each.steps, from, to) }
 
     end = if prefix.steps.last() is some(last) { schema.target(last) } else { from }
     if end == to and not prefix.steps.is_empty() {
@@ -68,34 +59,51 @@ pub fn shortest(schema: Schema, from: TableId, to: TableId, limit: Size) -> Foun
       continue
     }
 
-    remaining = costs_to(to, schema, edges, from, prefix.steps)
-    for choice, edge in edges[end] {
-      rest = remaining[edge.target] else continue
-      if is_turning_back(prefix.steps, edge.step) { continue }
-      cost = prefix.cost.plus(edge.cost)
-      longer = Prefix {
-        steps: prefix.steps + [edge.step],
-        choices: prefix.choices + [choice],
-        cost,
-        best_total: cost.plus(rest),
-      }
-
-      open.push(longer, is_better)
-    }
+    for longer in take extensions(prefix, schema, edges, from, to) { open.push(longer, is_better) }
   }
 
   Found { routes, has_more: false }
 }
 
+// Returns the prefix with each step added that could still lead to a route.
+fn extensions(
+  prefix: Prefix,
+  schema: Schema,
+  edges: Edges,
+  from: TableId,
+  to: TableId,
+) -> List<Prefix> {
+  proved require are_edges(edges, schema)
+  proved require is_start(schema, prefix.steps, from, to)
+    and not is_route(schema, prefix.steps, from, to)
+  claim every each in result { is_start(schema, each.steps, from, to) }
+
+  end = if prefix.steps.last() is some(last) { schema.target(last) } else { from }
+  remaining = costs_to(to, schema, edges, from, prefix.steps)
+  var longer = List<Prefix>()
+  for choice, edge in edges[end] {
+    rest = remaining[edge.target] else continue
+    if is_turning_back(prefix.steps, edge.step) { continue }
+    cost = prefix.cost.plus(edge.cost)
+    proof one_more_step(schema, prefix.steps, edge.step, from, to)
+    longer.push(Prefix {
+      steps: prefix.steps + [edge.step],
+      choices: prefix.choices + [choice],
+      cost,
+      best_total: cost.plus(rest),
+    })
+  }
+
+  longer
+}
+
 // With no table visited twice, a key can only be reused by going back to the start along it.
 fn is_turning_back(taken: [Step], step: Step) -> Bool { taken.first()?.key == step.key }
 
-fn edges_by_table(schema: Schema) -> SideTable<TableId, List<Edge>> {
-  claim every table: TableId, _ in schema.tables {
-    every edge in result[table] { schema.source(edge.step) == table }
-  }
+fn edges_by_table(schema: Schema) -> Edges {
+  claim are_edges(result, schema)
 
-  var edges = SideTable<TableId, List<Edge>>.filled(schema.tables, [])
+  var edges = Edges.filled(schema.tables, [])
   for key: KeyId, _ in schema.keys {
     up = Step { key, direction: :to_parent }
     for step in [up, up.reversed()] {
@@ -120,21 +128,25 @@ fn cost_of(schema: Schema, step: Step) -> Cost {
 fn costs_to(
   goal: TableId,
   schema: Schema,
-  edges: SideTable<TableId, List<Edge>>,
+  edges: Edges,
   start: TableId,
   taken: [Step],
 ) -> SideTable<TableId, Cost?> {
-  var is_visited = SideTable<TableId, Bool>.filled(schema.tables, false)
-  is_visited[start] = true
-  for step in taken { is_visited[schema.target(step)] = true }
+  claim avoids_visited(result.items, schema, taken, start, goal)
+
+  is_visited = visited_tables(schema, start, taken)
 
   // This is breadth first, so a table's cost is final by the time that it leaves the queue.
   var costs = SideTable<TableId, Cost?>.filled(schema.tables, none), queue = Deque<TableId>()
   costs[goal] = Cost {}
   queue.push_back(goal)
   while queue.pop_front() is some(table) {
+    invariant avoids_visited(costs.items, schema, taken, start, goal)
+
     onward = costs[table] else panic("a table has a cost before it's queued")
     for edge in edges[table] {
+      invariant avoids_visited(costs.items, schema, taken, start, goal)
+
       if is_visited[edge.target] or is_turning_back(taken, edge.step) { continue }
       cost = onward.plus(edge.cost_back)
       if costs[edge.target] is some(known) {
@@ -147,4 +159,16 @@ fn costs_to(
   }
 
   costs
+}
+
+fn visited_tables(schema: Schema, start: TableId, taken: [Step]) -> SideTable<TableId, Bool> {
+  claim result.items.size == schema.tables.size
+  claim every table, is_visited in result.items {
+    is_visited == has_visited(schema, taken, start, table)
+  }
+
+  var is_visited = SideTable<TableId, Bool>.filled(schema.tables, false)
+  is_visited[start] = true
+  for step in taken { is_visited[schema.target(step)] = true }
+  is_visited
 }
