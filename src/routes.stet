@@ -105,21 +105,30 @@ fn edges_by_table(schema: Schema) -> Edges {
 
   var edges = Edges.filled(schema.tables, [])
   for key: KeyId, _ in schema.keys {
-    up = Step { key, direction: :to_parent }
-    for step in [up, up.reversed()] {
-      edges[schema.source(step)].push(Edge {
-        step,
-        target: schema.target(step),
-        cost: cost_of(schema, step),
-        cost_back: cost_of(schema, step.reversed()),
-      })
-    }
+    invariant lists_first(edges, schema, 2 * Int(key))
+
+    add_edge(edit edges, schema, Step { key, direction: :to_parent })
+    add_edge(edit edges, schema, Step { key, direction: :to_child })
   }
 
   edges
 }
 
+fn add_edge(edit edges: Edges, schema: Schema, step: Step) {
+  proved require lists_first(edges, schema, position(step))
+  claim lists_first(edges, schema, position(step) + 1)
+
+  edges[schema.source(step)].push(Edge {
+    step,
+    target: schema.target(step),
+    cost: cost_of(schema, step),
+    cost_back: cost_of(schema, step.reversed()),
+  })
+}
+
 fn cost_of(schema: Schema, step: Step) -> Cost {
+  claim is_cost_of(result, schema, step)
+
   Cost { joins: 1, multiplying: if schema.can_multiply(step) { 1 } else { 0 } }
 }
 
@@ -132,7 +141,9 @@ fn costs_to(
   start: TableId,
   taken: [Step],
 ) -> SideTable<TableId, Cost?> {
+  proved require are_edges(edges, schema)
   claim avoids_visited(result.items, schema, taken, start, goal)
+  claim are_lower_bounds(result.items, edges, schema, taken, start, goal)
 
   is_visited = visited_tables(schema, start, taken)
 
@@ -140,12 +151,27 @@ fn costs_to(
   var costs = SideTable<TableId, Cost?>.filled(schema.tables, none), queue = Deque<TableId>()
   costs[goal] = Cost {}
   queue.push_back(goal)
+  spec var level = 0
   while queue.pop_front() is some(table) {
     invariant avoids_visited(costs.items, schema, taken, start, goal)
+    invariant level >= 0 and Int(goal) < costs.items.size and costs.items[Int(goal)] == Cost {}
+    invariant is_frontier(queue.items(), costs.items, level)
+    invariant every each, list in edges.items {
+      is_queued(queue.items(), each) or are_relaxed(list, each, costs.items, schema, taken, start)
+    }
 
     onward = costs[table] else panic("a table has a cost before it's queued")
-    for edge in edges[table] {
+    spec level = onward.joins
+    for at, edge in edges[table] {
       invariant avoids_visited(costs.items, schema, taken, start, goal)
+      invariant costs.items[Int(goal)] == Cost {} and costs.items[Int(table)] == onward
+      invariant is_frontier(queue.items(), costs.items, level)
+      invariant are_relaxed(edges[table][..at], Int(table), costs.items, schema, taken, start)
+      invariant every each, list in edges.items {
+        each == Int(table)
+          or is_queued(queue.items(), each)
+          or are_relaxed(list, each, costs.items, schema, taken, start)
+      }
 
       if is_visited[edge.target] or is_turning_back(taken, edge.step) { continue }
       cost = onward.plus(edge.cost_back)
