@@ -3,7 +3,7 @@
 // A route visits no table twice, except that it may end where it began, and it uses no key twice.
 // There can be exponentially many, so the search works out for each unfinished route what its best
 // ending would cost, and only ever extends the most promising one.
-part route_rules
+part route_rules, route_proofs
 
 import ./schema { KeyId, Schema, Step, TableId }
 
@@ -44,25 +44,61 @@ fn is_better(a: Prefix, b: Prefix) -> Bool {
 
 // Returns the best `limit` routes, in order.
 pub fn shortest(schema: Schema, from: TableId, to: TableId, limit: Size) -> Found {
-  claim every route in result.routes { is_route(schema, route, from, to) }
+  claim are_shortest(result, schema, from, to)
+  claim result.routes.size <= limit and if result.has_more { result.routes.size == limit }
 
   edges = edges_by_table(schema)
   var routes = List<Route>(), open = Heap<Prefix>()
   open.push(Prefix {}, is_better)
-  while open.pop(is_better) is some(prefix) {
-    invariant every each in open.items() { is_start(schema, each.steps, from, to) }
+  while pop_best(edit open) is some(prefix) {
+    invariant is_heap(open.items(), is_better)
+    invariant every each in open.items() { is_sound(each, schema, from, to) }
+    invariant routes.size <= limit and are_in_order(schema, routes)
+    invariant every route in routes { is_route(schema, route, from, to) }
+    invariant accounts_for_all(routes, open.items(), schema, from, to)
+    invariant are_best(routes, schema, from, to)
 
+    prove accounts_for_all(routes, open.items() + [prefix], schema, from, to)
     end = if prefix.steps.last() is some(last) { schema.target(last) } else { from }
     if end == to and not prefix.steps.is_empty() {
+      proof is_next(prefix, open.items(), routes, schema, from, to)
       if routes.size == limit { return Found { routes, has_more: true } }
       routes.push(prefix.steps)
       continue
     }
 
-    for longer in take extensions(prefix, schema, edges, from, to) { open.push(longer, is_better) }
+    push_all(edit open, extensions(prefix, schema, edges, from, to))
   }
 
   Found { routes, has_more: false }
+}
+
+fn pop_best(edit open: Heap<Prefix>) -> Prefix? {
+  proved require is_heap(open.items(), is_better)
+  claim is_heap(open.items(), is_better)
+  claim if result is some(best) {
+    is_permutation(open.items() + [best], (old open).items())
+      and is_cheapest(best, (old open).items())
+  } else {
+    open.items().size == 0 and (old open).items().size == 0
+  }
+
+  proof is_better_is_an_order(open.items())
+  open.pop(is_better)
+}
+
+fn push_all(edit open: Heap<Prefix>, take prefixes: List<Prefix>) {
+  proved require is_heap(open.items(), is_better)
+  claim is_heap(open.items(), is_better)
+  claim is_permutation(open.items(), (old open).items() + old prefixes)
+
+  for at, prefix in take prefixes {
+    invariant is_heap(open.items(), is_better)
+    invariant is_permutation(open.items(), (old open).items() + (old prefixes)[..at])
+
+    proof is_better_is_an_order(open.items() + [prefix])
+    open.push(prefix, is_better)
+  }
 }
 
 // Returns the prefix with each step added that could still lead to a route.
@@ -74,14 +110,44 @@ fn extensions(
   to: TableId,
 ) -> List<Prefix> {
   proved require are_edges(edges, schema)
-  proved require is_start(schema, prefix.steps, from, to)
-    and not is_route(schema, prefix.steps, from, to)
-  claim every each in result { is_start(schema, each.steps, from, to) }
+  proved require is_sound(prefix, schema, from, to) and not is_route(schema, prefix.steps, from, to)
+  claim every each in result { is_sound(each, schema, from, to) }
+  claim every route: List<Step> {
+    if is_route(schema, route, from, to) {
+      times_begun(result, route) == times_begun([prefix], route)
+    }
+  }
 
   end = if prefix.steps.last() is some(last) { schema.target(last) } else { from }
   remaining = costs_to(to, schema, edges, from, prefix.steps)
   var longer = List<Prefix>()
+  prove every route: List<Step> {
+    if is_route(schema, route, from, to) and prefix.steps.is_prefix_of(route) {
+      prefix.steps.size < route.size
+        and is_within_estimate(route, prefix.steps.size + 1, remaining.items, schema)
+    }
+  } by {
+    never_overestimates(
+      route,
+      prefix.steps,
+      prefix.steps.size + 1,
+      remaining.items,
+      edges,
+      schema,
+      from,
+      to,
+    )
+  }
+
   for choice, edge in edges[end] {
+    invariant every each in longer { is_sound(each, schema, from, to) }
+    invariant every route: List<Step> {
+      if is_route(schema, route, from, to) {
+        times_begun(longer, route)
+          == if goes_on_by(route, prefix.steps, edges[end][..choice]) { 1 } else { 0 }
+      }
+    }
+
     rest = remaining[edge.target] else continue
     if is_turning_back(prefix.steps, edge.step) { continue }
     cost = prefix.cost.plus(edge.cost)
