@@ -79,6 +79,10 @@ fn App.show(edit self, schema: Schema, table: TableId) {
 
 // The second mark opens the routes. It may be on the same table as the first.
 pub fn App.mark(edit self, schema: Schema) {
+  claim if old @marked is some(first) and (old self).current() is some(second) {
+    @routes is some(list) and list.connects(schema, first, second)
+  }
+
   table = @current() else return
   if @marked.take() is some(first) {
     @routes = RouteList.new(schema, first, table)

@@ -113,6 +113,10 @@ pub fn Schema.is_connected(self, steps: [Step]) -> Bool {
 // Returns the table's own keys, and then those that point to it. A key from the table to itself is
 // among both.
 pub fn Schema.steps_from(self, table: TableId) -> List<Step> {
+  claim every step: Step {
+    result.has(step) == (@has_key_for(step) and @start_of(step) == table)
+  }
+
   var outgoing = List<Step>(), incoming = List<Step>()
   for id: KeyId, key in @keys {
     if key.child == table { outgoing.push(Step { key: id, direction: :to_parent }) }

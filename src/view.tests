@@ -236,6 +236,33 @@ test "more routes are listed on request" {
   expect screen.contains("25 routes") and screen.contains("ON b1.k20 = a1.id")
 }
 
+test "asking for more routes when there are none keeps the selection" {
+  var user = shop()
+  user.press("m/orders\rm{down}+\r")
+  expect user.printed() == """
+    FROM addresses a1
+    JOIN orders o1  -- can multiply rows: many o1 per a1
+      ON o1.shipping_address_id = a1.id
+    """
+}
+
+test "a walk flags just the steps that multiply, and compares whole keys" {
+  var user = shop()
+  screen = user.press("/refunds\r\r{down}\r{down}{down}\r")
+  expect screen.contains("refunds → order_lines ← refunds") and user.cautions() == ["← refunds"]
+
+  user.press("p")
+  expect user.printed() == """
+    FROM refunds r1
+    JOIN order_lines ol1
+      ON ol1.order_id = r1.order_id
+      AND ol1.line_number = r1.line_number
+    JOIN refunds r2  -- can multiply rows: many r2 per ol1
+      ON r2.order_id = ol1.order_id
+      AND r2.line_number = ol1.line_number
+    """
+}
+
 test "a walk can be printed, with an alias for each visit to a table" {
   var user = shop()
   user.press("p")
