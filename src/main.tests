@@ -48,6 +48,38 @@ test "a name can't send a command to the terminal" {
   expect main() == 0 and Stdout.out.contains("FROM t t1") and not Stdout.out.contains("\x1b]0;x")
 }
 
+test "a name is exact when the joins aren't printed to a terminal" {
+  run_as_written()
+  Terminal.has_piped_output = true
+  Fs.write_file("shop.sql", "create table t (\"a\x07\nb\" primary key, up references t)")
+  Stdin.after(1s, "mm\r")
+  expect main() == 0 and Stdout.out.ends_with("  ON t2.\"a\x07\nb\" = t1.up\n")
+}
+
+test "a terminal gets every line of a long route" {
+  run_as_written()
+  var sql = "create table t0 (a, b, primary key (a, b));", expected = "FROM t0 t1\n"
+  for at in 1..=9 {
+    sql.add(
+      "create table t{at} (a, b, primary key (a, b), foreign key (a, b) references t{at - 1});"
+    )
+    expected.add("JOIN t{at} t{at + 1}\n  ON t{at + 1}.a = t{at}.a\n  AND t{at + 1}.b = t{at}.b\n")
+  }
+
+  Fs.write_file("shop.sql", sql)
+  Stdin.after(1s, "m/t9\rm\r")
+  expect main() == 0 and Stdout.out.ends_with(expected)
+}
+
+test "the file's warnings reach the screen" {
+  run_as_written()
+  Fs.write_file("shop.sql", "create table t (a references gone)")
+  Stdin.after(1s, "q")
+  expect main() == 0 and Stdout.out.contains("couldn't be used")
+}
+
+test "a wrong command line exits with 2" with Env = FakeEnv { arguments: [] } { expect main() == 2 }
+
 test "Ctrl-C isn't a success" {
   run_as_written()
   Stdin.after(1s, "\x03")

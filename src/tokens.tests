@@ -24,6 +24,10 @@ test "a backslash escapes a quote only in MySQL and in an E string" {
   expect split(`/*!40101 x */; a '\';' "\";"; b '\\'; c # ;`) == [`a '\';' "\";"`, `b '\\'`, "c"]
 }
 
+test "a file is MySQL's if a table names its engine" {
+  expect split(`a ('\';') ENGINE=InnoDB; b`) == [`a ( '\';' ) ENGINE = InnoDB`, "b"]
+}
+
 test "brackets make a name or an array" {
   expect split("[a;b].[c]]d] ([e],[f]) `g;`") == ["[a;b] . [c]]d] ( [e] , [f] ) `g;`"]
   expect split("int[3][] text [] array ['a]', [1]]")

@@ -87,6 +87,12 @@ test "the filter finds tables by name, and then by column" {
   expect screen.contains("refunds .order_id") and screen.contains("3 of 10")
 }
 
+test "the filter ignores accents" {
+  var user = Driver.new("create table café (x); create table b (cafe_id); create table c (x)")
+  user.press("/" + each("cafe", "CAFÉ"))
+  expect user.listed() == ["café", "b"]
+}
+
 test "a table's whole name comes first" {
   var user = Driver.new("create table a_user (x); create table user (x); create table a (user)")
   user.press("/user ")
@@ -221,6 +227,12 @@ test "with no route there's nothing to print, and Escape goes back" {
   expect user.press("m/settings\rm\r").contains("No chain of foreign keys connects them.")
   expect user.printed() is none and not user.session.has_quit()
   expect user.press(escape).contains("Tables") and user.session.focused_name() == "tables"
+}
+
+test "leaving the routes clears both marks" {
+  var user = shop()
+  expect not user.press("m/orders\rm{escape}").contains("●")
+  expect user.press("m").contains("● orders is marked")
 }
 
 test "a mark can be taken back" {
