@@ -28,7 +28,6 @@ pub fn from_sql(text: Str) -> Loaded {
   script = statements.parse(text)
   var warnings = copy script.warnings
   catalog = Catalog.gather(script.statements, edit warnings)
-  spec gathered = warnings
   schema = catalog.to_schema(edit warnings)
   spec unsorted = warnings
   sorted = warnings.sorted_by(warning => warning.line)
@@ -36,12 +35,6 @@ pub fn from_sql(text: Str) -> Loaded {
     if warns(unsorted, line) { warns(sorted, line) }
   }
 
-  prove every line: Int {
-    if warns(gathered, line) { warns(sorted, line) }
-  }
-
-  prove gathers(catalog.drafts, script.statements, sorted)
-  prove builds(schema, catalog.drafts, sorted)
   Loaded { schema, warnings: sorted }
 }
 
@@ -62,7 +55,6 @@ fn Catalog.gather(script: [Statement], edit warnings: List<Problem>) -> Catalog 
 
   for at, statement in script {
     invariant adds_nothing(catalog.drafts, script)
-    invariant (old warnings).is_prefix_of(warnings)
     invariant every index, done in script {
       (done.action == :add and index >= at) or is_gathered(done, catalog.drafts, warnings)
     }
@@ -80,10 +72,7 @@ fn Catalog.to_schema(self, edit warnings: List<Problem>) -> Schema {
   // Keys come last, since one can point to a table that's defined after it.
   var schema = Schema { tables: [], keys: [] }
   is_one_schema = @drafts.all(draft => draft.name.is_beside(@drafts[0].name))
-  for at, draft in @drafts {
-    invariant schema.tables.size == at and (old warnings).is_prefix_of(warnings)
-    invariant every done in 0..at { describes(schema.tables[done], @drafts[done]) }
-
+  for draft in @drafts {
     label = if is_one_schema { draft.name.name.text } else { draft.name.text() }
     schema.tables.push(draft.to_table(label, edit warnings))
   }

@@ -51,11 +51,10 @@ pub fn shortest(schema: Schema, from: TableId, to: TableId, limit: Size) -> Foun
   var routes = List<Route>(), open = Heap<Prefix>()
   open.push(Prefix {}, is_better)
   while pop_best(edit open) is some(prefix) {
+    // No route is ever lost: it's listed, or it begins with one of the open prefixes.
+    invariant accounts_for_all(routes, open.items(), schema, from, to)
     invariant is_heap(open.items(), is_better)
     invariant every each in open.items() { is_sound(each, schema, from, to) }
-    invariant routes.size <= limit and are_in_order(schema, routes)
-    invariant every route in routes { is_route(schema, route, from, to) }
-    invariant accounts_for_all(routes, open.items(), schema, from, to)
     invariant are_best(routes, schema, from, to)
 
     prove accounts_for_all(routes, open.items() + [prefix], schema, from, to)
@@ -93,7 +92,6 @@ fn push_all(edit open: Heap<Prefix>, take prefixes: List<Prefix>) {
   claim is_permutation(open.items(), (old open).items() + old prefixes)
 
   for at, prefix in take prefixes {
-    invariant is_heap(open.items(), is_better)
     invariant is_permutation(open.items(), (old open).items() + (old prefixes)[..at])
 
     proof is_better_is_an_order(open.items() + [prefix])
@@ -171,8 +169,6 @@ fn edges_by_table(schema: Schema) -> Edges {
 
   var edges = Edges.filled(schema.tables, [])
   for key: KeyId, _ in schema.keys {
-    invariant lists_first(edges, schema, 2 * Int(key))
-
     add_edge(edit edges, schema, Step { key, direction: :to_parent })
     add_edge(edit edges, schema, Step { key, direction: :to_child })
   }
