@@ -45,8 +45,14 @@ fn Catalog.gather(script: [Statement], edit warnings: List<Problem>) -> Catalog 
   var catalog = Catalog {}
   for at, statement in script {
     invariant adds_nothing(catalog.drafts, script)
-    invariant every done in script[..at] {
-      done.action == :add or is_gathered(done, catalog.drafts, warnings)
+    invariant every draft in catalog.drafts {
+      any done in script[..at] { done.action == :create and done.table == draft.name }
+    }
+
+    invariant every index, done in script[..at] {
+      done.action == :add
+        or is_gathered(done, catalog.drafts, warnings)
+        or is_repeated(done, script[..index])
     }
 
     if statement.action == :create { catalog.define(statement) }
@@ -56,7 +62,9 @@ fn Catalog.gather(script: [Statement], edit warnings: List<Problem>) -> Catalog 
   for at, statement in script {
     invariant adds_nothing(catalog.drafts, script)
     invariant every index, done in script {
-      (done.action == :add and index >= at) or is_gathered(done, catalog.drafts, warnings)
+      (done.action == :add and index >= at)
+        or is_gathered(done, catalog.drafts, warnings)
+        or is_repeated(done, script[..index])
     }
 
     if statement.action == :add { catalog.extend(statement, edit warnings) }
@@ -84,7 +92,9 @@ fn Catalog.to_schema(self, edit warnings: List<Problem>) -> Schema {
 fn Catalog.define(edit self, statement: Statement) {
   claim if succeeds {
     @drafts == old @drafts + [Draft { name: statement.table, members: statement.members }]
-      or (statement.only_if_new and @drafts == old @drafts)
+      or (statement.only_if_new
+        and @drafts == old @drafts
+        and any draft in @drafts { statement.table.can_mean(draft.name) })
   }
 
   name = statement.table
@@ -109,7 +119,7 @@ fn Catalog.refuse_change(self, statement: Statement) {
 
 fn Catalog.extend(edit self, statement: Statement, edit warnings: List<Problem>) {
   claim (old warnings).is_prefix_of(warnings)
-  claim is_gathered(statement, @drafts, warnings)
+  claim if statement.action == :add { is_gathered(statement, @drafts, warnings) }
   claim @drafts.size == old @drafts.size
   claim every at, draft in @drafts {
     draft == (old @drafts)[at] or is_extended(draft, (old @drafts)[at], statement)

@@ -10,8 +10,9 @@ spec fn is_faithful(loaded: Loaded, statements: [Statement]) -> Bool {
 
 // The first half, from statements to drafts.
 spec fn gathers(drafts: [Draft], statements: [Statement], warnings: [Problem]) -> Bool {
-  adds_nothing(drafts, statements)
-    and every statement in statements { is_gathered(statement, drafts, warnings) }
+  adds_nothing(drafts, statements) and every at, statement in statements {
+    is_gathered(statement, drafts, warnings) or is_repeated(statement, statements[..at])
+  }
 }
 
 // The second half, from drafts to the schema. No key is made up, or dropped in silence.
@@ -53,11 +54,21 @@ spec fn adds_nothing(drafts: [Draft], statements: [Statement]) -> Bool {
   }
 }
 
-// The statement's keys are in its table's draft, unless there's a warning or IF NOT EXISTS skips
-// it.
+// This is a CREATE TABLE IF NOT EXISTS, of a table that's defined already.
+spec fn is_repeated(statement: Statement, earlier: [Statement]) -> Bool {
+  statement.action == :create and statement.only_if_new and is_defined(statement.table, earlier)
+}
+
+spec fn is_defined(table: TableName, statements: [Statement]) -> Bool {
+  any statement in statements {
+    statement.action == :create and table.can_mean(statement.table)
+  }
+}
+
+// The statement's keys are in its table's draft, unless it has a warning or is ADD IF NOT EXISTS.
 spec fn is_gathered(statement: Statement, drafts: [Draft], warnings: [Problem]) -> Bool {
   statement.action == :change
-    or statement.only_if_new
+    or (statement.action == :add and statement.only_if_new)
     or statement.members.keys.size == 0
     or warns(warnings, statement.line)
     or any draft in drafts {
