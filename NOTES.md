@@ -3,6 +3,7 @@
 ## Open questions
 - SPEC.md doesn't say what format the table definitions have. They're read as SQL, as a database's dump tool writes it.
 - "The shortest routes" could mean only those that tie for the fewest joins. But in a real schema those often pass through a table such as `tenants`, and the route that the analyst wants is one join longer. So longer routes are listed too, after the shorter ones.
+- Should a file that drops a whole schema or database, after defining tables in it, be refused as one that drops a table is? Today DROP SCHEMA and DROP DATABASE are passed over, and so are drops inside a DO block or a string, so those tables stay listed.
 
 ## Rules that must always hold
 1. Every printed join follows a key that the file declares, and compares all of that key's columns.

@@ -43,16 +43,33 @@ Give it the schema as UTF-8 SQL, such as `pg_dump --schema-only`, `mysqldump --n
 
 ## What's proved, and what's tested
 
-These are proved, for any schema once it has been read:
-- Each join is between the two tables of one of the schema's foreign keys, and compares exactly that key's columns.
-- A join is flagged exactly when it doesn't fix all the columns of some unique constraint of the joined table. Through a join with no flag, no row can match two. A route is flagged exactly when one of its joins is.
-- Every appearance of a table in a query has an alias of its own.
-- Each route that's found leads from the first table to the second, with no gap.
+The proofs begin once the file has been parsed into statements, and end at the bytes that are printed. They're about calls that return. That the program always finishes, and never panics, is only tested.
 
-That a route has no gap is also checked whenever one is turned into joins, which covers the ones that you walk by hand.
+**From the statements to the schema,** it's proved that:
+- Each key in the schema is one that a statement declares. It has all of that key's columns, paired as they're declared, or with the parent's primary key if none are named. Its tables and columns have the names that the statement gives, apart from case and a qualifier that one side leaves out.
+- Each unique constraint in the schema is a declared one, with all of its columns.
+- Each key that a statement declares is in the schema, or else there's a warning at its line or its statement's. That leaves out the keys of an ADD IF NOT EXISTS, and of a CREATE TABLE IF NOT EXISTS whose table is defined already.
 
-These are only tested:
-- Reading the file. SQLite's own account of 60 random schemas is compared with the printed joins, which SQLite also runs. PostgreSQL, MySQL and SQL Server are tested with handwritten samples of their dumps.
-- That no route is missed and the shortest come first, against a search that tries them all.
-- Writing the joins out as text, the filter, the screens and the keys.
+**Of the routes between two marked tables,** it's proved that:
+- Each leads from the first table to the second with no gap. It uses no key twice, and visits no table twice, except to end where it began when both marks are on one table.
+- They're in order of their joins, and then of how many of those can multiply rows. None is listed twice.
+- A route is left out only if the list is full and says that there are more, and then none that's left out is better than one that's listed.
+- A route's row asks for the `! multiplies` label exactly when one of its steps can multiply rows.
+- The keys that a table offers to follow are exactly those from it and those to it.
+
+**Of the joins,** it's proved that:
+- The text has a JOIN for each step, with a comparison for each of the key's columns and no others, between that step's alias and the one before it.
+- A JOIN has the comment exactly when it doesn't fix all the columns of some unique constraint of the joined table. Through one with no comment, no row can match two.
+- Every appearance of a table has an alias of its own.
+- When the output isn't a terminal, printing a route writes just that text and a line break, for the schema that was loaded. Nothing else prints but the screen and the command line's help.
+
+**Checked on every call:** that a route has no gap, whenever one is turned into joins. That covers the ones that you walk by hand.
+
+**Only tested:**
+- Parsing the file, and warning about a key that the parser doesn't understand. SQLite's own account of 90 random schemas is compared with the printed joins, which SQLite also runs. Keys and constraints are tried at every width up to 33 columns. PostgreSQL, MySQL and SQL Server are tested with handwritten samples of their dumps.
+- Which table or column a name finds when several are alike, and that an ambiguous one finds none.
+- That a good file isn't refused, and that a good key or constraint is kept and not just warned about.
+- That a name is quoted as its definition is, and that an alias is small letters and a number.
+- That the route which you select is the one that's printed, and what's printed to a terminal, where control characters are replaced.
+- What's drawn, including that each row shows its own route and its label, and the filter and the keys.
 - Speed, on schemas of up to 10,000 tables.
