@@ -44,7 +44,6 @@ fn Catalog.gather(script: [Statement], edit warnings: List<Problem>) -> Catalog 
 
   var catalog = Catalog {}
   for at, statement in script {
-    invariant adds_nothing(catalog.drafts, script)
     invariant every draft in catalog.drafts {
       any done in script[..at] { done.action == :create and done.table == draft.name }
     }

@@ -53,7 +53,6 @@ pub fn shortest(schema: Schema, from: TableId, to: TableId, limit: Size) -> Foun
   while pop_best(edit open) is some(prefix) {
     // No route is ever lost: it's listed, or it begins with one of the open prefixes.
     invariant accounts_for_all(routes, open.items(), schema, from, to)
-    invariant is_heap(open.items(), is_better)
     invariant every each in open.items() { is_sound(each, schema, from, to) }
     invariant are_best(routes, schema, from, to)
 
