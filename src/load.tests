@@ -465,6 +465,24 @@ test "a SQL Server script" {
   expect keys_of(sql) == ["Order Lines(Next) Order Lines(Id)"] and warnings_of(sql) == []
 }
 
+test "a key after an IF belongs to its own table, and not to the statement before" {
+  expect keys_of(`
+    create table p (id int primary key); create table t (a int); create table u (a int);
+    ALTER TABLE t ADD b int
+    IF OBJECT_ID('k') IS NULL ALTER TABLE u ADD CONSTRAINT k FOREIGN KEY (a) REFERENCES p (id)
+    `)
+    == ["u(a) p(id)"]
+}
+
+test "an index after an IF doesn't make the column before it unique" {
+  table = from_sql(`
+    create table t (a int);
+    ALTER TABLE t ADD b int
+    IF 1 = 1 CREATE UNIQUE INDEX k ON t (a, b)
+    `).schema.tables[0]
+  expect table.uniques == [Unique { columns: [0, 1], is_primary: false }]
+}
+
 test "the body of a SQL Server procedure neither defines nor drops anything" {
   sql = """
     create table t (a primary key)
