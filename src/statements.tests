@@ -1,0 +1,61 @@
+// These tests draw many ways to write one script, which all have to give the same schema.
+import ./load
+import ./schema { Schema }
+
+const tables = "create table p (id int primary key); create table t (a int); create table u (a int)"
+
+table Piece          | sql: Str {
+  new_table          | "create table v (a int references p, b int unique)"
+  new_column         | "alter table t add b int"
+  new_key            | "alter table u add constraint k foreign key (a) references p (id)"
+  new_unique         | "alter table t add unique (a)"
+  new_index          | "create unique index k on u (a)"
+  partial_index      | "create unique index live on t (a) where a > 0"
+  plain_index        | "create index plain on t (a)"
+  dropped_table      | "drop table u"
+  dropped_index      | "drop index k on u"
+  dropped_constraint | "alter table u drop constraint k"
+  query              | "select a, id from t, p where a = id"
+  privilege          | "grant create table, alter to ann"
+}
+
+// SQL Server accepts any of these between two statements.
+table Joint | sql: Str {
+  semicolon | ";"
+  space     | " "
+  line      | "\n"
+  batch     | "\nGO\n"
+  condition | "\nif not exists (select 1 from sys.objects where name = 'k') "
+  block     | " if 1 = 1 begin "
+}
+
+// Returns none if the script is refused.
+fn schema_of(sql: Str) -> Schema? {
+  loaded = load.from_sql(sql) catch _ { return none }
+  loaded.schema
+}
+
+type Pieces = List<(Joint, Piece)> where it.size <= 5
+
+test "a script means the same whatever is between its statements" (pieces: Pieces) {
+  var plain = "{tables}", varied = "{tables}"
+  for (joint, piece) in pieces {
+    plain.add(";\n{piece.sql}")
+    varied.add("{joint.sql}{piece.sql}")
+  }
+
+  expect schema_of(varied) == schema_of(plain)
+}
+
+test "a statement that only mentions a definition defines and drops nothing" {
+  mention = each(
+    "grant create table to ann",
+    "revoke grant option for create table, drop table from ann",
+    "show create table t",
+    "alter publication news drop table t",
+    "alter extension audit drop table t",
+    "create procedure tidy() drop table t",
+    "create event nightly on schedule every 1 day do drop table t",
+  )
+  expect load.from_sql("{tables}; {mention}") == load.from_sql(tables)
+}
