@@ -350,7 +350,7 @@ test "whatever else is left out has a warning" {
 
 test "a key that isn't understood has a warning, whatever else its statement says" {
   sql = each(
-    "if 1 = 1 alter table t add foreign key (a) references t\ngrant select on t to ann",
+    "alter table t modify a int references t\ngrant select on t to ann",
     "alter table t modify revoke int references t",
     "exec('alter table t add foreign key (a) references t')",
     "if 1 = 1 execute sp_executesql N'ALTER TABLE t ADD b int REFERENCES t'",
@@ -481,6 +481,7 @@ test "an index after an IF doesn't make the column before it unique" {
     IF 1 = 1 CREATE UNIQUE INDEX k ON t (a, b)
     `).schema.tables[0]
   expect table.uniques == [Unique { columns: [0, 1], is_primary: false }]
+  expect table.columns[1].declared_type == "int"
 }
 
 test "the body of a SQL Server procedure neither defines nor drops anything" {

@@ -18,10 +18,16 @@ pub data Members {
 
 const constraint_starts: List<Str> = ["constraint", "primary key", "unique", "foreign key", "check"]
 
+// In SQL Server, one of these may follow a definition with no semicolon between them.
+const statement_starts: List<Str> = [
+  "if", "else", "begin", "end", "while", "select", "insert", "update", "delete", "merge", "exec",
+  "execute", "grant", "revoke", "deny", "declare", "print", "raiserror",
+]
+
 // What can follow a column's type.
-const type_ends: List<Str> = constraint_starts + [
+const type_ends: List<Str> = constraint_starts + statement_starts + [
   "not", "null", "default", "references", "collate", "generated", "as", "auto_increment",
-  "identity", "comment", "character set",
+  "identity", "comment", "character set", "on",
 ]
 
 const unrelated_starts: List<Str> = [
@@ -135,9 +141,10 @@ fn unique_columns(edit reader: Reader, column: Name?) -> List<Name>? {
   if is_partial(reader) { none } else { columns }
 }
 
-// In CockroachDB, a unique constraint can end with a WHERE, as an index can.
-fn is_partial(take reader: Reader) -> Bool {
-  _ = reader.until(constraint_starts + ["where"])
+// An index can end with a WHERE, and in CockroachDB so can a constraint. One that comes later is
+// part of the next statement.
+pub fn is_partial(take reader: Reader) -> Bool {
+  _ = reader.until(constraint_starts + ["where", "select", "update", "delete"])
   reader.sees("where")
 }
 

@@ -155,8 +155,7 @@ fn Script.create_unique_index(edit self, edit reader: Reader) {
   columns = members.indexed_columns(edit reader) else return
 
   // A partial index says nothing about the rows outside it.
-  _ = reader.until(["where"])
-  if reader.sees("where") { return }
+  if members.is_partial(reader) { return }
 
   if index is some(named) { @indexed_tables[named.name.text.lower_ascii()] = table }
   uniques: List<UniqueDef> = [UniqueDef { line, columns, is_primary: false }]

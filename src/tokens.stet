@@ -68,8 +68,12 @@ fn Lexer.statement(edit self) -> List<Token> {
     is_in_routine = @has_batches and defines_a_routine(tokens)
     if @scanner.is_at_end() or (not is_in_routine and @scanner.eat(@terminator)) { return tokens }
     if tokens.is_empty() and @eat_client_command() { return tokens }
-    if @line > line_before and not tokens.is_empty() {
-      if @sees_go() or (not is_in_routine and @sees_definition()) { return tokens }
+    if not tokens.is_empty() {
+      begins_line = @line > line_before
+      if begins_line and @sees_go() { return tokens }
+      if not is_in_routine and @sees_definition() {
+        if begins_line or not (@is_mysql or can_mention_definition(tokens)) { return tokens }
+      }
     }
 
     start = @scanner.offset()
@@ -99,23 +103,33 @@ fn Lexer.sees_go(self) -> Bool {
   first_word(@scanner.rest).equals_no_case_ascii("go") and @scanner.rest[2..].cut('\n').0.is_blank()
 }
 
-// SQL Server needs no semicolons, so a line that begins a definition ends the statement before it.
-// Under another delimiter, such a line may be in the body of a procedure.
+// SQL Server needs no semicolons, so a definition ends the statement before it, or an IF's
+// condition. Under another delimiter, it may be in the body of a procedure.
 fn Lexer.sees_definition(self) -> Bool {
   word = first_word(@scanner.rest)
+  if not ["create", "alter", "drop"].any(each => word.equals_no_case_ascii(each)) { return false }
   next_word = first_word(@scanner.rest[word.size..].trim_start())
   is_definition = match word.lower_ascii() {
     "create" => true
     "alter" => next_word.equals_no_case_ascii("table")
     "drop" if next_word.equals_no_case_ascii("index") => {
       // With no ON, it may be a clause of MySQL's ALTER TABLE.
-      @scanner.rest.cut('\n').0.words().any(each => each.equals_no_case_ascii("on"))
+      clause = @scanner.rest[..@scanner.rest.find_in(ascii_set(",;\n")) else @scanner.rest.size]
+      clause.words().any(each => each.equals_no_case_ascii("on"))
     }
     "drop" => next_word.equals_no_case_ascii("table")
     else => false
   }
 
   is_definition and @terminator == ";"
+}
+
+// Returns whether CREATE TABLE or the like would be a part of this statement, as it is of a GRANT.
+fn can_mention_definition(tokens: [Token]) -> Bool {
+  last = tokens.last() else return false
+  last.matches_any(["grant", "revoke", "deny", "for", "show", "explain", "do", ",", "(", "."])
+    or (tokens.get(1) is some(kind) and kind.matches_any(["publication", "extension"]))
+    or defines_a_routine(tokens)
 }
 
 // In SQL Server, the body of one of these is the rest of its batch, and doesn't run with the file.
