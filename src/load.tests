@@ -289,6 +289,13 @@ test "ALTER TABLE adds columns, constraints and keys, even before the table is d
   expect warnings_of(sql) == []
 }
 
+test "SQL Server's one ADD covers a list of columns and constraints" {
+  sql = "create table t (a int); alter table t add b int, c int, primary key (c)"
+  table = from_sql(sql).schema.tables[0]
+  expect table.columns.map(column => column.name) == ["a", "b", "c"]
+  expect table.uniques == [Unique { columns: [2], is_primary: true }]
+}
+
 test "a unique index counts unless it's partial or on an expression" {
   table = from_sql(`
     create table t (a, b, c, d);
