@@ -59,3 +59,41 @@ test "a statement that only mentions a definition defines and drops nothing" {
   )
   expect load.from_sql("{tables}; {mention}") == load.from_sql(tables)
 }
+
+const additions: List<Str> = [
+  "b int",
+  "comment nvarchar(max) null",
+  "owner int references t (a) on delete set null",
+  "[set] [int] unique",
+  "total as (a + 1)",
+  "primary key (a)",
+  "constraint k unique (a)",
+  "foreign key (a) references t (a) on update cascade",
+]
+
+test "what ALTER TABLE adds is what CREATE TABLE would have, however it's listed" {
+  first = each(0..additions.size)
+  added = (additions[first..] + additions[..first]).first_items(each(1..=4)).join("|")
+  (open, comma, close) = each(("", ", add ", ""), ("(", ", ", ")"), ("", ", ", ""))
+  altered = "create table t (a int); alter table t add {open}{added.replace("|", comma)}{close}"
+  created = "create table t (a int, {added.replace("|", ", ")})"
+  expect load.from_sql(altered) == load.from_sql(created)
+}
+
+test "nothing else that comes after an ADD is taken for a column" {
+  sql = "create table t (a int); alter table t add b int"
+  rest = each(
+    ", alter column a set not null",
+    ", modify a bigint",
+    ", owner to ann",
+    ", validate constraint k, enable trigger all",
+    ", algorithm = inplace",
+    ", comment 'notes'",
+    ", force",
+    ", order by a, b desc",
+    "\ninsert into t select 1 a, two b",
+    "\nupdate t set a = 1, b = 2",
+    "\ngrant select, insert on t to ann",
+  )
+  expect load.from_sql(sql + rest) == load.from_sql(sql)
+}
