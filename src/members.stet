@@ -20,14 +20,14 @@ const constraint_starts: List<Str> = ["constraint", "primary key", "unique", "fo
 
 // In SQL Server, one of these may follow a definition with no semicolon between them.
 const statement_starts: List<Str> = [
-  "if", "else", "begin", "end", "while", "select", "insert", "update", "delete", "merge", "exec",
-  "execute", "grant", "revoke", "deny", "declare", "print", "raiserror",
+  "select", "insert", "update", "delete", "merge", "exec", "execute", "grant", "revoke", "deny",
+  "declare", "print", "raiserror",
 ]
 
 // What can follow a column's type.
 const type_ends: List<Str> = constraint_starts + statement_starts + [
   "not", "null", "default", "references", "collate", "generated", "as", "auto_increment",
-  "identity", "comment", "character set", "on",
+  "identity", "comment", "character set", "on", "if", "else", "begin", "end", "while",
 ]
 
 const unrelated_starts: List<Str> = [
@@ -43,6 +43,16 @@ pub fn Members.parse(edit self, edit reader: Reader) {
     @columns.push(ColumnDef { line, name, declared_type: as_written(reader.until(type_ends)) })
     @parse_constraints(edit reader, name)
   }
+}
+
+// Returns whether another statement follows this member, so that any later commas are its own.
+pub fn runs_on(take reader: Reader) -> Bool {
+  while not reader.rest.is_empty() {
+    if not reader.eat_any(["on delete", "on update"]) { _ = reader.item() }
+    if statement_starts.any(start => reader.sees(start)) { return true }
+  }
+
+  false
 }
 
 // Returns whether this is a plain index, or some other clause that's neither a column nor a key.

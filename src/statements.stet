@@ -121,22 +121,62 @@ fn Script.alter_table(edit self, edit reader: Reader) {
   if reader.sees("#") { return }
   table = reader.table_name()
   reader.eat_any(["with check", "with nocheck"])
-  var parts = reader.split_at_commas()
+
+  // In SQL Server, one ADD covers all the members that follow it.
+  var parts = reader.split_at_commas(), is_adding = false
   for edit part in parts {
     line = part.next_line()
+    continues = replace(edit is_adding, false) and not is_other_clause(part)
     if part.eat_any(["drop", "rename", "change", "set schema"]) {
       @change(line, table)
-    } else if part.eat("add") or part.sees("constraint") {
+    } else if part.eat("add") or part.sees("constraint") or continues {
+      is_adding = not members.runs_on(part)
       part.eat("column")
       only_if_new = part.eat("if not exists")
       var added: List<Reader> = if part.sees("(") { part.list() } else { [part] }
       for edit each in added {
-        var members = Members {}
-        members.parse(edit each)
-        @statements.push(Statement { line, action: :add, table, members, only_if_new })
+        var member = Members {}
+        member.parse(edit each)
+        @statements.push(Statement { line, action: :add, table, members: member, only_if_new })
       }
     }
   }
+}
+
+// These begin clauses of PostgreSQL's and MySQL's ALTER TABLE, and go on as a column would.
+const other_clauses: List<Str> = [
+  "alter",
+  "modify",
+  "set",
+  "reset",
+  "enable",
+  "disable",
+  "no",
+  "not",
+  "of",
+  "inherit",
+  "default",
+  "owner to",
+  "validate constraint",
+  "force row",
+  "cluster on",
+  "replica identity",
+  "convert to",
+  "order by",
+  "character set",
+  "charset",
+  "collate",
+  "with",
+  "without",
+]
+
+// A column's name is followed by its type, where an option's is followed by a value or an =.
+fn is_other_clause(part: Reader) -> Bool {
+  second = part.rest.get(1) else return true
+  second.kind == :string
+    or second.matches("=")
+    or second.text.to_int() is not none
+    or other_clauses.any(start => part.sees(start))
 }
 
 fn Script.create_unique_index(edit self, edit reader: Reader) {
