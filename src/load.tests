@@ -450,6 +450,31 @@ test "a MySQL dump" {
   expect keys_of(sql) == ["order(parent_id) order(id)"] and warnings_of(sql) == []
 }
 
+test "a remark about an engine doesn't make a file MySQL's" {
+  expect keys_of(`
+    -- for the (search) engine
+    create table p (id int primary key);
+    create table c (a text default 'C:\', b int references p, c text default 'D:\');
+    `)
+    == ["c(b) p(id)"]
+}
+
+test "a key between two of MySQL's escaped quotes is kept" {
+  (kind, options) = each(("comment", ""), ("default", "DEFAULT CHARSET=utf8 ENGINE=InnoDB"))
+  expect keys_of("""
+    create table p (id int primary key);
+    create table c (a text {kind} 'Ann\\'s', b int references p, c text {kind} 'Bo\\'s') {options}
+    """)
+    == ["c(b) p(id)"]
+}
+
+test "the words of a # comment are never taken for a constraint" {
+  expect uniques_of("a int # not unique\n") fails Problem {
+    line: 1,
+    message: "expected a column or a constraint, but found #",
+  }
+}
+
 test "a SQL Server script" {
   sql = `
     SET ANSI_NULLS ON
