@@ -28,6 +28,42 @@ test "a file is MySQL's if a table names its engine" {
   expect split(`a ('\';') ENGINE=InnoDB; b`) == [`a ( '\';' ) ENGINE = InnoDB`, "b"]
 }
 
+const mysql_tables: List<Str> = [
+  "create table m (a int) ENGINE=InnoDB",
+  "create table m (a int)\nENGINE = MyISAM",
+  "create table m (\n  a int\n)\n  Engine InnoDB",
+  "CREATE TABLE m (a int) DEFAULT CHARACTER SET utf8mb4 engine = InnoDB",
+  `create table m (a int comment 'it\'s')`,
+]
+
+// Only in MySQL does the backslash keep the string open.
+fn is_read_as_mysql(text: Str) -> Bool { not split(text + `; a '\'; b -- '`).has("b") }
+
+test "the sign of MySQL counts however it's laid out, but not in a comment or a string" {
+  sign = each(mysql_tables)
+  expect is_read_as_mysql(sign)
+
+  plain = sign.replace(`\'`, "")
+  expect not is_read_as_mysql(
+    each(
+      "/* {plain} */",
+      "-- {plain.replace("\n", "\n-- ")}\n",
+      "comment on table t is '{plain.replace("'", "''")}'",
+    )
+  )
+}
+
+test "a file isn't MySQL's for a name, or for a comment that's meant for Doxygen" {
+  expect not is_read_as_mysql(
+    each(
+      "create table cars (\nENGINE text, comment text default 'new')",
+      "create table totals as select count(*) engine from cars",
+      "create view totals as select count(*) engine_count from cars",
+      "/*! The cars */",
+    )
+  )
+}
+
 test "brackets make a name or an array" {
   expect split("[a;b].[c]]d] ([e],[f]) `g;`") == ["[a;b] . [c]]d] ( [e] , [f] ) `g;`"]
   expect split("int[3][] text [] array ['a]', [1]]")
