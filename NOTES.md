@@ -27,7 +27,7 @@ The file:
 - The file is refused, with the line, if a definition can't be parsed, if it defines a table or a column twice, or if it drops or renames any part of a table after defining it, as a history of migrations does. So is a file with no tables.
 - A name matches as in PostgreSQL if it can, and otherwise whatever its case. `users` finds `x.users` if there's only one. Of qualified names, only those in `public`, `dbo` or `main` find a table that's defined with no schema. USE and search_path are ignored.
 - After a GO, a procedure, a function or a trigger runs to the next GO, and nothing in its body is read as a definition or a drop.
-- The file is taken to be MySQL's, with backslash escapes in its strings, if a line begins with `/*!` or a table names its ENGINE.
+- The file is taken to be MySQL's, with backslash escapes in its strings and `#` comments, if a line begins with `/*!` and a number, or a CREATE TABLE names its ENGINE or gives a column a COMMENT. Otherwise a `#` comment among a table's columns is refused.
 
 The screen and the output:
 - The filter matches any part of a name, whatever its case and accents. It lists a table with that whole name first, then other matching names, then tables with a matching column. Following a key to a table that it hides clears it.

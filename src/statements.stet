@@ -111,8 +111,18 @@ fn Script.create_table(edit self, edit reader: Reader) {
     @warn(line, "The columns that {table.text()} takes from another table are left out.")
   }
 
-  for edit part in parts { members.parse(edit part) }
+  for edit part in parts {
+    refuse_hash_comment(part)
+    members.parse(edit part)
+  }
+
   @statements.push(Statement { line, action: :create, table, members, only_if_new })
+}
+
+// If nothing shows that the file is MySQL's, the words of its # comments would be read as SQL.
+fn refuse_hash_comment(take part: Reader) {
+  _ = part.until(["#"])
+  if part.sees("#") { fail part.expected("a column or a constraint") }
 }
 
 fn Script.alter_table(edit self, edit reader: Reader) {

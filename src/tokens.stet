@@ -39,9 +39,7 @@ type Lexer {
 
 // Calls `handle` with each statement's tokens, which leave out the comments and the semicolon.
 pub fn each_statement(text: Str, handle: fn([Token]) fails Problem) {
-  is_mysql = looks_like_mysql(text)
-  scanner = scan.new(text.trim_prefix("\u{feff}"))
-  var lexer = Lexer { scanner, is_mysql, comments_nest: not is_mysql }
+  var lexer = Lexer.new(text, looks_like_mysql(text))
   while not lexer.scanner.is_at_end() {
     tokens = lexer.statement()
     if tokens.is_empty() { continue }
@@ -52,10 +50,42 @@ pub fn each_statement(text: Str, handle: fn([Token]) fails Problem) {
   }
 }
 
-// Its dumps have lines that begin with /*!, and its tables name their engine.
+fn Lexer.new(text: Str, is_mysql: Bool) -> Lexer {
+  Lexer { scanner: scan.new(text.trim_prefix("\u{feff}")), is_mysql, comments_nest: not is_mysql }
+}
+
+// Its dumps have lines such as `/*!40101 SET …`. Any other file has to be read as MySQL would read
+// it, to tell a table's options from the same words in a comment or a string.
 fn looks_like_mysql(text: Str) -> Bool {
-  text.starts_with("/*!")
-    or ["\n/*!", ") ENGINE", ")ENGINE", ") engine", "\nENGINE"].any(sign => text.contains(sign))
+  for line in text.split('\n') {
+    if line.starts_with("/*!") and line.get(3) is some('0'..='9') { return true }
+  }
+
+  var lexer = Lexer.new(text, true)
+  while not lexer.scanner.is_at_end() {
+    tokens = lexer.statement() catch _ { return false }
+    if is_mysql_table(tokens) { return true }
+  }
+
+  false
+}
+
+// Returns whether this is a CREATE TABLE that names an engine, or gives a column a COMMENT.
+fn is_mysql_table(tokens: [Token]) -> Bool {
+  if not (tokens.size > 2 and tokens[0].matches("create") and tokens[1].matches("table")) {
+    return false
+  }
+
+  var depth = 0, is_after_list = false
+  for at, token in tokens[..tokens.size - 1] {
+    if token.matches("(") { depth += 1 }
+    if token.matches(")") { (depth, is_after_list) = (depth - 1, true) }
+    if depth == 1 and token.matches("comment") and tokens[at + 1].kind == :string { return true }
+    if depth == 0 and token.matches_any(["select", "insert", "update", "delete"]) { return false }
+    if depth == 0 and is_after_list and token.matches("engine") { return true }
+  }
+
+  false
 }
 
 fn Lexer.statement(edit self) -> List<Token> {

@@ -25,7 +25,8 @@ test "a backslash escapes a quote only in MySQL and in an E string" {
 }
 
 test "a file is MySQL's if a table names its engine" {
-  expect split(`a ('\';') ENGINE=InnoDB; b`) == [`a ( '\';' ) ENGINE = InnoDB`, "b"]
+  expect split(`create table a ('\';') ENGINE=InnoDB; b`)
+    == [`create table a ( '\';' ) ENGINE = InnoDB`, "b"]
 }
 
 const mysql_tables: List<Str> = [
