@@ -33,6 +33,24 @@ test "a table keeps the spelling that a query needs" {
   expect schema.tables.map(table => table.sql) == ["a", `shop."Say ""Hi"""`, `"it's"`]
 }
 
+test "a # can be part of a name" {
+  expect keys_of("create table p (cust# int primary key); create table c (cust# int references p)")
+    == ["c(cust#) p(cust#)"]
+}
+
+test "a name in brackets can follow an operator" {
+  expect keys_of(`
+    create table p (id int primary key);
+    create table c ([Mfr's] int, a as (2*[Mfr's]), b int references p, c as (3*[Mfr's]))
+    `)
+    == ["c(b) p(id)"]
+}
+
+test "files that were joined together may each have a byte-order mark" {
+  loaded = from_sql("\u{feff}create table a (x);\n\u{feff}create table b (x);")
+  expect loaded.schema.tables.map(table => table.name) == ["a", "b"]
+}
+
 test "a table needs a name" {
   expect from_sql("create table\n(x int)") fails Problem {
     line: 2,
