@@ -97,3 +97,23 @@ test "nothing else that comes after an ADD is taken for a column" {
   )
   expect load.from_sql(sql + rest) == load.from_sql(sql)
 }
+
+// Returns how a query has to spell each table and column, and how many keys there are.
+fn spellings(sql: Str) -> (List<Text>, Int) {
+  schema = load.from_sql(sql).schema
+  names = schema.tables.flat_map(table => [table.sql] + table.columns.map(column => column.sql))
+  (names, schema.keys.size)
+}
+
+test "a name is read whole wherever it stands, whatever is in it or before it" {
+  (name, gap) = each(
+    (each("n#", "n#2", "n@x", "n$", "né"), each(" ", "\r\n", " \u{feff}", "/**/")),
+    (each("[n]", "[n's]", "[n--]", "[n (]", `"n's"`, "`n's`"), each(" ", "")),
+  )
+  expect spellings("""
+    create table{gap}{name} ({gap}{name} int primary key, a as (2*{gap}{name}), b int);
+    alter table{gap}{name} add check (b = 1 or{gap}{name} = 2);
+    alter table{gap}{name} add foreign key (b) references{gap}{name} ({gap}{name})
+    """)
+    == ([name, name, "a", "b"], 1)
+}
