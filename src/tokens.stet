@@ -51,7 +51,7 @@ pub fn each_statement(text: Str, handle: fn([Token]) fails Problem) {
 }
 
 fn Lexer.new(text: Str, is_mysql: Bool) -> Lexer {
-  Lexer { scanner: scan.new(text.trim_prefix("\u{feff}")), is_mysql, comments_nest: not is_mysql }
+  Lexer { scanner: scan.new(text), is_mysql, comments_nest: not is_mysql }
 }
 
 // Its dumps have lines such as `/*!40101 SET …`. Any other file has to be read as MySQL would read
@@ -185,7 +185,7 @@ fn Lexer.unclosed(self, what: Str) -> Problem {
   Problem { line: @line, message: "this {what} is never closed" }
 }
 
-// Skips spaces and comments.
+// Skips spaces and comments. Files that were joined together may each have a byte-order mark.
 fn Lexer.skip_gap(edit self) {
   loop {
     start = @scanner.offset()
@@ -193,7 +193,7 @@ fn Lexer.skip_gap(edit self) {
       _ = @scanner.eat_until('\n')
     } else if @scanner.eat("/*") {
       @skip_block_comment()
-    } else if @scanner.eat_while(spaces).is_empty() {
+    } else if @scanner.eat_while(spaces).is_empty() and not @scanner.eat("\u{feff}") {
       return
     }
 
@@ -256,10 +256,10 @@ fn Lexer.eat_token(edit self, previous: read Token?, follows_space: Bool) -> Kin
     @skip_quoted("]", "name")
     :quoted_name
   } else if @scanner.peek() is some(char) and is_word_char(char) {
-    // A terminator such as $$ can come straight after a word.
+    // A terminator such as $$ can come straight after a word. SQL Server allows `order#`.
     while not @scanner.rest.starts_with(@terminator)
         and @scanner.peek() is some(next)
-        and is_word_char(next) {
+        and (is_word_char(next) or (next is '#' | '@' and not @is_mysql)) {
       _ = @scanner.next()
     }
 
@@ -276,11 +276,15 @@ fn dollar_quote(text: Str) -> Str? {
   if text.get(tag.size + 1) == '$' { text[..tag.size + 2] } else { none }
 }
 
-// A bracket opens an array in `int[3]` and `ARRAY [1, 2]`, and a name in `[dbo].[orders]`.
+// A bracket opens an array in `int[3]`, `ARRAY [1, 2]` and `a[b[1]]`, and a name in
+// `[dbo].[orders]` and `2*[price]`. It does no harm to take the subscript in `a[i]` for a name.
 fn Lexer.opens_array(self, previous: read Token?, follows_space: Bool) -> Bool {
   if @array_depth > 0 or @scanner.rest.starts_with("]") { return true }
   before = previous else return false
-  before.matches("array") or not (follows_space or before.matches_any(["(", ",", "."]))
+  if before.matches("array") { return true }
+  if follows_space or before.matches_any(["(", ",", "."]) { return false }
+  inside = @scanner.rest.cut(']').0
+  inside.to_int() is not none or inside.starts_with("'") or inside.contains("[")
 }
 
 // Like `skip_quoted`, but a backslash also takes the character after it.
