@@ -551,6 +551,22 @@ test "the body of a SQL Server procedure neither defines nor drops anything" {
   expect keys_of(sql) == ["c(b) t(a)"] and warnings_of(sql) == []
 }
 
+test "a table after a procedure is kept, though the GO between them has a comment" {
+  sql = "GO\ncreate procedure p as select 1\nGO -- done\ncreate table t (a int)\nGO"
+  expect from_sql(sql).schema.tables.map(table => table.name) == ["t"]
+}
+
+test "a view's column named go doesn't hide the tables after a function" {
+  sql = """
+    create view v as select a,
+        go
+      from lights;
+    create function f() returns int as 'select 1';
+    create table t (a int);
+    """
+  expect from_sql(sql).schema.tables.map(table => table.name) == ["t"]
+}
+
 const fragments = "create table t|create table t (a|alter table t|create unique index|drop index|"
   + "add|on|(|)|,|;|a|t|é|.|primary key|unique|foreign key|references|key|10|"
   + "'|\"|`|[|]|$$|/*|*/|/*!|\n|go|delimiter|\\|E'"
