@@ -97,3 +97,16 @@ test "GO or the next definition ends a statement that has no semicolon" {
   expect split("a\r\nGO\r\nb\n go int\ncreate table c\nalter table d\n drop column e")
     == ["a", "b go int", "create table c", "alter table d drop column e"]
 }
+
+test "a GO ends a batch in each of its forms" {
+  go = each("GO", "  go") + each("", " ", " 2", " -- done", "-- done", " 2 -- twice")
+  end = each("\n", "\r\n")
+  expect split("a{end}{go}{end}create proc p as b; c{end}{go}{end}d")
+    == ["a", "create proc p as b ; c", "d"]
+}
+
+test "go is a name where a list isn't finished" {
+  start = each("select", "select a,", "unique (")
+  expect split("{start}\n  go{each("", " -- c")}\nb; create function f; c")
+    == [split("{start} go b")[0], "create function f", "c"]
+}
