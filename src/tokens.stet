@@ -100,7 +100,8 @@ fn Lexer.statement(edit self) -> List<Token> {
     if tokens.is_empty() and @eat_client_command() { return tokens }
     if not tokens.is_empty() {
       begins_line = @line > line_before
-      if begins_line and @sees_go() { return tokens }
+      is_name_due = tokens[tokens.size - 1].matches_any([",", "(", "select", "where", "by"])
+      if begins_line and @sees_go() and not is_name_due { return tokens }
       if not is_in_routine and @sees_definition() {
         if begins_line or not (@is_mysql or can_mention_definition(tokens)) { return tokens }
       }
@@ -129,8 +130,11 @@ fn Lexer.eat_client_command(edit self) -> Bool {
 
 fn first_word(text: Str) -> Str { text[..text.skip(0, word_chars)] }
 
+// GO has a line to itself, apart from a count and a comment.
 fn Lexer.sees_go(self) -> Bool {
-  first_word(@scanner.rest).equals_no_case_ascii("go") and @scanner.rest[2..].cut('\n').0.is_blank()
+  if not first_word(@scanner.rest).equals_no_case_ascii("go") { return false }
+  count = @scanner.rest[2..].cut('\n').0.cut_text("--").0.trim()
+  count.is_empty() or count.to_u64() is not none
 }
 
 // SQL Server needs no semicolons, so a definition ends the statement before it, or an IF's
