@@ -415,6 +415,10 @@ test "statements that define no table are passed over" {
   expect loaded.schema.tables.is_empty() and loaded.warnings.is_empty()
 }
 
+test "dropping a temporary table doesn't get the file refused" {
+  expect from_sql("create table t (a); create table #b (x); drop table #b").schema.tables.size == 1
+}
+
 test "a PostgreSQL dump, whose only schema is printed but not shown" {
   sql = `
     \restrict abc123
