@@ -117,3 +117,15 @@ test "a name is read whole wherever it stands, whatever is in it or before it" {
     """)
     == ([name, name, "a", "b"], 1)
 }
+
+test "no statement about a temporary table has any effect" {
+  piece = each(Piece.all)
+  prefix = each("#", "##")
+  words =
+    piece.sql.words().map(word => if word is "t" | "u" | "v" { "{prefix}t" } else { "{word}" })
+  expect schema_of("{tables}; {words.join(" ")}") == schema_of(tables)
+}
+
+test "a table's drop is refused even beside a temporary table's" {
+  expect schema_of("{tables}; drop table #t, u") is none
+}
