@@ -61,6 +61,11 @@ pub fn Reader.table_name(edit self) -> TableName {
   TableName { qualifiers, name }
 }
 
+// Returns none for one of SQL Server's temporary tables, whose names begin with #.
+pub fn Reader.lasting_table_name(edit self) -> TableName? {
+  if @sees("#") { none } else { @table_name() }
+}
+
 // Consumes and returns one token, or an opening bracket and everything up to its closing one.
 pub fn Reader.item(edit self) -> [Token] {
   tokens = @rest

@@ -47,7 +47,9 @@ fn Script.read(edit self, words: [Token]) {
   } else if reader.eat_any(["drop table", "rename table"]) {
     reader.eat("if exists")
     var parts = reader.split_at_commas()
-    for edit part in parts { @change(words[0].line, part.table_name()) }
+    for edit part in parts {
+      if part.lasting_table_name() is some(table) { @change(words[0].line, table) }
+    }
   } else if reader.eat("drop index") {
     @drop_index(edit reader)
   } else if reader.eat("alter index") and words.any(word => word.matches("rename")) {
@@ -100,8 +102,7 @@ fn Script.change(edit self, line: Int, table: TableName) {
 fn Script.create_table(edit self, edit reader: Reader) {
   line = reader.next_line()
   only_if_new = reader.eat("if not exists")
-  if reader.sees("#") { return }  // This is a temporary table in SQL Server.
-  table = reader.table_name()
+  table = reader.lasting_table_name() else return
   if not reader.sees("(") {
     return @warn(line, "The table {table.text()} is left out: it has no list of columns.")
   }
@@ -128,8 +129,7 @@ fn refuse_hash_comment(take part: Reader) {
 fn Script.alter_table(edit self, edit reader: Reader) {
   reader.eat("if exists")
   reader.eat("only")
-  if reader.sees("#") { return }
-  table = reader.table_name()
+  table = reader.lasting_table_name() else return
   reader.eat_any(["with check", "with nocheck"])
 
   // In SQL Server, one ADD covers all the members that follow it.
@@ -199,8 +199,7 @@ fn Script.create_unique_index(edit self, edit reader: Reader) {
   _ = reader.until(["on"])
   if not reader.eat("on") { fail reader.expected("ON") }
   reader.eat("only")
-  if reader.sees("#") { return }
-  table = reader.table_name()
+  table = reader.lasting_table_name() else return
   _ = reader.until(["("])
   columns = members.indexed_columns(edit reader) else return
 
@@ -218,9 +217,9 @@ fn Script.drop_index(edit self, edit reader: Reader) {
   var parts = reader.split_at_commas()
   for edit part in parts {
     line = part.next_line()
-    index = part.table_name()
+    index = part.lasting_table_name() else continue
     if part.eat("on") {
-      @change(line, part.table_name())
+      if part.lasting_table_name() is some(table) { @change(line, table) }
     } else if @indexed_tables.get(index.name.text.lower_ascii()) is some(table) {
       @change(line, table)
     }
