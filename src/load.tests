@@ -349,6 +349,18 @@ test "a DROP INDEX that begins a line is noticed with no semicolon before it" {
   expect from_sql("create table t (a);\n{change}") fails Problem { line: 3, .. }
 }
 
+test "a constraint that's dropped in a DO block isn't relied on" {
+  expect from_sql("""
+    create table t (a int constraint k unique);
+    DO $$ BEGIN ALTER TABLE t DROP CONSTRAINT k; END $$;
+    """) fails Problem { line: 2, .. }
+}
+
+test "a key in a string has a warning, though no semicolon comes before its EXEC" {
+  expect warnings_of("create table t (a primary key)\nexec('alter table t add b int references t')")
+    == ["1: A foreign key is left out: this way of declaring it isn't understood."]
+}
+
 test "whatever else is left out has a warning" {
   (sql, warning) = each(
     ("create table u as select 1", "The table u is left out: it has no list of columns."),
