@@ -129,3 +129,65 @@ test "no statement about a temporary table has any effect" {
 test "a table's drop is refused even beside a temporary table's" {
   expect schema_of("{tables}; drop table #t, u") is none
 }
+
+// The ways to have the database run some code.
+type Runner =
+  | block
+  | quoted_block
+  | nested
+  | exec
+  | after_create
+  | executesql
+  | variable
+  | selected
+  | prepared
+
+fn Runner.of(self, code: Str) -> Text {
+  string = "'{code.replace("'", "''")}'"
+  match self {
+    :block => "do $$ begin if true then {code}; end if; end $$"
+    :quoted_block => "do language plpgsql 'begin {code.replace("'", "''")}; end'"
+    :nested => "do $body$ declare n int; begin\n execute {string}; end $body$"
+    :exec => "if 1 = 1 exec({string})"
+    :after_create => "create index plain on t (a) exec({string})"
+    :executesql => "exec sp_executesql N{string}"
+    :variable => "if 1 = 1 set @sql = {string}"
+    :selected => "select @sql = N{string}"
+    :prepared => "prepare step from {string}"
+  }
+}
+
+test "a drop or a rename is refused however it's run, but only after its table is defined" {
+  change = each(Runner.all).of(
+    each(
+      "drop table u",
+      "alter table u drop constraint k",
+      "alter table u rename to w",
+      "drop index k",
+      "exec sp_rename 'u', 'w'",
+    )
+  )
+  definitions = "{tables}; create unique index k on u (a)"
+  expect load.from_sql("{definitions};\n{change}") fails Problem { line: 2, .. }
+  expect load.from_sql("{change};\n{definitions}") == load.from_sql(definitions)
+}
+
+test "a key has a warning however it's run" {
+  code = each(Runner.all).of("alter table t add foreign key (a) references p")
+  loaded = load.from_sql("{tables};\n{code}")
+  expect loaded.schema == schema_of(tables) and loaded.warnings.map(each => each.line) == [2]
+}
+
+test "a string that doesn't run with the file drops nothing" {
+  sql = each(
+    "insert into log values ('drop table t')",
+    "update log set note = 'drop table t'",
+    "comment on table t is 'drop table t'",
+    "exec sp_addextendedproperty N'MS_Description', N'Never drop table t'",
+    "do $$ begin raise notice 'drop table t'; end $$",
+    "create function f() returns void as $$ begin execute 'drop table t'; end $$",
+    "exec sp_executesql N'create procedure p as begin select 1;\ndrop table t; end'",
+    "exec('alter table ' + @name + ' drop constraint [k')",
+  )
+  expect load.from_sql("{tables}; {sql}") == load.from_sql(tables)
+}
