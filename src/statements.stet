@@ -1,4 +1,5 @@
 // Parses the statements that define tables, and passes over all others.
+import ./dynamic_sql
 import ./members { Members, UniqueDef }
 import ./names { Name, TableName }
 import ./reader { Reader }
@@ -32,8 +33,19 @@ pub fn parse(text: Str) -> Script {
 }
 
 fn Script.read(edit self, words: [Token]) {
-  var reader = Reader.new(words, words[0].line)
   first_new = @statements.size
+  @read_definition(words)
+
+  strings = dynamic_sql.strings_to_run(words)
+  for string in strings { @read_changes_in(string) }
+  key_count = @statements[first_new..].sum(each => each.members.keys.size)
+  if declared_key_count(words, strings) > key_count {
+    @warn(words[0].line, "A foreign key is left out: this way of declaring it isn't understood.")
+  }
+}
+
+fn Script.read_definition(edit self, words: [Token]) {
+  var reader = Reader.new(words, words[0].line)
   if reader.eat("create") {
     reader.eat("or replace")
     reader.eat_any(["unlogged", "foreign", "virtual", "external"])
@@ -60,28 +72,45 @@ fn Script.read(edit self, words: [Token]) {
       and not tokens.defines_a_routine(words) {
     @rename_by_procedure(words[at..])
   }
+}
 
-  if declared_key_count(words) > @statements[first_new..].sum(each => each.members.keys.size) {
-    @warn(words[0].line, "A foreign key is left out: this way of declaring it isn't understood.")
+// What a string defines isn't relied on, since it may never run. But what it drops may be gone.
+fn Script.read_changes_in(edit self, string: Token) {
+  statement_count = @statements.size
+  warning_count = @warnings.size
+  var pending: List<Text> = [dynamic_sql.code_in(string)]
+  while pending.pop() is some(code) {
+    var is_routine: Bool? = none
+
+    // A string may be only a piece of a statement, or not SQL at all, so a mistake is passed over.
+    tokens.each_statement(code, words => {
+      if is_routine is none { is_routine = tokens.defines_a_routine(words) }
+      if is_routine == true { return }
+      @read_definition(words) catch _ {}
+      pending.append(dynamic_sql.strings_to_run(words).map(inner => dynamic_sql.code_in(inner)))
+    }) catch _ {}
+  }
+
+  @warnings.truncate(warning_count)
+  for statement in @statements.split_off(statement_count) {
+    if statement.action == :change { @change(string.line, statement.table) }
   }
 }
 
 // Counts a statement's foreign keys without parsing it, so that none is passed over in silence.
-fn declared_key_count(words: [Token]) -> Int {
-  is_block = words[0].matches("do")
-  may_run_strings = words[0].matches_any(["set", "declare", "prepare"])
-    or (not words[0].matches("create") and words.any(word => word.matches_any(["exec", "execute"])))
-  var count = 0
+fn declared_key_count(words: [Token], strings: [Token]) -> Int {
+  var count = strings.count(string => {
+    code = string.text.lower_ascii()
+    code.contains("references") and (words[0].matches("do") or defines_a_table(code))
+  })
+
   for at, word in words {
-    if word.matches("references") {
-      // A table's name follows a key's REFERENCES, and one of these follows the privilege.
-      next = words.get(at + 1)
-      if not (next is some(token) and token.matches_any([",", "(", "on", "to", "from"])) {
-        count += 1
-      }
-    } else if is_block or may_run_strings {
-      code = word.text.lower_ascii()
-      if code.contains("references") and (is_block or defines_a_table(code)) { count += 1 }
+    if not word.matches("references") { continue }
+
+    // A table's name follows a key's REFERENCES, and one of these follows the privilege.
+    next = words.get(at + 1)
+    if not (next is some(token) and token.matches_any([",", "(", "on", "to", "from"])) {
+      count += 1
     }
   }
 

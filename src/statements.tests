@@ -187,6 +187,7 @@ test "a string that doesn't run with the file drops nothing" {
     "do $$ begin raise notice 'drop table t'; end $$",
     "create function f() returns void as $$ begin execute 'drop table t'; end $$",
     "exec sp_executesql N'create procedure p as begin select 1;\ndrop table t; end'",
+    "create definer = ann procedure p() prepare step from 'drop table t'",
     "exec('alter table ' + @name + ' drop constraint [k')",
   )
   expect load.from_sql("{tables}; {sql}") == load.from_sql(tables)

@@ -102,7 +102,7 @@ fn Lexer.statement(edit self) -> List<Token> {
       begins_line = @line > line_before
       is_name_due = tokens[tokens.size - 1].matches_any([",", "(", "select", "where", "by"])
       if begins_line and @sees_go() and not is_name_due { return tokens }
-      if not is_in_routine and @sees_definition() {
+      if not is_in_routine and @sees_definition(tokens) {
         if begins_line or not (@is_mysql or can_mention_definition(tokens)) { return tokens }
       }
     }
@@ -139,23 +139,24 @@ fn Lexer.sees_go(self) -> Bool {
 
 // SQL Server needs no semicolons, so a definition ends the statement before it, or an IF's
 // condition. Under another delimiter, it may be in the body of a procedure.
-fn Lexer.sees_definition(self) -> Bool {
+fn Lexer.sees_definition(self, tokens: [Token]) -> Bool {
   word = first_word(@scanner.rest)
-  if not ["create", "alter", "drop"].any(each => word.equals_no_case_ascii(each)) { return false }
-  next_word = first_word(@scanner.rest[word.size..].trim_start())
-  is_definition = match word.lower_ascii() {
-    "create" => true
-    "alter" => next_word.equals_no_case_ascii("table")
-    "drop" if next_word.equals_no_case_ascii("index") => {
-      // With no ON, it may be a clause of MySQL's ALTER TABLE.
-      clause = @scanner.rest[..@scanner.rest.find_in(ascii_set(",;\n")) else @scanner.rest.size]
+  if @terminator != ";" { return false }
+  if word.equals_no_case_ascii("create") { return true }
+  if not (word.equals_no_case_ascii("alter") or word.equals_no_case_ascii("drop")) { return false }
+
+  // ALTER TABLE has clauses such as DROP INDEX, which have no ON.
+  is_altering = tokens.size > 1 and tokens[0].matches("alter") and tokens[1].matches("table")
+  rest = @scanner.rest[word.size..].trim_start()
+  match first_word(rest).lower_ascii() {
+    "table" => true
+    "index" if is_altering => {
+      clause = rest[..rest.find_in(ascii_set(",;\n")) else rest.size]
       clause.words().any(each => each.equals_no_case_ascii("on"))
     }
-    "drop" => next_word.equals_no_case_ascii("table")
+    "index" => true
     else => false
   }
-
-  is_definition and @terminator == ";"
 }
 
 // Returns whether CREATE TABLE or the like would be a part of this statement, as it is of a GRANT.
@@ -166,12 +167,12 @@ fn can_mention_definition(tokens: [Token]) -> Bool {
     or defines_a_routine(tokens)
 }
 
-// In SQL Server, the body of one of these is the rest of its batch, and doesn't run with the file.
+// The body of one of these doesn't run with the file. In SQL Server, it's the rest of the batch.
 pub fn defines_a_routine(tokens: [Token]) -> Bool {
   if not (tokens.first() is some(first) and first.matches_any(["create", "alter"])) { return false }
   kind =
     tokens.get(if tokens.size > 1 and tokens[1].matches("or") { 3 } else { 1 }) else return false
-  kind.matches_any(["proc", "procedure", "function", "trigger"])
+  kind.matches_any(["proc", "procedure", "function", "trigger", "definer"])
 }
 
 // The rows after PostgreSQL's COPY aren't SQL, and end at a line of their own.
@@ -275,7 +276,7 @@ fn Lexer.eat_token(edit self, previous: read Token?, follows_space: Bool) -> Kin
 }
 
 // Returns the `$$` or `$tag$` that the text begins with, which opens a string in PostgreSQL.
-fn dollar_quote(text: Str) -> Str? {
+pub fn dollar_quote(text: Str) -> Str? {
   tag = first_word(try text.strip_prefix("$"))
   if text.get(tag.size + 1) == '$' { text[..tag.size + 2] } else { none }
 }
