@@ -356,6 +356,10 @@ test "a constraint that's dropped in a DO block isn't relied on" {
     """) fails Problem { line: 2, .. }
 }
 
+test "a table whose schema is dropped isn't listed as if it were there" {
+  expect from_sql("create table old.t (a);\ndrop schema old cascade") fails Problem { line: 2, .. }
+}
+
 test "a key in a string has a warning, though no semicolon comes before its EXEC" {
   expect warnings_of("create table t (a primary key)\nexec('alter table t add b int references t')")
     == ["1: A foreign key is left out: this way of declaring it isn't understood."]
