@@ -192,3 +192,42 @@ test "a string that doesn't run with the file drops nothing" {
   )
   expect load.from_sql("{tables}; {sql}") == load.from_sql(tables)
 }
+
+test "a schema's drop is noticed in the middle of a line" {
+  change = "drop " + each("schema", "database") + " old"
+  run = each("if 1 = 1 {change}", Runner.block.of(change))
+  expect schema_of("create table old.t (a); {run}") is none
+}
+
+// The * in a change stands for the name of the table, or of a place that holds it.
+test "whatever takes a table away is refused, and the same about another place is harmless" {
+  (definition, place, change) = each(
+    (
+      "create table " + each("old.t", "shop.[OLD].t") + " (a)",
+      "old",
+      each("drop schema if exists other, * cascade", "alter schema * rename to new"),
+    ),
+    ("create table t (a)", each("public", "dbo"), "drop schema *"),
+    (
+      each("create table old.dbo.t (a)", "use old; create table t (a); use new"),
+      "old",
+      each("drop database *", "alter database * modify name = new"),
+    ),
+    (
+      "create table old (a)",
+      "old",
+      each(
+        "alter schema new transfer dbo.*",
+        "alter schema new transfer object::*",
+        "drop tables *",
+        "drop foreign table *",
+        "rename tables * to new",
+        "alter ignore table * drop a",
+        "alter foreign table * drop a",
+      ),
+    ),
+  )
+  script = "{definition};\n" + each("{change}", Runner.exec.of(change))
+  expect load.from_sql(script.replace("*", place)) fails Problem { line: 2, .. }
+  expect load.from_sql(script.replace("*", "elsewhere")) == load.from_sql(definition)
+}
