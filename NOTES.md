@@ -3,7 +3,6 @@
 ## Open questions
 - SPEC.md doesn't say what format the table definitions have. They're read as SQL, as a database's dump tool writes it.
 - "The shortest routes" could mean only those that tie for the fewest joins. But in a real schema those often pass through a table such as `tenants`, and the route that the analyst wants is one join longer. So longer routes are listed too, after the shorter ones.
-- Should a file that drops a whole schema or database, after defining tables in it, be refused as one that drops a table is? Today DROP SCHEMA and DROP DATABASE are passed over, so those tables stay listed.
 
 ## Rules that must always hold
 1. Every printed join follows a key that the file declares, and compares all of that key's columns.
@@ -24,8 +23,8 @@ The file:
 - A unique index or constraint doesn't count if it's partial, or if it names an expression, a collation or an operator class. The step is then flagged.
 - A constraint that's declared counts even if the database doesn't enforce it. A key that's declared twice counts once, whatever the order of its columns.
 - A key or a unique constraint is left out whole, with a warning, if its table or one of its columns is missing or ambiguous, or if its columns don't pair up. So is a key inside a DO block or in a string that EXEC, SET, DECLARE or PREPARE is given, a table with no list of columns, and the columns that come from LIKE or INHERITS. Temporary tables are passed over, with a warning only if they have a key. MySQL's `/*! … */` is a comment like any other.
-- The file is refused, with the line, if a definition can't be parsed, if it defines a table or a column twice, or if it drops or renames any part of a table after defining it, as a history of migrations does. A drop counts even under an IF, in a DO block or in a string that may be run, if it spells out the table's name. A file with no tables is refused too.
-- A name matches as in PostgreSQL if it can, and otherwise whatever its case. `users` finds `x.users` if there's only one. Of qualified names, only those in `public`, `dbo` or `main` find a table that's defined with no schema. USE and search_path are ignored.
+- The file is refused, with the line, if a definition can't be parsed, if it defines a table or a column twice, or if it drops or renames any part of a table after defining it, as a history of migrations does. That includes a schema or a database that the table's name or a USE puts it in. A drop counts even under an IF, in a DO block or in a string that may be run, if it spells out the name. A file with no tables is refused too.
+- A name matches as in PostgreSQL if it can, and otherwise whatever its case. `users` finds `x.users` if there's only one. Of qualified names, only those in `public`, `dbo` or `main` find a table that's defined with no schema. USE and search_path play no part in that.
 - After a GO, a procedure, a function or a trigger runs to the next GO, and nothing in its body is read as a definition or a drop.
 - The file is taken to be MySQL's, with backslash escapes in its strings and `#` comments, if a line begins with `/*!` and a number, or a CREATE TABLE names its ENGINE or gives a column a COMMENT. Otherwise a `#` comment among a table's columns is refused.
 

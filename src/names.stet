@@ -52,6 +52,12 @@ pub fn TableName.is_beside(self, other: TableName) -> Bool {
 
 const default_schemas: List<Str> = ["public", "dbo", "main"]
 
+// Returns the schemas and databases that may hold this table, in lower case.
+pub fn TableName.places(self) -> List<Text> {
+  if @qualifiers.is_empty() { return default_schemas.map(name => "{name}") }
+  @qualifiers.map(part => part.text.lower_ascii())
+}
+
 // How well a reference fits a table's name, from best to worst.
 pub type Fit = exact | other_case | other_qualifiers
 

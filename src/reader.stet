@@ -44,12 +44,13 @@ pub fn Reader.eat_any(edit self, phrases: [Str]) -> ignorable Bool {
   false
 }
 
-fn can_be_name(token: Token) -> Bool {
+pub fn Reader.sees_name(self) -> Bool {
+  token = @rest.first() else return false
   token.kind is :word | :quoted_name or token.text.starts_with("'")
 }
 
 pub fn Reader.name(edit self) -> Name {
-  if not (@rest.first() is some(token) and can_be_name(token)) { fail @expected("a name") }
+  if not @sees_name() { fail @expected("a name") }
   name = Name.of(@rest[0])
   @advance(1)
   name

@@ -24,6 +24,10 @@ pub type Script {
   pub readonly warnings: List<Problem> = [],
   // The table of each unique index so far, by the index's name in lower case.
   indexed_tables: Map<Text, TableName> = Map(),
+  // The tables so far that each schema or database may hold, by its name in lower case.
+  tables_in: Map<Text, List<TableName>> = Map(),
+  // The last USE named this, in lower case.
+  database: Text? = none,
 }
 
 pub fn parse(text: Str) -> Script {
@@ -44,6 +48,10 @@ fn Script.read(edit self, words: [Token]) {
   }
 }
 
+const table_changes: List<Str> = [
+  "drop table", "drop tables", "drop foreign table", "rename table", "rename tables",
+]
+
 fn Script.read_definition(edit self, words: [Token]) {
   var reader = Reader.new(words, words[0].line)
   if reader.eat("create") {
@@ -54,9 +62,9 @@ fn Script.read_definition(edit self, words: [Token]) {
     } else if reader.eat("unique") {
       @create_unique_index(edit reader)
     }
-  } else if reader.eat("alter table") {
+  } else if reader.eat_any(["alter table", "alter ignore table", "alter foreign table"]) {
     @alter_table(edit reader)
-  } else if reader.eat_any(["drop table", "rename table"]) {
+  } else if reader.eat_any(table_changes) {
     reader.eat("if exists")
     var parts = reader.split_at_commas()
     for edit part in parts {
@@ -66,6 +74,12 @@ fn Script.read_definition(edit self, words: [Token]) {
     @drop_index(edit reader)
   } else if reader.eat("alter index") and words.any(word => word.matches("rename")) {
     @drop_index(edit reader)  // Under its new name, it could be dropped unnoticed.
+  } else if reader.eat_any(["drop schema", "drop database"]) {
+    @drop_places(edit reader)
+  } else if reader.eat_any(["alter schema", "alter database"]) {
+    @alter_place(edit reader)
+  } else if reader.eat("use") and reader.sees_name() {
+    @database = reader.name().text.lower_ascii()
   }
 
   if words.find_where(word => word.matches("sp_rename")) is some(at)
@@ -146,6 +160,8 @@ fn Script.create_table(edit self, edit reader: Reader) {
     members.parse(edit part)
   }
 
+  for place in table.places() { @tables_in.get_or_insert(place, []).push(table) }
+  if @database is some(name) { @tables_in.get_or_insert(name, []).push(table) }
   @statements.push(Statement { line, action: :create, table, members, only_if_new })
 }
 
@@ -253,6 +269,30 @@ fn Script.drop_index(edit self, edit reader: Reader) {
       @change(line, table)
     }
   }
+}
+
+fn Script.drop_places(edit self, edit reader: Reader) {
+  reader.eat("if exists")
+  var parts = reader.split_at_commas()
+  for edit part in parts {
+    line = part.next_line()
+    if part.sees_name() { @change_tables_in(line, part.table_name().name) }
+  }
+}
+
+fn Script.alter_place(edit self, edit reader: Reader) {
+  line = reader.next_line()
+  if not reader.sees_name() { return }
+  place = reader.name()
+  if reader.eat_any(["rename", "modify name"]) {
+    @change_tables_in(line, place)
+  } else if reader.eat_any(["transfer object : :", "transfer"]) {
+    @change(line, reader.table_name())
+  }
+}
+
+fn Script.change_tables_in(edit self, line: Int, place: Name) {
+  for table in @tables_in.swap_remove(place.text.lower_ascii()) else [] { @change(line, table) }
 }
 
 // SQL Server renames by `sp_rename 'dbo.orders.id', …`, where any of the parts may be the table.

@@ -154,7 +154,7 @@ fn Lexer.sees_definition(self, tokens: [Token]) -> Bool {
       clause = rest[..rest.find_in(ascii_set(",;\n")) else rest.size]
       clause.words().any(each => each.equals_no_case_ascii("on"))
     }
-    "index" => true
+    "index" | "schema" | "database" => not is_altering
     else => false
   }
 }
