@@ -415,6 +415,11 @@ test "a privilege or a remark isn't taken for a key" {
   expect warnings_of("create table t (a primary key);\n{sql}") == []
 }
 
+test "a name that has REFERENCES in it isn't taken for a key" {
+  code = "create table " + each("preferences", "job_references", "references_log") + " (a)"
+  expect warnings_of(each("do $$ begin {code}; end $$", "exec('{code}')")) == []
+}
+
 test "IF NOT EXISTS skips a column that's there, but not the others that are added with it" {
   expect keys_of(`
     create table t (a primary key, b);
