@@ -395,6 +395,7 @@ test "a key that isn't understood has a warning, whatever else its statement say
     "alter table t modify revoke int references t",
     "exec('alter table t add foreign key (a) references t')",
     "if 1 = 1 execute sp_executesql N'ALTER TABLE t ADD b int REFERENCES t'",
+    `do E'begin alter table t add b int\nreferences t; end'`,
     "create temporary table u (b references t)",
     "set @sql = 'alter table t add foreign key (a) references t (a)'",
   )

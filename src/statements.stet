@@ -114,8 +114,11 @@ fn Script.read_changes_in(edit self, string: Token) {
 // Counts a statement's foreign keys without parsing it, so that none is passed over in silence.
 fn declared_key_count(words: [Token], strings: [Token]) -> Int {
   var count = strings.count(string => {
-    code = string.text.lower_ascii()
-    code.contains("references") and (words[0].matches("do") or defines_a_table(code))
+    code = spaced_words(string.text)
+    code.contains(" references ")
+      and (words[0].matches("do")
+        or code.contains(" create table ")
+        or code.contains(" alter table "))
   })
 
   for at, word in words {
@@ -131,10 +134,13 @@ fn declared_key_count(words: [Token], strings: [Token]) -> Int {
   count
 }
 
-fn defines_a_table(code: Str) -> Bool {
-  spaced = code.words().list().join(" ")
-  spaced.contains("create table") or spaced.contains("alter table")
+// Returns the code's words in lower case, each with a space on both sides.
+fn spaced_words(code: Str) -> Text {
+  lower = code.lower_ascii().replace(`\n`, " ").replace(`\t`, " ")
+  " " + lower.split_in(separators).filter(word => not word.is_empty()).join(" ") + " "
 }
+
+const separators = ascii_set_where(c => c is not 'a'..='z' | '0'..='9' | '_')
 
 fn Script.warn(edit self, line: Int, message: Str) { @warnings.push(Problem { line, message }) }
 
