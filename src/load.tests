@@ -72,6 +72,11 @@ test "an index isn't a column, but a column may be named key" {
   expect columns_of("key {declared_type}") == ["key: {declared_type}"]
 }
 
+test "a column named key isn't lost, and a vector index isn't a column" {
+  expect columns_of("key number(*,0), v vector(3), VECTOR KEY `v` (`v`)")
+    == ["key: number(*,0)", "v: vector(3)"]
+}
+
 test "a partial index inside a table is neither a column nor a constraint" {
   table = table_of("key text unique, b int, index by_b unique (b) where b > 0")
   expect table.columns.size == 2 and table.uniques == [Unique { columns: [0], is_primary: false }]
