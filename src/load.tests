@@ -77,6 +77,29 @@ test "a column named key isn't lost, and a vector index isn't a column" {
     == ["key: number(*,0)", "v: vector(3)"]
 }
 
+test "a column is kept whichever clause its name could begin" {
+  name = each("key", "index", "fulltext", "spatial", "vector", "exclude", "period", "partition")
+  rest = each(
+    "int",
+    "number(*,0)",
+    "vector(3)",
+    "geometry(Point)",
+    "not null",
+    "check (b > 0)",
+    "default (b)",
+    "as (b + 1)",
+    "references t (b)",
+  )
+  expect table_of("{name} {rest}, b").columns.map(column => column.name) == [name, "b"]
+}
+
+test "no other clause of a table is taken for a column" {
+  index =
+    each("", "fulltext ", "spatial ", "vector ") + each("key", "index") + each("", " i", " `i`")
+  clause = each("{index} (a)", "{index} ((a + 1))", "not null a", "period for p (a, a)")
+  expect columns_of("a int, {clause}") == ["a: int"]
+}
+
 test "a partial index inside a table is neither a column nor a constraint" {
   table = table_of("key text unique, b int, index by_b unique (b) where b > 0")
   expect table.columns.size == 2 and table.uniques == [Unique { columns: [0], is_primary: false }]
