@@ -32,6 +32,7 @@ const type_ends: List<Str> = constraint_starts + statement_starts + [
 
 const unrelated_starts: List<Str> = [
   "exclude using", "exclude (", "period for", "like", "default", "partition (", "supplemental log",
+  "not null", "vector key", "vector index",
 ]
 
 pub fn Members.parse(edit self, edit reader: Reader) {
@@ -68,6 +69,7 @@ fn is_plain_index(take reader: Reader) -> Bool {
 
   // These types take a word in their parentheses, where others take a number or a string.
   if reader.eat_any(["varchar", "nvarchar", "varbinary", "geometry", "geography"]) { return false }
+  if reader.eat_any(["check", "default", "as"]) { return false }  // The column has no type.
   if not reader.sees("(") {
     _ = reader.name() catch _ { return false }
   }
@@ -78,6 +80,7 @@ fn is_plain_index(take reader: Reader) -> Bool {
   reader.eat("(")
     and reader.rest.first() is some(first)
     and first.kind != :string
+    and not first.matches("*")
     and not first.text[0].is_digit()
 }
 
