@@ -41,6 +41,13 @@ test "the chosen route is printed after the screen has closed" {
     """)
 }
 
+test "a key that arrives together with an Esc is still a key of its own" {
+  run_as_written()
+  Stdin.after(1s, "/cus\rm\x1b/ord\rm\r")
+  Stdin.after(5s, "\x03")
+  expect main() == 0 and Stdout.out.ends_with("  ON o1.c = c1.id\n")
+}
+
 test "a name can't send a command to the terminal" {
   run_as_written()
   Fs.write_file("shop.sql", "create table t (\"\x1b]0;x\x07\" primary key, up references t)")
