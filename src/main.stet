@@ -34,7 +34,9 @@ const time_to_stop = 5s
 // Takes over the terminal, runs the view until it ends, and then puts the terminal back.
 fn run_on_screen(loaded: Loaded, edit app: App) -> ui.Ending {
   (ending, received) = terminal.full_screen(time_to_stop, screen => with ScreenIo = screen.io() {
-    ui.run(edit app, (edit draft, edit provider) => with ui.View = edit provider {
+    // No command uses Alt, so an Esc is a key of its own, however soon the next one comes.
+    options = ui.Options { uses_alt: false }
+    ui.run(edit app, options, (edit draft, edit provider) => with ui.View = edit provider {
       view.show(loaded.schema, loaded.warnings, edit draft)
     })
   })
