@@ -1,5 +1,5 @@
 #!/usr/bin/env python3
-"""Runs a schema of the size that the spec names, one that's far larger, and two awkward shapes."""
+"""Runs a schema of the size that the spec names, one that's far larger, and some awkward shapes."""
 import random
 import sys
 import time
@@ -34,3 +34,21 @@ assert joins("300 tables", tenanted(300), 1, 299) == 2
 assert joins("10,000 tables", tenanted(10_000), 1, 9_999) == 2
 assert joins("the hub of 3,000 tables, to itself", tenanted(3_000), 0, 0) == 1
 assert joins("a chain of 2,000", [[]] + [[at] for at in range(1_999)], 0, 1_999) == 1_999
+
+
+def opens_quickly(label, name, reference):
+    """Each of 5,000 tenants has the same two tables. The file should open in about a second."""
+    with open("large.sql", "w") as file:
+        for tenant in range(5_000):
+            for at in range(2):
+                table, parent = name.format(tenant, at), reference.format(tenant, 0)
+                file.write(f"create table {table} (id int, up int);\n")
+                file.write(f"alter table {table} add primary key (id);\n")
+                file.write(f"alter table {table} add foreign key (up) references {parent} (id);\n")
+
+    began = time.monotonic()
+    assert printed("large.sql", "q", seconds=20) == ""
+    print(f"{label}: {time.monotonic() - began:.1f} s")
+
+
+opens_quickly("a schema for each tenant", "s{0}.t{1}", "s{0}.t{1}")
