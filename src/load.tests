@@ -207,6 +207,47 @@ test "a key finds its table whatever the case, and with or without a schema" {
     == ["c(a) {found}(x)"]
 }
 
+// A part of a name. PostgreSQL reads the first two alike, and other databases the first three.
+table Part | sql: Str | exact: Str | folded: Str {
+  small    | "a"      | "a"        | "a"
+  capital  | "A"      | "a"        | "a"
+  quoted   | `"A"`    | "A"        | "a"
+  public   | "public" | "public"   | "public"
+}
+
+type Parts = List<Part> where 1 <= it.size <= 3
+type Definitions = List<Parts> where it.size <= 8
+
+// The rule in NOTES.md, tried on every table. Returns those that fit best.
+fn best_fits(defined: [Parts], wanted: Parts) -> List<Parts> {
+  exact = defined.filter(name => name.map(part => part.exact) == wanted.map(part => part.exact))
+  folded = defined.filter(name => name.map(part => part.folded) == wanted.map(part => part.folded))
+  loose = defined.filter(name => {
+    count = min(name.size, wanted.size)
+    name.last_items(count).map(part => part.folded)
+        == wanted.last_items(count).map(part => part.folded)
+      and (name.size > 1 or wanted.size == 1 or wanted[wanted.size - 2] == :public)
+  })
+
+  if not exact.is_empty() { exact } else if not folded.is_empty() { folded } else { loose }
+}
+
+fn dotted(name: Parts) -> Text { name.map(part => part.sql).join(".") }
+
+test "a key finds the one table that fits best, or else none" (drawn: Definitions, wanted: Parts) {
+  var defined = List<Parts>(), seen = Set<Text>(), sql = ""
+  for name in drawn {
+    if not seen.add(name.map(part => part.exact).join(".")) { continue }
+    defined.push(name)
+    sql.add("create table {dotted(name)} (x);")
+  }
+
+  schema = from_sql("{sql} create table c (y references {dotted(wanted)} (x))").schema
+  best = best_fits(defined, wanted).map(name => dotted(name))
+  expect schema.keys.map(key => schema.tables[key.parent].sql)
+    == if best.size == 1 { best } else { [] }
+}
+
 test "a key that can't be understood is left out whole, with a warning" {
   (key, reason) = each(
     ("(a) references gone (x)", "the file doesn't define gone"),

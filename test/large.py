@@ -52,3 +52,8 @@ def opens_quickly(label, name, reference):
 
 
 opens_quickly("a schema for each tenant", "s{0}.t{1}", "s{0}.t{1}")
+opens_quickly("a database for each tenant", "d{0}.dbo.t{1}", "d{0}.DBO.[T{1}]")
+opens_quickly("keys that leave the database out", "d.s{0}.t{1}", "s{0}.t{1}")
+opens_quickly("keys that add the database", "s{0}.t{1}", "d.s{0}.t{1}")
+opens_quickly("keys that could mean any tenant", "s{0}.t{1}", "t{1}")
+opens_quickly("keys to a schema that's missing", "s{0}.t{1}", "gone.t{1}")
