@@ -16,8 +16,13 @@ type Draft { name: TableName, members: Members }
 // Why a constraint can't be used.
 type Unusable { reason: Text }
 
-// `by_name` finds the drafts that have a name, in lower case and without its qualifiers.
-type Catalog { drafts: List<Draft> = [], by_name: Map<Text, List<Size>> = Map() }
+type Catalog {
+  drafts: List<Draft> = [],
+  // The positions of the drafts that have each path.
+  by_path: Map<List<Text>, List<Size>> = Map(),
+  // The same for paths that leave out some of a draft's qualifiers.
+  by_ending: Map<List<Text>, List<Size>> = Map(),
+}
 
 pub fn from_sql(text: Str) -> Loaded {
   claim if succeeds and statements.parse(text) returns script {
@@ -102,7 +107,12 @@ fn Catalog.define(edit self, statement: Statement) {
     fail Problem { line: statement.line, message: "{name.text()} is defined twice" }
   }
 
-  @by_name.get_or_insert(name.name.text.lower_ascii(), []).push(@drafts.size)
+  path = name.path()
+  @by_path.get_or_insert(path, []).push(@drafts.size)
+  for start in 1..path.size {
+    @by_ending.get_or_insert(path[start..], []).push(@drafts.size)
+  }
+
   @drafts.push(Draft { name, members: statement.members })
 }
 
@@ -142,11 +152,24 @@ fn Catalog.extend(edit self, statement: Statement, edit warnings: List<Problem>)
   members.keys.extend(added.keys)
 }
 
+// If many tables fit, this may return only two of them.
 fn Catalog.fitting(self, reference: TableName, fit: Fit) -> List<Size> {
   claim every at in result { at < @drafts.size and reference.can_mean(@drafts[at].name) }
 
-  candidates = @by_name.get(reference.name.text.lower_ascii()) else return []
-  candidates.filter(at => @drafts[at].name.fit(reference) == fit)
+  @candidates(reference.path(), fit).filter(at => @drafts[at].name.fit(reference) == fit)
+}
+
+fn Catalog.candidates(self, path: [Text], fit: Fit) -> List<Size> {
+  if fit != :other_qualifiers { return @by_path.get(path) else [] }
+
+  // Every longer name fits, so two are enough to show that the reference is ambiguous.
+  var found = List<Size>()
+  if @by_ending.get(path) is some(longer) { found.extend(longer.first_items(2)) }
+  for start in 1..path.size {
+    if @by_path.get(path[start..]) is some(shorter) { found.extend(shorter) }
+  }
+
+  found
 }
 
 fn Catalog.find(self, reference: TableName) -> Size {

@@ -46,6 +46,9 @@ pub fn TableName.text(self) -> Text { @parts().map(part => part.text).join(".") 
 
 pub fn TableName.sql(self) -> Text { @parts().map(part => part.sql).join(".") }
 
+// The qualifiers and then the name, in lower case.
+pub fn TableName.path(self) -> List<Text> { @parts().map(part => part.text.lower_ascii()) }
+
 pub fn TableName.is_beside(self, other: TableName) -> Bool {
   @qualifiers.map(part => part.identity()) == other.qualifiers.map(part => part.identity())
 }
