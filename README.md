@@ -61,7 +61,7 @@ The proofs begin once the file has been parsed into statements, and end at the b
 - The text has a JOIN for each step, with a comparison for each of the key's columns and no others, between that step's alias and the one before it.
 - A JOIN has the comment exactly when it doesn't fix all the columns of some unique constraint of the joined table. Through one with no comment, no row can match two.
 - Every appearance of a table has an alias of its own.
-- When the output isn't a terminal, printing a route writes just that text and a line break, for the schema that was loaded. Nothing else writes to standard output but the screen and the command line's help.
+- When the output isn't a terminal, printing a route writes just that text and a line break, for the schema that was loaded. At most one route is printed, and nothing else writes to standard output but the screen and the command line's help.
 
 **Checked on every call:** that a route has no gap, whenever one is turned into joins. That covers the ones that you walk by hand.
 

@@ -47,6 +47,8 @@ fn run_on_screen(loaded: Loaded, edit app: App) -> ui.Ending {
 }
 
 fn main() -> u8 {
+  claim print_joins.calls.size <= 1
+
   options = cli.read<Options>("schema-walker") catch e { return cli.report(e) }
   text = io.read_text(options.file.path()) catch e { return io.report(1, "schema-walker: {e}") }
   loaded = load.from_sql(text) catch problem {
