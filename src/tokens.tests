@@ -40,7 +40,7 @@ const mysql_tables: List<Str> = [
 // Only in MySQL does the backslash keep the string open.
 fn is_read_as_mysql(text: Str) -> Bool { not split(text + `; a '\'; b -- '`).has("b") }
 
-test "the sign of MySQL counts however it's laid out, but not in a comment or a string" {
+test "the sign of MySQL counts however it's laid out, but not in a comment, a string or data" {
   sign = each(mysql_tables)
   expect is_read_as_mysql(sign)
 
@@ -48,6 +48,7 @@ test "the sign of MySQL counts however it's laid out, but not in a comment or a 
   expect not is_read_as_mysql(
     each(
       "/* {plain} */",
+      "copy posts from stdin;\n1\ttry this; {plain};\n\\.\n",
       "-- {plain.replace("\n", "\n-- ")}\n",
       "comment on table t is '{plain.replace("'", "''")}'",
     )
