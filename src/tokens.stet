@@ -42,11 +42,7 @@ pub fn each_statement(text: Str, handle: fn([Token]) fails Problem) {
   var lexer = Lexer.new(text, looks_like_mysql(text))
   while not lexer.scanner.is_at_end() {
     tokens = lexer.statement()
-    if tokens.is_empty() { continue }
-    handle(tokens)
-    if tokens[0].matches("copy") and tokens.any(token => token.matches("stdin")) {
-      lexer.skip_copied_rows()
-    }
+    if not tokens.is_empty() { handle(tokens) }
   }
 }
 
@@ -88,7 +84,15 @@ fn is_mysql_table(tokens: [Token]) -> Bool {
   false
 }
 
+// Consumes a statement, and any rows of data that belong to it.
 fn Lexer.statement(edit self) -> List<Token> {
+  tokens = @statement_tokens()
+  is_copy = tokens.first() is some(first) and first.matches("copy")
+  if is_copy and tokens.any(token => token.matches("stdin")) { @skip_copied_rows() }
+  tokens
+}
+
+fn Lexer.statement_tokens(edit self) -> List<Token> {
   var tokens = List<Token>()
   @array_depth = 0
   loop {
