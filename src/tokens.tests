@@ -94,6 +94,10 @@ test "DELIMITER keeps a procedure in one piece" {
     == ["begin a ; drop table t ; end", "b", "c"]
 }
 
+test "a delimiter that could be a word doesn't stop the reading of a procedure" {
+  expect split("DELIMITER $\nGO\ncreate proc p$") == ["create proc p $"]
+}
+
 test "GO or the next definition ends a statement that has no semicolon" {
   expect split("a\r\nGO\r\nb\n go int\ncreate table c\nalter table d\n drop column e")
     == ["a", "b go int", "create table c", "alter table d drop column e"]
