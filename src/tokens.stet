@@ -23,6 +23,8 @@ fn is_word_char(char: Char) -> Bool {
 
 const word_chars = ascii_set_where(c => c is 'a'..='z' | 'A'..='Z' | '0'..='9' | '_')
 
+type Terminator = Text where it.size > 0
+
 type Lexer {
   scanner: Scanner,
   line: Int = 1,
@@ -30,7 +32,7 @@ type Lexer {
   is_mysql: Bool,
   comments_nest: Bool,
   // MySQL's DELIMITER command changes this.
-  terminator: Text = ";",
+  terminator: Terminator = ";",
   // A GO has been seen, so the file is in SQL Server's batches.
   has_batches: Bool = false,
   // How many of an array's brackets are open.
@@ -41,6 +43,8 @@ type Lexer {
 pub fn each_statement(text: Str, handle: fn([Token]) fails Problem) {
   var lexer = Lexer.new(text, looks_like_mysql(text))
   while not lexer.scanner.is_at_end() {
+    decreases lexer.scanner.remaining()
+
     tokens = lexer.statement()
     if not tokens.is_empty() { handle(tokens) }
   }
@@ -59,6 +63,8 @@ fn looks_like_mysql(text: Str) -> Bool {
 
   var lexer = Lexer.new(text, true)
   while not lexer.scanner.is_at_end() {
+    decreases lexer.scanner.remaining()
+
     tokens = lexer.statement() catch _ { return false }
     if is_mysql_table(tokens) { return true }
   }
@@ -86,6 +92,11 @@ fn is_mysql_table(tokens: [Token]) -> Bool {
 
 // Consumes a statement, and any rows of data that belong to it.
 fn Lexer.statement(edit self) -> List<Token> {
+  claim terminates
+  claim if succeeds and not (old self).scanner.is_at_end() {
+    @scanner.remaining() < (old self).scanner.remaining()
+  }
+
   tokens = @statement_tokens()
   is_copy = tokens.first() is some(first) and first.matches("copy")
   if is_copy and tokens.any(token => token.matches("stdin")) { @skip_copied_rows() }
@@ -93,9 +104,16 @@ fn Lexer.statement(edit self) -> List<Token> {
 }
 
 fn Lexer.statement_tokens(edit self) -> List<Token> {
+  claim if succeeds and not (old self).scanner.is_at_end() {
+    @scanner.remaining() < (old self).scanner.remaining()
+  }
+
   var tokens = List<Token>()
   @array_depth = 0
   loop {
+    invariant @scanner.remaining() + tokens.size <= (old self).scanner.remaining()
+    decreases @scanner.remaining()
+
     gap_start = @scanner.offset()
     line_before = @line
     @skip_gap()
@@ -122,6 +140,12 @@ fn Lexer.statement_tokens(edit self) -> List<Token> {
 
 // Consumes a line that's meant for the database's client, such as psql, and isn't SQL.
 fn Lexer.eat_client_command(edit self) -> Bool {
+  claim if result {
+    @scanner.remaining() < (old self).scanner.remaining()
+  } else {
+    self == old self
+  }
+
   word = first_word(@scanner.rest)
   is_delimiter = word.equals_no_case_ascii("delimiter")
   if not (is_delimiter or @sees_go() or @scanner.peek() is some('\\' | '#')) { return false }
@@ -181,6 +205,8 @@ pub fn defines_a_routine(tokens: [Token]) -> Bool {
 
 // The rows after PostgreSQL's COPY aren't SQL, and end at a line of their own.
 fn Lexer.skip_copied_rows(edit self) {
+  claim @scanner.remaining() <= (old self).scanner.remaining()
+
   start = @scanner.offset()
   @skip_past("\n\\.", "COPY")
   @count_lines_since(start)
@@ -196,6 +222,8 @@ fn Lexer.unclosed(self, what: Str) -> Problem {
 
 // Skips spaces and comments. Files that were joined together may each have a byte-order mark.
 fn Lexer.skip_gap(edit self) {
+  claim @scanner.remaining() <= (old self).scanner.remaining()
+
   loop {
     start = @scanner.offset()
     if @scanner.eat("--") or (@is_mysql and @scanner.eat("#")) {
@@ -211,11 +239,15 @@ fn Lexer.skip_gap(edit self) {
 }
 
 fn Lexer.skip_past(edit self, end: Str, what: Str) {
+  claim @scanner.remaining() <= (old self).scanner.remaining()
+
   _ = @scanner.eat_until_text(end)
   if not @scanner.eat(end) { fail @unclosed(what) }
 }
 
 fn Lexer.skip_block_comment(edit self) {
+  claim @scanner.remaining() <= (old self).scanner.remaining()
+
   if @comments_nest {
     var ahead = @scanner, depth = 1
     while depth > 0 and not ahead.is_at_end() {
@@ -240,6 +272,10 @@ fn Lexer.skip_block_comment(edit self) {
 }
 
 fn Lexer.eat_token(edit self, previous: read Token?, follows_space: Bool) -> Kind {
+  claim if succeeds and not (old self).scanner.is_at_end() {
+    @scanner.remaining() < (old self).scanner.remaining()
+  }
+
   if @scanner.eat(`'`) {
     if @is_mysql { @skip_escaped(`'`) } else { @skip_quoted(`'`, "string") }
     :string
@@ -298,6 +334,8 @@ fn Lexer.opens_array(self, previous: read Token?, follows_space: Bool) -> Bool {
 
 // Like `skip_quoted`, but a backslash also takes the character after it.
 fn Lexer.skip_escaped(edit self, quote: Str) {
+  claim @scanner.remaining() <= (old self).scanner.remaining()
+
   while not @scanner.is_at_end() {
     if @scanner.eat(quote) {
       if not @scanner.eat(quote) { return }
@@ -311,6 +349,8 @@ fn Lexer.skip_escaped(edit self, quote: Str) {
 
 // Skips past the closing quote. A doubled quote stands for itself.
 fn Lexer.skip_quoted(edit self, quote: Str, what: Str) {
+  claim @scanner.remaining() <= (old self).scanner.remaining()
+
   @skip_past(quote, what)
   while @scanner.eat(quote) { @skip_past(quote, what) }
 }
