@@ -301,6 +301,8 @@ fn Lexer.eat_token(edit self, previous: read Token?, follows_space: Bool) -> Kin
     @skip_quoted("]", "name")
     :quoted_name
   } else if @scanner.peek() is some(char) and is_word_char(char) {
+    _ = @scanner.next()
+
     // A terminator such as $$ can come straight after a word. SQL Server allows `order#`.
     while not @scanner.rest.starts_with(@terminator)
         and @scanner.peek() is some(next)
