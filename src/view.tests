@@ -58,6 +58,14 @@ test "a table shows its columns, its constraints and its keys both ways" {
   expect screen.contains("← refunds many order_id, line_number →")
 }
 
+test "a key is labeled by its unique constraints, and not by its direction" {
+  (parent, to_parent) = each(("unique", "one"), ("", "many"))
+  (child, to_child) = each(("unique", "one"), ("", "many"))
+  var user = Driver.new("create table c (a {child} references p (x)); create table p (x {parent})")
+  expect user.press("").contains("→ p {to_parent} a → x")
+  expect user.press(down).contains("← c {to_child} a → x")
+}
+
 test "keys can be followed either way, and retraced" {
   var user = shop()
   screen = user.press("{down}{down}\r{down}{down}\r{down}\r")
