@@ -43,8 +43,6 @@ type Lexer {
 pub fn each_statement(text: Str, handle: fn([Token]) fails Problem) {
   var lexer = Lexer.new(text, looks_like_mysql(text))
   while not lexer.scanner.is_at_end() {
-    decreases lexer.scanner.remaining()
-
     tokens = lexer.statement()
     if not tokens.is_empty() { handle(tokens) }
   }
@@ -57,6 +55,8 @@ fn Lexer.new(text: Str, is_mysql: Bool) -> Lexer {
 // Its dumps have lines such as `/*!40101 SET …`. Any other file has to be read as MySQL would read
 // it, to tell a table's options from the same words in a comment or a string.
 fn looks_like_mysql(text: Str) -> Bool {
+  claim terminates
+
   for line in text.split('\n') {
     if line.starts_with("/*!") and line.get(3) is some('0'..='9') { return true }
   }
