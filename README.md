@@ -43,7 +43,7 @@ Give it the schema as UTF-8 SQL, such as `pg_dump --schema-only`, `mysqldump --n
 
 ## What's proved, and what's tested
 
-The proofs begin once the file has been parsed into statements, and end at the bytes that are printed. They're about calls that return. That the program always finishes, and never panics, is only tested.
+The proofs begin once the file has been parsed into statements, and end at the bytes that are printed. They're about calls that return. It's also proved that finding a statement's tokens always ends, and moves on in the file. That the rest finishes, and that nothing panics, is only tested.
 
 **From the statements to the schema,** it's proved that:
 - Each key in the schema is one that a statement declares. It has all of that key's columns, paired as they're declared, or with the parent's primary key if none are named. Its tables and columns have the names that the statement gives, apart from case and a qualifier that one side leaves out.
@@ -66,10 +66,10 @@ The proofs begin once the file has been parsed into statements, and end at the b
 **Checked on every call:** that a route has no gap, whenever one is turned into joins. That covers the ones that you walk by hand.
 
 **Only tested:**
-- Parsing the file, and warning about a key that the parser doesn't understand. SQLite's own account of 90 random schemas is compared with the printed joins, which SQLite also runs. Keys and constraints are tried at every width up to 33 columns. PostgreSQL, MySQL and SQL Server are tested with handwritten samples of their dumps.
-- Which table or column a name finds when several are alike, and that an ambiguous one finds none.
-- That a good file isn't refused, and that a good key or constraint is kept and not just warned about.
+- Parsing the file, and warning about a key that the parser doesn't understand. SQLite's own account of 90 random schemas is compared with the printed joins, which SQLite also runs. Keys and constraints are tried at every width up to 33 columns. PostgreSQL, MySQL and SQL Server are tested with handwritten samples of their dumps, and by checking that many ways to write one script give the same schema.
+- Which table or column a name finds when several are alike, and that an ambiguous one finds none. For tables, that's compared with a model that tries them all.
+- That a file is refused if it drops what it has defined. That a good file isn't refused, and that a good key or constraint is kept and not just warned about.
 - That a name is quoted as its definition is, and that an alias is small letters and a number.
 - That the table which you select is the one that's marked, that the route which you select is the one that's printed, and what's printed to a terminal, where control characters are replaced.
 - What's drawn, including that each row shows its own route and its label, and the filter and the keys.
-- Speed, on schemas of up to 10,000 tables.
+- Speed, on schemas of up to 10,000 tables, which may share their names among 5,000 schemas.
