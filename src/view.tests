@@ -344,3 +344,35 @@ test "a key that was left out is announced on every screen, and explained" {
   expect user.press("w").contains("Line 2: A foreign key of b is left out")
   expect not user.press(escape).contains("Line 2") and user.app.routes is not none
 }
+
+const table_a = "create table a(id int primary key);"
+const table_b = "create table b(id int, a_id int references a);"
+
+type Verdict = no_route | flagged | safe
+
+// Marks a and then b. Returns what's said of their one route, and the line of each warning.
+fn a_to_b(lines: [Str], b_as_printed: Str = "b") -> (Verdict, List<Int>) {
+  var user = Driver.new(lines.join("\n"))
+  warned_lines = user.warnings.map(warning => warning.line)
+  is_flagged = user.press("/a\rm/\x15b\rm").contains("! multiplies")
+  list = user.app.routes else panic("the routes aren't listed")
+  if list.found.routes.is_empty() { return (:no_route, warned_lines) }
+  expect list.found.routes.size == 1
+
+  user.press("\r")
+  comment = if is_flagged { "  -- can multiply rows: many b1 per a1" } else { "" }
+  expect user.printed() == "FROM a a1\nJOIN {b_as_printed} b1{comment}\n  ON b1.a_id = a1.id"
+  (if is_flagged { :flagged } else { :safe }, warned_lines)
+}
+
+test "a key between two escaped quotes has a warning, until the file is marked as MySQL's" {
+  b = `create table b(x text default 'it\'s', a_id int references a, y text default 'he\'s');`
+  expect a_to_b([table_a, b]) == (:no_route, [2])
+  expect a_to_b(["/*!40101 */", table_a, b]) == (:flagged, [])
+}
+
+test "a string that ends in a backslash has a warning, unless the file says that it may" {
+  b = `create table b(x text default 'C:\', a_id int references a);`
+  expect a_to_b([table_a, b]) == (:flagged, [2])
+  expect a_to_b(["SET standard_conforming_strings = on;", table_a, b]) == (:flagged, [])
+}
