@@ -32,6 +32,7 @@ The file:
 - As in SQL Server, a definition needs no semicolon before it, and one ADD covers a list of columns and constraints. A definition under an IF counts, whatever the condition.
 - After a GO, a procedure, a function or a trigger runs to the next GO, and nothing in its body is read as a definition or a drop.
 - The file is taken to be MySQL's, with backslash escapes in its strings and `#` comments, if a line begins with `/*!` and a number, or a CREATE TABLE names its ENGINE or gives a column a COMMENT. Otherwise a `#` comment among a table's columns is refused.
+- In any other file, the first string whose closing quote follows an odd number of backslashes has a warning, unless the file has set `standard_conforming_strings` on by then, and not off again. So does text in double quotes, which is a string to MySQL. If there's none, a string such as `'5\''` has that warning, but only if the file has REFERENCES in a string or a comment.
 
 The screen and the output:
 - The filter matches any part of a name, whatever its case and accents. It lists a table with that whole name first, then other matching names, then tables with a matching column. Following a key to a table that it hides clears it.

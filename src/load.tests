@@ -513,6 +513,7 @@ test "dropping a temporary table doesn't get the file refused" {
 test "a PostgreSQL dump, whose only schema is printed but not shown" {
   sql = `
     \restrict abc123
+    SET standard_conforming_strings = on;
     SELECT pg_catalog.set_config('search_path', '', false);
     CREATE FUNCTION public.reset() RETURNS void LANGUAGE plpgsql AS $$
     BEGIN

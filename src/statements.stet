@@ -32,7 +32,8 @@ pub type Script {
 
 pub fn parse(text: Str) -> Script {
   var script = Script {}
-  tokens.each_statement(text, words => script.read(words))
+  warnings = tokens.each_statement(text, words => script.read(words))
+  script.warnings.append(warnings)
   script
 }
 

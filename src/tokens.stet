@@ -1,6 +1,7 @@
 // Splits a SQL file into statements, and each statement into tokens. It knows the quoting and
 // the client commands that dumps of PostgreSQL, MySQL, SQLite and SQL Server use.
 import scan { Scanner }
+import ./backslashes { Backslashes }
 
 // Something in the file that the user should hear about.
 pub data Problem { line: Int, message: Text }
@@ -40,12 +41,29 @@ type Lexer {
 }
 
 // Calls `handle` with each statement's tokens, which leave out the comments and the semicolon.
-pub fn each_statement(text: Str, handle: fn([Token]) fails Problem) {
-  var lexer = Lexer.new(text, looks_like_mysql(text))
+// Returns warnings about keys that may not be among those tokens.
+pub fn each_statement(text: Str, handle: fn([Token]) fails Problem) -> ignorable List<Problem> {
+  var lexer = Lexer.new(text, looks_like_mysql(text)), backslashes = Backslashes.new()
   while not lexer.scanner.is_at_end() {
     tokens = lexer.statement()
-    if not tokens.is_empty() { handle(tokens) }
+    if tokens.is_empty() { continue }
+    if not lexer.is_mysql { backslashes.read(tokens) }
+    handle(tokens)
   }
+
+  if backslashes.warning(text) is some(warning) { [warning] } else { [] }
+}
+
+// Counts REFERENCES as a whole word, even in a string or a comment.
+pub fn count_references(text: Str) -> Int {
+  var scanner = scan.new(text), count = 0
+  while not scanner.is_at_end() {
+    word = scanner.eat_chars_while(is_word_char)
+    if word.equals_no_case_ascii("references") { count += 1 }
+    _ = scanner.next()
+  }
+
+  count
 }
 
 fn Lexer.new(text: Str, is_mysql: Bool) -> Lexer {
@@ -57,7 +75,7 @@ fn Lexer.new(text: Str, is_mysql: Bool) -> Lexer {
 fn looks_like_mysql(text: Str) -> Bool {
   claim terminates
 
-  for line in text.split('\n') {
+  for line in text.trim_prefix("\u{feff}").split('\n') {
     if line.starts_with("/*!") and line.get(3) is some('0'..='9') { return true }
   }
 

@@ -376,3 +376,9 @@ test "a string that ends in a backslash has a warning, unless the file says that
   expect a_to_b([table_a, b]) == (:flagged, [2])
   expect a_to_b(["SET standard_conforming_strings = on;", table_a, b]) == (:flagged, [])
 }
+
+test "the warning about a backslash says how to mark the file" {
+  var user = Driver.new(`create table a (x text default 'C:\')`)
+  expect user.press("w").contains("/*!40101 */")
+  expect user.warnings[0].message.contains("keys may be missing if the file is MySQL's")
+}
