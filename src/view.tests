@@ -382,3 +382,10 @@ test "the warning about a backslash says how to mark the file" {
   expect user.press("w").contains("/*!40101 */")
   expect user.warnings[0].message.contains("keys may be missing if the file is MySQL's")
 }
+
+test "a key in a comment that MySQL runs is left out, with a warning" {
+  b = "create table b(a_id int);"
+  key = "/*!40000 ALTER TABLE b ADD FOREIGN KEY (a_id) REFERENCES a(id) */;"
+  expect a_to_b([table_a, b, key]) == (:no_route, [3])
+  expect a_to_b([table_a, b, "/*!40000 ALTER TABLE b DISABLE KEYS */;"]) == (:no_route, [])
+}
