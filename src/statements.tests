@@ -292,3 +292,40 @@ test "a string may end in a backslash just while standard_conforming_strings is 
     )
   ) == [1]
 }
+
+test "whichever part of a key MySQL would run from a comment, the comment has a warning" {
+  words = "alter table t add foreign key (a) references p (id)".words().list()
+  first = each(0..=7)
+  end = each(8..=words.size)
+  open = each("/*!", "/*!40000", "/*M!100100") + each("", " ", "\n")
+  hidden = words[first..end].join(each(" ", "\n")).upper_ascii()
+  comment = "{open}{hidden}*/"
+
+  // The key is only complete with the comment, so without it the statement may be refused.
+  loaded = load.from_sql(
+    "{tables};\n{words[..first].join(" ")} {comment} {words[end..].join(" ")}"
+  ) catch _ {
+    return
+  }
+
+  expect loaded.schema.keys.is_empty() and loaded.warnings.map(each => each.line) == [2]
+}
+
+test "each such comment has one warning, wherever it stands" {
+  comment = "/*!50000 references p,\nb int references p */"
+  start = each("", "/*!40101 */ ")
+  expect warned_lines("{start}{tables}; create table c (a int {comment});\n {comment}") == [1, 3]
+}
+
+test "no other comment has a warning" {
+  comment = each(
+    "/* references p */",
+    "-- /*!40000 references p */",
+    "/* /*!40000 references p */ */",
+    "select '/*!40000 references p */'",
+    "/*!40000 "
+      + each("preferences", "job_references", "references2", "references$", "éreferences")
+      + " */",
+  )
+  expect warned_lines("{tables};\n{comment}") == []
+}
