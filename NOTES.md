@@ -5,7 +5,6 @@
 - "The shortest routes" could mean only those that tie for the fewest joins. But in a real schema those often pass through a table such as `tenants`, and the route that the analyst wants is one join longer. So longer routes are listed too, after the shorter ones.
 - Should a declaration count where the database would skip it, or apply it to another table? Today `CREATE UNIQUE INDEX IF NOT EXISTS k` counts though another index is named k, and so does an index on a temporary table that has a real table's name, so a join may lack its flag. `CREATE TABLE IF NOT EXISTS public.t` after `t` is a second table. No dump has these. Such a file could be refused instead.
 - Should there be an option that names the dialect? A MySQL file with none of the signs below is read with no backslash escapes, so what's between two `\'` in its strings is lost with no warning. A SQL Server procedure that comes before the first GO has its body read as definitions.
-- Should a key inside MySQL's `/*! … */` be read, or have a warning, as rule 5 suggests? MySQL runs it, but mysqldump puts no key there, so today it's a comment.
 - Should these drops be refused too? A drop whose table's name is computed, a DROP TYPE or DROP OWNED that cascades, a unique index that's dropped after ALTER TABLE has renamed it, and the drop of a place that only `\connect` or search_path put a table in. Today they're passed over, since telling what they remove means running the file.
 
 ## Rules that must always hold
@@ -26,7 +25,7 @@ Routes:
 The file:
 - A unique index or constraint doesn't count if it's partial, or if it names an expression, a collation or an operator class. The step is then flagged.
 - A constraint that's declared counts even if the database doesn't enforce it. A key that's declared twice counts once, whatever the order of its columns.
-- A key or a unique constraint is left out whole, with a warning, if its table or one of its columns is missing or ambiguous, or if its columns don't pair up. So is a key inside a DO block or in a string that EXEC, SET, DECLARE or PREPARE is given, a table with no list of columns, and the columns that come from LIKE or INHERITS. Temporary tables are passed over, with a warning only if they have a key. MySQL's `/*! … */` is a comment like any other.
+- A key or a unique constraint is left out whole, with a warning, if its table or one of its columns is missing or ambiguous, or if its columns don't pair up. So is a key inside a DO block or in a string that EXEC, SET, DECLARE or PREPARE is given, a table with no list of columns, and the columns that come from LIKE or INHERITS. Temporary tables are passed over, with a warning only if they have a key. MySQL's `/*! … */` and MariaDB's `/*M! … */` are comments, with a warning at their first line if they have the whole word REFERENCES.
 - The file is refused, with the line, if a definition can't be parsed, if it defines a table or a column twice, or if it drops or renames any part of a table after defining it, as a history of migrations does. That includes a schema or a database that the table's name or a USE puts it in. A drop counts even under an IF, in a DO block or in a string that may be run, if it spells out the name. A file with no tables is refused too.
 - A name matches as in PostgreSQL if it can, and otherwise whatever its case. `users` finds `x.users` if there's only one. Of qualified names, only those in `public`, `dbo` or `main` find a table that's defined with no schema. USE and search_path play no part in that.
 - As in SQL Server, a definition needs no semicolon before it, and one ADD covers a list of columns and constraints. A definition under an IF counts, whatever the condition.

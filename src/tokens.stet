@@ -38,6 +38,7 @@ type Lexer {
   has_batches: Bool = false,
   // How many of an array's brackets are open.
   array_depth: Int = 0,
+  warnings: List<Problem> = [],
 }
 
 // Calls `handle` with each statement's tokens, which leave out the comments and the semicolon.
@@ -51,7 +52,8 @@ pub fn each_statement(text: Str, handle: fn([Token]) fails Problem) -> ignorable
     handle(tokens)
   }
 
-  if backslashes.warning(text) is some(warning) { [warning] } else { [] }
+  if backslashes.warning(text) is some(warning) { lexer.warnings.push(warning) }
+  lexer.warnings
 }
 
 // Counts REFERENCES as a whole word, even in a string or a comment.
@@ -248,12 +250,22 @@ fn Lexer.skip_gap(edit self) {
       _ = @scanner.eat_until('\n')
     } else if @scanner.eat("/*") {
       @skip_block_comment()
+      if hides_key(@scanner.text_since(start)) {
+        message = "A foreign key is left out: it's in a comment that only MySQL or MariaDB runs."
+        @warnings.push(Problem { line: @line, message })
+      }
     } else if @scanner.eat_while(spaces).is_empty() and not @scanner.eat("\u{feff}") {
       return
     }
 
     @count_lines_since(start)
   }
+}
+
+// MySQL runs what's in `/*!40101 … */`, and MariaDB what's in `/*M!100100 … */` too.
+fn hides_key(comment: Str) -> Bool {
+  code = comment.strip_prefix("/*!") else comment.strip_prefix("/*M!") else return false
+  count_references(code.trim_start_chars(ascii_set("0123456789"))) > 0
 }
 
 fn Lexer.skip_past(edit self, end: Str, what: Str) {
