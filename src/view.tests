@@ -389,3 +389,17 @@ test "a key in a comment that MySQL runs is left out, with a warning" {
   expect a_to_b([table_a, b, key]) == (:no_route, [3])
   expect a_to_b([table_a, b, "/*!40000 ALTER TABLE b DISABLE KEYS */;"]) == (:no_route, [])
 }
+
+test "a procedure before the first GO defines nothing" {
+  lines: List<Str> = [
+    "create procedure p as begin",
+    "create table c(id int);",
+    "alter table b add unique (a_id);",
+    "end",
+    "GO",
+    table_a,
+    table_b,
+  ]
+  expect a_to_b(lines) == (:flagged, [])
+  expect Driver.new(lines.join("\n")).listed() == ["a", "b"]
+}
