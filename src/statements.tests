@@ -329,3 +329,23 @@ test "no other comment has a warning" {
   )
   expect warned_lines("{tables};\n{comment}") == []
 }
+
+test "a routine has no effect, whatever is in its body and whichever batch it is" (body: Pieces) {
+  head = each("create procedure", "CREATE OR ALTER FUNCTION", "alter trigger")
+  code = body.map(((joint, piece)) => "{if joint == :batch { ";" } else { joint.sql }}{piece.sql}")
+  var batches: List<Text> = [tables, Piece.new_key.sql]
+  batches.insert(each(0..=2), "{head} r as begin select 1{code.join("")} end")
+  expect schema_of(batches.join("\nGO\n")) == schema_of("{tables}; {Piece.new_key.sql}")
+}
+
+test "a routine ends at its semicolon in a file where go is never the command" {
+  go = each(
+    "/*\ngo\n*/",
+    "select '\ngo\n'",
+    "select a,\ngo\nfrom t",
+    "copy languages from stdin;\ngo\n\\.",
+    "DELIMITER go\nselect 1\ngo",
+  )
+  expect schema_of("create function f() returns int as 'select 1';\n{tables};\n{go}")
+    == schema_of(tables)
+}
