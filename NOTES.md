@@ -4,7 +4,6 @@
 - SPEC.md doesn't say what format the table definitions have. They're read as SQL, as a database's dump tool writes it.
 - "The shortest routes" could mean only those that tie for the fewest joins. But in a real schema those often pass through a table such as `tenants`, and the route that the analyst wants is one join longer. So longer routes are listed too, after the shorter ones.
 - Should a declaration count where the database would skip it, or apply it to another table? Today `CREATE UNIQUE INDEX IF NOT EXISTS k` counts though another index is named k, and so does an index on a temporary table that has a real table's name, so a join may lack its flag. `CREATE TABLE IF NOT EXISTS public.t` after `t` is a second table. No dump has these. Such a file could be refused instead.
-- Should there be an option that names the dialect? A MySQL file with none of the signs below is read with no backslash escapes, so what's between two `\'` in its strings is lost with no warning. A SQL Server procedure that comes before the first GO has its body read as definitions.
 - Should these drops be refused too? A drop whose table's name is computed, a DROP TYPE or DROP OWNED that cascades, a unique index that's dropped after ALTER TABLE has renamed it, and the drop of a place that only `\connect` or search_path put a table in. Today they're passed over, since telling what they remove means running the file.
 
 ## Rules that must always hold
@@ -29,7 +28,7 @@ The file:
 - The file is refused, with the line, if a definition can't be parsed, if it defines a table or a column twice, or if it drops or renames any part of a table after defining it, as a history of migrations does. That includes a schema or a database that the table's name or a USE puts it in. A drop counts even under an IF, in a DO block or in a string that may be run, if it spells out the name. A file with no tables is refused too.
 - A name matches as in PostgreSQL if it can, and otherwise whatever its case. `users` finds `x.users` if there's only one. Of qualified names, only those in `public`, `dbo` or `main` find a table that's defined with no schema. USE and search_path play no part in that.
 - As in SQL Server, a definition needs no semicolon before it, and one ADD covers a list of columns and constraints. A definition under an IF counts, whatever the condition.
-- After a GO, a procedure, a function or a trigger runs to the next GO, and nothing in its body is read as a definition or a drop.
+- In a file that has a GO, a procedure, a function or a trigger runs to the next GO, and nothing in its body is read as a definition or a drop.
 - The file is taken to be MySQL's, with backslash escapes in its strings and `#` comments, if a line begins with `/*!` and a number, or a CREATE TABLE names its ENGINE or gives a column a COMMENT. Otherwise a `#` comment among a table's columns is refused.
 - In any other file, the first string whose closing quote follows an odd number of backslashes has a warning, unless the file has set `standard_conforming_strings` on by then, and not off again. So does text in double quotes, which is a string to MySQL. If there's none, a string such as `'5\''` has that warning, but only if the file has REFERENCES in a string or a comment.
 

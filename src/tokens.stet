@@ -34,7 +34,7 @@ type Lexer {
   comments_nest: Bool,
   // MySQL's DELIMITER command changes this.
   terminator: Terminator = ";",
-  // A GO has been seen, so the file is in SQL Server's batches.
+  // The file has a GO, so it's in SQL Server's batches.
   has_batches: Bool = false,
   // How many of an array's brackets are open.
   array_depth: Int = 0,
@@ -45,6 +45,7 @@ type Lexer {
 // Returns warnings about keys that may not be among those tokens.
 pub fn each_statement(text: Str, handle: fn([Token]) fails Problem) -> ignorable List<Problem> {
   var lexer = Lexer.new(text, looks_like_mysql(text)), backslashes = Backslashes.new()
+  lexer.has_batches = reaches_go(lexer)
   while not lexer.scanner.is_at_end() {
     tokens = lexer.statement()
     if tokens.is_empty() { continue }
@@ -90,6 +91,21 @@ fn looks_like_mysql(text: Str) -> Bool {
   }
 
   false
+}
+
+// A routine that comes before the first GO runs on to it. Only reading the file can tell a GO from
+// a line of a comment, a string or data, but most files have no such line at all.
+fn reaches_go(take lexer: Lexer) -> Bool {
+  claim terminates
+
+  if not lexer.scanner.rest.split('\n').any(line => is_go(line.trim_start())) { return false }
+  while not (lexer.has_batches or lexer.scanner.is_at_end()) {
+    decreases lexer.scanner.remaining()
+
+    _ = lexer.statement() catch _ { return false }
+  }
+
+  lexer.has_batches
 }
 
 // Returns whether this is a CREATE TABLE that names an engine, or gives a column a COMMENT.
@@ -178,10 +194,12 @@ fn Lexer.eat_client_command(edit self) -> Bool {
 
 fn first_word(text: Str) -> Str { text[..text.skip(0, word_chars)] }
 
+fn Lexer.sees_go(self) -> Bool { is_go(@scanner.rest) }
+
 // GO has a line to itself, apart from a count and a comment.
-fn Lexer.sees_go(self) -> Bool {
-  if not first_word(@scanner.rest).equals_no_case_ascii("go") { return false }
-  count = @scanner.rest[2..].cut('\n').0.cut_text("--").0.trim()
+fn is_go(rest: Str) -> Bool {
+  if not first_word(rest).equals_no_case_ascii("go") { return false }
+  count = rest[2..].cut('\n').0.cut_text("--").0.trim()
   count.is_empty() or count.to_u64() is not none
 }
 
