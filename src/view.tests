@@ -403,3 +403,13 @@ test "a procedure before the first GO defines nothing" {
   expect a_to_b(lines) == (:flagged, [])
   expect Driver.new(lines.join("\n")).listed() == ["a", "b"]
 }
+
+test "a unique index on a temporary table doesn't count for the real one of that name" {
+  lines: List<Str> = [
+    table_a,
+    table_b,
+    "create temp table b(a_id int);",
+    "create unique index on b(a_id);",
+  ]
+  expect a_to_b(lines) fails Problem { line: 3, .. }
+}
