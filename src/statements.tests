@@ -349,3 +349,30 @@ test "a routine ends at its semicolon in a file where go is never the command" {
   expect schema_of("create function f() returns int as 'select 1';\n{tables};\n{go}")
     == schema_of(tables)
 }
+
+// The * stands for the table's name.
+const temporary_tables: List<Str> = [
+  "create temp table * (a int)",
+  "CREATE GLOBAL TEMPORARY TABLE other.* (a int)",
+  "create local temp table if not exists * as select 1 a",
+  "create or replace temporary table * (a int)",
+  "create table pg_temp.* (a int)",
+  "select 1 a into temp *",
+  "with one as (select 1 a) select a into temporary table * from one",
+  "create temp table w (a int); alter table w rename to *",
+]
+
+test "a temporary table is refused if a real one has its name, and else has no effect" {
+  code = each(temporary_tables)
+  temporary = each(code, Runner.block.of(code))
+  real = "create table " + each("t (a int)", "shop.[T] (a int)", "t as select 1 a")
+  sql = each("{real};\n{temporary}", "{temporary};\n{real}")
+  expect load.from_sql(sql.replace("*", each("t", `"T"`))) fails Problem { line: 2, .. }
+  expect schema_of(sql.replace("*", "v")) == schema_of(real)
+}
+
+test "SQL Server's #t isn't t, and a schema named temp holds real tables" {
+  expect schema_of("{tables}; create table #t (a int); select a into temp from t")
+    == schema_of(tables)
+  expect load.from_sql("{tables}; create table temp.t (a int)").schema.tables.size == 4
+}
