@@ -5,6 +5,7 @@ import ./members { KeyDef, Members }
 import ./names { Fit, Name, TableName }
 import ./schema { Column, ColumnId, ColumnPair, ForeignKey, Schema, Table, TableId, Unique }
 import ./statements { Statement }
+import ./temporary { TableNames }
 import ./tokens { Problem }
 
 // `warnings` lists what the file declares but the schema leaves out.
@@ -47,7 +48,7 @@ fn Catalog.gather(script: [Statement], edit warnings: List<Problem>) -> Catalog 
   claim if succeeds { gathers(result.drafts, script, warnings) }
   claim (old warnings).is_prefix_of(warnings)
 
-  var catalog = Catalog {}
+  var catalog = Catalog {}, table_names = TableNames.new()
   for at, statement in script {
     invariant every draft in catalog.drafts {
       any done in script[..at] { done.action == :create and done.table == draft.name }
@@ -59,6 +60,7 @@ fn Catalog.gather(script: [Statement], edit warnings: List<Problem>) -> Catalog 
         or is_repeated(done, script[..index])
     }
 
+    table_names.follow(statement)
     if statement.action == :create { catalog.define(statement) }
     if statement.action == :change { catalog.refuse_change(statement) }
   }

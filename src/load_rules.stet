@@ -67,7 +67,7 @@ spec fn is_defined(table: TableName, statements: [Statement]) -> Bool {
 
 // The statement's keys are in its table's draft, unless it has a warning or is ADD IF NOT EXISTS.
 spec fn is_gathered(statement: Statement, drafts: [Draft], warnings: [Problem]) -> Bool {
-  statement.action == :change
+  statement.action is not :create | :add
     or (statement.action == :add and statement.only_if_new)
     or statement.members.keys.size == 0
     or warns(warnings, statement.line)

@@ -8,7 +8,10 @@ import ./tokens { Problem, Token }
 pub type Action =
   | create
   | add
-  | change  // It drops or renames the table, or a part of it.
+  | change           // It drops or renames the table, or a part of it.
+  | create_unlisted  // The table is left out, since it has no list of columns.
+  | create_temporary
+  | rename(Name)  // It gives this name to what the statement names, which may be no real table.
 
 // `only_if_new` stands for IF NOT EXISTS.
 pub data Statement {
@@ -60,6 +63,8 @@ fn Script.read_definition(edit self, words: [Token]) {
     reader.eat_any(["unlogged", "foreign", "virtual", "external"])
     if reader.eat("table") {
       @create_table(edit reader)
+    } else if eat_temporary(edit reader) {
+      if reader.eat("table") { @create_temporary(edit reader) }
     } else if reader.eat("unique") {
       @create_unique_index(edit reader)
     }
@@ -81,6 +86,8 @@ fn Script.read_definition(edit self, words: [Token]) {
     @alter_place(edit reader)
   } else if reader.eat("use") and reader.sees_name() {
     @database = reader.name().text.lower_ascii()
+  } else if not tokens.defines_a_routine(words) {
+    @select_into(words)
   }
 
   if words.find_where(word => word.matches("sp_rename")) is some(at)
@@ -89,7 +96,8 @@ fn Script.read_definition(edit self, words: [Token]) {
   }
 }
 
-// What a string defines isn't relied on, since it may never run. But what it drops may be gone.
+// What a string defines isn't relied on, since it may never run. But what it drops may be gone, and
+// a name that it uses may be taken.
 fn Script.read_changes_in(edit self, string: Token) {
   statement_count = @statements.size
   warning_count = @warnings.size
@@ -108,7 +116,8 @@ fn Script.read_changes_in(edit self, string: Token) {
 
   @warnings.truncate(warning_count)
   for statement in @statements.split_off(statement_count) {
-    if statement.action == :change { @change(string.line, statement.table) }
+    if statement.action is :create | :create_unlisted | :add { continue }
+    @statements.push(Statement { ..statement, line: string.line })
   }
 }
 
@@ -153,7 +162,12 @@ fn Script.create_table(edit self, edit reader: Reader) {
   line = reader.next_line()
   only_if_new = reader.eat("if not exists")
   table = reader.lasting_table_name() else return
+  if table.qualifiers.last() is some(place) and place.text.equals_no_case_ascii("pg_temp") {
+    return @statements.push(Statement { line, action: :create_temporary, table })
+  }
+
   if not reader.sees("(") {
+    @statements.push(Statement { line, action: :create_unlisted, table })
     return @warn(line, "The table {table.text()} is left out: it has no list of columns.")
   }
 
@@ -170,6 +184,31 @@ fn Script.create_table(edit self, edit reader: Reader) {
   for place in table.places() { @tables_in.get_or_insert(place, []).push(table) }
   if @database is some(name) { @tables_in.get_or_insert(name, []).push(table) }
   @statements.push(Statement { line, action: :create, table, members, only_if_new })
+}
+
+fn eat_temporary(edit reader: Reader) -> Bool {
+  reader.eat_any(["global", "local"])
+  reader.eat_any(["temp", "temporary"])
+}
+
+// Only its name matters, so a mistake is passed over.
+fn Script.create_temporary(edit self, edit reader: Reader) {
+  line = reader.next_line()
+  reader.eat("if not exists")
+  table = reader.table_name() catch _ { return }
+  @statements.push(Statement { line, action: :create_temporary, table })
+}
+
+// In `INTO temp FROM`, temp is the name of a real table.
+fn Script.select_into(edit self, words: [Token]) {
+  at = words.find_where(word => word.matches("into")) else return
+  is_query = words[..at].any(word => word.matches("select"))
+  if not is_query or words[at - 1].matches_any(["insert", "merge"]) { return }
+  var reader = Reader.new(words[at + 1..], words[at].line)
+  if eat_temporary(edit reader) and not reader.sees("from") {
+    reader.eat("table")
+    @create_temporary(edit reader)
+  }
 }
 
 // If nothing shows that the file is MySQL's, the words of its # comments would be read as SQL.
@@ -189,7 +228,10 @@ fn Script.alter_table(edit self, edit reader: Reader) {
   for edit part in parts {
     line = part.next_line()
     continues = replace(edit is_adding, false) and not is_other_clause(part)
-    if part.eat_any(["drop", "rename", "change", "set schema"]) {
+    if part.eat_any(["rename to", "rename as"]) {
+      @change(line, table)
+      @rename(line, table, edit part)
+    } else if part.eat_any(["drop", "rename", "change", "set schema"]) {
       @change(line, table)
     } else if part.eat("add") or part.sees("constraint") or continues {
       is_adding = not members.runs_on(part)
@@ -203,6 +245,12 @@ fn Script.alter_table(edit self, edit reader: Reader) {
       }
     }
   }
+}
+
+// The new name comes next.
+fn Script.rename(edit self, line: Int, table: TableName, edit reader: Reader) {
+  renamed = reader.table_name() catch _ { return }
+  @statements.push(Statement { line, action: :rename(renamed.name), table })
 }
 
 // These begin clauses of PostgreSQL's and MySQL's ALTER TABLE, and go on as a column would.

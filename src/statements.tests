@@ -374,5 +374,6 @@ test "a temporary table is refused if a real one has its name, and else has no e
 test "SQL Server's #t isn't t, and a schema named temp holds real tables" {
   expect schema_of("{tables}; create table #t (a int); select a into temp from t")
     == schema_of(tables)
+  expect schema_of("{tables}; select 1 merge into temp t using u on 1 = 1") == schema_of(tables)
   expect load.from_sql("{tables}; create table temp.t (a int)").schema.tables.size == 4
 }

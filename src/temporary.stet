@@ -1,0 +1,33 @@
+// A temporary table hides a real one of its name, so what's added by that name may go to either.
+import ./names { Name }
+import ./statements { Statement }
+import ./tokens { Problem }
+
+// The tables so far, by their names in lower case and without their schemas.
+pub type TableNames { real: Set<Text>, temporary: Set<Text> }
+
+pub fn TableNames.new() -> TableNames { TableNames { real: Set(), temporary: Set() } }
+
+pub fn TableNames.is_temporary(self, name: Name) -> Bool { @temporary.has(name.text.lower_ascii()) }
+
+// Fails if the statement leaves a temporary table and a real one with the same name.
+pub fn TableNames.follow(edit self, statement: Statement) {
+  match statement.action {
+    :create | :create_unlisted => @add(statement.line, statement.table.name, is_temporary: false)
+    :create_temporary => @add(statement.line, statement.table.name, is_temporary: true)
+    :rename(new_name) if @is_temporary(statement.table.name) => {
+      @add(statement.line, new_name, is_temporary: true)
+    }
+    else => {}
+  }
+}
+
+fn TableNames.add(edit self, line: Int, name: Name, is_temporary: Bool) {
+  key = name.text.lower_ascii()
+  _ = if is_temporary { @temporary.add(key) } else { @real.add(key) }
+  if @temporary.has(key) and @real.has(key) {
+    message = "a temporary table and a real one are both named {name.text}. "
+      + "Open a dump of the schema as it is now"
+    fail Problem { line, message }
+  }
+}
