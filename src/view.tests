@@ -413,3 +413,45 @@ test "a unique index on a temporary table doesn't count for the real one of that
   ]
   expect a_to_b(lines) fails Problem { line: 3, .. }
 }
+
+test "a unique index that ALTER TABLE renames is refused" {
+  index = "create unique index k on b(a_id);"
+  expect a_to_b([
+    table_a,
+    table_b,
+    index,
+    "alter table k rename to j;",
+    "drop index j;",
+  ]) fails Problem { line: 4, .. }
+}
+
+test "a unique index that the database skips doesn't count" {
+  index = "create unique index if not exists k on b(a_id);"
+  expect a_to_b([table_a, table_b, "create index k on b(id);", index]) == (:flagged, [4])
+  expect a_to_b([table_a, table_b, index, index]) == (:safe, [])
+}
+
+test "an index in another schema doesn't take a name" {
+  lines: List<Str> = [
+    table_a,
+    "create table s.c(id int);",
+    "create index k on s.c(id);",
+    "create table t.b(a_id int references a);",
+    "create unique index if not exists k on t.b(a_id);",
+  ]
+  expect a_to_b(lines, "t.b") == (:safe, [])
+}
+
+test "a unique index with no name doesn't count once it may have been dropped" {
+  index = "create unique index on b(a_id);"
+  drop = "drop index b_a_id_idx;"
+  expect a_to_b([table_a, table_b, index, drop]) == (:flagged, [3])
+  expect a_to_b([table_a, table_b, drop, index]) == (:safe, [])
+  expect a_to_b([table_a, table_b, index, "create index k on b(id);", "drop index k;"])
+    == (:safe, [])
+}
+
+test "a dump may drop everything before it defines it" {
+  drops = "DROP INDEX IF EXISTS k;\nDROP TABLE IF EXISTS b;\nDROP TABLE IF EXISTS a;"
+  expect a_to_b([drops, table_a, table_b, "CREATE UNIQUE INDEX k ON b(a_id);"]) == (:safe, [])
+}
