@@ -377,3 +377,138 @@ test "SQL Server's #t isn't t, and a schema named temp holds real tables" {
   expect schema_of("{tables}; select 1 merge into temp t using u on 1 = 1") == schema_of(tables)
   expect load.from_sql("{tables}; create table temp.t (a int)").schema.tables.size == 4
 }
+
+// A model of how PostgreSQL names, skips, renames and drops indexes. Each table has x and y.
+table Target | sql: Str   | schema: Str | bare: Str {
+  t          | "t"        | "public"    | "t"
+  public_t   | "public.t" | "public"    | "t"
+  u          | "u"        | "public"    | "u"
+  s_t        | "s.t"      | "s"         | "t"
+}
+
+type IndexName = k | j | t_x_idx  // The database gives the last to an unnamed index on t (x).
+type Field = x | y
+
+data Creation { name: IndexName?, on: Target, field: Field, is_unique: Bool, only_if_new: Bool }
+
+// In a drop or a renaming, the index is qualified as the target is.
+type Migration =
+  | create(Creation)
+  | drop(Target, IndexName)
+  | rename(Target, IndexName, IndexName, Bool)
+
+type Migrations = List<Migration> where it.size <= 6
+
+data LiveIndex { line: Int, name: Text, is_named_by_file: Bool, made: Creation }
+
+type Database {
+  indexes: List<LiveIndex> = [],
+  // A file that drops or renames one of these is refused.
+  named_uniques: List<IndexName> = [],
+  may_be_refused: Bool = false,
+}
+
+fn Database.find(self, schema: Str, name: Str) -> Size? {
+  @indexes.find_where(index => index.made.on.schema == schema and index.name == name)
+}
+
+// Returns the statement, or none if it's an error or is outside the limits that README.md gives.
+fn Database.run(edit self, line: Int, migration: Migration) -> Text? {
+  match migration {
+    :create(made) => @create(line, made)
+    :drop(place, name) => {
+      if @find(place.schema, name.name) is some(at) { _ = @indexes.remove(at) }
+      "drop index if exists {@reference(place, name)}"
+    }
+    :rename(place, name, new_name, as_table) => {
+      at = try @find(place.schema, name.name)
+      if @find(place.schema, new_name.name) is not none { return none }
+      @indexes[at] = LiveIndex { ..@indexes[at], name: new_name.name, is_named_by_file: true }
+      kind = if as_table { "table" } else { "index" }
+      "alter {kind} {@reference(place, name)} rename to {new_name.name}"
+    }
+  }
+}
+
+fn Database.reference(edit self, place: Target, name: IndexName) -> Text {
+  if @named_uniques.has(name) { @may_be_refused = true }
+  place.sql.trim_suffix(place.bare) + name.name
+}
+
+fn Database.create(edit self, line: Int, made: Creation) -> Text? {
+  start = if made.is_unique { "create unique index" } else { "create index" }
+  end = "on {made.on.sql} ({made.field.name})"
+  name = made.name else {
+    var given = "{made.on.bare}_{made.field.name}_idx"
+    while @find(made.on.schema, given) is not none { given.add("1") }
+    @indexes.push(LiveIndex { line, name: given, is_named_by_file: false, made })
+    return "{start} {end}"
+  }
+
+  if @find(made.on.schema, name.name) is some(at) {
+    if not (made.only_if_new and @indexes[at].is_named_by_file) { return none }
+  } else {
+    @indexes.push(LiveIndex { line, name: name.name, is_named_by_file: true, made })
+    if made.is_unique { @named_uniques.push(name) }
+  }
+
+  "{start} {if made.only_if_new { "if not exists" } else { "" }} {name.name} {end}"
+}
+
+// A unique index counts only if the database has it. One that it has counts, unless it has no name
+// and has a warning.
+fn check_migrations(migrations: [Migration]) {
+  var database = Database {}
+  var lines: List<Text> = ["create table t (x, y); create table u (x, y); create table s.t (x, y)"]
+  for migration in migrations {
+    if database.run(lines.size + 1, migration) is some(sql) { lines.push(sql) }
+  }
+
+  loaded = load.from_sql(lines.join(";\n")) catch _ {
+    expect database.may_be_refused
+    return
+  }
+
+  for at, target in [Target.t, Target.u, Target.s_t] {
+    table = loaded.schema.tables[at]
+    counted = table.uniques.map(unique => table.column_names(unique.columns))
+    live = database.indexes.filter(index => {
+      index.made.is_unique
+        and index.made.on.schema == target.schema
+        and index.made.on.bare == target.bare
+    })
+
+    expect counted.all(column => live.any(index => index.made.field.name == column))
+    for index in live {
+      is_warned = loaded.warnings.any(warning => warning.line == index.line)
+      expect counted.has(index.made.field.name) or (index.made.name is none and is_warned)
+    }
+  }
+}
+
+test "only the unique indexes that a database ends up with count" (migrations: Migrations) {
+  check_migrations(migrations)
+}
+
+// Drawn steps seldom line up on one name, so this tries every short history of a few that do.
+test "the same holds for every history of four steps about one table" {
+  plain = Creation { name: :k, on: :t, field: :x, is_unique: false, only_if_new: true }
+  unique = Creation { ..plain, is_unique: true }
+  steps: List<Migration> = [
+    :create(plain),
+    :create(unique),
+    :create(Creation { ..unique, name: none }),
+    :create(Creation { ..plain, name: :t_x_idx }),
+    :drop(:t, :k),
+    :drop(:public_t, :t_x_idx),
+    :rename(:t, :k, :t_x_idx, true),
+    :rename(:t, :t_x_idx, :k, false),
+  ]
+  for a in steps {
+    for b in steps {
+      for c in steps {
+        for d in steps { check_migrations([a, b, c, d]) }
+      }
+    }
+  }
+}
