@@ -23,9 +23,11 @@ Routes:
 
 The file:
 - A unique index or constraint doesn't count if it's partial, or if it names an expression, a collation or an operator class. The step is then flagged.
+- A unique index under IF NOT EXISTS doesn't count if an index above has its name and its schema, and hasn't been dropped or renamed. It has a warning, unless that one is unique on the same table and columns, in any order. Case doesn't tell these names apart, nor does a database's name, and `public`, `dbo`, `main` and no schema are one schema.
+- An index's name with no schema finds a temporary table's index, or else the default schema's, or else the only one of that name. Under IF EXISTS, it doesn't find that last one.
 - A constraint that's declared counts even if the database doesn't enforce it. A key that's declared twice counts once, whatever the order of its columns.
 - A key or a unique constraint is left out whole, with a warning, if its table or one of its columns is missing or ambiguous, or if its columns don't pair up. So is a key inside a DO block or in a string that EXEC, SET, DECLARE or PREPARE is given, a table with no list of columns, and the columns that come from LIKE or INHERITS. Temporary tables are passed over, with a warning only if they have a key. MySQL's `/*! … */` and MariaDB's `/*M! … */` are comments, with a warning at their first line if they have the whole word REFERENCES.
-- The file is refused, with the line, if a definition can't be parsed, if it defines a table or a column twice, or if it drops or renames any part of a table after defining it, as a history of migrations does. That includes a schema or a database that the table's name or a USE puts it in. A drop counts even under an IF, in a DO block or in a string that may be run, if it spells out the name. A file with no tables is refused too.
+- The file is refused, with the line, if a definition can't be parsed, if it defines a table or a column twice, or if it drops or renames any part of a table after defining it, as a history of migrations does. That includes a unique index that ALTER INDEX or ALTER TABLE renames, and a schema or a database that the table's name or a USE puts it in. A drop counts even under an IF, in a DO block or in a string that may be run, if it spells out the name. A file with no tables is refused too.
 - The file is refused, with the later one's line, if a temporary table and a real one share a name, whatever its case and their schemas. That covers one in `pg_temp`, one from SELECT … INTO TEMP or a renaming, and one in a DO block or a string that may be run. SQL Server's `#b` isn't `b`, and a schema named `temp` is like any other.
 - A name matches as in PostgreSQL if it can, and otherwise whatever its case. `users` finds `x.users` if there's only one. Of qualified names, only those in `public`, `dbo` or `main` find a table that's defined with no schema. USE and search_path play no part in that.
 - As in SQL Server, a definition needs no semicolon before it, and one ADD covers a list of columns and constraints. A definition under an IF counts, whatever the condition.

@@ -1,6 +1,7 @@
 // Builds a Schema from the statements of a SQL file.
 part load_rules
 
+import ./indexes { Indexes }
 import ./members { KeyDef, Members }
 import ./names { Fit, Name, TableName }
 import ./schema { Column, ColumnId, ColumnPair, ForeignKey, Schema, Table, TableId, Unique }
@@ -48,7 +49,7 @@ fn Catalog.gather(script: [Statement], edit warnings: List<Problem>) -> Catalog 
   claim if succeeds { gathers(result.drafts, script, warnings) }
   claim (old warnings).is_prefix_of(warnings)
 
-  var catalog = Catalog {}, table_names = TableNames.new()
+  var catalog = Catalog {}, table_names = TableNames.new(), indexes = Indexes.new()
   for at, statement in script {
     invariant every draft in catalog.drafts {
       any done in script[..at] { done.action == :create and done.table == draft.name }
@@ -61,10 +62,12 @@ fn Catalog.gather(script: [Statement], edit warnings: List<Problem>) -> Catalog 
     }
 
     table_names.follow(statement)
+    catalog.follow_indexes(at, statement, table_names, edit indexes)
     if statement.action == :create { catalog.define(statement) }
-    if statement.action == :change { catalog.refuse_change(statement) }
+    if statement.action == :change { catalog.refuse_change(statement.line, statement.table) }
   }
 
+  warnings.extend(indexes.warnings)
   for at, statement in script {
     invariant adds_nothing(catalog.drafts, script)
     invariant every index, done in script {
@@ -73,7 +76,8 @@ fn Catalog.gather(script: [Statement], edit warnings: List<Problem>) -> Catalog 
         or is_repeated(done, script[..index])
     }
 
-    if statement.action == :add { catalog.extend(statement, edit warnings) }
+    is_left_out = indexes.left_out.has(at) and statement.members.keys.is_empty()
+    if statement.action == :add and not is_left_out { catalog.extend(statement, edit warnings) }
   }
 
   catalog
@@ -120,12 +124,34 @@ fn Catalog.define(edit self, statement: Statement) {
 
 // Dumps often drop a table before they define it, which is harmless. But passing over a later drop
 // would leave keys and constraints that the database no longer has.
-fn Catalog.refuse_change(self, statement: Statement) {
-  if Fit.all.all(fit => @fitting(statement.table, fit).is_empty()) { return }
-  message =
-    "this drops or renames all or part of {statement.table.text()}, which is defined above. "
-      + "Open a dump of the schema as it is now"
-  fail Problem { line: statement.line, message }
+fn Catalog.refuse_change(self, line: Int, table: TableName) {
+  if Fit.all.all(fit => @fitting(table, fit).is_empty()) { return }
+  message = "this drops or renames all or part of {table.text()}, which is defined above. "
+    + "Open a dump of the schema as it is now"
+  fail Problem { line, message }
+}
+
+// A unique index that's renamed is refused too, as any other part of a table is.
+fn Catalog.follow_indexes(
+  self,
+  at: Size,
+  statement: Statement,
+  table_names: TableNames,
+  edit indexes: Indexes,
+) {
+  written = statement.table
+  is_temporary = written.qualifiers.is_empty() and table_names.is_temporary(written.name)
+  if statement.action is :drop_index or (statement.action is :rename(_) and not is_temporary) {
+    for table in indexes.remove(statement) { @refuse_change(statement.line, table) }
+  } else if not statement.members.indexes.is_empty() {
+    table = if is_temporary {
+      TableName.temporary(written.name)
+    } else {
+      (@drafts[@find(written)].name) catch _ { written }
+    }
+
+    indexes.define(at, statement, table)
+  }
 }
 
 fn Catalog.extend(edit self, statement: Statement, edit warnings: List<Problem>) {
@@ -138,7 +164,7 @@ fn Catalog.extend(edit self, statement: Statement, edit warnings: List<Problem>)
 
   added = statement.members
   at = @find(statement.table) catch e {
-    if added != Members {} {
+    if Members { ..added, indexes: [] } != Members {} {
       message = "What this adds to {statement.table.text()} is left out: {e.reason}."
       warnings.push(Problem { line: statement.line, message })
     }

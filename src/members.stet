@@ -10,10 +10,16 @@ pub data UniqueDef { line: Int, columns: List<Name>, is_primary: Bool }
 // If `parent_columns` is none, the key points to the parent's primary key.
 pub data KeyDef { line: Int, columns: List<Name>, parent: TableName, parent_columns: List<Name>? }
 
+// `unique_columns` is none unless the index makes those columns unique. `only_if_new` stands for
+// IF NOT EXISTS.
+pub data IndexDef { name: Name?, unique_columns: List<Name>?, only_if_new: Bool }
+
+// An index is in `indexes` for the sake of its name. What it makes unique is in `uniques` too.
 pub data Members {
   columns: List<ColumnDef> = [],
   uniques: List<UniqueDef> = [],
   keys: List<KeyDef> = [],
+  indexes: List<IndexDef> = [],
 }
 
 const constraint_starts: List<Str> = ["constraint", "primary key", "unique", "foreign key", "check"]
@@ -149,21 +155,27 @@ fn unique_columns(edit reader: Reader, column: Name?) -> List<Name>? {
   reader.eat("hash")
   if column is some(name) and not reader.sees("(") { return [name] }
   if reader.sees("using index") { return none }  // The index is counted where it's created.
+  wholly_indexed(edit reader)
+}
+
+// Like `indexed_columns`, but also returns none for a partial index, which says nothing about the
+// rows outside it.
+pub fn wholly_indexed(edit reader: Reader) -> List<Name>? {
   _ = reader.until(["("])
-  columns = indexed_columns(edit reader)
+  columns = try indexed_columns(edit reader)
   if is_partial(reader) { none } else { columns }
 }
 
 // An index can end with a WHERE, and in CockroachDB so can a constraint. One that comes later is
 // part of the next statement.
-pub fn is_partial(take reader: Reader) -> Bool {
+fn is_partial(take reader: Reader) -> Bool {
   _ = reader.until(constraint_starts + ["where", "select", "update", "delete"])
   reader.sees("where")
 }
 
 // Parses an index's list of columns. Returns none if it has an expression or a collation, since
 // rows that such an index tells apart may still be equal in a join.
-pub fn indexed_columns(edit reader: Reader) -> List<Name>? {
+fn indexed_columns(edit reader: Reader) -> List<Name>? {
   var columns = List<Name>(), parts = column_list(edit reader)
   for edit part in parts {
     if part.sees("(") { return none }

@@ -61,6 +61,18 @@ pub fn TableName.places(self) -> List<Text> {
   @qualifiers.map(part => part.text.lower_ascii())
 }
 
+pub const temporary_schema = "pg_temp"
+
+pub fn TableName.temporary(name: Name) -> TableName {
+  TableName { qualifiers: [Name { text: temporary_schema, sql: temporary_schema }], name }
+}
+
+// Returns the last qualifier in lower case, or nothing for a default schema.
+pub fn TableName.schema(self) -> Text {
+  schema = @qualifiers.last()?.text.lower_ascii() else ""
+  if default_schemas.has(schema) { "" } else { schema }
+}
+
 // How well a reference fits a table's name, from best to worst.
 pub type Fit = exact | other_case | other_qualifiers
 

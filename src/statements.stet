@@ -1,6 +1,6 @@
 // Parses the statements that define tables, and passes over all others.
 import ./dynamic_sql
-import ./members { Members, UniqueDef }
+import ./members { IndexDef, Members, UniqueDef }
 import ./names { Name, TableName }
 import ./reader { Reader }
 import ./tokens { Problem, Token }
@@ -11,22 +11,22 @@ pub type Action =
   | change           // It drops or renames the table, or a part of it.
   | create_unlisted  // The table is left out, since it has no list of columns.
   | create_temporary
-  | rename(Name)  // It gives this name to what the statement names, which may be no real table.
+  | drop_index    // `table` is the index's name.
+  | rename(Name)  // `table` is the old name, which may be an index's.
 
-// `only_if_new` stands for IF NOT EXISTS.
+// `only_if_new` stands for IF NOT EXISTS, and `if_exists` is set only in a drop or a renaming.
 pub data Statement {
   line: Int,
   action: Action,
   table: TableName,
   members: Members = Members {},
   only_if_new: Bool = false,
+  if_exists: Bool = false,
 }
 
 pub type Script {
   pub readonly statements: List<Statement> = [],
   pub readonly warnings: List<Problem> = [],
-  // The table of each unique index so far, by the index's name in lower case.
-  indexed_tables: Map<Text, TableName> = Map(),
   // The tables so far that each schema or database may hold, by its name in lower case.
   tables_in: Map<Text, List<TableName>> = Map(),
   // The last USE named this, in lower case.
@@ -66,7 +66,9 @@ fn Script.read_definition(edit self, words: [Token]) {
     } else if eat_temporary(edit reader) {
       if reader.eat("table") { @create_temporary(edit reader) }
     } else if reader.eat("unique") {
-      @create_unique_index(edit reader)
+      @create_index(edit reader, is_unique: true)
+    } else {
+      @create_index(edit reader, is_unique: false) catch _ {}  // Only its name matters.
     }
   } else if reader.eat_any(["alter table", "alter ignore table", "alter foreign table"]) {
     @alter_table(edit reader)
@@ -79,7 +81,7 @@ fn Script.read_definition(edit self, words: [Token]) {
   } else if reader.eat("drop index") {
     @drop_index(edit reader)
   } else if reader.eat("alter index") and words.any(word => word.matches("rename")) {
-    @drop_index(edit reader)  // Under its new name, it could be dropped unnoticed.
+    @drop_index(edit reader)
   } else if reader.eat_any(["drop schema", "drop database"]) {
     @drop_places(edit reader)
   } else if reader.eat_any(["alter schema", "alter database"]) {
@@ -116,8 +118,10 @@ fn Script.read_changes_in(edit self, string: Token) {
 
   @warnings.truncate(warning_count)
   for statement in @statements.split_off(statement_count) {
-    if statement.action is :create | :create_unlisted | :add { continue }
-    @statements.push(Statement { ..statement, line: string.line })
+    if statement.action == :create_unlisted { continue }
+    action: Action = if statement.action == :create { :add } else { statement.action }
+    names_only = Members { indexes: statement.members.indexes }
+    @statements.push(Statement { ..statement, line: string.line, action, members: names_only })
   }
 }
 
@@ -162,7 +166,7 @@ fn Script.create_table(edit self, edit reader: Reader) {
   line = reader.next_line()
   only_if_new = reader.eat("if not exists")
   table = reader.lasting_table_name() else return
-  if table.qualifiers.last() is some(place) and place.text.equals_no_case_ascii("pg_temp") {
+  if table.schema() == names.temporary_schema {
     return @statements.push(Statement { line, action: :create_temporary, table })
   }
 
@@ -218,7 +222,7 @@ fn refuse_hash_comment(take part: Reader) {
 }
 
 fn Script.alter_table(edit self, edit reader: Reader) {
-  reader.eat("if exists")
+  if_exists = reader.eat("if exists")
   reader.eat("only")
   table = reader.lasting_table_name() else return
   reader.eat_any(["with check", "with nocheck"])
@@ -228,9 +232,9 @@ fn Script.alter_table(edit self, edit reader: Reader) {
   for edit part in parts {
     line = part.next_line()
     continues = replace(edit is_adding, false) and not is_other_clause(part)
-    if part.eat_any(["rename to", "rename as"]) {
+    if new_name(part) is some(name) {
       @change(line, table)
-      @rename(line, table, edit part)
+      @statements.push(Statement { line, action: :rename(name), table, if_exists })
     } else if part.eat_any(["drop", "rename", "change", "set schema"]) {
       @change(line, table)
     } else if part.eat("add") or part.sees("constraint") or continues {
@@ -247,10 +251,11 @@ fn Script.alter_table(edit self, edit reader: Reader) {
   }
 }
 
-// The new name comes next.
-fn Script.rename(edit self, line: Int, table: TableName, edit reader: Reader) {
-  renamed = reader.table_name() catch _ { return }
-  @statements.push(Statement { line, action: :rename(renamed.name), table })
+// Returns the name after a RENAME TO, if that comes next.
+fn new_name(take reader: Reader) -> Name? {
+  if not reader.eat_any(["rename to", "rename as"]) { return none }
+  renamed = reader.table_name() catch _ { return none }
+  renamed.name
 }
 
 // These begin clauses of PostgreSQL's and MySQL's ALTER TABLE, and go on as a column would.
@@ -289,39 +294,43 @@ fn is_other_clause(part: Reader) -> Bool {
     or other_clauses.any(start => part.sees(start))
 }
 
-fn Script.create_unique_index(edit self, edit reader: Reader) {
+fn Script.create_index(edit self, edit reader: Reader, is_unique: Bool) {
   line = reader.next_line()
   reader.eat_any(["clustered", "nonclustered"])
+  if not is_unique {
+    reader.eat_any(["columnstore", "fulltext", "spatial", "vector", "bitmap"])
+  }
+
   if not reader.eat("index") { return }
   reader.eat("concurrently")
-  reader.eat("if not exists")
-  index: TableName? = if reader.sees("on") { none } else { reader.table_name() }
+  only_if_new = reader.eat("if not exists")
+  name: Name? = if reader.sees("on") { none } else { reader.table_name().name }
   _ = reader.until(["on"])
   if not reader.eat("on") { fail reader.expected("ON") }
   reader.eat("only")
   table = reader.lasting_table_name() else return
-  _ = reader.until(["("])
-  columns = members.indexed_columns(edit reader) else return
+  unique_columns: List<Name>? = if is_unique { members.wholly_indexed(edit reader) } else { none }
+  var added = Members { indexes: [IndexDef { name, unique_columns, only_if_new }] }
+  if unique_columns is some(columns) {
+    added.uniques.push(UniqueDef { line, columns, is_primary: false })
+  }
 
-  // A partial index says nothing about the rows outside it.
-  if members.is_partial(reader) { return }
-
-  if index is some(named) { @indexed_tables[named.name.text.lower_ascii()] = table }
-  uniques: List<UniqueDef> = [UniqueDef { line, columns, is_primary: false }]
-  @statements.push(Statement { line, action: :add, table, members: Members { uniques } })
+  @statements.push(Statement { line, action: :add, table, members: added })
 }
 
+// This reads ALTER INDEX … RENAME too.
 fn Script.drop_index(edit self, edit reader: Reader) {
   reader.eat("concurrently")
-  reader.eat("if exists")
+  if_exists = reader.eat("if exists")
   var parts = reader.split_at_commas()
   for edit part in parts {
     line = part.next_line()
     index = part.lasting_table_name() else continue
     if part.eat("on") {
       if part.lasting_table_name() is some(table) { @change(line, table) }
-    } else if @indexed_tables.get(index.name.text.lower_ascii()) is some(table) {
-      @change(line, table)
+    } else {
+      action: Action = if new_name(part) is some(name) { :rename(name) } else { :drop_index }
+      @statements.push(Statement { line, action, table: index, if_exists })
     }
   }
 }

@@ -512,3 +512,69 @@ test "the same holds for every history of four steps about one table" {
     }
   }
 }
+
+// Returns whether x is unique in t, and the line of each warning. `above` is on line 2.
+fn after_names(
+  above: Str,
+  last: Str = "create unique index if not exists k on t (x)",
+) -> (Bool, List<Int>) {
+  loaded = load.from_sql(
+    "create table t (x, y); create table u (x); create table s.v (x);\n{above};\n{last}"
+  )
+  (
+    loaded.schema.tables[0].uniques.any(unique => unique.columns == [0]),
+    loaded.warnings.map(each => each.line),
+  )
+}
+
+test "an index takes its name however it's made" {
+  above = each(
+    "create "
+      + each("", "nonclustered ", "fulltext ")
+      + "index "
+      + each("k", "[K]")
+      + " on public.u (x)",
+    "create unique index k on "
+      + each("u (x)", "t (y)", "t (x, y)", "t (lower(x))", "t (x) where y"),
+    "create index j on u (x); alter index j rename to k",
+    "create index k on u (x); create index k on v (x); drop index s.k",
+    "create index k on u (x); create temp table w (x); create index k on w (x); drop index k",
+    Runner.block.of("create index k on u (x)"),
+  )
+  expect after_names(above) == (false, [3])
+}
+
+test "a name is free after a drop or a renaming, and in another schema" {
+  above = each(
+    "create index k on u (x); "
+      + each("drop index k", "drop index if exists public.K", "alter table k rename to j"),
+    "create index k on u (x); " + Runner.block.of("drop index k"),
+    "create index k on v (x)",
+    "create temp table w (x); create index k on w (x)",
+    "create index on",
+  )
+  expect after_names(above) == (true, [])
+}
+
+test "the same unique index again has no warning" {
+  above = "create unique index K on public.T (\"X\")"
+  expect after_names(each(above, Runner.block.of(above))) == (true, [])
+  expect after_names(
+    "create unique index k on t (x, y)",
+    "create unique index if not exists k on t (y, x)",
+  ) == (false, [])
+}
+
+test "dropping the index that had the name doesn't get the file refused" {
+  index = "create unique index if not exists k on v (x)"
+  loaded = load.from_sql(
+    "create table s.v (x); create index k on s.v (x);\n{index};\ndrop index k; {index}"
+  )
+  expect loaded.schema.tables[0].uniques.size == 1 and loaded.warnings.map(each => each.line) == [2]
+}
+
+test "a unique index's drop is refused, though a view has an index of that name" {
+  expect schema_of(
+    "{tables}; create unique index k on t (a); create unique index k on s.view (a); drop index k"
+  ) is none
+}
