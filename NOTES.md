@@ -3,7 +3,6 @@
 ## Open questions
 - SPEC.md doesn't say what format the table definitions have. They're read as SQL, as a database's dump tool writes it.
 - "The shortest routes" could mean only those that tie for the fewest joins. But in a real schema those often pass through a table such as `tenants`, and the route that the analyst wants is one join longer. So longer routes are listed too, after the shorter ones.
-- Should a declaration count where the database would skip it, or apply it to another table? Today `CREATE UNIQUE INDEX IF NOT EXISTS k` counts though another index is named k, and so does an index on a temporary table that has a real table's name, so a join may lack its flag. `CREATE TABLE IF NOT EXISTS public.t` after `t` is a second table. No dump has these. Such a file could be refused instead.
 - Should these drops be refused too? A drop whose table's name is computed, a DROP TYPE or DROP OWNED that cascades, a unique index that's dropped after ALTER TABLE has renamed it, and the drop of a place that only `\connect` or search_path put a table in. Today they're passed over, since telling what they remove means running the file.
 
 ## Rules that must always hold
@@ -25,6 +24,7 @@ The file:
 - A unique index or constraint doesn't count if it's partial, or if it names an expression, a collation or an operator class. The step is then flagged.
 - A unique index under IF NOT EXISTS doesn't count if an index above has its name and its schema, and hasn't been dropped or renamed. It has a warning, unless that one is unique on the same table and columns, in any order. Case doesn't tell these names apart, nor does a database's name, and `public`, `dbo`, `main` and no schema are one schema.
 - An index's name with no schema finds a temporary table's index, or else the default schema's, or else the only one of that name. Under IF EXISTS, it doesn't find that last one.
+- When the file drops or renames an index whose name it hasn't defined, no CREATE UNIQUE INDEX above that has no name counts, and each has a warning. ALTER TABLE … RENAME TO may mean an index, unless it names a table of the file. If the name has no schema and is defined only in other schemas, just the default schema's indexes are left out. If it has been dropped or renamed before, just those since then are.
 - A constraint that's declared counts even if the database doesn't enforce it. A key that's declared twice counts once, whatever the order of its columns.
 - A key or a unique constraint is left out whole, with a warning, if its table or one of its columns is missing or ambiguous, or if its columns don't pair up. So is a key inside a DO block or in a string that EXEC, SET, DECLARE or PREPARE is given, a table with no list of columns, and the columns that come from LIKE or INHERITS. Temporary tables are passed over, with a warning only if they have a key. MySQL's `/*! … */` and MariaDB's `/*M! … */` are comments, with a warning at their first line if they have the whole word REFERENCES.
 - The file is refused, with the line, if a definition can't be parsed, if it defines a table or a column twice, or if it drops or renames any part of a table after defining it, as a history of migrations does. That includes a unique index that ALTER INDEX or ALTER TABLE renames, and a schema or a database that the table's name or a USE puts it in. A drop counts even under an IF, in a DO block or in a string that may be run, if it spells out the name. A file with no tables is refused too.

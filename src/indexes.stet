@@ -11,6 +11,9 @@ type Index {
   is_certain: Bool = false,
 }
 
+// A CREATE UNIQUE INDEX that leaves the name to the database. `at` is the statement's position.
+type Unnamed { at: Size, line: Int }
+
 // Names are in lower case here.
 pub type Indexes {
   // The positions of the statements whose unique indexes don't count.
@@ -20,6 +23,10 @@ pub type Indexes {
   by_name: Map<Text, Map<Text, List<Index>>> = Map(),
   // The tables that have been given a unique index of each name, in any schema.
   unique_tables: Map<Text, List<TableName>> = Map(),
+  // Those that still count, by schema and in order.
+  unnamed: Map<Text, List<Unnamed>> = Map(),
+  // Where each schema's name was last dropped or renamed. No index above that still has it.
+  removed_at: Map<(Text, Text), Size> = Map(),
 }
 
 pub fn Indexes.new() -> Indexes { Indexes {} }
@@ -28,7 +35,14 @@ pub fn Indexes.new() -> Indexes { Indexes {} }
 pub fn Indexes.define(edit self, at: Size, statement: Statement, table: TableName) {
   is_certain = not statement.members.uniques.is_empty()
   for def in statement.members.indexes {
-    name = def.name else continue
+    name = def.name else {
+      if is_certain {
+        @unnamed.get_or_insert(table.schema(), []).push(Unnamed { at, line: statement.line })
+      }
+
+      continue
+    }
+
     index = Index { table, unique_columns: def.unique_columns, is_certain }
     edit namesakes = @namesakes(table.schema(), name)
     if def.only_if_new and not namesakes.is_empty() {
@@ -68,14 +82,44 @@ fn Index.is_twin_of(self, other: Index) -> Bool {
 fn folded(columns: [Name]) -> Set<Text> { Set.of(columns.map(name => name.text.lower_ascii())) }
 
 // The statement drops or renames an index. Returns the tables that may have had it as a unique one.
-pub fn Indexes.remove(edit self, statement: Statement) -> List<TableName> {
+pub fn Indexes.remove(edit self, at: Size, statement: Statement) -> List<TableName> {
   name = statement.table.name
+  @doubt_unnamed(at, statement)
+  if statement.action == :drop_index_on { return [] }
   schema = @schema_of(statement)
   edit namesakes = @namesakes(schema, name)
   index = if namesakes.size == 1 { namesakes.remove(0) } else { Index {} }
   if namesakes.is_empty() { _ = @by_name[name.text.lower_ascii()].swap_remove(schema) }
   if statement.action is :rename(new_name) { @namesakes(schema, new_name).push(index) }
   @unique_tables.swap_remove(name.text.lower_ascii()) else []
+}
+
+// If the file hasn't defined this name, the database may have given it to an index that has none.
+fn Indexes.doubt_unnamed(edit self, at: Size, statement: Statement) {
+  name = statement.table.name.text.lower_ascii()
+  written = statement.table.schema()
+  since = @removed_at.get((written, name)) else 0
+  if statement.action != :drop_index_on { @removed_at[(written, name)] = at }
+
+  // Without a schema, it may mean an index that's defined elsewhere, or one of the default schema.
+  var schemas = List<Text>()
+  if @by_name.get(name) is some(defined) and not defined.is_empty() {
+    is_bare = statement.table.qualifiers.is_empty()
+    if defined.has(written) or (is_bare and defined.has(names.temporary_schema)) { return }
+    if is_bare { schemas = [written] }
+  }
+
+  for schema in if schemas.is_empty() { @unnamed.keys() } else { schemas } {
+    edit above = @unnamed.get(schema) else continue
+    for index in above.split_off(above.partition_point(index => index.at < since)) {
+      message =
+        "A unique index with no name is left out: line {statement.line} may drop or rename it."
+      @warnings.push(Problem { line: index.line, message })
+      _ = @left_out.add(index.at)
+    }
+
+    if above.is_empty() { _ = @unnamed.swap_remove(schema) }
+  }
 }
 
 // A name with no schema means a temporary index first, and then one in the default schema. After

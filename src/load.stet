@@ -141,8 +141,9 @@ fn Catalog.follow_indexes(
 ) {
   written = statement.table
   is_temporary = written.qualifiers.is_empty() and table_names.is_temporary(written.name)
-  if statement.action is :drop_index or (statement.action is :rename(_) and not is_temporary) {
-    for table in indexes.remove(statement) { @refuse_change(statement.line, table) }
+  if statement.action is :drop_index | :drop_index_on
+      or (statement.action is :rename(_) and not is_temporary) {
+    for table in indexes.remove(at, statement) { @refuse_change(statement.line, table) }
   } else if not statement.members.indexes.is_empty() {
     table = if is_temporary {
       TableName.temporary(written.name)

@@ -11,8 +11,9 @@ pub type Action =
   | change           // It drops or renames the table, or a part of it.
   | create_unlisted  // The table is left out, since it has no list of columns.
   | create_temporary
-  | drop_index    // `table` is the index's name.
-  | rename(Name)  // `table` is the old name, which may be an index's.
+  | drop_index     // `table` is the index's name.
+  | drop_index_on  // The same, after the `change` of the table that its ON names.
+  | rename(Name)   // `table` is the old name, which may be an index's.
 
 // `only_if_new` stands for IF NOT EXISTS, and `if_exists` is set only in a drop or a renaming.
 pub data Statement {
@@ -327,7 +328,9 @@ fn Script.drop_index(edit self, edit reader: Reader) {
     line = part.next_line()
     index = part.lasting_table_name() else continue
     if part.eat("on") {
-      if part.lasting_table_name() is some(table) { @change(line, table) }
+      table = part.lasting_table_name() else continue
+      @change(line, table)
+      @statements.push(Statement { line, action: :drop_index_on, table: index })
     } else {
       action: Action = if new_name(part) is some(name) { :rename(name) } else { :drop_index }
       @statements.push(Statement { line, action, table: index, if_exists })

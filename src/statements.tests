@@ -578,3 +578,40 @@ test "a unique index's drop is refused, though a view has an index of that name"
     "{tables}; create unique index k on t (a); create unique index k on s.view (a); drop index k"
   ) is none
 }
+
+const unnamed_index = "create unique index on t (x)"
+
+test "each unnamed index has one warning, however an unknown name is dropped or renamed" {
+  code = each(
+    "drop index concurrently if exists other, s.t_x_idx",
+    "drop index t_x_idx on w",
+    "alter " + each("index", "table") + " t_x_idx rename to k",
+    "create index k on v (x); drop index public.k",
+  )
+  last = each(code, Runner.exec.of(code))
+  expect after_names("{unnamed_index};\ncreate unique index on v (x)", "{last}; drop index j")
+    == (false, [2, 3])
+  expect after_names("{unnamed_index};\ncreate unique index on v (x)", last) == (false, [2, 3])
+  expect after_names(last, unnamed_index) == (true, [])
+}
+
+test "a name that the file defines leaves the unnamed indexes alone" {
+  last = each(
+    "create "
+      + each("index k on u (x)", "index k on t (lower(x))")
+      + "; drop index "
+      + each("k", "public.K"),
+    "create unique index k on t (y) where x; drop index k",
+    "create index k on u (x); drop index k; drop index if exists k",
+    "create index k on u (x); alter index k rename to j; drop index j",
+    "create index k on v (x); drop index s.k",
+    "create temp table w (x); alter table w rename to z",
+    "create temp table w (x); create index k on w (x); drop index k",
+  )
+  expect after_names(unnamed_index, last) == (true, [])
+}
+
+test "a name that's defined in another schema may still be the default schema's unnamed index" {
+  above = "{unnamed_index};\ncreate unique index on v (x); create index t_x_idx on v (x)"
+  expect after_names(above, "drop index t_x_idx") == (false, [2])
+}
