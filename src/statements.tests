@@ -615,3 +615,36 @@ test "a name that's defined in another schema may still be the default schema's 
   above = "{unnamed_index};\ncreate unique index on v (x); create index t_x_idx on v (x)"
   expect after_names(above, "drop index t_x_idx") == (false, [2])
 }
+
+test "an index that's a part of a table takes its name too" {
+  member = each(
+    each("key", "index", "fulltext key", "unique", "unique key", "unique index") + " k (x)",
+    "constraint k "
+      + each("unique (x)", "primary key (x)", "unique (lower(x))", "exclude using gist (x with =)"),
+    "constraint j unique key k (x)",
+    "index k unique (x)",
+    "z int constraint k unique",
+  )
+  above = each("create table w (x, {member})", "alter table u add {member}")
+  expect after_names(above) == (false, [3])
+}
+
+test "a constraint that makes no index takes no name" {
+  member = each("constraint k check (x > 0)", "z int constraint k not null unique", "key j (x)")
+  expect after_names("create table w (x, {member})") == (true, [])
+  expect after_names("create table if not exists u (x, key k (x))") == (true, [])
+}
+
+test "a constraint's index can be renamed, and only its table can drop it" {
+  above = "alter table u add constraint k primary key (x)"
+  expect after_names("{above}; drop index if exists k") == (false, [3])
+  expect after_names("{above}; {unnamed_index}", "alter index k rename to j") == (true, [])
+  expect after_names("{above}; alter index k rename to j") == (true, [])
+}
+
+test "MariaDB's ADD UNIQUE INDEX IF NOT EXISTS is skipped as CREATE's is" {
+  last = "alter table t add unique index if not exists k (x)"
+  expect after_names("alter table t add index {each("", "if not exists")} k (y)", last)
+    == (false, [3])
+  expect after_names(each(last, "alter table t add index j (y)"), last) == (true, [])
+}
