@@ -22,7 +22,7 @@ Routes:
 
 The file:
 - A unique index or constraint doesn't count if it's partial, or if it names an expression, a collation or an operator class. The step is then flagged.
-- A unique index under IF NOT EXISTS doesn't count if an index above has its name and its schema, and hasn't been dropped or renamed. It has a warning, unless that one is unique on the same table and columns, in any order. Case doesn't tell these names apart, nor does a database's name, and `public`, `dbo`, `main` and no schema are one schema.
+- A unique index under IF NOT EXISTS doesn't count if an index above has its name and its schema, and hasn't been dropped or renamed. It has a warning, unless that one is unique on the same table and columns, in any order. The earlier one may be a constraint's, or be made by a DO block or a string. Case doesn't tell these names apart, nor does a database's name, and `public`, `dbo`, `main` and no schema are one schema.
 - An index's name with no schema finds a temporary table's index, or else the default schema's, or else the only one of that name. Under IF EXISTS, it doesn't find that last one.
 - When the file drops or renames an index whose name it hasn't defined, no CREATE UNIQUE INDEX above that has no name counts, and each has a warning. ALTER TABLE … RENAME TO may mean an index, unless it names a table of the file. If the name has no schema and is defined only in other schemas, just the default schema's indexes are left out. If it has been dropped or renamed before, just those since then are.
 - A constraint that's declared counts even if the database doesn't enforce it. A key that's declared twice counts once, whatever the order of its columns.

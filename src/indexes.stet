@@ -9,6 +9,7 @@ type Index {
   unique_columns: List<Name>? = none,
   // This is false if it's made by a string, which may never run.
   is_certain: Bool = false,
+  is_constraint: Bool = false,
 }
 
 // A CREATE UNIQUE INDEX that leaves the name to the database. `at` is the statement's position.
@@ -43,9 +44,15 @@ pub fn Indexes.define(edit self, at: Size, statement: Statement, table: TableNam
       continue
     }
 
-    index = Index { table, unique_columns: def.unique_columns, is_certain }
+    index = Index {
+      table,
+      unique_columns: def.unique_columns,
+      is_certain,
+      is_constraint: def.is_constraint,
+    }
+
     edit namesakes = @namesakes(table.schema(), name)
-    if def.only_if_new and not namesakes.is_empty() {
+    if def.only_if_new and statement.action == :add and not namesakes.is_empty() {
       if not is_certain { continue }
       twin: read Index? = namesakes.first_where(earlier => earlier.is_twin_of(index))
 
@@ -62,7 +69,7 @@ pub fn Indexes.define(edit self, at: Size, statement: Statement, table: TableNam
     }
 
     namesakes.push(index)
-    if def.unique_columns is not none {
+    if def.unique_columns is not none and not def.is_constraint {
       @unique_tables.get_or_insert(name.text.lower_ascii(), []).push(statement.table)
     }
   }
@@ -88,7 +95,8 @@ pub fn Indexes.remove(edit self, at: Size, statement: Statement) -> List<TableNa
   if statement.action == :drop_index_on { return [] }
   schema = @schema_of(statement)
   edit namesakes = @namesakes(schema, name)
-  index = if namesakes.size == 1 { namesakes.remove(0) } else { Index {} }
+  is_gone = namesakes is [only] and not (only.is_constraint and statement.action == :drop_index)
+  index = if is_gone { namesakes.remove(0) } else { Index {} }
   if namesakes.is_empty() { _ = @by_name[name.text.lower_ascii()].swap_remove(schema) }
   if statement.action is :rename(new_name) { @namesakes(schema, new_name).push(index) }
   @unique_tables.swap_remove(name.text.lower_ascii()) else []

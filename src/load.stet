@@ -144,6 +144,9 @@ fn Catalog.follow_indexes(
   if statement.action is :drop_index | :drop_index_on
       or (statement.action is :rename(_) and not is_temporary) {
     for table in indexes.remove(at, statement) { @refuse_change(statement.line, table) }
+  } else if statement.action == :create {
+    is_skipped = statement.only_if_new and not @fitting(written, :exact).is_empty()
+    if not is_skipped { indexes.define(at, statement, written) }
   } else if not statement.members.indexes.is_empty() {
     table = if is_temporary {
       TableName.temporary(written.name)

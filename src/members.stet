@@ -11,8 +11,13 @@ pub data UniqueDef { line: Int, columns: List<Name>, is_primary: Bool }
 pub data KeyDef { line: Int, columns: List<Name>, parent: TableName, parent_columns: List<Name>? }
 
 // `unique_columns` is none unless the index makes those columns unique. `only_if_new` stands for
-// IF NOT EXISTS.
-pub data IndexDef { name: Name?, unique_columns: List<Name>?, only_if_new: Bool }
+// IF NOT EXISTS. A constraint's index stays, whatever DROP INDEX says.
+pub data IndexDef {
+  name: Name?,
+  unique_columns: List<Name>? = none,
+  only_if_new: Bool = false,
+  is_constraint: Bool = false,
+}
 
 // An index is in `indexes` for the sake of its name. What it makes unique is in `uniques` too.
 pub data Members {
@@ -44,12 +49,29 @@ const unrelated_starts: List<Str> = [
 pub fn Members.parse(edit self, edit reader: Reader) {
   if constraint_starts.any(start => reader.sees(start)) {
     @parse_constraints(edit reader, none)
-  } else if not is_unrelated(reader) {
+  } else if is_unrelated(reader) {
+    reader.eat_any(["fulltext", "spatial", "vector"])
+    if reader.eat_any(["key", "index"]) { @name_index(index_heading(reader)) }
+  } else {
     line = reader.next_line()
     name = reader.name()
     @columns.push(ColumnDef { line, name, declared_type: as_written(reader.until(type_ends)) })
     @parse_constraints(edit reader, name)
   }
+}
+
+// MySQL can name an index between its keywords and its columns.
+fn index_heading(take reader: Reader) -> IndexDef {
+  reader.eat_any(["key", "index"])
+  only_if_new = reader.eat("if not exists")
+  is_named = reader.sees_name() and not unnamed_starts.any(start => reader.sees(start))
+  IndexDef { name: if is_named { Name.of(reader.rest[0]) } else { none }, only_if_new }
+}
+
+const unnamed_starts: List<Str> = ["using", "clustered", "nonclustered", "nulls"]
+
+fn Members.name_index(edit self, index: IndexDef) {
+  if index.name is not none { @indexes.push(index) }
 }
 
 // Returns whether another statement follows this member, so that any later commas are its own.
@@ -71,7 +93,7 @@ fn is_unrelated(reader: Reader) -> Bool {
 fn is_plain_index(take reader: Reader) -> Bool {
   has_kind = reader.eat_any(["fulltext", "spatial"])
   if not (reader.eat_any(["key", "index"]) or has_kind) { return false }
-  if reader.sees("using") { return true }
+  if reader.sees("using") or reader.sees("if not exists") { return true }
 
   // These types take a word in their parentheses, where others take a number or a string.
   if reader.eat_any(["varchar", "nvarchar", "varbinary", "geometry", "geography"]) { return false }
@@ -103,13 +125,24 @@ fn as_written(tokens: [Token]) -> Text {
 // `column` is the column that these follow, if any. SQLite needs no comma between a table's
 // constraints either, so this goes on after the first.
 fn Members.parse_constraints(edit self, edit reader: Reader, column: Name?) {
+  var label: Name? = none
   while not reader.rest.is_empty() {
     line = reader.next_line()
     is_primary = reader.sees("primary key")
+    constraint = label.take()
     if reader.eat_any(["primary key", "unique"]) {
-      if unique_columns(edit reader, column) is some(columns) {
-        @uniques.push(UniqueDef { line, columns, is_primary })
-      }
+      heading = if column is none { index_heading(reader) } else { IndexDef { name: none } }
+      found = unique_columns(edit reader, column)
+      if found is some(columns) { @uniques.push(UniqueDef { line, columns, is_primary }) }
+      name = heading.name else constraint
+      @name_index(IndexDef { ..heading, name, unique_columns: found, is_constraint: true })
+    } else if reader.eat("exclude") {
+      @name_index(IndexDef { name: constraint, is_constraint: true })
+    } else if reader.eat("constraint") {
+      // MySQL lets the name be left out.
+      is_named =
+        not (constraint_starts.any(start => reader.sees(start)) or reader.sees("references"))
+      if is_named and reader.sees_name() { label = reader.name() }
     } else if reader.sees("foreign key") or reader.sees("references") {
       @keys.push(foreign_key(edit reader, column))
     } else {
