@@ -57,3 +57,27 @@ opens_quickly("keys that leave the database out", "d.s{0}.t{1}", "s{0}.t{1}")
 opens_quickly("keys that add the database", "s{0}.t{1}", "d.s{0}.t{1}")
 opens_quickly("keys that could mean any tenant", "s{0}.t{1}", "t{1}")
 opens_quickly("keys to a schema that's missing", "s{0}.t{1}", "gone.t{1}")
+
+
+def follows_indexes_quickly(label, name):
+    """Each of 10,000 tables has indexes of the same names, which are skipped, renamed and dropped."""
+    with open("large.sql", "w") as file:
+        for at in range(10_000):
+            table = name.format(at)
+            schema = table[: table.find(".") + 1]
+            file.write(
+                f"create table {table} (id int, up text default 'a\\b', key by_up (up));\n"
+                f"create unique index on {table} (id);\n"
+                f"create index k on {table} (id);\n"
+                f"create unique index if not exists k on {table} (up);\n"
+                f"alter index {schema}k rename to j; drop index {schema}j;\n"
+                f"drop index if exists {schema}gone; create temp table w{at} (id int);\n"
+            )
+
+    began = time.monotonic()
+    assert printed("large.sql", "q", seconds=20) == ""
+    print(f"{label}: {time.monotonic() - began:.1f} s")
+
+
+follows_indexes_quickly("indexes in one schema", "t{0}")
+follows_indexes_quickly("indexes in a schema each", "s{0}.t")
