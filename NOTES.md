@@ -1,20 +1,20 @@
 # Notes
 
 ## Open questions
-- SPEC.md doesn't say what format the table definitions have. They're read as SQL, as a database's dump tool writes it.
-- "The shortest routes" could mean only those that tie for the fewest joins. But in a real schema those often pass through a table such as `tenants`, and the route that the analyst wants is one join longer. So longer routes are listed too, after the shorter ones.
-- Should these drops be refused too? A drop whose table's name is computed, a DROP TYPE or DROP OWNED that cascades, a unique index that's dropped after ALTER TABLE has renamed it, and the drop of a place that only `\connect` or search_path put a table in. Today they're passed over, since telling what they remove means running the file.
+- Should the file be refused where it has a drop in `/*! … */`, or replaces a unique index by CREATE OR REPLACE INDEX or DROP_EXISTING? Today the old index still counts. mysqldump does put drops in such comments, of its stand-ins for views, so refusing them could shut out an ordinary dump. README.md lists these among its limits.
 
 ## Rules that must always hold
 1. Every printed join follows a key that the file declares, and compares all of that key's columns.
 2. A route is flagged whenever one of its steps can multiply rows, judging by the declared unique constraints.
 3. A table that appears twice gets two distinct aliases.
 4. A listed route leads from the first marked table to the second, and no shorter route is left out.
-5. A key that can't be understood is never guessed at, and never dropped without telling me.
+5. A key that can't be understood is never guessed at. A key that isn't used is never left out without telling me.
+6. A join is printed without its comment only on the strength of a unique constraint that the real table still has at the file's end, within the limits that README.md gives.
+7. An ordinary dump opens, also one that drops everything before defining it.
 
 ## Other rules
 Routes:
-- They're listed by the number of joins, and then by how many of those can multiply rows.
+- They're listed by the number of joins, and then by how many of those can multiply rows. Longer routes follow the shortest.
 - A listed route visits no table twice, unless both marks are on one table, and uses no key twice. A walk may do both.
 - Whether a step multiplies is judged in the direction of travel, from the first marked table. A step to a parent is flagged too if the columns that the key points to aren't unique.
 - Leaving the routes clears both marks.
@@ -29,10 +29,10 @@ The file:
 - A key or a unique constraint is left out whole, with a warning, if its table or one of its columns is missing or ambiguous, or if its columns don't pair up. So is a key inside a DO block or in a string that EXEC, SET, DECLARE or PREPARE is given, a table with no list of columns, and the columns that come from LIKE or INHERITS. Temporary tables are passed over, with a warning only if they have a key. MySQL's `/*! … */` and MariaDB's `/*M! … */` are comments, with a warning at their first line if they have the whole word REFERENCES.
 - The file is refused, with the line, if a definition can't be parsed, if it defines a table or a column twice, or if it drops or renames any part of a table after defining it, as a history of migrations does. That includes a unique index that ALTER INDEX or ALTER TABLE renames, and a schema or a database that the table's name or a USE puts it in. A drop counts even under an IF, in a DO block or in a string that may be run, if it spells out the name. A file with no tables is refused too.
 - The file is refused, with the later one's line, if a temporary table and a real one share a name, whatever its case and their schemas. That covers one in `pg_temp`, one from SELECT … INTO TEMP or a renaming, and one in a DO block or a string that may be run. SQL Server's `#b` isn't `b`, and a schema named `temp` is like any other.
-- A name matches as in PostgreSQL if it can, and otherwise whatever its case. `users` finds `x.users` if there's only one. Of qualified names, only those in `public`, `dbo` or `main` find a table that's defined with no schema. USE and search_path play no part in that.
+- A name matches as in PostgreSQL if it can, and otherwise whatever its case. `users` finds `x.users` if there's only one. Of qualified names, only those in `public`, `dbo` or `main` find a table that's defined with no schema. USE and search_path play no part in that. `CREATE TABLE IF NOT EXISTS public.t` after `t` is a second table.
 - As in SQL Server, a definition needs no semicolon before it, and one ADD covers a list of columns and constraints. A definition under an IF counts, whatever the condition.
 - In a file that has a GO, a procedure, a function or a trigger runs to the next GO, and nothing in its body is read as a definition or a drop.
-- The file is taken to be MySQL's, with backslash escapes in its strings and `#` comments, if a line begins with `/*!` and a number, or a CREATE TABLE names its ENGINE or gives a column a COMMENT. Otherwise a `#` comment among a table's columns is refused.
+- There's no option for the dialect. The file is taken to be MySQL's, with backslash escapes in its strings and `#` comments, if a line begins with `/*!` and a number, or a CREATE TABLE names its ENGINE or gives a column a COMMENT. Otherwise a `#` comment among a table's columns is refused.
 - In any other file, the first string whose closing quote follows an odd number of backslashes has a warning, unless the file has set `standard_conforming_strings` on by then, and not off again. So does text in double quotes, which is a string to MySQL. If there's none, a string such as `'5\''` has that warning, but only if the file has REFERENCES in a string or a comment.
 
 The screen and the output:

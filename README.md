@@ -39,7 +39,19 @@ An arrow points the way that its key does, so in `customers ← orders`, it's or
 
 ## The file
 
-Give it the schema as UTF-8 SQL, such as `pg_dump --schema-only`, `mysqldump --no-data` or SQLite's `.schema` writes. It reads CREATE TABLE, ALTER TABLE … ADD and CREATE UNIQUE INDEX, and passes over views, functions and data.
+Give it the schema as UTF-8 SQL, such as `pg_dump --schema-only`, `mysqldump --no-data` or SQLite's `.schema` writes. It reads CREATE TABLE, ALTER TABLE … ADD and CREATE UNIQUE INDEX, and passes over views, functions and data. Press `w` to see what it couldn't use.
+
+### Limits
+
+The file is read and not run, so some things can't be told from it.
+
+**A MySQL file with no sign of its dialect** is read with no backslash escapes, so whatever lies between two `\'` is taken for a string, and keys may be missing. There's a warning at the first such string. Mark the file as MySQL's by giving it a first line of `/*!40101 */`.
+
+**In a file that changes what it defines,** a table may be listed though it's gone, or a join may lack its comment. If yours does any of these, open a fresh dump of the database instead:
+- `CREATE TABLE IF NOT EXISTS public.t` after `t` is a second table.
+- These are passed over: a drop whose table's name is computed, a DROP TYPE or DROP OWNED that cascades, and the drop of a schema or a database that only `\connect` or search_path put a table in.
+- So are a drop inside `/*! … */`, the replacing of an index by CREATE OR REPLACE or DROP_EXISTING, and a drop that comes before its table's CREATE TABLE.
+- An index's IF NOT EXISTS is checked only against the names that the file gives to indexes, and not against a table's, or one that the database chose. The condition of an IF is taken to hold.
 
 ## What's proved, and what's tested
 
@@ -68,7 +80,9 @@ The proofs begin once the file has been parsed into statements, and end at the b
 **Only tested:**
 - Parsing the file, and warning about a key that the parser doesn't understand. SQLite's own account of 90 random schemas is compared with the printed joins, which SQLite also runs. Keys and constraints are tried at every width up to 33 columns. PostgreSQL, MySQL and SQL Server are tested with handwritten samples of their dumps, and by checking that many ways to write one script give the same schema.
 - Which table or column a name finds when several are alike, and that an ambiguous one finds none. For tables, that's compared with a model that tries them all.
-- That a file is refused if it drops what it has defined. That a good file isn't refused, and that a good key or constraint is kept and not just warned about.
+- The warnings about a backslash and about a key in `/*! … */`, and that a procedure's body defines nothing.
+- Which unique indexes still count at the file's end. That's compared with a model of how PostgreSQL names, skips, renames and drops them.
+- That a file is refused if it drops what it has defined, or if a temporary table has a real one's name. That a good file isn't refused, and that a good key or constraint is kept and not just warned about.
 - That a name is quoted as its definition is, and that an alias is small letters and a number.
 - That the table which you select is the one that's marked, that the route which you select is the one that's printed, and what's printed to a terminal, where control characters are replaced.
 - What's drawn, including that each row shows its own route and its label, and the filter and the keys.
