@@ -50,7 +50,7 @@ The file is read and not run, so some things can't be told from it.
 **In a file that changes what it defines,** a table may be listed though it's gone, or a join may lack its comment. If yours does any of these, open a fresh dump of the database instead:
 - `CREATE TABLE IF NOT EXISTS public.t` after `t` is a second table.
 - These are passed over: a drop whose table's name is computed, a DROP TYPE or DROP OWNED that cascades, and the drop of a schema or a database that only `\connect` or search_path put a table in.
-- So are a drop inside `/*! … */`, the replacing of an index by CREATE OR REPLACE or DROP_EXISTING, and a drop that comes before its table's CREATE TABLE.
+- So are a drop inside `/*! … */`, the replacing of an index by CREATE OR REPLACE or DROP_EXISTING, and the drop of a constraint that was added above its table's CREATE TABLE, if the drop is above that too.
 - An index's IF NOT EXISTS is checked only against the names that the file gives to indexes, and not against a table's, or one that the database chose. The condition of an IF is taken to hold.
 
 ## What's proved, and what's tested
