@@ -1,16 +1,17 @@
 # Notes
 
 ## Open questions
-- Should the file be refused where it has a drop in `/*! … */`, or replaces a unique index by CREATE OR REPLACE INDEX or DROP_EXISTING? Today the old index still counts. mysqldump does put drops in such comments, of its stand-ins for views, so refusing them could shut out an ordinary dump. README.md lists these among its limits.
+None.
 
 ## Rules that must always hold
 1. Every printed join follows a key that the file declares, and compares all of that key's columns.
 2. A route is flagged whenever one of its steps can multiply rows, judging by the declared unique constraints.
 3. A table that appears twice gets two distinct aliases.
-4. A listed route leads from the first marked table to the second, and no shorter route is left out.
+4. A listed route leads from the first marked table to the second. It uses nothing that I avoid, and no shorter route that's clear of it all is left out.
 5. A key that can't be understood is never guessed at. A key that isn't used is never left out without telling me.
 6. A join is printed without its comment only on the strength of a unique constraint that the real table still has at the file's end, within the limits that README.md gives.
 7. An ordinary dump opens, also one that drops everything before defining it.
+8. Avoiding never hides a shorter route, or the fact that two tables are connected, without telling me.
 
 ## Other rules
 Routes:
@@ -19,6 +20,14 @@ Routes:
 - Whether a step multiplies is judged in the direction of travel, from the first marked table. A step to a parent is flagged too if the columns that the key points to aren't unique.
 - Leaving the routes clears both marks.
 - Every join is an inner join. Every table gets an alias, which is up to two initials and a number.
+
+Avoiding:
+- The routes that remain keep their order, and pages of 20, `+` and `r` go by them. After a change among the routes, the first page is listed afresh, from the same end, with the first route selected.
+- Each avoidance stands alone. A key that's avoided both itself and by its column stays avoided until both are lifted. A key to an avoided table has no `✕` of its own.
+- A route's `x` list has the tables between its ends, then its keys, then its one-column keys' column names, once each and in the route's order. The `a` list has the oldest first, and the command line's tables before its columns. `q` closes either, as it does the warnings.
+- In a panel of keys that has none, `x` does nothing.
+- Names that differ only in case are one name, also outside ASCII, but accents tell them apart. A column from the command line is listed as the first key that has it spells it.
+- `--avoid` takes `d.s.t` as `s.t` or `t` too. If nothing else matches, `public.t`, `dbo.t` or `main.t` finds a table that's defined with no schema.
 
 The file:
 - A unique index or constraint doesn't count if it's partial, or if it names an expression, a collation or an operator class. The step is then flagged.
@@ -40,4 +49,4 @@ The screen and the output:
 - Alt and a key is read as Esc and then that key.
 - If all the tables are in one schema, the screen leaves that schema's name out. Printed names are always qualified and quoted as their definitions are.
 - Control characters in a name are replaced when printing to a terminal, and kept otherwise.
-- The exit code is 0 after a choice or `q`, 1 if the file or the terminal can't be used, 2 for a wrong command line, 101 if the joins can't be written, as to a full disk, and 130 after Ctrl-C.
+- The exit code is 0 after a choice or `q`, 1 if the file or the terminal can't be used, 2 for a wrong command line or a name to avoid that isn't found or could be several tables, 101 if the joins can't be written, as to a full disk, and 130 after Ctrl-C.
