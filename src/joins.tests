@@ -5,7 +5,7 @@ fn best_sql(sql: Str) -> Text {
   schema = load.from_sql(sql).schema
   first = TableId.at(schema.tables, 0)
   last = TableId.at(schema.tables, schema.tables.size - 1)
-  to_sql(schema, routes.shortest(schema, first, last, 1).routes[0])
+  to_sql(schema, routes.shortest(schema, [], first, last, 1).routes[0])
 }
 
 test "a join compares every column of its key, pair by pair" {

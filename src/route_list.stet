@@ -19,7 +19,7 @@ pub spec fn RouteList.connects(self, schema: Schema, from: TableId, to: TableId)
 pub fn RouteList.new(schema: Schema, from: TableId, to: TableId) -> RouteList {
   claim result.connects(schema, from, to)
 
-  RouteList { from, to, found: routes.shortest(schema, from, to, page_size) }
+  RouteList { from, to, found: routes.shortest(schema, [], from, to, page_size) }
 }
 
 pub fn RouteList.selected(self) -> Route? { @found.routes.get(@row) }
@@ -32,7 +32,7 @@ pub fn RouteList.show_more(edit self, schema: Schema) {
 
   if not @found.has_more { return }
   @row = @found.routes.size
-  @found = routes.shortest(schema, @from, @to, @found.routes.size + page_size)
+  @found = routes.shortest(schema, [], @from, @to, @found.routes.size + page_size)
 }
 
 // Which steps multiply rows depends on the end that a route starts from.

@@ -2,9 +2,11 @@
 //
 // A route visits no table twice, except that it may end where it began, and it uses no key twice.
 // There can be exponentially many, so the search works out for each unfinished route what its best
-// ending would cost, and only ever extends the most promising one.
+// ending would cost, and only ever extends the most promising one. What's avoided is left out of
+// the edges, so no time goes into the routes that use it.
 part route_rules, route_proofs
 
+import ./avoid { Avoidance }
 import ./schema { KeyId, Schema, Step, TableId }
 
 pub type Route = List<Step> where not it.is_empty()
@@ -42,12 +44,18 @@ fn is_better(a: Prefix, b: Prefix) -> Bool {
   (a.best_total, a.choices[..]) < (b.best_total, b.choices[..])
 }
 
-// Returns the best `limit` routes, in order.
-pub fn shortest(schema: Schema, from: TableId, to: TableId, limit: Size) -> Found {
+// Returns the best `limit` routes that use nothing avoided, in order.
+pub fn shortest(
+  schema: Schema,
+  avoided: [Avoidance],
+  from: TableId,
+  to: TableId,
+  limit: Size,
+) -> Found {
   claim are_shortest(result, schema, from, to)
   claim result.routes.size <= limit and if result.has_more { result.routes.size == limit }
 
-  edges = edges_by_table(schema)
+  edges = edges_by_table(schema, avoided, from, to)
   var routes = List<Route>(), open = Heap<Prefix>()
   open.push(Prefix {}, is_better)
   while pop_best(edit open) is some(prefix) {
@@ -163,16 +171,25 @@ fn extensions(
 // With no table visited twice, a key can only be reused by going back to the start along it.
 fn is_turning_back(taken: [Step], step: Step) -> Bool { taken.first()?.key == step.key }
 
-fn edges_by_table(schema: Schema) -> Edges {
+fn edges_by_table(schema: Schema, avoided: [Avoidance], from: TableId, to: TableId) -> Edges {
   claim are_edges(result, schema)
 
   var edges = Edges.filled(schema.tables, [])
   for key: KeyId, _ in schema.keys {
+    if is_barred(schema, key, avoided, from, to) { continue }
     add_edge(edit edges, schema, Step { key, direction: :to_parent })
     add_edge(edit edges, schema, Step { key, direction: :to_child })
   }
 
   edges
+}
+
+// A route never passes through its own ends, so avoiding one of those bars nothing.
+fn is_barred(schema: Schema, key: KeyId, avoided: [Avoidance], from: TableId, to: TableId) -> Bool {
+  avoid.has_key(avoided, schema, key)
+    or [schema.keys[key].child, schema.keys[key].parent].any(table => {
+      table != from and table != to and avoided.has(:table(table))
+    })
 }
 
 fn add_edge(edit edges: Edges, schema: Schema, step: Step) {

@@ -2,7 +2,8 @@ import ./load
 
 fn search(sql: Str, from: Int, to: Int, limit: Size) -> (Schema, Found) {
   schema = load.from_sql(sql).schema
-  found = shortest(schema, TableId.at(schema.tables, from), TableId.at(schema.tables, to), limit)
+  found =
+    shortest(schema, [], TableId.at(schema.tables, from), TableId.at(schema.tables, to), limit)
   (schema, found)
 }
 
@@ -114,4 +115,91 @@ test "the search agrees with trying every route" (links: Links, from: Node, to: 
     found.routes.map(route => route.map(step => (Int(step.key), step.direction == :to_child)))
   expect actual == expected.first_items(limit)
   expect found.has_more == (expected.size > limit)
+}
+
+// A link's column is one of a few names, so that several tables share each, in either case.
+type Spelling = Int where 0 <= it < 3
+data NamedLink { link: Link, name: Spelling, is_capital: Bool, is_wide: Bool }
+type NamedLinks = List<NamedLink> where it.size <= 12
+
+type Wish = table(Node) | link(u8) | name(Spelling, Bool)
+type Wishes = List<Wish> where it.size <= 4
+
+fn spelled(name: Spelling, is_capital: Bool) -> Text {
+  if is_capital { "É{name}" } else { "é{name}" }
+}
+
+// Each link is a key, in the same order. A wide one has a second column.
+fn schema_of(links: [NamedLink]) -> Schema {
+  var sql = ""
+  for table in 0..table_count { sql.add("create table t{table} (id, part, unique (id));") }
+  for index, named in links {
+    link = named.link
+    unique = if link.is_unique { "unique" } else { "" }
+    second = if named.is_wide { ", part" } else { "" }
+    sql.add("alter table t{link.child} add k{index} int {unique};")
+    sql.add("alter table t{link.child} add foreign key (k{index}{second}) ")
+    sql.add("references t{link.parent} (id{second});")
+  }
+
+  var schema = load.from_sql(sql).schema
+  for index, named in links {
+    column = schema.keys[KeyId.at(schema.keys, index)].pairs[0].child
+    edit table = schema.tables[TableId.at(schema.tables, named.link.child)]
+    table.columns[column].name = spelled(named.name, named.is_capital)
+  }
+
+  schema
+}
+
+fn is_against(wish: Wish, route: [(Int, Bool)], links: [NamedLink]) -> Bool {
+  match wish {
+    :table(node) => route[1..].any(((index, is_backward)) => {
+      node == if is_backward { links[index].link.parent } else { links[index].link.child }
+    })
+    :link(pick) => route.any(((index, _)) => index == pick % links.size)
+    :name(name, _) =>
+      route.any(((index, _)) => { links[index].name == name and not links[index].is_wide })
+  }
+}
+
+test "avoiding takes out just the routes that use something avoided" (
+  drawn: NamedLinks,
+  wishes: Wishes,
+  from: Node,
+  to: Node,
+  limit: u8,
+) {
+  if drawn.is_empty() { return }
+  links = drawn.sorted_by(named => named.link.child)
+  schema = schema_of(links)
+  avoided: List<Avoidance> = wishes.map(wish => match wish {
+    :table(node) => Avoidance.table(TableId.at(schema.tables, node))
+    :link(pick) => Avoidance.key(KeyId.at(schema.keys, pick % links.size))
+    :name(name, is_capital) => Avoidance.column(spelled(name, is_capital))
+  })
+
+  all = every_route(links.map(named => named.link), from, to, [from], (0, 0, [])).sorted()
+  expected = all
+    .map(route => route.2)
+    .filter(route => { not wishes.any(wish => is_against(wish, route, links)) })
+
+  (first, second) = (TableId.at(schema.tables, from), TableId.at(schema.tables, to))
+  found = shortest(schema, avoided, first, second, limit)
+  actual =
+    found.routes.map(route => route.map(step => (Int(step.key), step.direction == :to_child)))
+  expect actual == expected.first_items(limit)
+  expect found.has_more == (expected.size > limit)
+}
+
+test "a trillion routes through an avoided table aren't tried" {
+  var sql = "create table t0 (id primary key);"
+  for at in 1..=40 {
+    sql.add("create table t{at} (id primary key, a references t{at - 1}, b references t{at - 1});")
+  }
+
+  schema = load.from_sql(sql).schema
+  avoided: List<Avoidance> = [:table(TableId.at(schema.tables, each(1, 20, 39)))]
+  (first, last) = (TableId.at(schema.tables, 0), TableId.at(schema.tables, 40))
+  expect shortest(schema, avoided, first, last, 20) == Found { routes: [], has_more: false }
 }

@@ -1,0 +1,24 @@
+// What the user wants the routes to keep clear of.
+import text_search
+import ./schema { KeyId, Schema, TableId }
+
+// A column stands for every key, in any table, whose only pointing column has that name.
+pub type Avoidance = table(TableId) | key(KeyId) | column(Text)
+
+// Returns the name of the key's pointing column, unless it has several.
+fn only_column(schema: Schema, id: KeyId) -> Str? {
+  from schema
+
+  key = schema.keys[id]
+  [pair] = key.pairs else return none
+  schema.tables[key.child].columns[pair.child].name
+}
+
+// Returns whether the key is avoided, itself or by its column.
+pub fn has_key(avoided: [Avoidance], schema: Schema, key: KeyId) -> Bool {
+  avoided.any(each => match each {
+    :table(_) => false
+    :key(other) => other == key
+    :column(name) => only_column(schema, key) is some(own) and text_search.equals_no_case(own, name)
+  })
+}
