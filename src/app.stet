@@ -1,4 +1,5 @@
 // Where the user is in the schema. This module knows nothing about the screen.
+import ./avoid { Avoidance }
 import ./filter
 import ./route_list { RouteList }
 import ./routes { Route }
@@ -15,6 +16,8 @@ pub type App {
   pub readonly walk: List<Step> = [],
   // The first of the two tables to connect, until the second is marked.
   pub readonly marked: TableId? = none,
+  // What the routes keep clear of, oldest first.
+  pub readonly avoided: List<Avoidance> = [],
   // While this is set, it's shown in place of the tables.
   pub routes: RouteList? = none,
   pub is_showing_warnings: Bool = false,
@@ -85,13 +88,26 @@ pub fn App.mark(edit self, schema: Schema) {
 
   table = @current() else return
   if @marked.take() is some(first) {
-    @routes = RouteList.new(schema, first, table)
+    @routes = RouteList.new(schema, @avoided, first, table)
   } else {
     @marked = table
   }
 }
 
 pub fn App.unmark(edit self) { @marked = none }
+
+// Avoids this, or lifts it if it's avoided already.
+pub fn App.toggle_avoidance(edit self, schema: Schema, avoidance: Avoidance) {
+  if @avoided.find_where(each => each.is_same(avoidance)) is some(at) {
+    _ = @avoided.remove(at)
+  } else {
+    @avoided.push(avoidance)
+  }
+
+  if @routes is some(list) {
+    @routes = RouteList.new(schema, @avoided, list.from, list.to)
+  }
+}
 
 pub fn App.close_routes(edit self) { @routes = none }
 

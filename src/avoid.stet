@@ -5,6 +5,14 @@ import ./schema { KeyId, Schema, TableId }
 // A column stands for every key, in any table, whose only pointing column has that name.
 pub type Avoidance = table(TableId) | key(KeyId) | column(Text)
 
+pub fn Avoidance.is_same(self, other: Avoidance) -> Bool {
+  if self is :column(mine) and other is :column(theirs) {
+    return text_search.equals_no_case(mine, theirs)
+  }
+
+  self == other
+}
+
 // Returns the name of the key's pointing column, unless it has several.
 fn only_column(schema: Schema, id: KeyId) -> Str? {
   from schema

@@ -33,7 +33,14 @@ fn routes_panel(schema: Schema, edit list: RouteList) {
 
   title = "{amount} from {schema.tables[list.from].name} to {schema.tables[list.to].name}"
   ui.panel(title, height: :fill, padding: (1, 0), () => {
-    if count == 0 { return ui.text("No chain of foreign keys connects them.") }
+    if list.hidden_joins is some(fewest) {
+      if count == 0 { ui.text("Every route uses something that you avoid.") }
+      ui.text("Shortest without avoiding: {fewest.with_noun("join", "joins")}", style: caution)
+    } else if count == 0 {
+      ui.text("No chain of foreign keys connects them.")
+    }
+
+    if count == 0 { return }
     list.select(
       ui.list("routes", count, list.row, row => route_row(schema, list.found.routes[row]))
     )

@@ -2,6 +2,7 @@
 import extra/term_ui as ui
 import extra/tui { Run }
 import ./app { App }
+import ./avoid_view
 import ./filter
 import ./labels { accent, caution, muted }
 import ./routes_view
@@ -12,6 +13,7 @@ import ./tokens { Problem }
 // This runs again after every key, so the state changes only inside a handler.
 pub fn show(schema: Schema, warnings: [Problem], edit app: App) {
   if app.routes is none { browser(schema, edit app) } else { routes_view.show(schema, edit app) }
+  avoid_view.show(app)
   if ui.is_pressed(:char('q'), help: "quit") or app.choice is not none { ui.quit() }
   if not warnings.is_empty() { warnings_notice(warnings, edit app) }
   ui.row(gap: 2, () => {
@@ -63,6 +65,10 @@ fn browser(schema: Schema, edit app: App) {
   if ui.is_pressed(:char('/'), help: "filter") { ui.focus("filter") }
   if ui.is_pressed(:char('m'), help: "mark") or ui.is_pressed(:char(' ')) { app.mark(schema) }
   if app.marked is not none and ui.is_pressed(:char('u'), help: "unmark") { app.unmark() }
+  if app.current() is some(table) and ui.is_pressed(:char('x'), help: "avoid") {
+    app.toggle_avoidance(schema, :table(table))
+  }
+
   if not app.walk.is_empty() and ui.is_pressed(:char('p'), help: "print walk") { app.choose_walk() }
 }
 
@@ -92,10 +98,14 @@ fn tables_panel(schema: Schema, edit app: App) {
 
 fn table_row(schema: Schema, id: TableId, app: App) {
   table = schema.tables[id]
-  var runs: List<Run> = [
-    Run { text: if app.marked == id { "●" } else { " " }, style: accent },
-    Run { text: table.name },
-  ]
+  var runs: List<Run> = [Run { text: if app.marked == id { "●" } else { " " }, style: accent }]
+
+  // The mark comes first, where a long name can't push it out of sight.
+  if app.avoided.has(:table(id)) {
+    runs.push(Run { text: "{labels.avoided_mark} ", style: accent })
+  }
+
+  runs.push(Run { text: table.name })
   if filter.found_by(table, app.query) is some(column) {
     runs.push(Run { text: " .{column}", style: muted })
   }

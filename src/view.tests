@@ -455,3 +455,117 @@ test "a dump may drop everything before it defines it" {
   drops = "DROP INDEX IF EXISTS k;\nDROP TABLE IF EXISTS b;\nDROP TABLE IF EXISTS a;"
   expect a_to_b([drops, table_a, table_b, "CREATE UNIQUE INDEX k ON b(a_id);"]) == (:safe, [])
 }
+
+// Filters the list down to this table, and goes back to the list.
+fn find(table: Str) -> Text { "/\x15{table}\r" }
+
+fn mark(first: Str, second: Str) -> Text { "{find(first)}m{find(second)}m" }
+
+// Returns each listed route as the tables that it reaches.
+fn Driver.routes(self) -> List<Text> {
+  list = @app.routes else panic("the routes aren't listed")
+  list.found.routes.map(route => labels.path(@schema, route).map(run => run.text).join(""))
+}
+
+const short_route = "customers → employees ← refunds"
+const long_route = "customers ← orders ← order_lines ← refunds"
+const shortest_line = "Shortest without avoiding"
+
+test "an avoided table is marked and counted, and routes go around it until it's lifted" {
+  var user = shop()
+  screen = user.press("{down.repeat(3)}x")
+  expect screen.contains("✕ employees") and screen.count("✕") == 1
+  expect screen.contains("Avoiding 1 table\n")
+
+  routes = user.press(mark("customers", "refunds"))
+  expect user.routes() == [long_route] and routes.contains("1 route from")
+  expect routes.contains("{shortest_line}: 2 joins") and routes.contains("Avoiding 1 table")
+
+  expect user.press(escape + escape).contains("✕ employees")
+  lifted = user.press("{find("employees")}x{mark("customers", "refunds")}")
+  expect user.routes() == [short_route, long_route]
+  expect not lifted.contains(shortest_line) and not lifted.contains("Avoiding")
+}
+
+test "a route that goes around a table prints as it always has" {
+  var user = shop(), plain = shop()
+  user.press("{find("employees")}x{mark("customers", "refunds")}\r")
+  plain.press("{mark("customers", "refunds")}{down}\r")
+  expect user.printed() is not none and user.printed() == plain.printed()
+}
+
+fn Driver.lengths(self) -> List<Int> {
+  list = @app.routes else panic("the routes aren't listed")
+  list.found.routes.map(route => Int(route.size))
+}
+
+test "a route may begin or end at an avoided table" {
+  var user = shop()
+  user.press("{find("employees")}x")
+  expect not user.press(mark("customers", "employees")).contains(shortest_line)
+  expect user.lengths() == [1, 4]
+  expect not user.press("r").contains(shortest_line) and user.lengths() == [1, 4]
+  expect not user.press(escape + mark("employees", "employees")).contains(shortest_line)
+  expect user.lengths() == [1, 1, 5, 5]
+}
+
+test "tables that nothing connects are told apart from those that avoiding cuts off" {
+  var user = shop()
+  apart = user.press("{find("employees")}x{mark("customers", "settings")}")
+  expect apart.contains("No chain of foreign keys connects them.")
+  expect not apart.contains(shortest_line) and not apart.contains("Every route")
+
+  cut_off = user.press("{escape}{find("orders")}x{mark("customers", "refunds")}")
+  expect cut_off.contains("Every route uses something that you avoid.")
+  expect cut_off.contains("{shortest_line}: 2 joins") and not cut_off.contains("No chain")
+}
+
+// There are 25 routes from a to b, through t1 to t25.
+fn fan() -> Driver {
+  links =
+    List.filled_by(25, at => "create table t{at + 1}(x int references a, y int references b);")
+  Driver.new("{table_a}create table b(id int primary key);{links.join("")}")
+}
+
+fn through(first: Int, last: Int) -> List<Text> {
+  List.filled_by(last - first + 1, at => "a ← t{first + at} → b")
+}
+
+test "pages go by the routes that remain" {
+  var user = fan()
+  screen = user.press("{find("t1")}x{mark("a", "b")}")
+  expect screen.contains("The 20 shortest routes") and user.routes() == through(2, 21)
+  more = user.press("+")
+  expect more.contains("24 routes") and user.routes() == through(2, 25)
+  expect more.contains("JOIN t22 t1") and not more.contains(shortest_line)
+}
+
+test "there's no next page if only avoided routes would be on it" {
+  var user = fan()
+  for at in 1..=5 { user.press("{find("t{at}")}x") }
+  screen = user.press(mark("a", "b"))
+  expect screen.contains(" 20 routes from") and user.routes() == through(6, 25)
+  expect not screen.contains("+ more")
+}
+
+test "a shorter route is still told of after more are listed, and from the other end" {
+  keys = List.filled_by(25, at => "k{at} references a").join(", ")
+  var user = Driver.new(
+    `
+      create table a (id primary key);
+      create table hub (a references a, z references z);
+      create table c (b references b, z references z);
+      create table z (id primary key);
+      `
+      + "create table b (id primary key, {keys})"
+  )
+  expect user.press("{find("hub")}x{mark("a", "z")}").contains("{shortest_line}: 2 joins")
+  expect user.press("+").contains("{shortest_line}: 2 joins") and user.lengths().size == 25
+  expect user.press("r").contains("{shortest_line}: 2 joins") and user.lengths().min() == 3
+}
+
+test "x is a letter in the filter, and does nothing where no table matches" {
+  var user = shop()
+  user.press("/xzz\rx")
+  expect user.app.query == "xzz" and user.app.avoided.is_empty()
+}
