@@ -14,7 +14,7 @@ pub fn Avoidance.is_same(self, other: Avoidance) -> Bool {
 }
 
 // Returns the name of the key's pointing column, unless it has several.
-fn only_column(schema: Schema, id: KeyId) -> Str? {
+pub fn only_column(schema: Schema, id: KeyId) -> Str? {
   from schema
 
   key = schema.keys[id]

@@ -6,7 +6,8 @@ pub const muted = Style { dim: true }
 pub const caution = Style { color: :yellow }
 pub const accent = Style { color: :cyan }
 
-pub const avoided_mark = "✕"
+// This goes before a name, where a long one can't push it out of sight.
+pub const avoided_mark = "✕ "
 
 // The arrow points the way that the key does.
 pub table arrow(direction: Direction) -> Str {

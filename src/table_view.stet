@@ -3,9 +3,10 @@ import unicode
 import extra/term_ui as ui
 import extra/tui { Style }
 import ./app { App }
+import ./avoid
 import ./filter
 import ./labels { accent, caution, muted }
-import ./schema { ColumnId, Schema, Step, Table, TableId, Unique }
+import ./schema { ColumnId, KeyId, Schema, Step, Table, TableId, Unique }
 
 pub fn show(schema: Schema, id: TableId, edit app: App) {
   steps = schema.steps_from(id)
@@ -72,7 +73,8 @@ fn keys_panel(schema: Schema, steps: [Step], edit app: App) {
   ui.panel(title, height: :fill, padding: (1, 0), () => {
     ui.with_size((room, _) => {
       targets = steps.map(step => {
-        "{labels.arrow(step.direction)} {schema.tables[schema.target(step)].name}"
+        mark = if avoid.has_key(app.avoided, schema, step.key) { labels.avoided_mark } else { "" }
+        "{mark}{labels.arrow(step.direction)} {schema.tables[schema.target(step)].name}"
       })
 
       width = column_width(targets, room)
@@ -93,5 +95,15 @@ fn keys_panel(schema: Schema, steps: [Step], edit app: App) {
     if ui.is_pressed(:left, help: "back") or ui.is_pressed(:backspace) or ui.is_pressed(:escape) {
       if not app.go_back(schema) { ui.focus("tables") }
     }
+
+    if steps.get(app.step_row) is some(step) { avoid_on_request(schema, step.key, edit app) }
   })
+}
+
+fn avoid_on_request(schema: Schema, key: KeyId, edit app: App) {
+  if ui.is_pressed(:char('x'), help: "avoid key") { app.toggle_avoidance(schema, :key(key)) }
+  if avoid.only_column(schema, key) is some(name)
+      and ui.is_pressed(:char('c'), help: "avoid column") {
+    app.toggle_avoidance(schema, :column(name))
+  }
 }

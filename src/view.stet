@@ -65,7 +65,9 @@ fn browser(schema: Schema, edit app: App) {
   if ui.is_pressed(:char('/'), help: "filter") { ui.focus("filter") }
   if ui.is_pressed(:char('m'), help: "mark") or ui.is_pressed(:char(' ')) { app.mark(schema) }
   if app.marked is not none and ui.is_pressed(:char('u'), help: "unmark") { app.unmark() }
-  if app.current() is some(table) and ui.is_pressed(:char('x'), help: "avoid") {
+  if app.current() is some(table)
+      and not ui.has_focus("keys")
+      and ui.is_pressed(:char('x'), help: "avoid") {
     app.toggle_avoidance(schema, :table(table))
   }
 
@@ -100,11 +102,7 @@ fn table_row(schema: Schema, id: TableId, app: App) {
   table = schema.tables[id]
   var runs: List<Run> = [Run { text: if app.marked == id { "●" } else { " " }, style: accent }]
 
-  // The mark comes first, where a long name can't push it out of sight.
-  if app.avoided.has(:table(id)) {
-    runs.push(Run { text: "{labels.avoided_mark} ", style: accent })
-  }
-
+  if app.avoided.has(:table(id)) { runs.push(Run { text: labels.avoided_mark, style: accent }) }
   runs.push(Run { text: table.name })
   if filter.found_by(table, app.query) is some(column) {
     runs.push(Run { text: " .{column}", style: muted })

@@ -569,3 +569,75 @@ test "x is a letter in the filter, and does nothing where no table matches" {
   user.press("/xzz\rx")
   expect user.app.query == "xzz" and user.app.avoided.is_empty()
 }
+
+// Goes from the list of tables to one of this table's keys.
+fn to_key(table: Str, row: Size) -> Text { "{find(table)}\r{down.repeat(row)}" }
+
+test "an avoided key is marked at both of its tables, and no route uses it either way" {
+  var user = shop()
+  screen = user.press("{to_key("addresses", 1)}x")
+  expect screen.contains("✕ ← orders many billing_address_id") and screen.count("✕") == 1
+  expect screen.contains("Avoiding 1 key\n")
+  other_end = user.press(find("orders"))
+  expect other_end.contains("✕ → addresses one billing_address_id") and other_end.count("✕") == 1
+
+  forward = user.press(mark("orders", "countries"))
+  expect user.lengths() == [2] and not forward.contains("multipl")
+  expect forward.contains("orders(shipping_address_id), addresses(country_code)")
+  backward = user.press("r")
+  expect user.lengths() == [2] and backward.contains("! multiplies")
+  expect backward.contains("addresses(country_code), orders(shipping_address_id)")
+  expect not forward.contains(shortest_line) and not backward.contains(shortest_line)
+
+  expect not user.press("{escape}{to_key("orders", 1)}x").contains("✕")
+  expect user.app.avoided.is_empty()
+}
+
+test "an avoided key can still be walked and printed" {
+  var user = shop()
+  user.press("{to_key("addresses", 1)}x{to_key("orders", 1)}\rp")
+  expect user.printed() == """
+    FROM orders o1
+    JOIN addresses a1
+      ON a1.id = o1.billing_address_id
+    """
+}
+
+test "a key and its column are avoided and lifted apart" {
+  var user = shop()
+  by_column = user.press("{to_key("customers", 2)}c")
+  expect by_column.contains("✕ ← orders") and by_column.contains("✕ ← loyalty_cards")
+  expect by_column.count("✕") == 2 and by_column.contains("Avoiding 1 column\n")
+  expect user.press("x").contains("Avoiding 1 key, 1 column\n")
+
+  by_key = user.press("c")
+  expect by_key.contains("Avoiding 1 key\n") and by_key.contains("✕ ← orders")
+  expect by_key.count("✕") == 1
+  expect user.press("cx").count("✕") == 2
+}
+
+test "c does nothing on a key of several columns, or outside the panel of keys" {
+  var user = shop()
+  screen = user.press(each(to_key("refunds", 1), find("orders"), "{find("orders")}\t"))
+  expect user.press("c") == screen and user.app.avoided.is_empty()
+}
+
+test "a column is lifted by a key that spells it in another case" {
+  var user =
+    Driver.new("{table_a} create table b(État references a); create table c(éTAT references a)")
+  expect user.press("\rc").count("✕") == 2
+  expect not user.press("{down}c").contains("✕") and user.app.avoided.is_empty()
+}
+
+test "x avoids the table from the panel of columns, and nothing from an empty panel of keys" {
+  var user = shop()
+  expect not user.press("{to_key("settings", 0)}x").contains("Avoiding")
+  expect user.session.focused_name() == "keys"
+  expect user.press("{find("orders")}\tx").contains("✕ orders")
+}
+
+test "the count names each kind" {
+  var user = shop()
+  screen = user.press("x{down}x{to_key("orders", 0)}xc")
+  expect screen.contains("Avoiding 2 tables, 1 key, 1 column\n")
+}
