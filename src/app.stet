@@ -5,6 +5,9 @@ import ./route_list { RouteList }
 import ./routes { Route }
 import ./schema { Schema, Step, TableId }
 
+// A list of things to avoid, or of avoidances to lift.
+pub data Menu { is_lifting: Bool, items: List<Avoidance>, row: Size = 0 }
+
 pub type App {
   pub readonly query: Text = "",
   // The tables that match the query.
@@ -20,6 +23,8 @@ pub type App {
   pub readonly avoided: List<Avoidance> = [],
   // While this is set, it's shown in place of the tables.
   pub routes: RouteList? = none,
+  // While this is set, it's shown over either screen.
+  pub menu: Menu? = none,
   pub is_showing_warnings: Bool = false,
   // What to print. Setting it ends the program.
   pub readonly choice: Route? = none,
@@ -107,6 +112,18 @@ pub fn App.toggle_avoidance(edit self, schema: Schema, avoidance: Avoidance) {
   if @routes is some(list) {
     @routes = RouteList.new(schema, @avoided, list.from, list.to)
   }
+}
+
+pub fn App.offer_to_avoid(edit self, schema: Schema, route: Route) {
+  @menu = Menu { is_lifting: false, items: avoid.used_by(schema, route) }
+}
+
+pub fn App.offer_to_lift(edit self) { @menu = Menu { is_lifting: true, items: @avoided } }
+
+// A listed route uses nothing that's avoided, so toggling does what either menu offers.
+pub fn App.choose_from_menu(edit self, schema: Schema) {
+  menu = @menu.take() else return
+  @toggle_avoidance(schema, menu.items[menu.row])
 }
 
 pub fn App.close_routes(edit self) { @routes = none }

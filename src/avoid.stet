@@ -1,6 +1,6 @@
 // What the user wants the routes to keep clear of.
 import text_search
-import ./schema { KeyId, Schema, TableId }
+import ./schema { KeyId, Schema, Step, TableId }
 
 // A column stands for every key, in any table, whose only pointing column has that name.
 pub type Avoidance = table(TableId) | key(KeyId) | column(Text)
@@ -29,4 +29,18 @@ pub fn has_key(avoided: [Avoidance], schema: Schema, key: KeyId) -> Bool {
     :key(other) => other == key
     :column(name) => only_column(schema, key) is some(own) and text_search.equals_no_case(own, name)
   })
+}
+
+// Returns the tables between a route's ends, then its keys, and then their columns' names.
+pub fn used_by(schema: Schema, route: [Step]) -> List<Avoidance> {
+  var tables = List<Avoidance>(), keys = List<Avoidance>(), columns = List<Avoidance>()
+  for at, step in route {
+    if at > 0 { tables.push(:table(schema.source(step))) }
+    keys.push(:key(step.key))
+    name = only_column(schema, step.key) else continue
+    column = Avoidance.column(name)
+    if not columns.any(each => each.is_same(column)) { columns.push(column) }
+  }
+
+  tables + keys + columns
 }

@@ -1,6 +1,6 @@
 // The words and colors that the screens share.
 import extra/tui { Run, Style }
-import ./schema { Direction, Schema, Step }
+import ./schema { Direction, KeyId, Schema, Step }
 
 pub const muted = Style { dim: true }
 pub const caution = Style { color: :yellow }
@@ -34,4 +34,10 @@ pub fn key_columns(schema: Schema, step: Step) -> (Text, Text) {
     schema.tables[key.child].column_names(key.pairs.map(pair => pair.child)),
     schema.tables[key.parent].column_names(key.pairs.map(pair => pair.parent)),
   )
+}
+
+// Returns `orders(customer_id)`.
+pub fn key_name(schema: Schema, id: KeyId) -> Text {
+  columns = key_columns(schema, Step { key: id, direction: :to_parent }).0
+  "{schema.tables[schema.keys[id].child].name}({columns})"
 }

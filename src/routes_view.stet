@@ -12,12 +12,19 @@ pub fn show(schema: Schema, edit app: App) {
   edit list = app.routes else return
   routes_panel(schema, edit list)
   selected = list.selected()
-  if selected is some(route) { preview_panel(schema, route, list.row) }
+
+  // The preview has a new name, and so starts from its top, when the row or what's avoided changes.
+  preview_name = "joins of {list.row}, avoiding {app.avoided.size}"
+  if selected is some(route) { preview_panel(schema, route, preview_name) }
 
   is_chosen = selected is not none and ui.is_pressed(:enter, help: "print and quit")
   if list.found.has_more and ui.is_pressed(:char('+'), help: "more") { list.show_more(schema) }
   if ui.is_pressed(:char('r'), help: "reverse") { list.reverse(schema) }
   if is_chosen { app.choose_route() }
+  if selected is some(route) and ui.is_pressed(:char('x'), help: "avoid") {
+    app.offer_to_avoid(schema, route)
+  }
+
   if ui.is_pressed(:escape, help: "back") or ui.is_pressed(:left) or ui.is_pressed(:backspace) {
     app.close_routes()
   }
@@ -51,10 +58,7 @@ fn routes_panel(schema: Schema, edit list: RouteList) {
 fn route_row(schema: Schema, route: Route) {
   claim (draw_flag called) == any step in route { schema.multiplies(step) }
 
-  keys = route.map(step => {
-    "{schema.tables[schema.keys[step.key].child].name}({labels.key_columns(schema, step).0})"
-  })
-
+  keys = route.map(step => labels.key_name(schema, step.key))
   ui.row(gap: 2, () => {
     ui.column(width: :fixed(12), () => {
       ui.label(route.size.with_noun("join", "joins"))
@@ -70,11 +74,11 @@ fn route_row(schema: Schema, route: Route) {
 
 fn draw_flag() { ui.label("! multiplies", style: caution) }
 
-fn preview_panel(schema: Schema, route: Route, row: Size) {
+fn preview_panel(schema: Schema, route: Route, name: Str) {
   sql = joins.to_sql(schema, route)
   lines = sql.lines()
   ui.panel("Joins", height: :percent(45), padding: (1, 0), () => {
-    ui.scroll_list("joins of {row}", lines.size, at => {
+    ui.scroll_list(name, lines.size, at => {
       (code, comment) = lines[at].cut_text(joins.flag)
       var runs: List<Run> = [Run { text: code }]
       if comment is some(rest) {

@@ -13,12 +13,12 @@ import ./tokens { Problem }
 // This runs again after every key, so the state changes only inside a handler.
 pub fn show(schema: Schema, warnings: [Problem], edit app: App) {
   if app.routes is none { browser(schema, edit app) } else { routes_view.show(schema, edit app) }
-  avoid_view.show(app)
+  avoid_view.show(schema, edit app)
   if ui.is_pressed(:char('q'), help: "quit") or app.choice is not none { ui.quit() }
   if not warnings.is_empty() { warnings_notice(warnings, edit app) }
   ui.row(gap: 2, () => {
     ui.key_help()
-    if not app.is_showing_warnings {
+    if not app.is_showing_warnings and app.menu is none {
       ui.label("tab next panel", style: muted, align: :right, width: :fill)
     }
   })

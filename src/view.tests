@@ -317,6 +317,9 @@ const all_keys: List<Str> = [
   "p",
   "w",
   "o",
+  "x",
+  "c",
+  "a",
 ]
 
 type Picks = List<u8> where it.size <= 60
@@ -640,4 +643,108 @@ test "the count names each kind" {
   var user = shop()
   screen = user.press("x{down}x{to_key("orders", 0)}xc")
   expect screen.contains("Avoiding 2 tables, 1 key, 1 column\n")
+}
+
+// Returns the rows of the open list, as they're drawn.
+fn Driver.menu(edit self) -> List<Text> {
+  cells =
+    @frame().text().lines().flat_map(line => line.split_text("│").map(cell => "{cell.trim()}"))
+  cells.filter(cell => ["table ", "key ", "column "].any(kind => cell.starts_with(kind)))
+}
+
+test "a route's parts can be avoided until none remains, and then lifted" {
+  var user = shop()
+  user.press("{mark("customers", "refunds")}x")
+  expect user.menu() == [
+    "table employees",
+    "key customers(sales_rep_id) → employees",
+    "key refunds(approved_by) → employees",
+    "column sales_rep_id",
+    "column approved_by",
+  ]
+
+  user.press("\r")
+  expect user.routes() == [long_route] and user.menu() == []
+  cut_off = user.press("x\r")
+  expect cut_off.contains("Every route uses something that you avoid.")
+  expect cut_off.contains("{shortest_line}: 2 joins") and cut_off.contains("Avoiding 2 tables\n")
+  expect user.press("x") == cut_off and user.press("\r") == cut_off
+
+  user.press("a")
+  expect user.menu() == ["table employees", "table orders"]
+  lifted = user.press("\r")
+  expect user.routes() == [short_route] and user.session.focused_name() == "routes"
+  expect lifted.contains("Avoiding 1 table\n") and not lifted.contains(shortest_line)
+  expect user.printed() is none and not user.session.has_quit()
+}
+
+test "whichever of a route's parts is selected is the one that's avoided" {
+  row = each(0..5)
+  var user = shop()
+  user.press("{mark("customers", "refunds")}x")
+  offered = user.menu()
+  user.press("{down.repeat(row)}\ra")
+  expect user.menu() == [offered[row]] and user.routes() == [long_route]
+}
+
+test "the selected route's parts are in its order, with no column for a key of several" {
+  var user = shop()
+  user.press("{mark("refunds", "customers")}{down}x")
+  expect user.menu() == [
+    "table order_lines",
+    "table orders",
+    "key refunds(order_id, line_number) → order_lines",
+    "key order_lines(order_id) → orders",
+    "key orders(customer_id) → customers",
+    "column order_id",
+    "column customer_id",
+  ]
+}
+
+test "a column's name is offered once, whatever its case" {
+  var user =
+    Driver.new("{table_a} create table b(Up references a); create table c(UP references a)")
+  user.press("{mark("b", "c")}x")
+  expect user.menu() == ["table a", "key b(Up) → a", "key c(UP) → a", "column Up"]
+}
+
+test "closing either list changes nothing" {
+  var user = fan()
+  before = user.press("{find("t1")}x{mark("a", "b")}+{down}")
+  user.press(each("x", "a") + down)
+  expect not user.menu().is_empty()
+  expect user.press(each(escape, "q")) == before and not user.session.has_quit()
+}
+
+test "after a change, the first page is listed from the same end, with the first route selected" {
+  var user = fan()
+  screen = user.press("{mark("b", "a")}r+{down}x\r")
+  expect screen.contains("The 20 shortest routes from a to b") and user.routes() == through(1, 20)
+  expect screen.contains("JOIN t1 t1")
+  expect user.press("+a\r").contains("JOIN t1 t1") and user.routes() == through(1, 20)
+}
+
+test "among the tables, a lists what's avoided, oldest first, and lifts the selected one" {
+  var user = shop()
+  expect user.press("") == user.press("a")
+  user.press("{to_key("orders", 0)}cx{find("products")}x{to_key("orders", 1)}a")
+  expect user.menu()
+    == ["column customer_id", "key orders(customer_id) → customers", "table products"]
+
+  expect user.press("{down}\r").contains("Avoiding 1 table, 1 column\n")
+  expect user.session.focused_name() == "keys" and user.app.step_row == 1
+  expect user.app.walk.is_empty() and user.app.routes is none
+}
+
+test "the tables have the focus again after the routes have run out" {
+  var user = shop()
+  user.press("{mark("customers", "refunds")}x\rx\ra{escape}{escape}")
+  expect user.session.focused_name() == "tables"
+}
+
+test "a new first route's joins are shown from their top" {
+  var user = Driver.new(chain(List.filled(9, false)) + "alter table t9 add k references t8")
+  expect not user.press("{mark("t0", "t9")}\t\x1b[F").contains("FROM t0")
+  expect user.press("x{down.repeat(16)}\r").contains("FROM t0") and user.lengths() == [9]
+  expect user.session.focused_name() == "routes"
 }
