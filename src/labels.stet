@@ -41,3 +41,6 @@ pub fn key_name(schema: Schema, id: KeyId) -> Text {
   columns = key_columns(schema, Step { key: id, direction: :to_parent }).0
   "{schema.tables[schema.keys[id].child].name}({columns})"
 }
+
+// At 80 columns the help needs two rows. Left to wrap, it could part a key from what it does.
+pub fn ending_row(help: Str) -> Text { "{help}\n" }

@@ -25,7 +25,9 @@ pub fn show(schema: Schema, edit app: App) {
     app.offer_to_avoid(schema, route)
   }
 
-  if ui.is_pressed(:escape, help: "back") or ui.is_pressed(:left) or ui.is_pressed(:backspace) {
+  if ui.is_pressed(:escape, help: labels.ending_row("back"))
+      or ui.is_pressed(:left)
+      or ui.is_pressed(:backspace) {
     app.close_routes()
   }
 }

@@ -17,10 +17,8 @@ pub fn show(schema: Schema, warnings: [Problem], edit app: App) {
   if ui.is_pressed(:char('q'), help: "quit") or app.choice is not none { ui.quit() }
   if not warnings.is_empty() { warnings_notice(warnings, edit app) }
   ui.row(gap: 2, () => {
-    ui.key_help()
-    if not app.is_showing_warnings and app.menu is none {
-      ui.label("tab next panel", style: muted, align: :right, width: :fill)
-    }
+    ui.column(width: :fill, () => ui.key_help())
+    if not app.is_showing_warnings and app.menu is none { ui.label("tab next panel", style: muted) }
   })
 }
 
@@ -62,15 +60,15 @@ fn browser(schema: Schema, edit app: App) {
     )
   }
 
-  if ui.is_pressed(:char('/'), help: "filter") { ui.focus("filter") }
-  if ui.is_pressed(:char('m'), help: "mark") or ui.is_pressed(:char(' ')) { app.mark(schema) }
-  if app.marked is not none and ui.is_pressed(:char('u'), help: "unmark") { app.unmark() }
   if app.current() is some(table)
       and not ui.has_focus("keys")
       and ui.is_pressed(:char('x'), help: "avoid") {
     app.toggle_avoidance(schema, :table(table))
   }
 
+  if ui.is_pressed(:char('/'), help: labels.ending_row("filter")) { ui.focus("filter") }
+  if ui.is_pressed(:char('m'), help: "mark") or ui.is_pressed(:char(' ')) { app.mark(schema) }
+  if app.marked is not none and ui.is_pressed(:char('u'), help: "unmark") { app.unmark() }
   if not app.walk.is_empty() and ui.is_pressed(:char('p'), help: "print walk") { app.choose_walk() }
 }
 

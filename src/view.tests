@@ -748,3 +748,41 @@ test "a new first route's joins are shown from their top" {
   expect user.press("x{down.repeat(16)}\r").contains("FROM t0") and user.lengths() == [9]
   expect user.session.focused_name() == "routes"
 }
+
+// Opens the shop with something avoided, a warning and 25 routes from many to settings.
+fn crowded() -> Driver {
+  keys = List.filled_by(25, at => "k{at} references settings").join(", ")
+  var user = Driver.new("{shop_sql.utf8_lossy()} create table many (y references gone, {keys})")
+  user.press("x")
+  user
+}
+
+test "at 80 by 24 the help shows every key that applies" {
+  shared_keys = "a avoided, q quit, w why, tab next panel"
+  walking = "/ filter, m mark, u unmark, p print walk, {shared_keys}"
+  (keys, expected) = each(
+    (
+      "m{to_key("customers", 2)}\r",
+      "enter follow, left back, x avoid key, c avoid column, {walking}",
+    ),
+    ("m{find("order")}\r\r\t\t", "enter keys, escape clear, x avoid, {walking}"),
+    (
+      mark("many", "settings"),
+      "enter print and quit, + more, r reverse, x avoid, escape back, {shared_keys}",
+    ),
+    ("a", "enter lift, escape close"),
+    ("{mark("many", "settings")}x", "enter avoid, escape close"),
+  )
+
+  var user = crowded()
+  help = user.press(keys).lines().last_items(2).join("\n")
+  for each_key in expected.split_text(", ") { expect help.contains(each_key) }
+}
+
+test "the help leaves out the keys for avoiding where they do nothing" {
+  var user = shop()
+  expect not user.press("").contains("a avoided")
+  expect not user.press(to_key("refunds", 1)).contains("c avoid")
+  expect not user.press(to_key("settings", 0)).contains("x avoid")
+  expect not user.press(mark("orders", "settings")).contains("x avoid")
+}
