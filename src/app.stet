@@ -20,7 +20,7 @@ pub type App {
   // The first of the two tables to connect, until the second is marked.
   pub readonly marked: TableId? = none,
   // What the routes keep clear of, oldest first.
-  pub readonly avoided: List<Avoidance> = [],
+  pub readonly avoided: List<Avoidance>,
   // While this is set, it's shown in place of the tables.
   pub routes: RouteList? = none,
   // While this is set, it's shown over either screen.
@@ -30,7 +30,9 @@ pub type App {
   pub readonly choice: Route? = none,
 }
 
-pub fn App.new(schema: Schema) -> App { App { listed: filter.matching_tables(schema, "") } }
+pub fn App.new(schema: Schema, take avoided: List<Avoidance>) -> App {
+  App { listed: filter.matching_tables(schema, ""), avoided }
+}
 
 pub fn App.current(self) -> TableId? { @listed.get(@table_row) }
 

@@ -305,7 +305,7 @@ fn Draft.to_table(self, label: Str, edit warnings: List<Problem>) -> Table {
     uniques.push_unique(Unique { columns: found, is_primary: unique.is_primary })
   }
 
-  Table { name: label, sql: @name.sql(), columns, uniques }
+  Table { name: label, sql: @name.sql(), path: @name.texts(), columns, uniques }
 }
 
 fn Draft.find_columns(self, wanted: [Name]) -> List<ColumnId> {

@@ -1,4 +1,4 @@
-// schema-walker FILE
+// schema-walker [--avoid TABLE]... [--avoid-column NAME]... FILE
 //
 // Shows the tables that a SQL file defines, and prints the joins that connect two of them.
 import cli
@@ -9,6 +9,7 @@ import system
 import terminal
 import extra/term_ui as ui
 import ./app { App }
+import ./avoid_options
 import ./join_text
 import ./joins
 import ./load { Loaded }
@@ -24,9 +25,15 @@ claim before print_joins(schema, _) {
 }
 
 // Browses the tables that a SQL file defines, and prints the joins between two of them.
-data Options { file: cli.File }
+data Options {
+  file: cli.File,
+  avoid: List<Text>,         // list no route that passes through this table
+  avoid_column: List<Text>,  // list no route that uses a key whose only column has this name
+}
 
-Options is cli.Cli { file as "FILE" }
+Options is cli.Cli {
+  file as "FILE", avoid as "--avoid TABLE", avoid_column as "--avoid-column NAME"
+}
 
 // How long the program has to finish after a signal such as SIGTERM.
 const time_to_stop = 5s
@@ -61,7 +68,11 @@ fn main() -> u8 {
     return io.report(1, "schema-walker: {options.file} defines no tables")
   }
 
-  var app = App.new(schema)
+  avoided = avoid_options.find_all(schema, options.avoid, options.avoid_column) catch e {
+    return io.report(2, "schema-walker: {system.unquoted_line(e.message)}")
+  }
+
+  var app = App.new(schema, avoided)
   ending = terminal.take_over_output(() => run_on_screen(loaded, edit app)) catch e {
     return io.report(1, "schema-walker: can't use the terminal: {e}")
   }

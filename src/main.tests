@@ -120,3 +120,39 @@ test "a missing file is reported" {
   _ = Fs.files.swap_remove("shop.sql")
   expect main() == 1 and Log.lines == [`schema-walker: "shop.sql": no such file or folder`]
 }
+
+const two_schemas = `
+  create table s.users(id int primary key);
+  create table t.users(id int, boss int references s.users);
+  `
+
+test "it opens with what the command line avoids" {
+  run_as_written()
+  Fs.write_file("shop.sql", two_schemas)
+  (options, count) = each(
+    ("--avoid S.USERS", "1 table"),
+    ("--avoid-column boss", "1 column"),
+    (
+      "--avoid-column boss --avoid t.users --avoid s.users --avoid-column BOSS",
+      "2 tables, 1 column",
+    ),
+  )
+
+  Env.arguments = "shop.sql {options}".words().map(word => "{word}")
+  Stdin.after(1s, "q")
+  expect main() == 0 and Stdout.out.contains("Avoiding {count}")
+}
+
+test "a name that can't be avoided exits with 2, before the screen opens" {
+  run_as_written()
+  Fs.write_file("shop.sql", two_schemas)
+  (option, name, problem) = each(
+    ("--avoid", "users", "it could be several tables"),
+    ("--avoid", "nosuch", "no table has that name"),
+    ("--avoid-column", "id", "no foreign key of one column has that name"),
+  )
+
+  Env.arguments = [option, name, "shop.sql"]
+  expect main() == 2 and Stdout.out.is_empty()
+  expect Log.lines == ["schema-walker: can't avoid {name}: {problem}"]
+}

@@ -42,7 +42,9 @@ pub data TableName { qualifiers: List<Name>, name: Name }
 
 fn TableName.parts(self) -> List<Name> { @qualifiers + [@name] }
 
-pub fn TableName.text(self) -> Text { @parts().map(part => part.text).join(".") }
+pub fn TableName.texts(self) -> List<Text> { @parts().map(part => part.text) }
+
+pub fn TableName.text(self) -> Text { @texts().join(".") }
 
 pub fn TableName.sql(self) -> Text { @parts().map(part => part.sql).join(".") }
 
@@ -53,7 +55,7 @@ pub fn TableName.is_beside(self, other: TableName) -> Bool {
   @qualifiers.map(part => part.identity()) == other.qualifiers.map(part => part.identity())
 }
 
-const default_schemas: List<Str> = ["public", "dbo", "main"]
+pub const default_schemas: List<Str> = ["public", "dbo", "main"]
 
 // Returns the schemas and databases that may hold this table, in lower case.
 pub fn TableName.places(self) -> List<Text> {

@@ -12,7 +12,14 @@ pub data Column { name: Text, sql: Text, declared_type: Text }
 // No two rows agree on all of these columns.
 pub data Unique { columns: List<ColumnId>, is_primary: Bool }
 
-pub data Table { name: Text, sql: Text, columns: List<Column>, uniques: List<Unique> }
+// `path` is the name as it's defined, in parts: any database and schema, and then the table's own.
+pub data Table {
+  name: Text,
+  sql: Text,
+  path: List<Text>,
+  columns: List<Column>,
+  uniques: List<Unique>,
+}
 
 // A column of a foreign key, and the column that it points to.
 pub data ColumnPair { child: ColumnId, parent: ColumnId }

@@ -1,5 +1,6 @@
 // A Session runs the view with no terminal.
 import extra/tui { Frame }
+import ./avoid_options
 import ./joins
 import ./load
 
@@ -11,9 +12,10 @@ const left = "\x1b[D"
 
 type Driver { schema: Schema, warnings: List<Problem>, app: App, session: ui.Session }
 
-fn Driver.new(sql: Str) -> Driver {
+fn Driver.new(sql: Str, tables: [Text] = [], columns: [Text] = []) -> Driver {
   load.Loaded { schema, warnings } = load.from_sql(sql)
-  var user = Driver { app: App.new(schema), schema, warnings, session: ui.Session.new((80, 24)) }
+  app = App.new(schema, avoid_options.find_all(schema, tables, columns))
+  var user = Driver { app, schema, warnings, session: ui.Session.new((80, 24)) }
   _ = user.frame()
   user
 }
@@ -503,8 +505,8 @@ fn Driver.lengths(self) -> List<Int> {
 }
 
 test "a route may begin or end at an avoided table" {
-  var user = shop()
-  user.press("{find("employees")}x")
+  var user = Driver.new(shop_sql.utf8_lossy(), ["EMPLOYEES", "employees"])
+  expect user.press("").contains("Avoiding 1 table\n")
   expect not user.press(mark("customers", "employees")).contains(shortest_line)
   expect user.lengths() == [1, 4]
   expect not user.press("r").contains(shortest_line) and user.lengths() == [1, 4]
@@ -524,10 +526,10 @@ test "tables that nothing connects are told apart from those that avoiding cuts 
 }
 
 // There are 25 routes from a to b, through t1 to t25.
-fn fan() -> Driver {
+fn fan(avoided: [Text] = []) -> Driver {
   links =
     List.filled_by(25, at => "create table t{at + 1}(x int references a, y int references b);")
-  Driver.new("{table_a}create table b(id int primary key);{links.join("")}")
+  Driver.new("{table_a}create table b(id int primary key);{links.join("")}", avoided)
 }
 
 fn through(first: Int, last: Int) -> List<Text> {
@@ -535,8 +537,8 @@ fn through(first: Int, last: Int) -> List<Text> {
 }
 
 test "pages go by the routes that remain" {
-  var user = fan()
-  screen = user.press("{find("t1")}x{mark("a", "b")}")
+  var user = fan(["t1"])
+  screen = user.press(mark("a", "b"))
   expect screen.contains("The 20 shortest routes") and user.routes() == through(2, 21)
   more = user.press("+")
   expect more.contains("24 routes") and user.routes() == through(2, 25)
@@ -544,8 +546,7 @@ test "pages go by the routes that remain" {
 }
 
 test "there's no next page if only avoided routes would be on it" {
-  var user = fan()
-  for at in 1..=5 { user.press("{find("t{at}")}x") }
+  var user = fan(["t1", "t2", "t3", "t4", "t5"])
   screen = user.press(mark("a", "b"))
   expect screen.contains(" 20 routes from") and user.routes() == through(6, 25)
   expect not screen.contains("+ more")
@@ -785,4 +786,29 @@ test "the help leaves out the keys for avoiding where they do nothing" {
   expect not user.press(to_key("refunds", 1)).contains("c avoid")
   expect not user.press(to_key("settings", 0)).contains("x avoid")
   expect not user.press(mark("orders", "settings")).contains("x avoid")
+}
+
+test "an avoided column leaves the keys of several columns alone" {
+  var user = Driver.new(shop_sql.utf8_lossy(), columns: ["ORDER_ID"])
+  keys = user.press(find("order_lines"))
+  expect keys.contains("✕ → orders") and keys.contains("← refunds") and keys.count("✕") == 1
+  expect user.press(mark("orders", "order_lines")).contains("{shortest_line}: 1 join ")
+  expect user.routes() == ["orders → customers → employees ← refunds → order_lines"]
+
+  user.press("{escape}{mark("refunds", "products")}\r")
+  expect user.lengths() == [2] and user.printed() == """
+    FROM refunds r1
+    JOIN order_lines ol1
+      ON ol1.order_id = r1.order_id
+      AND ol1.line_number = r1.line_number
+    JOIN products p1
+      ON p1.sku = ol1.sku
+    """
+}
+
+test "what the command line avoids is listed first, and can be lifted" {
+  var user = Driver.new(shop_sql.utf8_lossy(), ["refunds", "orders"], ["SKU"])
+  user.press("xa")
+  expect user.menu() == ["table refunds", "table orders", "column sku", "table addresses"]
+  expect user.press("{escape}{to_key("products", 0)}c").contains("Avoiding 3 tables\n")
 }
