@@ -9,13 +9,13 @@ import termios
 import time
 
 
-def printed(path, keys, seconds=60):
+def printed(path, keys, seconds=60, options=()):
     """Returns what the program prints. The keys have to end it."""
     master, slave = pty.openpty()
     fcntl.ioctl(slave, termios.TIOCSWINSZ, struct.pack("HHHH", 24, 80, 0, 0))
     with open("printed.sql", "w+") as output:
         child = subprocess.Popen(
-            [os.environ["PROGRAM"], path],
+            [os.environ["PROGRAM"], path, *options],
             stdin=slave,
             stdout=output,
             start_new_session=True,

@@ -36,6 +36,39 @@ assert joins("the hub of 3,000 tables, to itself", tenanted(3_000), 0, 0) == 1
 assert joins("a chain of 2,000", [[]] + [[at] for at in range(1_999)], 0, 1_999) == 1_999
 
 
+def around_hubs(label, count, avoided, seconds):
+    """Returns the tables on the first route from customers to refunds, if one remains.
+
+    Every table points to both hubs, and all but those on that route to three others as well."""
+    rng = random.Random(1)
+    chain = ["customers", "orders", "invoices", "payments", "refunds"]
+    parents = {table: chain[at - 1 : at] if at else [] for at, table in enumerate(chain)}
+    others = [f"t{at}" for at in range(count - len(chain) - 2)]
+    parents.update({table: rng.sample(others, 3) for table in others})
+    parents[others[0]].append("customers")  # The rest is a dead end, which is full of cycles.
+    with open("large.sql", "w") as file:
+        file.write("create table tenants (id int primary key);\n")
+        file.write("create table users (id int primary key, tenant_id int references tenants);\n")
+        for table, targets in parents.items():
+            keys = "".join(f", k{at} int references {target}" for at, target in enumerate(targets))
+            hubs = "tenant_id int references tenants, created_by int references users"
+            file.write(f"create table {table} (id int primary key, {hubs}{keys});\n")
+
+    began = time.monotonic()
+    sql = printed("large.sql", "/customers\rm/\x15refunds\rm\rq", seconds, avoided.split())
+    print(f"{label}: {time.monotonic() - began:.1f} s")
+    return [line.split()[1] for line in sql.splitlines() if line.startswith("JOIN")]
+
+
+for count, seconds in (300, 1), (10_000, 20):
+    hubs, columns = "--avoid tenants --avoid users", "--avoid-column tenant_id --avoid-column created_by"
+    wanted = ["orders", "invoices", "payments", "refunds"]
+    assert around_hubs(f"{count} tables, through a hub", count, "", seconds) == ["tenants", "refunds"]
+    assert around_hubs(f"{count} tables, hubs avoided", count, hubs, seconds) == wanted
+    assert around_hubs(f"{count} tables, their columns avoided", count, columns, seconds) == wanted
+    assert around_hubs(f"{count} tables, none left", count, f"{hubs} --avoid payments", seconds) == []
+
+
 def opens_quickly(label, name, reference):
     """Each of 5,000 tenants has the same two tables. The file should open in about a second."""
     with open("large.sql", "w") as file:
