@@ -90,7 +90,7 @@ fn App.show(edit self, schema: Schema, table: TableId) {
 // The second mark opens the routes. It may be on the same table as the first.
 pub fn App.mark(edit self, schema: Schema) {
   claim if old @marked is some(first) and (old self).current() is some(second) {
-    @routes is some(list) and list.connects(schema, first, second)
+    @routes is some(list) and list.connects(schema, @avoided, first, second)
   }
 
   table = @current() else return
@@ -105,6 +105,10 @@ pub fn App.unmark(edit self) { @marked = none }
 
 // Avoids this, or lifts it if it's avoided already.
 pub fn App.toggle_avoidance(edit self, schema: Schema, avoidance: Avoidance) {
+  claim if old @routes is some(before) {
+    @routes is some(list) and list.connects(schema, @avoided, before.from, before.to)
+  }
+
   if @avoided.find_where(each => each.is_same(avoidance)) is some(at) {
     _ = @avoided.remove(at)
   } else {

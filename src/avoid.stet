@@ -22,8 +22,25 @@ pub fn only_column(schema: Schema, id: KeyId) -> Str? {
   schema.tables[key.child].columns[pair.child].name
 }
 
+// For claims, this says which keys are avoided. It shares only the comparison of names with the
+// code.
+pub spec fn covers_key(avoided: [Avoidance], schema: Schema, id: KeyId) -> Bool {
+  avoided.has(:key(id))
+    or any each in avoided { each is :column(name) and points_by(schema, id, name) }
+}
+
+// The key has one column, and that has this name, whatever its case.
+spec fn points_by(schema: Schema, id: KeyId, name: Str) -> Bool {
+  key = schema.keys.get(Int(id)) else return false
+  table = schema.tables.get(Int(key.child)) else return false
+  column = table.columns.get(key.pairs[0].child) else return false
+  key.pairs.size == 1 and text_search.equals_no_case(column.name, name)
+}
+
 // Returns whether the key is avoided, itself or by its column.
 pub fn has_key(avoided: [Avoidance], schema: Schema, key: KeyId) -> Bool {
+  claim result == covers_key(avoided, schema, key)
+
   avoided.any(each => match each {
     :table(_) => false
     :key(other) => other == key

@@ -1,16 +1,16 @@
 // Why the search finds the shortest routes.
 //
-// Every step is among the edges. So the costs that `costs_to` works out over them never
-// overestimate what's left of a route. And every route that isn't listed yet begins with an open
-// prefix, so when the cheapest of those is a whole route, none is better.
+// Every step that a route may take is among the edges. So the costs that `costs_to` works out over
+// them never overestimate what's left of a route. And every route that isn't listed yet begins with
+// an open prefix, so when the cheapest of those is a whole route, none is better.
 part of routes
 
-// Each step is listed just once, at the table that it leads from, with its costs.
+// Each edge is a step that's listed just once, at the table that it leads from, with its costs.
 spec fn are_edges(edges: Edges, schema: Schema) -> Bool {
   lists_first(edges, schema, 2 * schema.keys.size)
 }
 
-// The same, for the first `count` steps.
+// The same, and each is among the first `count` steps.
 spec fn lists_first(edges: Edges, schema: Schema, count: Int) -> Bool {
   edges.items.size == schema.tables.size
     and (every table, list in edges.items {
@@ -25,9 +25,39 @@ spec fn lists_first(edges: Edges, schema: Schema, count: Int) -> Bool {
         every before in 0..at { list[before].step != list[at].step }
       }
     })
+}
+
+// Of the first `count` keys' steps, the edges have just those that avoiding leaves open.
+spec fn lists_open(
+  edges: Edges,
+  schema: Schema,
+  avoided: [Avoidance],
+  from: TableId,
+  to: TableId,
+  count: Int,
+) -> Bool {
+  (every list in edges.items {
+    every edge in list { is_open(schema, edge.step.key, avoided, from, to) }
+  })
     and every step: Step {
-      if position(step) < count { is_listed(step, edges, schema) }
+      if Int(step.key) < count and is_open(schema, step.key, avoided, from, to) {
+        is_listed(step, edges, schema)
+      }
     }
+}
+
+// The key isn't avoided, and nor is either of its tables, unless that's one of the route's ends.
+spec fn is_open(
+  schema: Schema,
+  id: KeyId,
+  avoided: [Avoidance],
+  from: TableId,
+  to: TableId,
+) -> Bool {
+  key = schema.keys.get(Int(id)) else return false
+  not avoid.covers_key(avoided, schema, id)
+    and (key.child == from or key.child == to or not avoided.has(:table(key.child)))
+    and (key.parent == from or key.parent == to or not avoided.has(:table(key.parent)))
 }
 
 spec fn position(step: Step) -> Int {
@@ -148,19 +178,22 @@ proof fn never_overestimates(
   costs: [Cost?],
   edges: Edges,
   schema: Schema,
+  avoided: [Avoidance],
   from: TableId,
   to: TableId,
 ) {
+  require lists_open(edges, schema, avoided, from, to, schema.keys.size)
   require are_edges(edges, schema) and are_lower_bounds(costs, edges, schema, taken, from, to)
-  require is_route(schema, route, from, to)
+  require is_route(schema, route, avoided, from, to)
     and taken.is_prefix_of(route)
     and taken.size < done <= route.size
   claim is_within_estimate(route, done, costs, schema)
   decreases route.size - done
 
   if done < route.size {
-    never_overestimates(route, taken, done + 1, costs, edges, schema, from, to)
+    never_overestimates(route, taken, done + 1, costs, edges, schema, avoided, from, to)
     step = route[done]
+    prove is_open(schema, step.key, avoided, from, to)
     prove is_listed(backward(step), edges, schema)
     prove not has_visited(schema, taken, from, Int(schema.start_of(step)))
     prove are_relaxed(
@@ -178,26 +211,41 @@ proof fn never_overestimates(
 
 // The prefix breaks no rule, its cost is exact, and no route that begins with it beats its
 // estimate.
-spec fn is_sound(prefix: Prefix, schema: Schema, from: TableId, to: TableId) -> Bool {
-  is_start(schema, prefix.steps, from, to)
+spec fn is_sound(
+  prefix: Prefix,
+  schema: Schema,
+  avoided: [Avoidance],
+  from: TableId,
+  to: TableId,
+) -> Bool {
+  is_start(schema, prefix.steps, avoided, from, to)
     and prefix.cost.joins == prefix.steps.size
     and prefix.cost.multiplying == multiplying_in(schema, prefix.steps)
-    and (if is_route(schema, prefix.steps, from, to) { prefix.best_total == prefix.cost })
+    and (if is_route(schema, prefix.steps, avoided, from, to) { prefix.best_total == prefix.cost })
     and every route: List<Step> {
-      if is_route(schema, route, from, to) and prefix.steps.is_prefix_of(route) {
+      if is_route(schema, route, avoided, from, to) and prefix.steps.is_prefix_of(route) {
         at_most(prefix.best_total, route.size, multiplying_in(schema, route))
       }
     }
 }
 
 // A key could only be repeated by visiting a table again, or by turning back along the first.
-proof fn one_more_step(schema: Schema, steps: [Step], step: Step, from: TableId, to: TableId) {
-  require is_start(schema, steps, from, to) and not is_route(schema, steps, from, to)
+proof fn one_more_step(
+  schema: Schema,
+  steps: [Step],
+  step: Step,
+  avoided: [Avoidance],
+  from: TableId,
+  to: TableId,
+) {
+  require is_start(schema, steps, avoided, from, to)
+    and not is_route(schema, steps, avoided, from, to)
   require schema.has_key_for(step) and schema.start_of(step) == end_of(schema, steps, from)
   require schema.end_of(step) == to
     or not has_visited(schema, steps, from, Int(schema.end_of(step)))
   require steps.size == 0 or steps[0].key != step.key
-  claim is_start(schema, steps + [step], from, to)
+  require is_open(schema, step.key, avoided, from, to)
+  claim is_start(schema, steps + [step], avoided, from, to)
 }
 
 // The route begins with these steps, and then takes one of these edges.
@@ -216,20 +264,27 @@ spec fn accounts_for_all(
   routes: [Route],
   open: [Prefix],
   schema: Schema,
+  avoided: [Avoidance],
   from: TableId,
   to: TableId,
 ) -> Bool {
   every route: List<Step> {
-    if is_route(schema, route, from, to) {
+    if is_route(schema, route, avoided, from, to) {
       times_listed(routes, route) + times_begun(open, route) == 1
     }
   }
 }
 
 // No route that isn't listed is better than one that is.
-spec fn are_best(routes: [Route], schema: Schema, from: TableId, to: TableId) -> Bool {
+spec fn are_best(
+  routes: [Route],
+  schema: Schema,
+  avoided: [Avoidance],
+  from: TableId,
+  to: TableId,
+) -> Bool {
   every route: List<Step> {
-    if is_route(schema, route, from, to) and times_listed(routes, route) == 0 {
+    if is_route(schema, route, avoided, from, to) and times_listed(routes, route) == 0 {
       all_no_worse(schema, routes, route)
     }
   }
@@ -251,23 +306,28 @@ proof fn is_next(
   open: [Prefix],
   routes: [Route],
   schema: Schema,
+  avoided: [Avoidance],
   from: TableId,
   to: TableId,
 ) {
-  require is_route(schema, best.steps, from, to) and is_sound(best, schema, from, to)
-  require is_cheapest(best, open) and every each in open { is_sound(each, schema, from, to) }
-  require accounts_for_all(routes, open + [best], schema, from, to)
-    and are_best(routes, schema, from, to)
+  require is_route(schema, best.steps, avoided, from, to)
+    and is_sound(best, schema, avoided, from, to)
+  require is_cheapest(best, open)
+    and every each in open { is_sound(each, schema, avoided, from, to) }
+  require accounts_for_all(routes, open + [best], schema, avoided, from, to)
+    and are_best(routes, schema, avoided, from, to)
   claim times_listed(routes, best.steps) == 0 and all_no_worse(schema, routes, best.steps)
-  claim accounts_for_all(routes + [best.steps], open, schema, from, to)
-  claim are_best(routes + [best.steps], schema, from, to)
+  claim accounts_for_all(routes + [best.steps], open, schema, avoided, from, to)
+  claim are_best(routes + [best.steps], schema, avoided, from, to)
 
   prove every route: List<Step> {
-    if is_route(schema, route, from, to) { best.steps.is_prefix_of(route) == (best.steps == route) }
+    if is_route(schema, route, avoided, from, to) {
+      best.steps.is_prefix_of(route) == (best.steps == route)
+    }
   }
 
   prove every route: List<Step> {
-    if is_route(schema, route, from, to) and times_begun(open, route) > 0 {
+    if is_route(schema, route, avoided, from, to) and times_begun(open, route) > 0 {
       is_no_worse(schema, best.steps, route)
     }
   }

@@ -1,36 +1,60 @@
 // What it means to list the shortest routes. Only claims use this.
 part of routes
 
-// Each route is listed once, in order, unless the list stops at routes that are no worse.
-pub spec fn are_shortest(found: Found, schema: Schema, from: TableId, to: TableId) -> Bool {
-  (every route in found.routes { is_route(schema, route, from, to) })
+// Each route that uses nothing avoided is listed once, in order, unless the list stops at routes
+// that are no worse.
+pub spec fn are_shortest(
+  found: Found,
+  schema: Schema,
+  avoided: [Avoidance],
+  from: TableId,
+  to: TableId,
+) -> Bool {
+  (every route in found.routes { is_route(schema, route, avoided, from, to) })
     and are_in_order(schema, found.routes)
     and (every route: List<Step> {
-      if is_route(schema, route, from, to) {
+      if is_route(schema, route, avoided, from, to) {
         times = times_listed(found.routes, route)
         times == 1 or (times == 0 and found.has_more and all_no_worse(schema, found.routes, route))
       }
     })
     and if found.has_more {
       any route: List<Step> {
-        is_route(schema, route, from, to) and times_listed(found.routes, route) == 0
+        is_route(schema, route, avoided, from, to) and times_listed(found.routes, route) == 0
       }
     }
 }
 
-// The steps lead from one table to the other with no gap, and repeat no table and no key.
-spec fn is_route(schema: Schema, steps: [Step], from: TableId, to: TableId) -> Bool {
-  steps.size > 0 and is_start(schema, steps, from, to) and end_of(schema, steps, from) == to
+// The steps lead from one table to the other with no gap, repeat no table and no key, and use
+// nothing that's avoided.
+pub spec fn is_route(
+  schema: Schema,
+  steps: [Step],
+  avoided: [Avoidance],
+  from: TableId,
+  to: TableId,
+) -> Bool {
+  steps.size > 0
+    and is_start(schema, steps, avoided, from, to)
+    and end_of(schema, steps, from) == to
 }
 
 // The steps are all of a route, or break none of its rules so far.
-spec fn is_start(schema: Schema, steps: [Step], from: TableId, to: TableId) -> Bool {
+spec fn is_start(
+  schema: Schema,
+  steps: [Step],
+  avoided: [Avoidance],
+  from: TableId,
+  to: TableId,
+) -> Bool {
   (every at, step in steps {
     schema.has_key_for(step)
       and schema.start_of(step) == (if at == 0 { from } else { schema.end_of(steps[at - 1]) })
       // It stops once it arrives, and only comes back to the first table if that's the goal.
       and (schema.end_of(step) != to or at == steps.size - 1)
       and (schema.end_of(step) != from or from == to)
+      and (schema.end_of(step) == to or not avoided.has(:table(schema.end_of(step))))
+      and not avoid.covers_key(avoided, schema, step.key)
   })
     and every at in 0..steps.size {
       every before in 0..at {

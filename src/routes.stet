@@ -52,7 +52,7 @@ pub fn shortest(
   to: TableId,
   limit: Size,
 ) -> Found {
-  claim are_shortest(result, schema, from, to)
+  claim are_shortest(result, schema, avoided, from, to)
   claim result.routes.size <= limit and if result.has_more { result.routes.size == limit }
 
   edges = edges_by_table(schema, avoided, from, to)
@@ -60,20 +60,20 @@ pub fn shortest(
   open.push(Prefix {}, is_better)
   while pop_best(edit open) is some(prefix) {
     // No route is ever lost: it's listed, or it begins with one of the open prefixes.
-    invariant accounts_for_all(routes, open.items(), schema, from, to)
-    invariant every each in open.items() { is_sound(each, schema, from, to) }
-    invariant are_best(routes, schema, from, to)
+    invariant accounts_for_all(routes, open.items(), schema, avoided, from, to)
+    invariant every each in open.items() { is_sound(each, schema, avoided, from, to) }
+    invariant are_best(routes, schema, avoided, from, to)
 
-    prove accounts_for_all(routes, open.items() + [prefix], schema, from, to)
+    prove accounts_for_all(routes, open.items() + [prefix], schema, avoided, from, to)
     end = if prefix.steps.last() is some(last) { schema.target(last) } else { from }
     if end == to and not prefix.steps.is_empty() {
-      proof is_next(prefix, open.items(), routes, schema, from, to)
+      proof is_next(prefix, open.items(), routes, schema, avoided, from, to)
       if routes.size == limit { return Found { routes, has_more: true } }
       routes.push(prefix.steps)
       continue
     }
 
-    push_all(edit open, extensions(prefix, schema, edges, from, to))
+    push_all(edit open, extensions(prefix, schema, edges, avoided, from, to))
   }
 
   Found { routes, has_more: false }
@@ -111,14 +111,17 @@ fn extensions(
   prefix: Prefix,
   schema: Schema,
   edges: Edges,
+  avoided: [Avoidance],
   from: TableId,
   to: TableId,
 ) -> List<Prefix> {
   proved require are_edges(edges, schema)
-  proved require is_sound(prefix, schema, from, to) and not is_route(schema, prefix.steps, from, to)
-  claim every each in result { is_sound(each, schema, from, to) }
+  proved require lists_open(edges, schema, avoided, from, to, schema.keys.size)
+  proved require is_sound(prefix, schema, avoided, from, to)
+    and not is_route(schema, prefix.steps, avoided, from, to)
+  claim every each in result { is_sound(each, schema, avoided, from, to) }
   claim every route: List<Step> {
-    if is_route(schema, route, from, to) {
+    if is_route(schema, route, avoided, from, to) {
       times_begun(result, route) == times_begun([prefix], route)
     }
   }
@@ -127,7 +130,7 @@ fn extensions(
   remaining = costs_to(to, schema, edges, from, prefix.steps)
   var longer = List<Prefix>()
   prove every route: List<Step> {
-    if is_route(schema, route, from, to) and prefix.steps.is_prefix_of(route) {
+    if is_route(schema, route, avoided, from, to) and prefix.steps.is_prefix_of(route) {
       prefix.steps.size < route.size
         and is_within_estimate(route, prefix.steps.size + 1, remaining.items, schema)
     }
@@ -139,15 +142,16 @@ fn extensions(
       remaining.items,
       edges,
       schema,
+      avoided,
       from,
       to,
     )
   }
 
   for choice, edge in edges[end] {
-    invariant every each in longer { is_sound(each, schema, from, to) }
+    invariant every each in longer { is_sound(each, schema, avoided, from, to) }
     invariant every route: List<Step> {
-      if is_route(schema, route, from, to) {
+      if is_route(schema, route, avoided, from, to) {
         times_begun(longer, route)
           == if goes_on_by(route, prefix.steps, edges[end][..choice]) { 1 } else { 0 }
       }
@@ -156,7 +160,7 @@ fn extensions(
     rest = remaining[edge.target] else continue
     if is_turning_back(prefix.steps, edge.step) { continue }
     cost = prefix.cost.plus(edge.cost)
-    proof one_more_step(schema, prefix.steps, edge.step, from, to)
+    proof one_more_step(schema, prefix.steps, edge.step, avoided, from, to)
     longer.push(Prefix {
       steps: prefix.steps + [edge.step],
       choices: prefix.choices + [choice],
@@ -173,9 +177,13 @@ fn is_turning_back(taken: [Step], step: Step) -> Bool { taken.first()?.key == st
 
 fn edges_by_table(schema: Schema, avoided: [Avoidance], from: TableId, to: TableId) -> Edges {
   claim are_edges(result, schema)
+  claim lists_open(result, schema, avoided, from, to, schema.keys.size)
 
   var edges = Edges.filled(schema.tables, [])
   for key: KeyId, _ in schema.keys {
+    invariant lists_first(edges, schema, 2 * Int(key))
+    invariant lists_open(edges, schema, avoided, from, to, Int(key))
+
     if is_barred(schema, key, avoided, from, to) { continue }
     add_edge(edit edges, schema, Step { key, direction: :to_parent })
     add_edge(edit edges, schema, Step { key, direction: :to_child })
@@ -186,6 +194,8 @@ fn edges_by_table(schema: Schema, avoided: [Avoidance], from: TableId, to: Table
 
 // A route never passes through its own ends, so avoiding one of those bars nothing.
 fn is_barred(schema: Schema, key: KeyId, avoided: [Avoidance], from: TableId, to: TableId) -> Bool {
+  claim result == not is_open(schema, key, avoided, from, to)
+
   avoid.has_key(avoided, schema, key)
     or [schema.keys[key].child, schema.keys[key].parent].any(table => {
       table != from and table != to and avoided.has(:table(table))
