@@ -18,6 +18,24 @@ Type `/customers`, Enter and `m` to mark that table. Then press Esc, and type `/
 
 Only the joins go to standard output, so `tmp/main examples/shop.sql > joins.sql` saves them.
 
+## Avoiding hubs
+
+If every table points to tenants and users, hundreds of short routes go through those two, and bury the one that you want. Start with them avoided:
+
+    tmp/main schema.sql --avoid tenants --avoid users --avoid-column created_by
+
+| You avoid | Then no route |
+|-|-|
+| A table | Passes through it, though it may begin or end there |
+| A key | Uses it, in either direction |
+| A column's name | Uses a key, in any table, whose only pointing column has that name, whatever its case. Keys of several columns stay |
+
+Both options can be repeated. Give a table's name as the screen shows it, or with its schema added or left off, in any case. Among several matches, the one that's shown exactly so wins. If that leaves none or several, or no one-column key has the column's name, the program exits with 2.
+
+You can also avoid things as you go, with `x` and `c`, until you lift them or the program ends. They have a `✕`, and both screens count them. If that costs you the shortest route, or all of them, the list says so, as in `Shortest without avoiding: 2 joins`. You can still browse, mark and walk through anything.
+
+To try it, run `tmp/main examples/shop.sql --avoid employees`, and mark customers and refunds. Only the route above is left.
+
 ## Keys
 
 | Key | Among the tables | Among the routes |
@@ -30,6 +48,9 @@ Only the joins go to standard output, so `tmp/main examples/shop.sql > joins.sql
 | `m`, Space | Mark a table. The second mark lists the routes, and may be on the same table | |
 | `u` | Take the mark back | |
 | `p` | Print the keys that you've followed as joins, and quit | |
+| `x` | Avoid the selected key in the panel of keys, and otherwise the table. Again, lift that | List the route's tables, keys and columns. Enter avoids one, and Esc closes the list |
+| `c` | On a key of one column, avoid that column's name. Again, lift that | |
+| `a` | List what's avoided, if anything. Enter lifts one, and Esc closes the list | The same |
 | `r` | | Start from the other table |
 | `+` | | List 20 more routes |
 | `w` | Show what couldn't be used from the file, if anything | The same |
@@ -64,8 +85,11 @@ The proofs begin once the file has been parsed into statements, and end at the b
 
 **Of the routes between two marked tables,** it's proved that:
 - Each leads from the first table to the second with no gap. It uses no key twice, and visits no table twice, except to end where it began when both marks are on one table.
+- None passes through an avoided table, or uses a key that's avoided, itself or by its column. Whether two names differ only in case is left to the standard library.
 - They're in order of their joins, and then of how many of those can multiply rows. None is listed twice.
-- A route is left out only if the list is full and says that there are more, and then none that's left out is better than one that's listed.
+- A route that uses nothing avoided is left out only if the list is full and says that there are more, and then none that's left out is better than one that's listed.
+- The list holds a number for `Shortest without avoiding` exactly when avoiding hides every route, or one that's shorter than all those listed. That number is the fewest joins with nothing avoided. Drawing it is only tested.
+- All of that holds after the second mark, `+`, `r` and each change to what's avoided.
 - A route's row asks for the `! multiplies` label exactly when one of its steps can multiply rows.
 - The keys that a table offers to follow are exactly those from it and those to it.
 
@@ -85,5 +109,6 @@ The proofs begin once the file has been parsed into statements, and end at the b
 - That a file is refused if it drops what it has defined, or if a temporary table has a real one's name. That a good file isn't refused, and that a good key or constraint is kept and not just warned about.
 - That a name is quoted as its definition is, and that an alias is small letters and a number.
 - That the table which you select is the one that's marked, that the route which you select is the one that's printed, and what's printed to a terminal, where control characters are replaced.
-- What's drawn, including that each row shows its own route and its label, and the filter and the keys.
-- Speed, on schemas of up to 10,000 tables, which may share their names among 5,000 schemas.
+- That `x`, `c`, the two lists and the command line avoid or lift just what you chose, and that the routes which remain keep their order among equals. That order is compared with a model that tries every route.
+- What's drawn, including that each row shows its own route and its label, the marks, counts and messages about avoiding, and the filter and the keys.
+- Speed, on schemas of up to 10,000 tables, which may share their names among 5,000 schemas, or all point to two hubs that are avoided.
