@@ -62,6 +62,8 @@ pub fn shortest(
     // No route is ever lost: it's listed, or it begins with one of the open prefixes.
     invariant accounts_for_all(routes, open.items(), schema, avoided, from, to)
     invariant every each in open.items() { is_sound(each, schema, avoided, from, to) }
+
+    // And none that's still to come is better than one that's listed.
     invariant are_best(routes, schema, avoided, from, to)
 
     prove accounts_for_all(routes, open.items() + [prefix], schema, avoided, from, to)
@@ -181,7 +183,6 @@ fn edges_by_table(schema: Schema, avoided: [Avoidance], from: TableId, to: Table
 
   var edges = Edges.filled(schema.tables, [])
   for key: KeyId, _ in schema.keys {
-    invariant lists_first(edges, schema, 2 * Int(key))
     invariant lists_open(edges, schema, avoided, from, to, Int(key))
 
     if is_barred(schema, key, avoided, from, to) { continue }
