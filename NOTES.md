@@ -1,7 +1,7 @@
 # Notes
 
 ## Open questions
-None.
+- Is it all right that `--using` leaves some joins as ON though their names agree? SQL looks for a USING name in all the tables joined so far. After `FROM picks p1 JOIN bins b1 ON b1.id = p1.bin`, where both have a `site`, `JOIN depots d1 USING (site)` is an error in standard SQL, and SQLite silently compares `p1.site`, which isn't the key. That breaks rule 1, so such a join keeps its ON.
 
 ## Rules that must always hold
 1. Every printed join follows a key that the file declares, and compares all of that key's columns.
@@ -12,6 +12,8 @@ None.
 6. A join is printed without its comment only on the strength of a unique constraint that the real table still has at the file's end, within the limits that README.md gives.
 7. An ordinary dump opens, also one that drops everything before defining it.
 8. Avoiding never hides a shorter route, or the fact that two tables are connected, without telling me.
+9. Without `--using`, every join is printed with ON.
+10. The Joins panel shows the text that Enter prints.
 
 ## Other rules
 Routes:
@@ -20,6 +22,10 @@ Routes:
 - Whether a step multiplies is judged in the direction of travel, from the first marked table. A step to a parent is flagged too if the columns that the key points to aren't unique.
 - Leaving the routes clears both marks.
 - Every join is an inner join. Every table gets an alias, which is up to two initials and a number.
+
+With `--using`:
+- A join has one USING line in place of its ON and AND lines if each of its pairs of columns prints exactly alike, in case and in quoting. The names are in the order of the comparisons. That goes for routes, walks and the Joins panel.
+- But it keeps its ON if a table before the one that it's joined to has a column with one of those names, unless that table is itself joined to the next by a USING with that name. Here case and quoting don't tell names apart, since some databases ignore them. A table that takes columns by LIKE or INHERITS is taken to have every name.
 
 Avoiding:
 - The routes that remain keep their order, and pages of 20, `+` and `r` go by them. After a change among the routes, the first page is listed afresh, from the same end, with the first route selected.
