@@ -1,14 +1,21 @@
 // Turns a route into SQL's join clauses.
 import ./join_text
 import ./routes { Route }
-import ./schema { ColumnId, ForeignKey, Schema, Step, Table, TableId }
+import ./schema { Column, ColumnId, ForeignKey, Schema, Step, Table, TableId }
 
 pub const flag = "  -- can multiply rows"
 
 // A column of the table that's being joined, which has to equal one of the table before it.
 data Comparison { joined: ColumnId, earlier: ColumnId }
 
-data Join { earlier: TableId, table: TableId, on: List<Comparison>, is_flagged: Bool }
+data Join {
+  earlier: TableId,
+  table: TableId,
+  on: List<Comparison>,
+  is_flagged: Bool,
+  // The comparisons are written as a USING, and not as an ON.
+  is_using: Bool = false,
+}
 
 // The join is between the key's two tables, and compares the key's columns and no others.
 spec fn follows(join: Join, key: ForeignKey) -> Bool {
@@ -90,6 +97,23 @@ fn join_for(schema: Schema, step: Step) -> Join {
   }
 }
 
+// Returns whether a USING would mean just what the join's ON does, after the joins before it.
+fn fits_using(schema: Schema, before: [Join], join: Join) -> Bool {
+  join.on.all(pair => {
+    column = schema.tables[join.earlier].columns[pair.earlier]
+    column.sql == schema.tables[join.table].columns[pair.joined].sql
+      and not before.any(other => leaves_namesake(schema, other, column))
+  })
+}
+
+// SQL looks for a USING's name in all the tables so far. If it finds two columns, it refuses the
+// query, or as in SQLite takes the first. Two that an earlier USING has merged count as one.
+fn leaves_namesake(schema: Schema, join: Join, column: Column) -> Bool {
+  earlier = schema.tables[join.earlier]
+  is_merged = join.is_using and join.on.any(pair => earlier.columns[pair.earlier].sql == column.sql)
+  not is_merged and earlier.may_have_column(column.name)
+}
+
 // Returns `ol` for `shop.order_lines`. It's in lower case, since SQL ignores an alias's case.
 fn initials(table_name: Str) -> Text {
   (whole, unqualified) = table_name.cut_last('.')
@@ -137,7 +161,7 @@ fn unused_alias(letters: Str, taken: Set<Text>) -> Text {
 // The first alias is for the table that the query starts from, and each of the others for a join.
 data Query { joins: List<Join>, aliases: List<Text> }
 
-fn query_for(schema: Schema, route: Route) -> Query {
+fn query_for(schema: Schema, route: Route, prefers_using: Bool) -> Query {
   require schema.is_connected(route)
   claim result.joins.size == route.size and result.aliases.size == route.size + 1
   claim every at, join in result.joins { follows(join, schema.keys[route[at].key]) }
@@ -154,21 +178,27 @@ fn query_for(schema: Schema, route: Route) -> Query {
     is_flagged == result.joins.any(join => join.is_flagged)
   }
 
-  joins = route.map(step => join_for(schema, step))
+  var joins = List<Join>()
+  for step in route {
+    var join = join_for(schema, step)
+    join.is_using = prefers_using and fits_using(schema, joins, join)
+    joins.push(join)
+  }
+
   tables = [joins[0].earlier] + joins.map(join => join.table)
   Query { joins, aliases: aliases_for(tables.map(table => schema.tables[table].name)) }
 }
 
 // Returns the clauses with no line break at the end. The last line never has a comment, so the
 // query can go on from there.
-pub fn to_sql(schema: Schema, route: Route) -> Text {
-  claim join_text.spells(result, schema, route)
+pub fn to_sql(schema: Schema, route: Route, prefers_using: Bool) -> Text {
+  claim if not prefers_using { join_text.spells(result, schema, route) }
   claim schema.has_no_gap(route)
 
-  Query { joins, aliases } = query_for(schema, route)
+  Query { joins, aliases } = query_for(schema, route, prefers_using)
   var sql = "FROM {schema.tables[joins[0].earlier].sql} {aliases[0]}"
   for at, join in joins {
-    invariant sql.bytes == join_text.query(schema, route, aliases, at)
+    invariant prefers_using or sql.bytes == join_text.query(schema, route, aliases, at)
 
     sql.add(join_clause(schema, join, aliases[at], aliases[at + 1]))
   }
@@ -179,7 +209,7 @@ pub fn to_sql(schema: Schema, route: Route) -> Text {
 // The comment has only aliases, since a line break in a quoted name would end it.
 fn join_clause(schema: Schema, join: Join, earlier_alias: Str, alias: Str) -> Text {
   claim every step: Step {
-    if takes(schema, join, step) {
+    if takes(schema, join, step) and not join.is_using {
       result.bytes == join_text.clause(schema, step, earlier_alias, alias)
     }
   }
@@ -187,10 +217,15 @@ fn join_clause(schema: Schema, join: Join, earlier_alias: Str, alias: Str) -> Te
   table = schema.tables[join.table]
   earlier = schema.tables[join.earlier]
   comment = if join.is_flagged { "{flag}: many {alias} per {earlier_alias}" } else { "" }
+  heading = "\nJOIN {table.sql} {alias}{comment}"
+  if join.is_using {
+    names = join.on.map(pair => table.columns[pair.joined].sql)
+    return heading + "\n  USING (" + names.join(", ") + ")"
+  }
 
   comparisons = join.on.map(pair => {
     "{alias}.{table.columns[pair.joined].sql} = {earlier_alias}.{earlier.columns[pair.earlier].sql}"
   })
 
-  "\nJOIN {table.sql} {alias}{comment}\n  ON " + comparisons.join("\n  AND ")
+  heading + "\n  ON " + comparisons.join("\n  AND ")
 }

@@ -1,11 +1,11 @@
 import ./load
 
 // Returns the clauses for the best route from the first table to the last.
-fn best_sql(sql: Str) -> Text {
+fn best_sql(sql: Str, prefers_using: Bool = false) -> Text {
   schema = load.from_sql(sql).schema
   first = TableId.at(schema.tables, 0)
   last = TableId.at(schema.tables, schema.tables.size - 1)
-  to_sql(schema, routes.shortest(schema, [], first, last, 1).routes[0])
+  to_sql(schema, routes.shortest(schema, [], first, last, 1).routes[0], prefers_using)
 }
 
 test "a join compares every column of its key, pair by pair" {
@@ -80,4 +80,100 @@ test "an alias is one or two small letters and a number" (names: List<Text>) {
     letters = alias.bytes.skip(0, ascii_set_where(c => c is 'a'..='z'))
     expect 1 <= letters <= 2 and alias[letters..].to_u64() is not none
   }
+}
+
+fn using_sql(sql: Str) -> Text { best_sql(sql, prefers_using: true) }
+
+const bins = "create table bins(site int, code int, primary key (site, code));"
+const picks = "create table picks(site int, bin int, foreign key (site, bin) references bins);"
+
+const counts =
+  "create table counts(site int, code int, foreign key (code, site) references bins (code, site));"
+
+test "USING has the names in the order of the comparisons, in both directions" {
+  expect using_sql(counts + bins) == "FROM counts c1\nJOIN bins b1\n  USING (code, site)"
+  expect using_sql(bins + counts) == """
+    FROM bins b1
+    JOIN counts c1  -- can multiply rows: many c1 per b1
+      USING (code, site)
+    """
+}
+
+test "one pair of names that differ keeps the whole join's ON" {
+  expect using_sql(picks + bins) == """
+    FROM picks p1
+    JOIN bins b1
+      ON b1.site = p1.site
+      AND b1.code = p1.bin
+    """
+}
+
+test "USING needs names that print exactly alike" {
+  parts = `create table parts("Part No" int primary key, sku int unique);`
+  (child, last_line) = each(
+    (`stock("Part No" int references parts)`, `  USING ("Part No")`),
+    (`stock([Part No] int references parts)`, `  ON p1."Part No" = s1.[Part No]`),
+    (`labels(SKU int references parts (sku))`, `  ON p1.sku = l1.SKU`),
+    (`labels("sku" int references parts (sku))`, `  ON p1.sku = l1."sku"`),
+    (`labels(sku int, foreign key (SKU) references parts ("sku"))`, `  USING (sku)`),
+  )
+
+  expect using_sql("create table {child}; {parts}").ends_with("\n{last_line}")
+}
+
+test "a wide key has all of its names in its USING" {
+  names = List.filled_by(each(1..=33), at => "c{at}").join(", ")
+  sql = using_sql("""
+    create table c ({names}, foreign key ({names}) references p);
+    create table p ({names}, primary key ({names}))
+    """)
+  expect sql == "FROM c c1\nJOIN p p1\n  USING ({names})"
+}
+
+test "a join keeps its ON if a table further back has the name too, however that's spelled" {
+  on = "ON d1.région = c1.région"
+  (other, last_line) =
+    each(("région", on), ("RÉGION", on), (`"Région"`, on), ("region", "USING (région)"))
+
+  (in_a, in_b) = each((other, "x"), ("x", other))
+  sql = using_sql("""
+    create table a (b_id references b, {in_a});
+    create table b (b_id primary key, up references c, {in_b});
+    create table c (id primary key, région references d);
+    create table d (région primary key);
+    """)
+  expect sql == """
+    FROM a a1
+    JOIN b b1
+      USING (b_id)
+    JOIN c c1
+      ON c1.id = b1.up
+    JOIN d d1
+      {last_line}
+    """
+}
+
+test "two columns that an ON compares are still two, so USING can't name them" {
+  expect using_sql(picks + bins + counts) == best_sql(picks + bins + counts)
+}
+
+test "a name that each USING has merged can be used again, whatever later tables have" {
+  sql = using_sql("""
+    create table a (id references b);
+    create table b (id primary key references c);
+    create table c (id primary key references d);
+    create table d (id primary key, up references e);
+    create table e (id primary key);
+    """)
+  expect sql == """
+    FROM a a1
+    JOIN b b1
+      USING (id)
+    JOIN c c1
+      USING (id)
+    JOIN d d1
+      USING (id)
+    JOIN e e1
+      ON e1.id = d1.up
+    """
 }

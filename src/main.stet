@@ -91,7 +91,7 @@ fn print_joins(schema: Schema, route: Route) {
     }
   }
 
-  sql = joins.to_sql(schema, route)
+  sql = joins.to_sql(schema, route, prefers_using: false)
   if not Terminal.is_terminal(:output) { return Console.print(sql) }
   for line in sql.split('\n') { Console.print(printf.replace_control_chars(line)) }
 }

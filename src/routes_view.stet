@@ -77,7 +77,7 @@ fn route_row(schema: Schema, route: Route) {
 fn draw_flag() { ui.label("! multiplies", style: caution) }
 
 fn preview_panel(schema: Schema, route: Route, name: Str) {
-  sql = joins.to_sql(schema, route)
+  sql = joins.to_sql(schema, route, prefers_using: false)
   lines = sql.lines()
   ui.panel("Joins", height: :percent(45), padding: (1, 0), () => {
     ui.scroll_list(name, lines.size, at => {

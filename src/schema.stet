@@ -1,4 +1,5 @@
 // A database's tables and foreign keys. This module knows nothing about SQL's syntax or the screen.
+import text_search
 
 pub type TableId = index of Schema.tables
 pub type KeyId = index of Schema.keys
@@ -32,6 +33,11 @@ pub data Schema { tables: List<Table>, keys: List<ForeignKey> }
 
 pub fn Table.column_names(self, columns: [ColumnId]) -> Text {
   columns.map(column => @columns[column].name).join(", ")
+}
+
+// Most databases ignore a name's case, even inside quotes.
+pub fn Table.may_have_column(self, name: Str) -> Bool {
+  @columns.any(column => text_search.equals_no_case(column.name, name))
 }
 
 pub type Direction = to_parent | to_child

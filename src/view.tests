@@ -42,7 +42,7 @@ fn Driver.listed(self) -> List<Text> { @app.listed.map(table => @schema.tables[t
 
 fn Driver.printed(self) -> Text? {
   route = try @app.choice
-  joins.to_sql(@schema, route)
+  joins.to_sql(@schema, route, prefers_using: false)
 }
 
 test "the tables are listed by name" {
