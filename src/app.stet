@@ -9,6 +9,8 @@ import ./schema { Schema, Step, TableId }
 pub data Menu { is_lifting: Bool, items: List<Avoidance>, row: Size = 0 }
 
 pub type App {
+  // Joins are shown and printed with USING wherever that fits.
+  pub readonly prefers_using: Bool,
   pub readonly query: Text = "",
   // The tables that match the query.
   pub readonly listed: List<TableId>,
@@ -30,8 +32,8 @@ pub type App {
   pub readonly choice: Route? = none,
 }
 
-pub fn App.new(schema: Schema, take avoided: List<Avoidance>) -> App {
-  App { listed: filter.matching_tables(schema, ""), avoided }
+pub fn App.new(schema: Schema, take avoided: List<Avoidance>, prefers_using: Bool) -> App {
+  App { prefers_using, listed: filter.matching_tables(schema, ""), avoided }
 }
 
 pub fn App.current(self) -> TableId? { @listed.get(@table_row) }

@@ -1,4 +1,4 @@
-// schema-walker [--avoid TABLE]... [--avoid-column NAME]... FILE
+// schema-walker [--avoid TABLE]... [--avoid-column NAME]... [--using] FILE
 //
 // Shows the tables that a SQL file defines, and prints the joins that connect two of them.
 import cli
@@ -20,7 +20,7 @@ import ./view
 // Apart from the help and the screen, all that's printed is joins, of the schema that was loaded.
 claim never uses Console except [print_joins, cli.read, cli.report, run_on_screen]
 
-claim before print_joins(schema, _) {
+claim before print_joins(schema, _, _) {
   any load.from_sql(_) returned loaded { schema == loaded.schema }
 }
 
@@ -29,6 +29,7 @@ data Options {
   file: cli.File,
   avoid: List<Text>,         // list no route that passes through this table
   avoid_column: List<Text>,  // list no route that uses a key whose only column has this name
+  using: Bool,               // print USING in place of ON where a key's columns share their names
 }
 
 Options is cli.Cli {
@@ -72,26 +73,26 @@ fn main() -> u8 {
     return io.report(2, "schema-walker: {system.unquoted_line(e.message)}")
   }
 
-  var app = App.new(schema, avoided)
+  var app = App.new(schema, avoided, options.using)
   ending = terminal.take_over_output(() => run_on_screen(loaded, edit app)) catch e {
     return io.report(1, "schema-walker: can't use the terminal: {e}")
   }
 
   if ending is :interrupted { return 130 }  // as a shell reports Ctrl-C
-  if app.choice is some(route) { print_joins(schema, route) }
+  if app.choice is some(route) { print_joins(schema, route, app.prefers_using) }
   0
 }
 
 // A quoted name can hold any character. A query needs it exactly, but a terminal would obey it.
-fn print_joins(schema: Schema, route: Route) {
+fn print_joins(schema: Schema, route: Route, prefers_using: Bool) {
   claim Terminal.is_terminal(:output) called
-  claim if Terminal.is_terminal(:output) returned false {
+  claim if not prefers_using and Terminal.is_terminal(:output) returned false {
     any sql: Text {
       join_text.spells(sql, schema, route) and io.printed() == sql.bytes + "\n".bytes
     }
   }
 
-  sql = joins.to_sql(schema, route, prefers_using: false)
+  sql = joins.to_sql(schema, route, prefers_using)
   if not Terminal.is_terminal(:output) { return Console.print(sql) }
   for line in sql.split('\n') { Console.print(printf.replace_control_chars(line)) }
 }

@@ -156,3 +156,62 @@ test "a name that can't be avoided exits with 2, before the screen opens" {
   expect main() == 2 and Stdout.out.is_empty()
   expect Log.lines == ["schema-walker: can't avoid {name}: {problem}"]
 }
+
+const shop_example: [u8] = embed "../examples/shop.sql"
+
+test "--using takes no value, and goes together with avoiding" {
+  run_as_written()
+  Fs.write_file("shop.sql", shop_example)
+  arguments =
+    each("--using shop.sql --avoid employees", "--avoid-column approved_by shop.sql --using")
+
+  Env.arguments = arguments.words().map(word => "{word}")
+  Stdin.after(1s, "/customers\rm\x1b/refunds\rm\r")
+  expect main() == 0 and Stdout.out.ends_with("""
+      ON ol1.order_id = o1.id
+    JOIN refunds r1  -- can multiply rows: many r1 per ol1
+      USING (order_id, line_number)
+
+    """)
+}
+
+test "a walk is printed with USING only if the command line asks" {
+  run_as_written()
+  Fs.write_file("shop.sql", shop_example)
+  (option, last_line) = each(("--using", "USING (sku)"), ("", "ON ol1.sku = p1.sku"))
+  Env.arguments = "shop.sql {option}".words().map(word => "{word}")
+  Stdin.after(1s, "/products\r\r\rp")
+  expect main() == 0 and Stdout.out.ends_with("""
+    FROM products p1
+    JOIN order_lines ol1  -- can multiply rows: many ol1 per p1
+      {last_line}
+
+    """)
+}
+
+test "a walk that returns to a table keeps the ON that tells its two aliases apart" {
+  run_as_written()
+  Fs.write_file("shop.sql", shop_example)
+  Env.arguments = ["shop.sql", "--using"]
+  down = "\x1b[B"
+  Stdin.after(1s, "/order_lines\r\r{down}\r\r{down}{down}\rp")
+  expect main() == 0 and Stdout.out.ends_with("""
+    FROM order_lines ol1
+    JOIN products p1
+      USING (sku)
+    JOIN order_lines ol2  -- can multiply rows: many ol2 per p1
+      USING (sku)
+    JOIN refunds r1  -- can multiply rows: many r1 per ol2
+      ON r1.order_id = ol2.order_id
+      AND r1.line_number = ol2.line_number
+
+    """)
+}
+
+test "--help tells of --using" {
+  Env.arguments = ["--help"]
+
+  // main would quit after the help, and end the test.
+  _ = cli.read<Options>("schema-walker", prints_help: false) catch e { expect cli.report(e) == 0 }
+  expect Stdout.out.contains("--using") and Stdout.out.contains("print USING")
+}

@@ -15,7 +15,9 @@ pub fn show(schema: Schema, edit app: App) {
 
   // The preview has a new name, and so starts from its top, when the row or what's avoided changes.
   preview_name = "joins of {list.row}, avoiding {app.avoided.size}"
-  if selected is some(route) { preview_panel(schema, route, preview_name) }
+  if selected is some(route) {
+    preview_panel(joins.to_sql(schema, route, app.prefers_using), preview_name)
+  }
 
   is_chosen = selected is not none and ui.is_pressed(:enter, help: "print and quit")
   if list.found.has_more and ui.is_pressed(:char('+'), help: "more") { list.show_more(schema) }
@@ -76,8 +78,7 @@ fn route_row(schema: Schema, route: Route) {
 
 fn draw_flag() { ui.label("! multiplies", style: caution) }
 
-fn preview_panel(schema: Schema, route: Route, name: Str) {
-  sql = joins.to_sql(schema, route, prefers_using: false)
+fn preview_panel(sql: Str, name: Str) {
   lines = sql.lines()
   ui.panel("Joins", height: :percent(45), padding: (1, 0), () => {
     ui.scroll_list(name, lines.size, at => {

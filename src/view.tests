@@ -12,9 +12,14 @@ const left = "\x1b[D"
 
 type Driver { schema: Schema, warnings: List<Problem>, app: App, session: ui.Session }
 
-fn Driver.new(sql: Str, tables: [Text] = [], columns: [Text] = []) -> Driver {
+fn Driver.new(
+  sql: Str,
+  tables: [Text] = [],
+  columns: [Text] = [],
+  prefers_using: Bool = false,
+) -> Driver {
   load.Loaded { schema, warnings } = load.from_sql(sql)
-  app = App.new(schema, avoid_options.find_all(schema, tables, columns))
+  app = App.new(schema, avoid_options.find_all(schema, tables, columns), prefers_using)
   var user = Driver { app, schema, warnings, session: ui.Session.new((80, 24)) }
   _ = user.frame()
   user
@@ -42,7 +47,7 @@ fn Driver.listed(self) -> List<Text> { @app.listed.map(table => @schema.tables[t
 
 fn Driver.printed(self) -> Text? {
   route = try @app.choice
-  joins.to_sql(@schema, route, prefers_using: false)
+  joins.to_sql(@schema, route, @app.prefers_using)
 }
 
 test "the tables are listed by name" {
@@ -811,4 +816,74 @@ test "what the command line avoids is listed first, and can be lifted" {
   user.press("xa")
   expect user.menu() == ["table refunds", "table orders", "column sku", "table addresses"]
   expect user.press("{escape}{to_key("products", 0)}c").contains("Avoiding 3 tables\n")
+}
+
+// Returns the lines that the Joins panel shows, without its border and its padding.
+fn Driver.joins_panel(edit self) -> Text {
+  screen = @frame().text()
+  (_, some(below_title)) = screen.cut_text(" Joins ") else return ""
+  rows = below_title.lines().filter_map(line => line.strip_prefix("│ "))
+  rows.map(row => row.trim_suffix("│").trim_end()).join("\n").trim_end()
+}
+
+test "with --using, the Joins panel shows what Enter prints" {
+  (avoided, keys, expected) = each(
+    (
+      "employees",
+      mark("customers", "refunds"),
+      """
+        FROM customers c1
+        JOIN orders o1  -- can multiply rows: many o1 per c1
+          ON o1.customer_id = c1.id
+        JOIN order_lines ol1  -- can multiply rows: many ol1 per o1
+          ON ol1.order_id = o1.id
+        JOIN refunds r1  -- can multiply rows: many r1 per ol1
+          USING (order_id, line_number)
+        """,
+    ),
+    (
+      "",
+      mark("refunds", "products"),
+      """
+        FROM refunds r1
+        JOIN order_lines ol1
+          USING (order_id, line_number)
+        JOIN products p1
+          USING (sku)
+        """,
+    ),
+    (
+      "",
+      mark("refunds", "products") + "r",
+      """
+        FROM products p1
+        JOIN order_lines ol1  -- can multiply rows: many ol1 per p1
+          USING (sku)
+        JOIN refunds r1  -- can multiply rows: many r1 per ol1
+          USING (order_id, line_number)
+        """,
+    ),
+  )
+
+  tables = avoided.words().map(name => "{name}")
+  var user = Driver.new(shop_sql.utf8_lossy(), tables, prefers_using: true)
+  user.press(keys)
+  expect user.joins_panel() == expected
+  user.press("\r")
+  expect user.printed() == expected
+}
+
+test "a USING that's too long for the Joins panel can be read to its end" {
+  names = List.filled_by(33, at => "a_column_with_a_very_long_name_{at}")
+  key = names.join(", ")
+  sql = "create table c ({key}, foreign key ({key}) references p ({key})); create table p ({key})"
+  var user = Driver.new(sql, prefers_using: true)
+  user.press("{mark("c", "p")}\t")
+  var seen = ""
+  for _ in names {
+    seen.add(user.joins_panel())
+    user.press(down)
+  }
+
+  expect names.all(name => seen.contains("{name},") or seen.contains("{name})"))
 }
