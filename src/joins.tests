@@ -177,3 +177,23 @@ test "a name that each USING has merged can be used again, whatever later tables
       ON e1.id = d1.up
     """
 }
+
+test "a table that takes columns from another may have any name that USING hasn't merged" {
+  first = each("(like e, id references b)", "(id references b) inherits (e)")
+  sql = using_sql("""
+    create table a {first};
+    create table b (id primary key references c);
+    create table c (id primary key, site references d);
+    create table e (site);
+    create table d (site primary key);
+    """)
+  expect sql == """
+    FROM a a1
+    JOIN b b1
+      USING (id)
+    JOIN c c1
+      USING (id)
+    JOIN d d1
+      ON d1.site = c1.site
+    """
+}

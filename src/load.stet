@@ -305,7 +305,14 @@ fn Draft.to_table(self, label: Str, edit warnings: List<Problem>) -> Table {
     uniques.push_unique(Unique { columns: found, is_primary: unique.is_primary })
   }
 
-  Table { name: label, sql: @name.sql(), path: @name.texts(), columns, uniques }
+  Table {
+    name: label,
+    sql: @name.sql(),
+    path: @name.texts(),
+    columns,
+    uniques,
+    has_unlisted_columns: @members.has_unlisted_columns,
+  }
 }
 
 fn Draft.find_columns(self, wanted: [Name]) -> List<ColumnId> {

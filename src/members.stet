@@ -25,6 +25,7 @@ pub data Members {
   uniques: List<UniqueDef> = [],
   keys: List<KeyDef> = [],
   indexes: List<IndexDef> = [],
+  has_unlisted_columns: Bool = false,
 }
 
 const constraint_starts: List<Str> = ["constraint", "primary key", "unique", "foreign key", "check"]

@@ -20,6 +20,8 @@ pub data Table {
   path: List<Text>,
   columns: List<Column>,
   uniques: List<Unique>,
+  // The table also takes columns from another, and their names aren't known.
+  has_unlisted_columns: Bool,
 }
 
 // A column of a foreign key, and the column that it points to.
@@ -37,7 +39,7 @@ pub fn Table.column_names(self, columns: [ColumnId]) -> Text {
 
 // Most databases ignore a name's case, even inside quotes.
 pub fn Table.may_have_column(self, name: Str) -> Bool {
-  @columns.any(column => text_search.equals_no_case(column.name, name))
+  @has_unlisted_columns or @columns.any(column => text_search.equals_no_case(column.name, name))
 }
 
 pub type Direction = to_parent | to_child

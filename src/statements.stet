@@ -178,6 +178,7 @@ fn Script.create_table(edit self, edit reader: Reader) {
 
   var members = Members {}, parts = reader.list()
   if reader.sees("inherits") or parts.any(part => part.sees("like")) {
+    members.has_unlisted_columns = true
     @warn(line, "The columns that {table.text()} takes from another table are left out.")
   }
 
