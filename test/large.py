@@ -114,3 +114,21 @@ def follows_indexes_quickly(label, name):
 
 follows_indexes_quickly("indexes in one schema", "t{0}")
 follows_indexes_quickly("indexes in a schema each", "s{0}.t")
+
+
+def long_chain(label, options):
+    """Each of 1,999 keys has a name of its own, which USING has to look for in every table before."""
+    with open("large.sql", "w") as file:
+        columns = ", ".join(f"column_{at} varchar(20) not null" for at in range(20))
+        for at in range(2_000):
+            key = f", id_{at - 1} int references t{at - 1}" if at else ""
+            file.write(f"create table t{at} (id_{at} int primary key, {columns}{key});\n")
+
+    began = time.monotonic()
+    sql = printed("large.sql", "/t0\rm/\x15t1999\rm\r", options=options)
+    print(f"{label}: {time.monotonic() - began:.1f} s")
+    return sql
+
+
+assert long_chain("a chain of 2,000, with ON", []).count("\n  ON ") == 1_999
+assert long_chain("a chain of 2,000, with USING", ["--using"]).count("\n  USING (") == 1_999
