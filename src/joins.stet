@@ -44,6 +44,10 @@ spec fn takes(schema: Schema, join: Join, step: Step) -> Bool {
     and join.is_flagged == schema.multiplies(step)
 }
 
+spec fn takes_all(schema: Schema, joins: [Join], steps: [Step]) -> Bool {
+  joins.size == steps.size and every at, join in joins { takes(schema, join, steps[at]) }
+}
+
 // The join fixes every column of one of the table's unique constraints.
 spec fn fixes_a_unique(join: Join, table: Table) -> Bool {
   any unique in table.uniques {
@@ -99,6 +103,14 @@ fn join_for(schema: Schema, step: Step) -> Join {
 
 // Returns whether a USING would mean just what the join's ON does, after the joins before it.
 fn fits_using(schema: Schema, before: [Join], join: Join) -> Bool {
+  claim every steps: List<Step> {
+    every step: Step {
+      if takes_all(schema, before, steps) and takes(schema, join, step) {
+        result == join_text.allows_using(schema, steps, forms(before), step)
+      }
+    }
+  }
+
   join.on.all(pair => {
     column = schema.tables[join.earlier].columns[pair.earlier]
     column.sql == schema.tables[join.table].columns[pair.joined].sql
@@ -109,6 +121,14 @@ fn fits_using(schema: Schema, before: [Join], join: Join) -> Bool {
 // SQL looks for a USING's name in all the tables so far. If it finds two columns, it refuses the
 // query, or as in SQLite takes the first. Two that an earlier USING has merged count as one.
 fn leaves_namesake(schema: Schema, join: Join, column: Column) -> Bool {
+  claim every step: Step {
+    if takes(schema, join, step) {
+      result
+        == (join_text.may_have(schema, schema.start_of(step), column.name)
+          and not (join.is_using and join_text.starts_from_name(schema, step, column.sql)))
+    }
+  }
+
   earlier = schema.tables[join.earlier]
   is_merged = join.is_using and join.on.any(pair => earlier.columns[pair.earlier].sql == column.sql)
   not is_merged and earlier.may_have_column(column.name)
@@ -158,6 +178,8 @@ fn unused_alias(letters: Str, taken: Set<Text>) -> Text {
   }
 }
 
+spec fn forms(joins: [Join]) -> [Bool] { joins.map(join => join.is_using) }
+
 // The first alias is for the table that the query starts from, and each of the others for a join.
 data Query { joins: List<Join>, aliases: List<Text> }
 
@@ -171,6 +193,7 @@ fn query_for(schema: Schema, route: Route, prefers_using: Bool) -> Query {
     join.is_flagged == not fixes_a_unique(join, schema.tables[join.table])
   }
 
+  claim join_text.places_using(forms(result.joins), schema, route, prefers_using)
   claim every at, alias in result.aliases { not result.aliases[..at].has(alias) }
 
   // The list of routes flags just those that have a flagged join.
@@ -179,7 +202,10 @@ fn query_for(schema: Schema, route: Route, prefers_using: Bool) -> Query {
   }
 
   var joins = List<Join>()
-  for step in route {
+  for at, step in route {
+    invariant takes_all(schema, joins, route[..at])
+    invariant join_text.places_using(forms(joins), schema, route[..at], prefers_using)
+
     var join = join_for(schema, step)
     join.is_using = prefers_using and fits_using(schema, joins, join)
     joins.push(join)
@@ -192,13 +218,13 @@ fn query_for(schema: Schema, route: Route, prefers_using: Bool) -> Query {
 // Returns the clauses with no line break at the end. The last line never has a comment, so the
 // query can go on from there.
 pub fn to_sql(schema: Schema, route: Route, prefers_using: Bool) -> Text {
-  claim if not prefers_using { join_text.spells(result, schema, route) }
+  claim join_text.spells(result, schema, route, prefers_using)
   claim schema.has_no_gap(route)
 
   Query { joins, aliases } = query_for(schema, route, prefers_using)
   var sql = "FROM {schema.tables[joins[0].earlier].sql} {aliases[0]}"
   for at, join in joins {
-    invariant prefers_using or sql.bytes == join_text.query(schema, route, aliases, at)
+    invariant sql.bytes == join_text.query(schema, route, aliases, forms(joins), at)
 
     sql.add(join_clause(schema, join, aliases[at], aliases[at + 1]))
   }
@@ -209,8 +235,8 @@ pub fn to_sql(schema: Schema, route: Route, prefers_using: Bool) -> Text {
 // The comment has only aliases, since a line break in a quoted name would end it.
 fn join_clause(schema: Schema, join: Join, earlier_alias: Str, alias: Str) -> Text {
   claim every step: Step {
-    if takes(schema, join, step) and not join.is_using {
-      result.bytes == join_text.clause(schema, step, earlier_alias, alias)
+    if takes(schema, join, step) {
+      result.bytes == join_text.clause(schema, step, join.is_using, earlier_alias, alias)
     }
   }
 

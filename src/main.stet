@@ -86,9 +86,9 @@ fn main() -> u8 {
 // A quoted name can hold any character. A query needs it exactly, but a terminal would obey it.
 fn print_joins(schema: Schema, route: Route, prefers_using: Bool) {
   claim Terminal.is_terminal(:output) called
-  claim if not prefers_using and Terminal.is_terminal(:output) returned false {
+  claim if Terminal.is_terminal(:output) returned false {
     any sql: Text {
-      join_text.spells(sql, schema, route) and io.printed() == sql.bytes + "\n".bytes
+      join_text.spells(sql, schema, route, prefers_using) and io.printed() == sql.bytes + "\n".bytes
     }
   }
 
