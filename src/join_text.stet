@@ -180,10 +180,7 @@ pub proof fn using_finds_the_keys_value(
   decreases at - found_at
 
   if found_at < at {
-    prove allows_using(schema, route[..at], is_using[..at], route[at])
-    prove route[..at][found_at] == route[found_at]
     prove is_using[found_at] and starts_from_name(schema, route[found_at], column.sql)
-    prove allows_using(schema, route[..found_at], is_using[..found_at], route[found_at])
     prove may_have(schema, schema.end_of(route[found_at]), column.name)
     using_finds_the_keys_value(schema, route, is_using, row, at, pair, column, found_at + 1)
   }
