@@ -36,6 +36,20 @@ You can also avoid things as you go, with `x` and `c`, until you lift them or th
 
 To try it, run `tmp/main examples/shop.sql --avoid employees`, and mark customers and refunds. Only the route above is left.
 
+## USING
+
+With `--using`, a join whose columns have the same names in both tables, in case and in quoting, gets one USING line in place of its ON and AND lines. That goes for routes, walks and the Joins panel, whatever you avoid. Run `tmp/main examples/shop.sql --using`, and mark refunds and products:
+
+    FROM refunds r1
+    JOIN order_lines ol1
+      USING (order_id, line_number)
+    JOIN products p1
+      USING (sku)
+
+SQL looks for such a name in all the tables joined so far. If refunds had a `sku` of its own, `USING (sku)` would be an error, or would compare the wrong one. So a join keeps its ON if a table further back has one of its names, in any case or quoting, unless USING has merged that column already. A table with LIKE or INHERITS is taken to have every name. Other columns that the screen doesn't list, such as one that a DO block adds, aren't checked.
+
+Leave the option off for SQL Server, which has no USING.
+
 ## Keys
 
 | Key | Among the tables | Among the routes |
@@ -94,7 +108,8 @@ The proofs begin once the file has been parsed into statements, and end at the b
 - The keys that a table offers to follow are exactly those from it and those to it.
 
 **Of the joins,** it's proved that:
-- The text has a JOIN for each step, with a comparison for each of the key's columns and no others, between that step's alias and the one before it.
+- The text has a JOIN for each step, with a comparison for each of the key's columns and no others, between that step's alias and the one before it. Or it has a USING with just those columns' names, in the same order.
+- A JOIN has USING exactly when that's asked for, its names agree, and no table further back may have one of them unmerged. So in whichever of the tables so far a database finds such a name, it gets the value of the key's own column. That takes columns which print alike to have one name.
 - A JOIN has the comment exactly when it doesn't fix all the columns of some unique constraint of the joined table. Through one with no comment, no row can match two.
 - Every appearance of a table has an alias of its own.
 - When the output isn't a terminal, printing a route writes just that text and a line break, for the schema that was loaded. At most one route is printed, and nothing else writes to standard output but the screen and the command line's help.
@@ -109,6 +124,7 @@ The proofs begin once the file has been parsed into statements, and end at the b
 - That a file is refused if it drops what it has defined, or if a temporary table has a real one's name. That a good file isn't refused, and that a good key or constraint is kept and not just warned about.
 - That a name is quoted as its definition is, and that an alias is small letters and a number.
 - That the table which you select is the one that's marked, that the route which you select is the one that's printed, and what's printed to a terminal, where control characters are replaced.
+- That `--using`, and nothing else, asks for USING, that the Joins panel shows what Enter prints, and that LIKE and INHERITS are noticed. On 120 random walks, SQLite gets the same rows with USING as with ON, and the text is compared with a model of how SQL finds the names.
 - That `x`, `c`, the two lists and the command line avoid or lift just what you chose, and that the routes which remain keep their order among equals. That order is compared with a model that tries every route.
 - What's drawn, including that each row shows its own route and its label, the marks, counts and messages about avoiding, and the filter and the keys.
 - Speed, on schemas of up to 10,000 tables, which may share their names among 5,000 schemas, or all point to two hubs that are avoided.
