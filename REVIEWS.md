@@ -1,0 +1,70 @@
+# Reviews
+
+## 2027-01-06, at 20f1bb6
+
+I ran the built program on a terminal, and checked doubtful joins in SQLite 3.40. No other database was run, so the samples of other dialects are handwritten.
+
+These went well: the ticket's six cases, the Joins panel against what's printed, avoiding and lifting, 240 sessions of random keys on screens from 1 by 1 to 200 by 60, odd and empty names, a link, a file replaced while open, and the same content twice (refused). The shop example, cut short in 548 places, never made it panic. Around two hubs, 300 tables take under 0.1 s, and 10,000 take 0.4 s, or 3.6 s from a hub to itself.
+
+### Bugs
+
+In the first two, the file is just what SQLite's `.schema` wrote, and there's no warning.
+
+**1. An attached database's keys and unique indexes go to the main database's table of the same name.**
+
+    CREATE TABLE customers(id int primary key);
+    CREATE TABLE archive.customers(id int primary key);
+    CREATE TABLE archive.orders(customer_id int references customers);
+
+Go to archive.orders, follow its key, and press `p`. It should join `archive.customers`, since a key in SQLite never leaves its own database: SQLite refuses an order whose customer is only in the main one. The program prints a join that no key declares, against SPEC.md and rule 1:
+
+    FROM archive.orders o1
+    JOIN customers c1
+      ON c1.id = o1.customer_id
+
+For archive.customers and archive.orders, it says "No chain of foreign keys connects them."
+
+An index goes astray too, even though its name gives the database:
+
+    CREATE TABLE customers(id int primary key);
+    CREATE TABLE orders(customer_id int references customers);
+    CREATE TABLE latest.orders(customer_id int);
+    CREATE UNIQUE INDEX latest.one_each on orders(customer_id);
+
+The step from customers to orders should be flagged (rules 2 and 6), since only latest.orders has the index. The program prints `JOIN orders o1` with no comment, and in SQLite that join gave two rows for one customer.
+
+**2. A `/*` inside a comment of a SQLite file can hide columns and keys, or get the file refused.**
+
+    CREATE TABLE users(id int primary key);
+    CREATE TABLE jobs(
+      files text, /* such as logs/*.gz */
+      user_id int references users,
+      minutes text, -- such as */5
+      name text
+    );
+
+SQLite's comments don't nest, so jobs has four columns and a key to users, which `pragma foreign_key_list` confirms. The program shows two columns, `files` and `5`, and says "No chain of foreign keys connects them." That breaks rule 5.
+
+With `/* such as image/* */` there, and a later column `accept text default '*/*'`, it exits with 1 and "this string is never closed", against rule 7.
+
+**3. A column named `like`, which SQLite allows without quotes, is left out.** This one is minor. After `CREATE TABLE p(id int primary key); CREATE TABLE c(x int, like int references p);`, c should have two columns and a key. The program shows only x. It warns that the key is left out, and also, falsely, that c takes columns from another table.
+
+### For the owner to decide
+
+I saw each of these. There's no warning unless it says so.
+
+**In SQLite, a key's two columns may compare values differently.** Take `products(sku text primary key)` holding 'AB' and 'ab', and `lines(sku text collate nocase references products)` holding 'ab'. From lines to products, ON gives one row, but `--using` gives two, and has no comment. With NOCASE on products instead, holding only 'AB', ON gives one row and USING gives none. From products to lines, it's ON that loses that row. Types matter too: a key from an `int` 1 to a `text` primary key matches both '1' and '01', with no comment. The text is what the ticket and SPEC.md ask for, so I don't count this as a bug. Should such a key have a warning, or keep its ON?
+
+Gaps that README.md or NOTES.md names, and that could hurt:
+- **A join has no comment though its unique index isn't there.** That follows a drop inside `/*! … */`, CREATE OR REPLACE INDEX, DROP_EXISTING, an IF NOT EXISTS whose name the database had chosen for another index, `IF 1=0`, a constraint that's added and dropped above its table, and ALTER INDEX … DISABLE.
+- **A key goes to the wrong table under search_path.** After `SET search_path = sales; CREATE TABLE users …`, a key to `public.users` is joined to that table.
+- **A table that's gone is still joined,** after DROP OWNED … CASCADE or a drop of a computed name.
+- **USING is printed though a table further back has that name,** if a DO block added the column.
+- **Two ordinary kinds of MySQL dump are refused, despite rule 7,** and the message says to open a dump. One has two databases, each after its USE, that share a table's name. The other defines a stand-in table for a view, and then drops it.
+- **A MySQL file with no sign of its dialect loses a key** between two `\'`. It does have a warning.
+
+Gaps that they don't name:
+- A file that's cut off inside its last statement may open. After `ADD CONSTRAINT c_y_fk`, the key is just missing. After `CREATE UNIQUE INDEX u ON c(x) WHE`, a partial index counts as a whole one.
+- One of PostgreSQL 18's temporal keys, `FOREIGN KEY (room_id, PERIOD valid_at)`, gets the whole file refused, where a warning might do.
+- MySQL's `ALTER TABLE c MODIFY x int UNIQUE` is passed over, so a safe join is flagged.
+- `cat shop.sql | tmp/main /dev/stdin` exits with "can't use the terminal", so a dump can't be piped in.
