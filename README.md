@@ -90,11 +90,12 @@ The file is read and not run, so some things can't be told from it.
 
 ## What's proved, and what's tested
 
-The proofs begin once the file has been parsed into statements, and end at the bytes that are printed. They're about calls that return. It's also proved that finding a statement's tokens always ends, and moves on in the file. That the rest finishes, and that nothing panics, is only tested.
+The proofs begin once the file has been parsed into statements, and end at the text that's printed. So they say nothing of a key that parsing misses or misreads. It's also proved that splitting off the file's next statement never gets stuck. That the rest finishes, and that nothing panics, is only tested. REVIEWS.md lists the known bugs.
 
 **From the statements to the schema,** it's proved that:
-- Each key in the schema is one that a statement declares. It has all of that key's columns, paired as they're declared, or with the parent's primary key if none are named. Its tables and columns have the names that the statement gives, apart from case and a qualifier that one side leaves out.
+- Each key in the schema is one that a statement declares. It has all of that key's columns, paired as they're declared, or with the parent's primary key if none are named.
 - Each unique constraint in the schema is a declared one, with all of its columns.
+- Keys and constraints go to tables and columns with the names that the statement gives, apart from case and a prefix such as `archive.` that one side leaves out. Choosing the right one among several, such as `customers` and `archive.customers`, isn't proved, and goes wrong with SQLite's attached databases.
 - Each key that a statement declares is in the schema, or else there's a warning at its line or its statement's. That leaves out the keys of an ADD IF NOT EXISTS, and of a CREATE TABLE IF NOT EXISTS whose table is defined already.
 
 **Of the routes between two marked tables,** it's proved that:
@@ -102,17 +103,19 @@ The proofs begin once the file has been parsed into statements, and end at the b
 - None passes through an avoided table, or uses a key that's avoided, itself or by its column. Whether two names differ only in case is left to the standard library.
 - They're in order of their joins, and then of how many of those can multiply rows. None is listed twice.
 - A route that uses nothing avoided is left out only if the list is full and says that there are more, and then none that's left out is better than one that's listed.
-- The list holds a number for `Shortest without avoiding` exactly when avoiding hides every route, or one that's shorter than all those listed. That number is the fewest joins with nothing avoided. Drawing it is only tested.
+- There's a number for `Shortest without avoiding` exactly when avoiding hides every route, or one that's shorter than all those listed. That number is the fewest joins with nothing avoided. Drawing it is only tested.
 - All of that holds after the second mark, `+`, `r` and each change to what's avoided.
-- A route's row asks for the `! multiplies` label exactly when one of its steps can multiply rows.
+- A route is given the `! multiplies` label exactly when one of its steps can multiply rows, judging by the unique constraints.
 - The keys that a table offers to follow are exactly those from it and those to it.
 
 **Of the joins,** it's proved that:
 - The text has a JOIN for each step, with a comparison for each of the key's columns and no others, between that step's alias and the one before it. Or it has a USING with just those columns' names, in the same order.
-- A JOIN has USING exactly when that's asked for, its names agree, and no table further back may have one of them unmerged. So in whichever of the tables so far a database finds such a name, it gets the value of the key's own column. That takes columns which print alike to have one name.
-- A JOIN has the comment exactly when it doesn't fix all the columns of some unique constraint of the joined table. Through one with no comment, no row can match two.
+- A JOIN has USING exactly when that's asked for, its names agree, and no table further back gets in the way, as "USING" above describes. So if several of the tables so far list a column of that name, they all hold the value of the key's own column.
+- A JOIN has the comment exactly when the columns that it compares include no whole unique constraint of the joined table. Through one with no comment, no row can match two.
 - Every appearance of a table has an alias of its own.
 - When the output isn't a terminal, printing a route writes just that text and a line break, for the schema that was loaded. At most one route is printed, and nothing else writes to standard output but the screen and the command line's help.
+
+What's proved there about rows and values assumes that a key's two columns agree on which values are equal. In SQLite they may not, if their types differ or only one has `COLLATE NOCASE`. Then a join with no comment can multiply rows, and USING can give different rows from ON.
 
 **Checked on every call:** that a route has no gap, whenever one is turned into joins. That covers the ones that you walk by hand.
 
@@ -124,7 +127,7 @@ The proofs begin once the file has been parsed into statements, and end at the b
 - That a file is refused if it drops what it has defined, or if a temporary table has a real one's name. That a good file isn't refused, and that a good key or constraint is kept and not just warned about.
 - That a name is quoted as its definition is, and that an alias is small letters and a number.
 - That the table which you select is the one that's marked, that the route which you select is the one that's printed, and what's printed to a terminal, where control characters are replaced.
-- That `--using`, and nothing else, asks for USING, that the Joins panel shows what Enter prints, and that LIKE and INHERITS are noticed. On 120 random walks, SQLite gets the same rows with USING as with ON, and the text is compared with a model of how SQL finds the names.
+- That `--using`, and nothing else, asks for USING, that the Joins panel shows what Enter prints, that LIKE and INHERITS are noticed, and that columns which print alike are known by one name. On 120 random walks, SQLite gets the same rows with USING as with ON, and the text is compared with a model of how SQL finds the names.
 - That `x`, `c`, the two lists and the command line avoid or lift just what you chose, and that the routes which remain keep their order among equals. That order is compared with a model that tries every route.
 - What's drawn, including that each row shows its own route and its label, the marks, counts and messages about avoiding, and the filter and the keys.
 - Speed, on schemas of up to 10,000 tables, which may share their names among 5,000 schemas, or all point to two hubs that are avoided.
