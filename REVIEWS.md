@@ -68,3 +68,68 @@ Gaps that they don't name:
 - One of PostgreSQL 18's temporal keys, `FOREIGN KEY (room_id, PERIOD valid_at)`, gets the whole file refused, where a warning might do.
 - MySQL's `ALTER TABLE c MODIFY x int UNIQUE` is passed over, so a safe join is flagged.
 - `cat shop.sql | tmp/main /dev/stdin` exits with "can't use the terminal", so a dump can't be piped in.
+
+## 2027-01-06, a second review, at 58af439
+
+I looked at how the dialect is guessed, at views, triggers and transactions, at large dumps, and at the filter and the terminal. Again only SQLite was run, so the samples of other dialects are handwritten.
+
+These went well: 100 MB of INSERT or COPY rows (5 s at most), 300 tables that all point to each other or have 1,500 columns each (under 2 s), 10,000 warnings, the filter in seven scripts, pasting into it, CRLF, three signals and a closed terminal. I also made 1,593 SQLite schemas that use the parser's own words as names, and ran their joins, with ON and with USING. Only `like` (above) and the five words below gave trouble.
+
+### Bugs
+
+**1. After a string that ends in a backslash, the value `'comment'` can hide tables and get a false join printed.** SQLite's `.schema` wrote this:
+
+    CREATE TABLE users(id int primary key);
+    CREATE TABLE exports(escape_char text default '\');
+    CREATE TABLE posts(kind text default 'comment', author int references users);
+    CREATE TABLE tags(color text default '#fff',
+      owner int references users);
+
+It has none of the signs of MySQL that NOTES.md gives, so there should be four tables, with keys from posts and tags. The program lists only users and exports, with no warning. From exports to users it prints this, against rules 1 and 5:
+
+    FROM exports e1
+    JOIN users u1
+      ON u1.id = e1.escape_char
+
+With `';'` for `'#fff'`, it exits with 1 and "this ( is never closed", against rule 7. Both also happen under pg_dump's `SET standard_conforming_strings = on;`. With `'reply'` for `'comment'`, the tables and keys are right.
+
+**2. A unique index on a materialized view, or on a table that's left out, counts for another schema's table of that name.**
+
+    CREATE TABLE raw.customers(id int primary key);
+    CREATE TABLE raw.orders(customer_id int references raw.customers);
+    CREATE MATERIALIZED VIEW orders AS SELECT DISTINCT customer_id FROM raw.orders;
+    CREATE UNIQUE INDEX one_each ON orders(customer_id);
+
+The step from customers to orders should be flagged (rules 2 and 6), since raw.orders has no unique constraint. NOTES.md lets `orders` find the only `x.orders`, but here the file itself defines another. The program prints `JOIN raw.orders o1` with no comment, and there's no warning.
+
+It does the same with `CREATE TABLE orders AS …`, warning only that this table is left out. I ran that form in SQLite, where the join gave two rows for one customer. A key that `references orders(customer_id)` is then joined to raw.orders too, against rule 1.
+
+**3. A MySQL dump is refused, or silently loses tables, if a trigger or a view has `*/` in a string.** The trigger is wrapped as mysqldump wraps them:
+
+    CREATE TABLE jobs(id int primary key, cron text) ENGINE=InnoDB;
+    DELIMITER ;;
+    /*!50003 CREATE*/ /*!50003 TRIGGER t BEFORE INSERT ON jobs FOR EACH ROW SET NEW.cron = '*/5 * * * *' */;;
+    DELIMITER ;
+    CREATE TABLE runs(job_id int, FOREIGN KEY (job_id) REFERENCES jobs (id)) ENGINE=InnoDB;
+
+It should open with two tables and a key (rule 7). The program exits with 1 and "line 3: this string is never closed". It also refuses that string in a `/*!50001 CREATE VIEW … */`.
+
+Add a last line of `CREATE TABLE tags(color char(4) DEFAULT '#fff');`, and it opens with only jobs and no warning, against rule 5.
+
+**4. A unique index counts though it's rolled back.**
+
+    CREATE TABLE p(id int primary key);
+    CREATE TABLE c(x int references p);
+    BEGIN; CREATE UNIQUE INDEX u ON c(x); ROLLBACK;
+
+The step from p to c should be flagged, or the file refused, since README.md's limits don't cover this (rule 6). The program prints `JOIN c c1` with no comment or warning, and in SQLite that gave two rows for one. The comment is also missing if a MySQL procedure drops the index and the file CALLs it.
+
+**5. Two slips in the list of columns.** These are minor. In `CREATE TABLE u(r identity.role, s public.comment)`, the types should show as they're written, but r has none and s has `public.`. And MySQL's index `KEY a (2fa)` shows as a column named KEY. Two such indexes get the file refused with "already has a column key".
+
+### For the owner to decide
+
+- **Long names can't be told apart at 80 columns.** `billing_address_line_1` and `billing_address_line_2` both show as `billing_address_lin…`, though much of the row is empty. So do the keys from `customer_subscription_invoice_lines` and `customer_subscription_invoice_taxes`, as `← customer_subscrip…`.
+- **A key to another MySQL database that's named `main`** is joined to the local table of that name, with no warning. That follows from NOTES.md's rule for `main`.
+- **Keys are lost with no warning** in a file that psql's `\i` includes, between the apostrophes of two of Oracle's REM lines, and after a `--` in a file whose lines end in CR alone. So is one between two `#` comments with apostrophes, the first inside an ALTER TABLE, in a file with no sign of MySQL.
+- **A table named `go`,** alone on a line after a view's FROM, hides the tables after the next trigger. Their keys have a warning. SQLite's own shell misreads that line too.
+- **These get a file refused:** SQL Server's `REFERENCES shop..p`, and a view with a column named `exec`, `execute`, `declare` or `prepare` before a string such as `'drop table t'`.
