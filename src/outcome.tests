@@ -1,0 +1,34 @@
+// Helpers that say what the user gets from a file.
+import ./joins
+import ./load
+import ./routes
+import ./schema { Schema, TableId }
+
+pub fn tables(sql: Str) -> List<Text> { load.from_sql(sql).schema.tables.map(table => table.sql) }
+
+// Returns each key's table, and the one that it points to.
+pub fn keys(sql: Str) -> List<Text> {
+  schema = load.from_sql(sql).schema
+  schema.keys.map(key => "{schema.tables[key.child].sql} {schema.tables[key.parent].sql}")
+}
+
+// Returns the tables that have a unique constraint on just this column.
+pub fn unique_in(sql: Str, column: Str) -> List<Text> {
+  load.from_sql(sql).schema.tables
+    .filter(table => table.uniques.any(unique => table.column_names(unique.columns) == column))
+    .map(table => table.sql)
+}
+
+pub fn warned_lines(sql: Str) -> List<Int> { load.from_sql(sql).warnings.map(each => each.line) }
+
+// Returns the joins of the best route, if there is one.
+pub fn printed(sql: Str, from: Str, to: Str, prefers_using: Bool = false) -> Text? {
+  schema = load.from_sql(sql).schema
+  found = routes.shortest(schema, [], id_of(schema, from), id_of(schema, to), 1)
+  joins.to_sql(schema, try found.routes.first(), prefers_using)
+}
+
+fn id_of(schema: Schema, name: Str) -> TableId {
+  at = schema.tables.find_where(table => table.sql == name) else panic("{name} isn't listed")
+  TableId.at(schema.tables, at)
+}
