@@ -38,3 +38,48 @@ test "an index is in the schema that its own name gives" {
       ON o1.customer_id = c1.id
     """
 }
+
+// What comes before a table's name in each database, as SQLite's .schema writes it.
+const databases: List<Str> = ["", "a.", "b."]
+
+// A test that calls this runs once for each subset.
+fn some_databases() -> List<Str> { databases.filter(_ => each(true, false)) }
+
+// SQLite looks for the parent beside the key's table, and PostgreSQL in the default schema.
+test "a key joins the table that the databases which could run the file agree on, or has a warning" {
+  holders = some_databases()
+  home = each(databases)
+  name = each("p", "P", `"P"`)
+  key = each(
+    "create table {home}c (x references p)",
+    "create table {home.upper_ascii()}c (x); alter table c add foreign key (x) references p",
+  )
+  parents = holders.map(prefix => "create table {prefix}{name} (id primary key);").join(" ")
+  sql = each("{parents}\n{key}", "\n{key}; {parents}")
+  meant = holders.filter(prefix => prefix == home or prefix == "")
+  joined = outcome.keys(sql).map(pair => "{pair.words().list()[1]}")
+  match meant {
+    [] => {}
+    [only] => expect joined == ["{only}{name}"]
+    else => expect joined == []
+  }
+
+  expect outcome.warned_lines(sql) == if joined.is_empty() { [2] } else { [] }
+}
+
+test "an index counts for the table in its own database and no other, or has a warning" {
+  holders = some_databases()
+  home = each(databases)
+  written = if home == "" { "main." } else { each("{home}", home.upper_ascii()) }
+  tables = holders.map(prefix => "create table {prefix}t (x);").join(" ")
+
+  // An index of the same name in another database doesn't get in its way.
+  others = holders.filter(prefix => prefix != home).map(prefix => {
+    "create index {if prefix == "" { "main." } else { prefix }}k on t (x);"
+  })
+
+  index = "create unique index {each("", "if not exists ")}{written}k on t (x)"
+  sql = "{tables} {others.join(" ")}\n{index}"
+  expect outcome.unique_in(sql, "x") == if holders.has(home) { ["{home}t"] } else { [] }
+  expect outcome.warned_lines(sql) == if holders.has(home) { [] } else { [2] }
+}
