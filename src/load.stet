@@ -220,6 +220,19 @@ fn Catalog.find(self, reference: TableName) -> Size {
   fail Unusable { reason: "the file doesn't define {reference.text()}" }
 }
 
+// SQLite looks for a key's parent beside its own table, and PostgreSQL in the default schema.
+fn Catalog.find_parent(self, child: TableName, parent: TableName) -> Size {
+  found = @find(parent)
+  sibling = parent.in_schema_of(child)
+  if sibling == parent or not @drafts[found].name.qualifiers.is_empty() { return found }
+  rivals = Fit.all.flat_map(fit => @fitting(sibling, fit))
+  if rivals.any(at => not @drafts[at].name.qualifiers.is_empty()) {
+    fail Unusable { reason: "{parent.text()} could also be {sibling.text()}" }
+  }
+
+  found
+}
+
 fn Catalog.foreign_keys(self, schema: Schema, edit warnings: List<Problem>) -> List<ForeignKey> {
   claim every key in result { is_declared(key, @drafts) }
   claim every child, draft in @drafts {
@@ -258,7 +271,7 @@ fn is_same_key(a: ForeignKey, b: ForeignKey) -> Bool {
 fn Catalog.foreign_key(self, schema: Schema, child: Size, key: KeyDef) -> ForeignKey {
   claim if succeeds { resolves(result, @drafts, child, key) }
 
-  parent = @find(key.parent)
+  parent = @find_parent(@drafts[child].name, key.parent)
   sources = @drafts[child].find_columns(key.columns)
   targets = @drafts[parent].find_columns(key.parent_columns else @drafts[parent].primary_key())
   if sources.size != targets.size {

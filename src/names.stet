@@ -55,6 +55,11 @@ pub fn TableName.is_beside(self, other: TableName) -> Bool {
   @qualifiers.map(part => part.identity()) == other.qualifiers.map(part => part.identity())
 }
 
+// Returns this name in the other's schema, unless it gives one of its own.
+pub fn TableName.in_schema_of(self, other: TableName) -> TableName {
+  if @qualifiers.is_empty() { TableName { ..other, name: @name } } else { self }
+}
+
 pub const default_schemas: List<Str> = ["public", "dbo", "main"]
 
 // Returns the schemas and databases that may hold this table, in lower case.

@@ -45,7 +45,8 @@ const databases: List<Str> = ["", "a.", "b."]
 // A test that calls this runs once for each subset.
 fn some_databases() -> List<Str> { databases.filter(_ => each(true, false)) }
 
-// SQLite looks for the parent beside the key's table, and PostgreSQL in the default schema.
+// SQLite looks for the parent beside the key's table, and PostgreSQL in the default schema. If
+// that has none, a search_path could lead to any other.
 test "a key joins the table that the databases which could run the file agree on, or has a warning" {
   holders = some_databases()
   home = each(databases)
@@ -56,14 +57,9 @@ test "a key joins the table that the databases which could run the file agree on
   )
   parents = holders.map(prefix => "create table {prefix}{name} (id primary key);").join(" ")
   sql = each("{parents}\n{key}", "\n{key}; {parents}")
-  meant = holders.filter(prefix => prefix == home or prefix == "")
+  meant = holders.filter(prefix => prefix == home or prefix == "" or not holders.has(""))
   joined = outcome.keys(sql).map(pair => "{pair.words().list()[1]}")
-  match meant {
-    [] => {}
-    [only] => expect joined == ["{only}{name}"]
-    else => expect joined == []
-  }
-
+  expect joined == if meant is [only] { ["{only}{name}"] } else { [] }
   expect outcome.warned_lines(sql) == if joined.is_empty() { [2] } else { [] }
 }
 

@@ -306,13 +306,16 @@ fn Script.create_index(edit self, edit reader: Reader, is_unique: Bool) {
   if not reader.eat("index") { return }
   reader.eat("concurrently")
   only_if_new = reader.eat("if not exists")
-  name: Name? = if reader.sees("on") { none } else { reader.table_name().name }
+  index: TableName? = if reader.sees("on") { none } else { reader.table_name() }
   _ = reader.until(["on"])
   if not reader.eat("on") { fail reader.expected("ON") }
   reader.eat("only")
-  table = reader.lasting_table_name() else return
+  written = reader.lasting_table_name() else return
+
+  // SQLite puts the database before the index's name, and never before its table's.
+  table = written.in_schema_of(index else written)
   unique_columns: List<Name>? = if is_unique { members.wholly_indexed(edit reader) } else { none }
-  var added = Members { indexes: [IndexDef { name, unique_columns, only_if_new }] }
+  var added = Members { indexes: [IndexDef { name: index?.name, unique_columns, only_if_new }] }
   if unique_columns is some(columns) {
     added.uniques.push(UniqueDef { line, columns, is_primary: false })
   }
