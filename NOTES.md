@@ -48,7 +48,7 @@ The file:
 - A key is left out, with a warning, if it names its parent with no schema, and the file defines that name both with no schema and in the schema of the key's own table. If a CREATE INDEX gives the index a schema and its table none, the table is looked up in that schema.
 - As in SQL Server, a definition needs no semicolon before it, and one ADD covers a list of columns and constraints. A definition under an IF counts, whatever the condition.
 - In a file that has a GO, a procedure, a function or a trigger runs to the next GO, and nothing in its body is read as a definition or a drop.
-- There's no option for the dialect. The file is taken to be MySQL's, with backslash escapes in its strings and `#` comments, if a line begins with `/*!` and a number, or a CREATE TABLE names its ENGINE or gives a column a COMMENT. Otherwise a `#` comment among a table's columns is refused.
+- There's no option for the dialect. The file is taken to be MySQL's, with backslash escapes in its strings and `#` comments, if a line begins with `/*!` and a number, or a CREATE TABLE names its ENGINE or gives a column a COMMENT. A COMMENT is no sign after a string whose end depends on whether backslashes are escapes, nor after a `$$` or a `$tag$` in its own statement. With no sign, a `#` comment among a table's columns is refused.
 - In any other file, the first string whose closing quote follows an odd number of backslashes has a warning, unless the file has set `standard_conforming_strings` on by then, and not off again. So does text in double quotes, which is a string to MySQL. If there's none, a string such as `'5\''` has that warning, but only if the file has REFERENCES in a string or a comment.
 
 The screen and the output:

@@ -20,13 +20,10 @@ pub fn Backslashes.read(edit self, words: [Token]) {
   @references_read += words.count(word => word.matches("references"))
   if @are_literal { return }
   for word in words {
-    // To MySQL, what's in double quotes is a string too.
-    if not (word.text[0] is '\'' | '"' and word.text.has('\\')) { continue }
-    escape = `\` + word.text[..1]
-    unpaired = word.text.replace(`\\`, "")
-    if unpaired.ends_with(escape) {
+    if not word.has_escaped_quote() { continue }
+    if word.text.replace(`\\`, "").ends_with(`\` + word.text[..1]) {
       @ends_early = @ends_early else word.line
-    } else if unpaired.contains(escape) {
+    } else {
       @ends_late = @ends_late else word.line
     }
   }

@@ -16,6 +16,12 @@ pub fn Token.matches(self, keyword: Str) -> Bool { @text.equals_no_case_ascii(ke
 
 pub fn Token.matches_any(self, keywords: [Str]) -> Bool { keywords.any(each => @matches(each)) }
 
+// Returns whether this is a string whose end depends on whether backslashes are escapes. To MySQL,
+// what's in double quotes is a string too.
+pub fn Token.has_escaped_quote(self) -> Bool {
+  @text[0] is '\'' | '"' and @text.has('\\') and @text.replace(`\\`, "").contains(`\` + @text[..1])
+}
+
 const spaces = ascii_set(" \t\r\n\x0c")
 
 fn is_word_char(char: Char) -> Bool {
@@ -82,12 +88,13 @@ fn looks_like_mysql(text: Str) -> Bool {
     if line.starts_with("/*!") and line.get(3) is some('0'..='9') { return true }
   }
 
-  var lexer = Lexer.new(text, true)
+  var lexer = Lexer.new(text, true), is_in_doubt = false
   while not lexer.scanner.is_at_end() {
     decreases lexer.scanner.remaining()
 
     tokens = lexer.statement() catch _ { return false }
-    if is_mysql_table(tokens) { return true }
+    if is_mysql_table(tokens, is_in_doubt) { return true }
+    if tokens.any(token => token.has_escaped_quote()) { is_in_doubt = true }
   }
 
   false
@@ -108,8 +115,9 @@ fn reaches_go(take lexer: Lexer) -> Bool {
   lexer.has_batches
 }
 
-// Returns whether this is a CREATE TABLE that names an engine, or gives a column a COMMENT.
-fn is_mysql_table(tokens: [Token]) -> Bool {
+// Returns whether this is a CREATE TABLE that names an engine, or gives a column a COMMENT. After a
+// string that other databases end somewhere else, a COMMENT is in doubt, since it may be a value.
+fn is_mysql_table(tokens: [Token], take is_in_doubt: Bool) -> Bool {
   if not (tokens.size > 2 and tokens[0].matches("create") and tokens[1].matches("table")) {
     return false
   }
@@ -118,7 +126,9 @@ fn is_mysql_table(tokens: [Token]) -> Bool {
   for at, token in tokens[..tokens.size - 1] {
     if token.matches("(") { depth += 1 }
     if token.matches(")") { (depth, is_after_list) = (depth - 1, true) }
-    if depth == 1 and token.matches("comment") and tokens[at + 1].kind == :string { return true }
+    if token.has_escaped_quote() or dollar_quote(token.text) is not none { is_in_doubt = true }
+    is_comment = depth == 1 and token.matches("comment") and tokens[at + 1].kind == :string
+    if is_comment and not is_in_doubt { return true }
     if depth == 0 and token.matches_any(["select", "insert", "update", "delete"]) { return false }
     if depth == 0 and is_after_list and token.matches("engine") { return true }
   }
