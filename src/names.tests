@@ -79,3 +79,31 @@ test "an index counts for the table in its own database and no other, or has a w
   expect outcome.unique_in(sql, "x") == if holders.has(home) { ["{home}t"] } else { [] }
   expect outcome.warned_lines(sql) == if holders.has(home) { [] } else { [2] }
 }
+
+fn shadowed(third_line: Str) -> Text {
+  """
+    CREATE TABLE raw.customers(id int primary key);
+    CREATE TABLE raw.orders(customer_id int references raw.customers);
+    {third_line}
+    CREATE UNIQUE INDEX one_each ON orders(customer_id);
+    CREATE TABLE notes(customer_id int references orders(customer_id));
+    """
+}
+
+test "an index or a key that's meant for a view or a left-out table doesn't go to another schema's" {
+  (kind, warned) = each(("MATERIALIZED VIEW", [4, 5][..]), ("TABLE", [3, 4, 5]))
+  sql = shadowed("CREATE {kind} orders AS SELECT DISTINCT customer_id FROM raw.orders;")
+  expect outcome.tables(sql) == ["raw.customers", "raw.orders", "notes"]
+  expect outcome.warned_lines(sql) == warned and outcome.keys(sql) == ["raw.orders raw.customers"]
+  expect outcome.printed(sql, "raw.customers", "raw.orders") == """
+    FROM raw.customers c1
+    JOIN raw.orders o1  -- can multiply rows: many o1 per c1
+      ON o1.customer_id = c1.id
+    """
+}
+
+test "with no such view, both go to the only table of that name" {
+  sql = shadowed("")
+  expect outcome.keys(sql) == ["raw.orders raw.customers", "notes raw.orders"]
+  expect outcome.unique_in(sql, "customer_id") == ["raw.orders"] and outcome.warned_lines(sql) == []
+}
