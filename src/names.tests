@@ -107,3 +107,87 @@ test "with no such view, both go to the only table of that name" {
   expect outcome.keys(sql) == ["raw.orders raw.customers", "notes raw.orders"]
   expect outcome.unique_in(sql, "customer_id") == ["raw.orders"] and outcome.warned_lines(sql) == []
 }
+
+// Ways to define something that isn't listed. The * stands for its name.
+table Hidden      | is_plain_view: Bool | sql: Str {
+  view            | true                | "create view * as select 1 x"
+  replaced_view   | true                | "create or replace recursive view * (x) as select 1"
+  mysql_view      | true                | "create algorithm = merge definer = `a`@`%` sql security invoker view * as select 1 x"
+  server_view     | true                | "create or alter view * with schemabinding as select 1 x"
+  view_in_string  | true                | "exec('create view * as select 1 x')"
+  materialized    | false               | "create materialized view if not exists * as select 1 x"
+  query           | false               | "create table * as select 1 x"
+  partition       | false               | "create table * partition of other default"
+  selected        | false               | "select 1 x into * from other"
+  table_in_string | false               | "do $$ begin create table * (x int); end $$"
+  query_in_string | false               | "exec('create table * as select 1 x')"
+}
+
+const places: List<Str> = ["", "public.", "a.", "b."]
+
+// It's right if the file is read as it would be with a table in the hidden one's place, except that
+// what would go to that table has a warning.
+test "a view or a left-out table counts as a table does, except that a key passes over a plain view" {
+  hidden = each(Hidden.all)
+  listed = each(places)
+  place = each(places.filter(other => other != listed))
+  wanted = each(places) + "t"
+  (usage, is_key) = each(
+    ("create table {each("", "a.")}c (y references {wanted} (x))", true),
+    ("create table p (x); alter table {wanted} add foreign key (x) references p (x)", true),
+    ("create unique index k on {wanted} (x)", false),
+    ("alter table {wanted} add unique (x)", false),
+  )
+  start = "create table {listed}t (x);\n{usage};\n"
+  sql = start + hidden.sql.replace("*", "{place}t")
+  model = start + if is_key and hidden.is_plain_view { "" } else { "create table {place}t (x)" }
+  keys = outcome.keys(model).filter(key => not key.words().has("{place}t"))
+  uniques = outcome.unique_in(model, "x").filter(table => table != "{place}t")
+  expect outcome.keys(sql) == keys and outcome.unique_in(sql, "x") == uniques
+  expect outcome.warned_lines(sql).has(2) == (keys.is_empty() and uniques.is_empty())
+}
+
+const uses_of_t = "create unique index k on t (x); create table c (y references t (x))"
+
+test "a name could mean either if a search_path puts a view and a table under it" {
+  hidden =
+    each(Hidden.materialized, Hidden.query).sql.replace(" if not exists", "").replace("*", "t")
+  both =
+    each("{hidden}; set search_path = a; create table t (x)", "create table t (x); use a; {hidden}")
+  sql = "{both};\n{uses_of_t}"
+  expect outcome.keys(sql) == [] and outcome.unique_in(sql, "x") == []
+  expect outcome.warned_lines(sql).count(line => line == 2) == 2
+}
+
+test "a table that takes a dropped one's name has the later indexes and not the earlier" {
+  hidden = each(Hidden.all).sql.replace("*", "t")
+  drop =
+    each("drop table t", "drop view if exists other, t cascade", "drop materialized view public.t")
+  earlier = "create unique index j on t (z)"
+  sql = "{hidden}; {drop}; {hidden};\n{earlier};\n{drop}; create table t (x, z); {uses_of_t}"
+  expect outcome.keys(sql) == ["c t"] and outcome.unique_in(sql, "x") == ["t"]
+  expect outcome.unique_in(sql, "z") == [] and outcome.warned_lines(sql).has(2)
+}
+
+test "nothing hides a table if it's skipped for having that table's name, or defines no name" {
+  other = each(
+    "create table if not exists t as select 1 x",
+    Hidden.materialized.sql.replace("*", "t"),
+    Hidden.table_in_string.sql.replace("*", "t"),
+    "create definer = view procedure t() select 1",
+    "create function f() returns void as $$ create view t as select 1 $$",
+    "do $$ declare t int; begin select 1 into t; end $$",
+    "with one as (select 1) insert into t select 1",
+    "create view",
+  )
+  sql = "create table t (x); {other}; {uses_of_t}"
+  expect outcome.keys(sql) == ["c t"] and outcome.unique_in(sql, "x") == ["t"]
+}
+
+test "a view's index takes its name in the view's schema, and has no warning unless it's unique" {
+  sql = """
+    create table raw.t (x); create materialized view t as select 1 x; create index k on t (x);
+    create unique index if not exists k on raw.t (x)
+    """
+  expect outcome.unique_in(sql, "x") == ["raw.t"] and outcome.warned_lines(sql) == []
+}
