@@ -1,6 +1,7 @@
 // Builds a Schema from the statements of a SQL file.
 part load_rules
 
+import ./directory { Directory }
 import ./indexes { Indexes }
 import ./members { KeyDef, Members }
 import ./names { Fit, Name, TableName }
@@ -18,13 +19,9 @@ type Draft { name: TableName, members: Members }
 // Why a constraint can't be used.
 type Unusable { reason: Text }
 
-type Catalog {
-  drafts: List<Draft> = [],
-  // The positions of the drafts that have each path.
-  by_path: Map<List<Text>, List<Size>> = Map(),
-  // The same for paths that leave out some of a draft's qualifiers.
-  by_ending: Map<List<Text>, List<Size>> = Map(),
-}
+type Catalog { drafts: List<Draft> = [], listed: Directory = Directory.new() }
+  claim @listed.names.size == @drafts.size
+  claim every at, draft in @drafts { @listed.names[at] == draft.name }
 
 pub fn from_sql(text: Str) -> Loaded {
   claim if succeeds and statements.parse(text) returns script {
@@ -108,24 +105,19 @@ fn Catalog.define(edit self, statement: Statement) {
   }
 
   name = statement.table
-  if not @fitting(name, :exact).is_empty() {
+  if not @listed.fitting(name, :exact).is_empty() {
     if statement.only_if_new { return }
     fail Problem { line: statement.line, message: "{name.text()} is defined twice" }
   }
 
-  path = name.path()
-  @by_path.get_or_insert(path, []).push(@drafts.size)
-  for start in 1..path.size {
-    @by_ending.get_or_insert(path[start..], []).push(@drafts.size)
-  }
-
+  @listed.add(name)
   @drafts.push(Draft { name, members: statement.members })
 }
 
 // Dumps often drop a table before they define it, which is harmless. But passing over a later drop
 // would leave keys and constraints that the database no longer has.
 fn Catalog.refuse_change(self, line: Int, table: TableName) {
-  if Fit.all.all(fit => @fitting(table, fit).is_empty()) { return }
+  if Fit.all.all(fit => @listed.fitting(table, fit).is_empty()) { return }
   message = "this drops or renames all or part of {table.text()}, which is defined above. "
     + "Open a dump of the schema as it is now"
   fail Problem { line, message }
@@ -145,7 +137,7 @@ fn Catalog.follow_indexes(
       or (statement.action is :rename(_) and not is_temporary) {
     for table in indexes.remove(at, statement) { @refuse_change(statement.line, table) }
   } else if statement.action == :create {
-    is_skipped = statement.only_if_new and not @fitting(written, :exact).is_empty()
+    is_skipped = statement.only_if_new and not @listed.fitting(written, :exact).is_empty()
     if not is_skipped { indexes.define(at, statement, written) }
   } else if not statement.members.indexes.is_empty() {
     table = if is_temporary {
@@ -184,33 +176,13 @@ fn Catalog.extend(edit self, statement: Statement, edit warnings: List<Problem>)
   members.keys.extend(added.keys)
 }
 
-// If many tables fit, this may return only two of them.
-fn Catalog.fitting(self, reference: TableName, fit: Fit) -> List<Size> {
-  claim every at in result { at < @drafts.size and reference.can_mean(@drafts[at].name) }
-
-  @candidates(reference.path(), fit).filter(at => @drafts[at].name.fit(reference) == fit)
-}
-
-fn Catalog.candidates(self, path: [Text], fit: Fit) -> List<Size> {
-  if fit != :other_qualifiers { return @by_path.get(path) else [] }
-
-  // Every longer name fits, so two are enough to show that the reference is ambiguous.
-  var found = List<Size>()
-  if @by_ending.get(path) is some(longer) { found.extend(longer.first_items(2)) }
-  for start in 1..path.size {
-    if @by_path.get(path[start..]) is some(shorter) { found.extend(shorter) }
-  }
-
-  found
-}
-
 fn Catalog.find(self, reference: TableName) -> Size {
   claim if succeeds {
     result < @drafts.size and reference.can_mean(@drafts[result].name)
   }
 
   for fit in Fit.all {
-    match @fitting(reference, fit) {
+    match @listed.fitting(reference, fit) {
       [] => {}
       [only] => return only
       else => fail Unusable { reason: "{reference.text()} could be several tables" }
@@ -225,7 +197,7 @@ fn Catalog.find_parent(self, child: TableName, parent: TableName) -> Size {
   found = @find(parent)
   sibling = parent.in_schema_of(child)
   if sibling == parent or not @drafts[found].name.qualifiers.is_empty() { return found }
-  rivals = Fit.all.flat_map(fit => @fitting(sibling, fit))
+  rivals = Fit.all.flat_map(fit => @listed.fitting(sibling, fit))
   if rivals.any(at => not @drafts[at].name.qualifiers.is_empty()) {
     fail Unusable { reason: "{parent.text()} could also be {sibling.text()}" }
   }
