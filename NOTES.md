@@ -46,6 +46,7 @@ The file:
 - The file is refused, with the later one's line, if a temporary table and a real one share a name, whatever its case and their schemas. That covers one in `pg_temp`, one from SELECT … INTO TEMP or a renaming, and one in a DO block or a string that may be run. SQL Server's `#b` isn't `b`, and a schema named `temp` is like any other.
 - A name matches as in PostgreSQL if it can, and otherwise whatever its case. `users` finds `x.users` if there's only one. Of qualified names, only those in `public`, `dbo` or `main` find a table that's defined with no schema. USE and search_path play no part in that. `CREATE TABLE IF NOT EXISTS public.t` after `t` is a second table.
 - A key is left out, with a warning, if it names its parent with no schema, and the file defines that name both with no schema and in the schema of the key's own table. If a CREATE INDEX gives the index a schema and its table none, the table is looked up in that schema.
+- When a key or an index looks up a name, views and left-out tables count as tables do, except that a key passes over views that aren't materialized. If the name finds one of them, or could, the key or the unique index is left out with a warning, as is whatever else ALTER TABLE adds. That covers a table from SELECT … INTO, and one in a DO block or a string. One that's dropped or renamed still counts, until a listed table takes its name.
 - As in SQL Server, a definition needs no semicolon before it, and one ADD covers a list of columns and constraints. A definition under an IF counts, whatever the condition.
 - In a file that has a GO, a procedure, a function or a trigger runs to the next GO, and nothing in its body is read as a definition or a drop.
 - There's no option for the dialect. The file is taken to be MySQL's, with backslash escapes in its strings and `#` comments, if a line begins with `/*!` and a number, or a CREATE TABLE names its ENGINE or gives a column a COMMENT. A COMMENT is no sign after a string whose end depends on whether backslashes are escapes, nor after a `$$` or a `$tag$` in its own statement. With no sign, a `#` comment among a table's columns is refused.

@@ -30,6 +30,16 @@ pub fn Directory.fitting(self, reference: TableName, fit: Fit) -> List<Size> {
   @candidates(reference.path(), fit).filter(at => @names[at].fit(reference) == fit)
 }
 
+// The same, for the best fit that any name has.
+pub fn Directory.best(self, reference: TableName) -> List<Size> {
+  for fit in Fit.all {
+    found = @fitting(reference, fit)
+    if not found.is_empty() { return found }
+  }
+
+  []
+}
+
 fn Directory.candidates(self, path: [Text], fit: Fit) -> List<Size> {
   if fit != :other_qualifiers { return @by_path.get(path) else [] }
 

@@ -9,6 +9,7 @@ import ./schema { Column, ColumnId, ColumnPair, ForeignKey, Schema, Table, Table
 import ./statements { Statement }
 import ./temporary { TableNames }
 import ./tokens { Problem }
+import ./unlisted { Unlisted }
 
 // `warnings` lists what the file declares but the schema leaves out.
 pub data Loaded { schema: Schema, warnings: List<Problem> }
@@ -19,7 +20,13 @@ type Draft { name: TableName, members: Members }
 // Why a constraint can't be used.
 type Unusable { reason: Text }
 
-type Catalog { drafts: List<Draft> = [], listed: Directory = Directory.new() }
+type Catalog {
+  drafts: List<Draft> = [],
+  listed: Directory = Directory.new(),
+  // Materialized views count among these, since a key may point to one.
+  left_out: Unlisted = Unlisted.new(),
+  views: Unlisted = Unlisted.new(),
+}
   claim @listed.names.size == @drafts.size
   claim every at, draft in @drafts { @listed.names[at] == draft.name }
 
@@ -60,6 +67,7 @@ fn Catalog.gather(script: [Statement], edit warnings: List<Problem>) -> Catalog 
 
     table_names.follow(statement)
     catalog.follow_indexes(at, statement, table_names, edit indexes)
+    catalog.follow_unlisted(at, statement)
     if statement.action == :create { catalog.define(statement) }
     if statement.action == :change { catalog.refuse_change(statement.line, statement.table) }
   }
@@ -74,7 +82,7 @@ fn Catalog.gather(script: [Statement], edit warnings: List<Problem>) -> Catalog 
     }
 
     is_left_out = indexes.left_out.has(at) and statement.members.keys.is_empty()
-    if statement.action == :add and not is_left_out { catalog.extend(statement, edit warnings) }
+    if statement.action == :add and not is_left_out { catalog.extend(at, statement, edit warnings) }
   }
 
   catalog
@@ -137,20 +145,35 @@ fn Catalog.follow_indexes(
       or (statement.action is :rename(_) and not is_temporary) {
     for table in indexes.remove(at, statement) { @refuse_change(statement.line, table) }
   } else if statement.action == :create {
-    is_skipped = statement.only_if_new and not @listed.fitting(written, :exact).is_empty()
-    if not is_skipped { indexes.define(at, statement, written) }
+    if not @skips(statement) { indexes.define(at, statement, written) }
   } else if not statement.members.indexes.is_empty() {
     table = if is_temporary {
       TableName.temporary(written.name)
     } else {
-      (@drafts[@find(written)].name) catch _ { written }
+      (@drafts[@find(written, is_for_key: false, at)].name) catch _ { written }
     }
 
     indexes.define(at, statement, table)
   }
 }
 
-fn Catalog.extend(edit self, statement: Statement, edit warnings: List<Problem>) {
+// Returns whether this defines a name under IF NOT EXISTS, and a listed table has that name.
+fn Catalog.skips(self, statement: Statement) -> Bool {
+  statement.only_if_new and not @listed.fitting(statement.table, :exact).is_empty()
+}
+
+fn Catalog.follow_unlisted(edit self, at: Size, statement: Statement) {
+  @left_out.follow(at, statement)
+  @views.follow(at, statement)
+  if @skips(statement) { return }
+  match statement.action {
+    :create_unlisted | :create_unread | :create_materialized_view => @left_out.add(statement.table)
+    :create_view => @views.add(statement.table)
+    else => {}
+  }
+}
+
+fn Catalog.extend(edit self, position: Size, statement: Statement, edit warnings: List<Problem>) {
   claim (old warnings).is_prefix_of(warnings)
   claim if statement.action == :add { is_gathered(statement, @drafts, warnings) }
   claim @drafts.size == old @drafts.size
@@ -159,7 +182,8 @@ fn Catalog.extend(edit self, statement: Statement, edit warnings: List<Problem>)
   }
 
   added = statement.members
-  at = @find(statement.table) catch e {
+  is_for_key = not added.keys.is_empty() and added.uniques.is_empty()
+  at = @find(statement.table, is_for_key, position) catch e {
     if Members { ..added, indexes: [] } != Members {} {
       message = "What this adds to {statement.table.text()} is left out: {e.reason}."
       warnings.push(Problem { line: statement.line, message })
@@ -176,12 +200,18 @@ fn Catalog.extend(edit self, statement: Statement, edit warnings: List<Problem>)
   members.keys.extend(added.keys)
 }
 
-fn Catalog.find(self, reference: TableName) -> Size {
+// `at` is the position of the statement that has the name, or none for the file's end.
+fn Catalog.find(self, reference: TableName, is_for_key: Bool, at: Size? = none) -> Size {
   claim if succeeds {
     result < @drafts.size and reference.can_mean(@drafts[result].name)
   }
 
   for fit in Fit.all {
+    if not @left_out.fitting(reference, fit, at).is_empty()
+        or not (is_for_key or @views.fitting(reference, fit, at).is_empty()) {
+      fail Unusable { reason: "{reference.text()} could be a view, or a table that's left out" }
+    }
+
     match @listed.fitting(reference, fit) {
       [] => {}
       [only] => return only
@@ -194,11 +224,15 @@ fn Catalog.find(self, reference: TableName) -> Size {
 
 // SQLite looks for a key's parent beside its own table, and PostgreSQL in the default schema.
 fn Catalog.find_parent(self, child: TableName, parent: TableName) -> Size {
-  found = @find(parent)
+  found = @find(parent, is_for_key: true)
   sibling = parent.in_schema_of(child)
   if sibling == parent or not @drafts[found].name.qualifiers.is_empty() { return found }
-  rivals = Fit.all.flat_map(fit => @listed.fitting(sibling, fit))
-  if rivals.any(at => not @drafts[at].name.qualifiers.is_empty()) {
+  rivals = Fit.all.flat_map(fit => {
+    @listed.fitting(sibling, fit).map(at => @drafts[at].name)
+      + @left_out.fitting(sibling, fit, none)
+  })
+
+  if rivals.any(name => not name.qualifiers.is_empty()) {
     fail Unusable { reason: "{parent.text()} could also be {sibling.text()}" }
   }
 

@@ -666,6 +666,7 @@ test "a view's column named go doesn't hide the tables after a function" {
 const fragments = "create table t|create table t (a|alter table t|create unique index|drop index|"
   + "create temp table|select|into|rename to|create index|if not exists|constraint|alter index|"
   + "set standard_conforming_strings =|create procedure|"
+  + "create view t|create materialized view|create definer =|drop view|alter view t|"
   + "do|exec|set @|use|drop schema|alter schema|transfer|sp_rename|#|$a$|comment|engine|"
   + "add|on|(|)|,|;|a|t|é|.|primary key|unique|foreign key|references|key|10|"
   + "'|\"|`|[|]|$$|/*|*/|/*!|\n|go|delimiter|\\|E'"

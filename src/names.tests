@@ -169,6 +169,17 @@ test "a table that takes a dropped one's name has the later indexes and not the 
   expect outcome.unique_in(sql, "z") == [] and outcome.warned_lines(sql).has(2)
 }
 
+test "a view or a left-out table goes by its new name after a renaming" {
+  (create, alter) =
+    each(("materialized view", each("materialized view", "table")), ("table", "table"))
+  hidden = "create {create} old as select 1 x; alter {alter} old rename to t"
+  expect outcome.warned_lines("{hidden}; create table a.t (x);\n{uses_of_t}")
+      .count(line => line == 2)
+    == 2
+  expect outcome.keys("{hidden}; create table old (x); create table c (y references old (x))")
+    == ["c old"]
+}
+
 test "nothing hides a table if it's skipped for having that table's name, or defines no name" {
   other = each(
     "create table if not exists t as select 1 x",

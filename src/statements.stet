@@ -10,7 +10,12 @@ pub type Action =
   | add
   | change           // It drops or renames the table, or a part of it.
   | create_unlisted  // The table is left out, since it has no list of columns.
+  | create_unread    // The table is made by SELECT … INTO, or by a string.
   | create_temporary
+  | create_view
+  | create_materialized_view
+  | drop_view
+  | rename_view(Name)
   | drop_index     // `table` is the index's name.
   | drop_index_on  // The same, after the `change` of the table that its ON names.
   | rename(Name)   // `table` is the old name, which may be an index's.
@@ -60,7 +65,8 @@ const table_changes: List<Str> = [
 fn Script.read_definition(edit self, words: [Token]) {
   var reader = Reader.new(words, words[0].line)
   if reader.eat("create") {
-    reader.eat("or replace")
+    reader.eat_any(["or replace", "or alter"])
+    @create_view(reader) catch _ {}  // A view never gets a file refused.
     reader.eat_any(["unlogged", "foreign", "virtual", "external"])
     if reader.eat("table") {
       @create_table(edit reader)
@@ -79,6 +85,10 @@ fn Script.read_definition(edit self, words: [Token]) {
     for edit part in parts {
       if part.lasting_table_name() is some(table) { @change(words[0].line, table) }
     }
+  } else if reader.eat_any(["drop view", "drop materialized view"]) {
+    @drop_views(edit reader) catch _ {}
+  } else if reader.eat_any(["alter view", "alter materialized view"]) {
+    @alter_view(edit reader) catch _ {}
   } else if reader.eat("drop index") {
     @drop_index(edit reader)
   } else if reader.eat("alter index") and words.any(word => word.matches("rename")) {
@@ -119,10 +129,15 @@ fn Script.read_changes_in(edit self, string: Token) {
 
   @warnings.truncate(warning_count)
   for statement in @statements.split_off(statement_count) {
-    if statement.action == :create_unlisted { continue }
-    action: Action = if statement.action == :create { :add } else { statement.action }
-    names_only = Members { indexes: statement.members.indexes }
-    @statements.push(Statement { ..statement, line: string.line, action, members: names_only })
+    if statement.action == :create_unread { continue }  // Here, INTO may name a variable.
+    var kept = Statement { ..statement, line: string.line }
+    kept.members = Members { indexes: statement.members.indexes }
+    if statement.action is :create | :create_unlisted {
+      @create_unread(string.line, statement.table)
+      kept.action = :add
+    }
+
+    @statements.push(kept)
   }
 }
 
@@ -172,7 +187,7 @@ fn Script.create_table(edit self, edit reader: Reader) {
   }
 
   if not reader.sees("(") {
-    @statements.push(Statement { line, action: :create_unlisted, table })
+    @statements.push(Statement { line, action: :create_unlisted, table, only_if_new })
     return @warn(line, "The table {table.text()} is left out: it has no list of columns.")
   }
 
@@ -190,6 +205,63 @@ fn Script.create_table(edit self, edit reader: Reader) {
   for place in table.places() { @tables_in.get_or_insert(place, []).push(table) }
   if @database is some(name) { @tables_in.get_or_insert(name, []).push(table) }
   @statements.push(Statement { line, action: :create, table, members, only_if_new })
+}
+
+// If the file has listed a table of this name, this is taken to be the same one.
+fn Script.create_unread(edit self, line: Int, table: TableName) {
+  @statements.push(Statement { line, action: :create_unread, table, only_if_new: true })
+}
+
+const view_options: List<Str> = [
+  "sql security definer",
+  "sql security invoker",
+  "temp",
+  "temporary",
+  "recursive",
+  "force",
+  "noforce",
+  "editionable",
+  "secure",
+]
+
+// MySQL's DEFINER names a user, and then comes one of these.
+const after_definer: List<Str> = [
+  "sql security", "view", "procedure", "function", "trigger", "event",
+]
+
+fn Script.create_view(edit self, take reader: Reader) {
+  line = reader.next_line()
+  if reader.eat("algorithm =") { _ = reader.item() }
+  if reader.eat("definer =") {
+    _ = reader.item()
+    _ = reader.until(after_definer)
+  }
+
+  while reader.eat_any(view_options) {}
+  action: Action = if reader.eat("materialized") { :create_materialized_view } else { :create_view }
+  if not reader.eat("view") { return }
+  only_if_new = reader.eat("if not exists")
+  @statements.push(Statement { line, action, table: reader.table_name(), only_if_new })
+}
+
+fn Script.drop_views(edit self, edit reader: Reader) {
+  reader.eat("if exists")
+  var parts = reader.split_at_commas()
+  for edit part in parts {
+    @statements.push(Statement {
+      line: part.next_line(),
+      action: :drop_view,
+      table: part.table_name(),
+    })
+  }
+}
+
+fn Script.alter_view(edit self, edit reader: Reader) {
+  line = reader.next_line()
+  reader.eat("if exists")
+  table = reader.table_name()
+  name = new_name(reader) else return
+  @statements.push(Statement { line, action: :rename_view(name), table })
 }
 
 fn eat_temporary(edit reader: Reader) -> Bool {
@@ -210,11 +282,18 @@ fn Script.select_into(edit self, words: [Token]) {
   at = words.find_where(word => word.matches("into")) else return
   is_query = words[..at].any(word => word.matches("select"))
   if not is_query or words[at - 1].matches_any(["insert", "merge"]) { return }
-  var reader = Reader.new(words[at + 1..], words[at].line)
+  line = words[at].line
+  var reader = Reader.new(words[at + 1..], line)
   if eat_temporary(edit reader) and not reader.sees("from") {
     reader.eat("table")
-    @create_temporary(edit reader)
+    return @create_temporary(edit reader)
   }
+
+  reader = Reader.new(words[at + 1..], line)
+  reader.eat("unlogged")
+  reader.eat("table")
+  table = reader.table_name() catch _ { return }
+  if reader.rest.is_empty() or reader.sees("from") { @create_unread(line, table) }
 }
 
 // If nothing shows that the file is MySQL's, the words of its # comments would be read as SQL.
