@@ -1,3 +1,5 @@
+import ./outcome
+
 // Returns each statement with a space between its tokens.
 fn split(text: Str) -> List<Text> {
   var statements = List<Text>()
@@ -114,4 +116,25 @@ test "go is a name where a list isn't finished" {
   start = each("select", "select a,", "unique (")
   expect split("{start}\n  go{each("", " -- c")}\nb; create function f; c")
     == [split("{start} go b")[0], "create function f", "c"]
+}
+
+const trigger = "/*!50003 CREATE*/ /*!50003 TRIGGER t BEFORE INSERT ON jobs FOR EACH ROW"
+
+test "a cron schedule in a trigger or a view loses no tables" {
+  middle = each(
+    "DELIMITER ;;\n{trigger} SET NEW.cron = '*/5 * * * *' */;;\nDELIMITER ;",
+    "/*!50001 CREATE VIEW v AS SELECT id FROM jobs WHERE cron = '*/5 * * * *' */;",
+    "DELIMITER ;;\n{trigger} -- it's hourly\nSET NEW.cron = '0 * * * *' */;;\nDELIMITER ;",
+  )
+  (last, tables) =
+    each(("CREATE TABLE tags(color char(4) DEFAULT '#fff');", "jobs runs tags"), ("", "jobs runs"))
+  sql = """
+    CREATE TABLE jobs(id int primary key, cron text) ENGINE=InnoDB;
+    {middle}
+    CREATE TABLE runs(job_id int, FOREIGN KEY (job_id) REFERENCES jobs (id)) ENGINE=InnoDB;
+    {last}
+    """
+  expect outcome.tables(sql).join(" ") == tables and outcome.warned_lines(sql) == []
+  expect outcome.printed(sql, "runs", "jobs")
+    == "FROM runs r1\nJOIN jobs j1\n  ON j1.id = r1.job_id"
 }
