@@ -138,3 +138,52 @@ test "a cron schedule in a trigger or a view loses no tables" {
   expect outcome.printed(sql, "runs", "jobs")
     == "FROM runs r1\nJOIN jobs j1\n  ON j1.id = r1.job_id"
 }
+
+// What MySQL allows in the code that it runs from a comment.
+table Code       | sql: Str {
+  word           | "x"
+  product        | "2 * 3 / 4"
+  string         | "'*/5 /*'"
+  introduced     | "_utf8'*/'"
+  escaped        | `'it\'s */'`
+  doubled        | "'it''s */;'"
+  backslash      | `'\\'`
+  comment_marks  | "'-- #'"
+  double_quoted  | `"it's \" */"`
+  name           | "`it's */ \\`"
+  dashes         | "-- it's \"a`\n"
+  hash           | "# it's\n"
+  remark_on_cron | "-- */5 isn't often\n"
+  block          | "/* it's */"
+  semicolon      | ";\n"
+}
+
+// Each gives the statements that come before the comment, and how that opens.
+const runnable_starts: List<Str> = [
+  "/*!50003 ", "a; /*!50003 ", "a; /*M!100100 ", "a; /*M! ", "/*!1 */ a; /*!", "/*!1 */ a; /*M!",
+]
+
+fn check_hidden(code: [Code]) {
+  start = each(runnable_starts)
+  end = each(" ", " -- it's all ")
+  rest = "*/;\nb '#' '*/'; /*!1 c */; d"
+  hidden = code.map(part => part.sql).join(" ")
+  expect split("{start}{hidden}{end}{rest}") == split(start + rest)
+}
+
+test "a comment that MySQL runs ends where its code does" (code: List<Code>) { check_hidden(code) }
+
+test "the same holds for every two pieces of code" {
+  check_hidden([each(Code.all), each(Code.all)])
+}
+
+test "a comment that isn't code ends at its first */, whatever quotes it has" {
+  (start, open) = each(("", each("/*", "/*!")), ("/*!1 */", "/*"))
+  comment = "{open} Ann{each("'", "\"", "`")}s */"
+  expect split("{start}{comment} a; {comment} b") == ["a", "b"]
+}
+
+test "so does one that would never end if it were code" {
+  expect split("/*!1 {each("it's", "see /* x", "-- x")} */ a; b 'c'") == ["a", "b 'c'"]
+  expect split("\n/*!1 'a'") fails Problem { line: 2, message: "this comment is never closed" }
+}
