@@ -42,6 +42,7 @@ The file:
 - When the file drops or renames an index whose name it hasn't defined, no CREATE UNIQUE INDEX above that has no name counts, and each has a warning. ALTER TABLE … RENAME TO may mean an index, unless it names a table of the file. If the name has no schema and is defined only in other schemas, just the default schema's indexes are left out. If it has been dropped or renamed before, just those since then are.
 - A constraint that's declared counts even if the database doesn't enforce it. A key that's declared twice counts once, whatever the order of its columns.
 - A key or a unique constraint is left out whole, with a warning, if its table or one of its columns is missing or ambiguous, or if its columns don't pair up. So is a key inside a DO block or in a string that EXEC, SET, DECLARE or PREPARE is given, a table with no list of columns, and the columns that come from LIKE or INHERITS. Temporary tables are passed over, with a warning only if they have a key. MySQL's `/*! … */` and MariaDB's `/*M! … */` are comments, with a warning at their first line if they have the whole word REFERENCES.
+- A `*/` in a string, a quoted name or an inner comment doesn't end `/*! … */` or `/*M! … */`, unless it's in a `--` or `#` comment and ends its line or its statement. If that would leave one open, it and the later ones end at their first `*/`. In a file with no sign of MySQL, `/*!` with no number opens an ordinary comment.
 - The file is refused, with the line, if a definition can't be parsed, if it defines a table or a column twice, or if it drops or renames any part of a table after defining it, as a history of migrations does. That includes a unique index that ALTER INDEX or ALTER TABLE renames, and a schema or a database that the table's name or a USE puts it in. A drop counts even under an IF, in a DO block or in a string that may be run, if it spells out the name. A file with no tables is refused too.
 - The file is refused, with the later one's line, if a temporary table and a real one share a name, whatever its case and their schemas. That covers one in `pg_temp`, one from SELECT … INTO TEMP or a renaming, and one in a DO block or a string that may be run. SQL Server's `#b` isn't `b`, and a schema named `temp` is like any other.
 - A name matches as in PostgreSQL if it can, and otherwise whatever its case. `users` finds `x.users` if there's only one. Of qualified names, only those in `public`, `dbo` or `main` find a table that's defined with no schema. USE and search_path play no part in that. `CREATE TABLE IF NOT EXISTS public.t` after `t` is a second table.

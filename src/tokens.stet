@@ -38,6 +38,7 @@ type Lexer {
   // MySQL's strings have backslash escapes, and its comments can begin with #.
   is_mysql: Bool,
   comments_nest: Bool,
+  comments_may_run: Bool = true,
   // MySQL's DELIMITER command changes this.
   terminator: Terminator = ";",
   // The file has a GO, so it's in SQL Server's batches.
@@ -306,6 +307,13 @@ fn Lexer.skip_past(edit self, end: Str, what: Str) {
 fn Lexer.skip_block_comment(edit self) {
   claim @scanner.remaining() <= (old self).scanner.remaining()
 
+  if @comments_may_run and @sees_code() {
+    start = @scanner
+    if @skip_code() catch _ { false } { return }
+    @scanner = start
+    @comments_may_run = false  // So the file isn't one that MySQL could run.
+  }
+
   if @comments_nest {
     var ahead = @scanner, depth = 1
     while depth > 0 and not ahead.is_at_end() {
@@ -327,6 +335,45 @@ fn Lexer.skip_block_comment(edit self) {
   }
 
   @skip_past("*/", "comment")
+}
+
+// This comes after a `/*`. Outside MySQL, a `/*!` with no number opens a remark for Doxygen.
+fn Lexer.sees_code(self) -> Bool {
+  if @scanner.rest.starts_with("M!") { return true }
+  code = @scanner.rest.strip_prefix("!") else return false
+  @is_mysql or code.get(0) is some('0'..='9')
+}
+
+// Skips past the `*/` that ends the code in a comment, and returns false if there's none.
+fn Lexer.skip_code(edit self) -> Bool {
+  claim @scanner.remaining() <= (old self).scanner.remaining()
+
+  while not @scanner.is_at_end() {
+    if @scanner.eat("*/") {
+      return true
+    } else if @scanner.eat(`'`) {
+      @skip_escaped(`'`)
+    } else if @scanner.eat(`"`) {
+      @skip_escaped(`"`)
+    } else if @scanner.eat("`") {
+      @skip_quoted("`", "name")
+    } else if @scanner.eat("/*") {
+      @skip_past("*/", "comment")
+    } else if @scanner.eat("--") or @scanner.eat("#") {
+      while not (@scanner.peek() is none | some('\n') or @sees_last_close()) { _ = @scanner.next() }
+    } else {
+      _ = @scanner.next()
+    }
+  }
+
+  false
+}
+
+// mysqldump puts its `*/` on the code's last line, even if that ends in a comment.
+fn Lexer.sees_last_close(self) -> Bool {
+  after = @scanner.rest.strip_prefix("*/") else return false
+  rest = after.trim_start_chars(ascii_set(" \t\r"))
+  rest.get(0) is none | some('\n' | ';') or rest.starts_with(@terminator)
 }
 
 fn Lexer.eat_token(edit self, previous: read Token?, follows_space: Bool) -> Kind {
