@@ -44,6 +44,7 @@ The file:
 - A key or a unique constraint is left out whole, with a warning, if its table or one of its columns is missing or ambiguous, or if its columns don't pair up. So is a key inside a DO block or in a string that EXEC, SET, DECLARE or PREPARE is given, a table with no list of columns, and the columns that come from LIKE or INHERITS. Temporary tables are passed over, with a warning only if they have a key. MySQL's `/*! … */` and MariaDB's `/*M! … */` are comments, with a warning at their first line if they have the whole word REFERENCES.
 - A `*/` in a string, a quoted name or an inner comment doesn't end `/*! … */` or `/*M! … */`, unless it's in a `--` or `#` comment and ends its line or its statement. If that would leave one open, it and the later ones end at their first `*/`. In a file with no sign of MySQL, `/*!` with no number opens an ordinary comment.
 - The file is refused, with the line, if a definition can't be parsed, if it defines a table or a column twice, or if it drops or renames any part of a table after defining it, as a history of migrations does. That includes a unique index that ALTER INDEX or ALTER TABLE renames, and a schema or a database that the table's name or a USE puts it in. A drop counts even under an IF, in a DO block or in a string that may be run, if it spells out the name. A file with no tables is refused too.
+- A table that's dropped by DROP TABLE, and then defined as a view of the same name, is a stand-in if it has no unique constraint, and no key is from it or could be to it. It isn't listed, has no warning, and doesn't get the file refused. The drop and the view have to be in the table's schema, which a USE may give the view. What's added after the view is the view's, and any other drop or change is refused.
 - The file is refused, with the later one's line, if a temporary table and a real one share a name, whatever its case and their schemas. That covers one in `pg_temp`, one from SELECT … INTO TEMP or a renaming, and one in a DO block or a string that may be run. SQL Server's `#b` isn't `b`, and a schema named `temp` is like any other.
 - A name matches as in PostgreSQL if it can, and otherwise whatever its case. `users` finds `x.users` if there's only one. Of qualified names, only those in `public`, `dbo` or `main` find a table that's defined with no schema. USE and search_path play no part in that. `CREATE TABLE IF NOT EXISTS public.t` after `t` is a second table.
 - A key is left out, with a warning, if it names its parent with no schema, and the file defines that name both with no schema and in the schema of the key's own table. If a CREATE INDEX gives the index a schema and its table none, the table is looked up in that schema.

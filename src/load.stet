@@ -6,6 +6,7 @@ import ./indexes { Indexes }
 import ./members { KeyDef, Members }
 import ./names { Fit, Name, TableName }
 import ./schema { Column, ColumnId, ColumnPair, ForeignKey, Schema, Table, TableId, Unique }
+import ./stand_ins
 import ./statements { Statement }
 import ./temporary { TableNames }
 import ./tokens { Problem }
@@ -54,6 +55,7 @@ fn Catalog.gather(script: [Statement], edit warnings: List<Problem>) -> Catalog 
   claim (old warnings).is_prefix_of(warnings)
 
   var catalog = Catalog {}, table_names = TableNames.new(), indexes = Indexes.new()
+  passed_over = stand_ins.find(script)
   for at, statement in script {
     invariant every draft in catalog.drafts {
       any done in script[..at] { done.action == :create and done.table == draft.name }
@@ -66,10 +68,14 @@ fn Catalog.gather(script: [Statement], edit warnings: List<Problem>) -> Catalog 
     }
 
     table_names.follow(statement)
+    if passed_over.has(at) { continue }
+    if statement.omission() is some(warning) { warnings.push(warning) }
     catalog.follow_indexes(at, statement, table_names, edit indexes)
     catalog.follow_unlisted(at, statement)
     if statement.action == :create { catalog.define(statement) }
-    if statement.action == :change { catalog.refuse_change(statement.line, statement.table) }
+    if statement.action is :drop | :change {
+      catalog.refuse_change(statement.line, statement.table)
+    }
   }
 
   warnings.extend(indexes.warnings)
@@ -81,7 +87,8 @@ fn Catalog.gather(script: [Statement], edit warnings: List<Problem>) -> Catalog 
         or is_repeated(done, script[..index])
     }
 
-    is_left_out = indexes.left_out.has(at) and statement.members.keys.is_empty()
+    is_left_out =
+      passed_over.has(at) or (indexes.left_out.has(at) and statement.members.keys.is_empty())
     if statement.action == :add and not is_left_out { catalog.extend(at, statement, edit warnings) }
   }
 

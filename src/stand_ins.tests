@@ -118,3 +118,9 @@ test "a table is no stand-in if the drop or the view may be in another schema" {
   sql = "create table raw.t (x);\ndrop table if exists {dropped}; create view {view} as select 1"
   expect load.from_sql(sql) fails Problem { line: 2, .. }
 }
+
+test "a drop that could be another table's is refused" {
+  tables = "create table a.s.t (x); create table b.s.t (x unique)"
+  sql = "{tables};\ndrop table s.t; create view a.s.t as select 1"
+  expect load.from_sql(sql) fails Problem { line: 2, .. }
+}

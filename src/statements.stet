@@ -8,7 +8,8 @@ import ./tokens { Problem, Token }
 pub type Action =
   | create
   | add
-  | change           // It drops or renames the table, or a part of it.
+  | drop
+  | change           // It renames the table or drops its schema, or drops or renames a part of it.
   | create_unlisted  // The table is left out, since it has no list of columns.
   | create_unread    // The table is made by SELECT … INTO, or by a string.
   | create_temporary
@@ -28,6 +29,23 @@ pub data Statement {
   members: Members = Members {},
   only_if_new: Bool = false,
   if_exists: Bool = false,
+  // For a view, this is what the last USE named, in lower case.
+  database: Text? = none,
+}
+
+pub fn Statement.is_view(self) -> Bool { @action is :create_view | :create_materialized_view }
+
+// Returns a warning if this defines a table that's left out, or some of whose columns are.
+pub fn Statement.omission(self) -> Problem? {
+  message = if @action == :create_unlisted {
+    "The table {@table.text()} is left out: it has no list of columns."
+  } else if @members.has_unlisted_columns {
+    "The columns that {@table.text()} takes from another table are left out."
+  } else {
+    return none
+  }
+
+  Problem { line: @line, message }
 }
 
 pub type Script {
@@ -81,9 +99,11 @@ fn Script.read_definition(edit self, words: [Token]) {
     @alter_table(edit reader)
   } else if reader.eat_any(table_changes) {
     reader.eat("if exists")
+    action: Action = if words[0].matches("drop") { :drop } else { :change }
     var parts = reader.split_at_commas()
     for edit part in parts {
-      if part.lasting_table_name() is some(table) { @change(words[0].line, table) }
+      table = part.lasting_table_name() else continue
+      @statements.push(Statement { line: words[0].line, action, table })
     }
   } else if reader.eat_any(["drop view", "drop materialized view"]) {
     @drop_views(edit reader) catch _ {}
@@ -113,7 +133,6 @@ fn Script.read_definition(edit self, words: [Token]) {
 // a name that it uses may be taken.
 fn Script.read_changes_in(edit self, string: Token) {
   statement_count = @statements.size
-  warning_count = @warnings.size
   var pending: List<Text> = [dynamic_sql.code_in(string)]
   while pending.pop() is some(code) {
     var is_routine: Bool? = none
@@ -127,7 +146,6 @@ fn Script.read_changes_in(edit self, string: Token) {
     }) catch _ {}
   }
 
-  @warnings.truncate(warning_count)
   for statement in @statements.split_off(statement_count) {
     if statement.action == :create_unread { continue }  // Here, INTO may name a variable.
     var kept = Statement { ..statement, line: string.line }
@@ -187,16 +205,11 @@ fn Script.create_table(edit self, edit reader: Reader) {
   }
 
   if not reader.sees("(") {
-    @statements.push(Statement { line, action: :create_unlisted, table, only_if_new })
-    return @warn(line, "The table {table.text()} is left out: it has no list of columns.")
+    return @statements.push(Statement { line, action: :create_unlisted, table, only_if_new })
   }
 
   var members = Members {}, parts = reader.list()
-  if reader.sees("inherits") or parts.any(part => part.sees("like")) {
-    members.has_unlisted_columns = true
-    @warn(line, "The columns that {table.text()} takes from another table are left out.")
-  }
-
+  members.has_unlisted_columns = reader.sees("inherits") or parts.any(part => part.sees("like"))
   for edit part in parts {
     refuse_hash_comment(part)
     members.parse(edit part)
@@ -241,7 +254,8 @@ fn Script.create_view(edit self, take reader: Reader) {
   action: Action = if reader.eat("materialized") { :create_materialized_view } else { :create_view }
   if not reader.eat("view") { return }
   only_if_new = reader.eat("if not exists")
-  @statements.push(Statement { line, action, table: reader.table_name(), only_if_new })
+  table = reader.table_name()
+  @statements.push(Statement { line, action, table, only_if_new, database: @database })
 }
 
 fn Script.drop_views(edit self, edit reader: Reader) {

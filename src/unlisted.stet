@@ -25,7 +25,7 @@ pub fn Unlisted.follow(edit self, at: Size, statement: Statement) {
   if @fates.is_empty() or statement.action == :add { return }
   for found in @directory.best(statement.table) {
     match statement.action {
-      :change | :drop_view => @fates[found] = :dropped
+      :drop | :change | :drop_view => @fates[found] = :dropped
       :create if @fates[found] == :dropped => @fates[found] = :replaced(at)
       :rename(name) | :rename_view(name) => {
         @fates[found] = :dropped
