@@ -1,4 +1,5 @@
 import ./load
+import ./outcome
 
 // Returns the clauses for the best route from the first table to the last.
 fn best_sql(sql: Str, prefers_using: Bool = false) -> Text {
@@ -196,4 +197,20 @@ test "a table that takes columns from another may have any name that USING hasn'
     JOIN d d1
       ON d1.site = c1.site
     """
+}
+
+test "a table that takes more columns from a SELECT may have any name too" {
+  sql = """
+    create table store(store_id int primary key);
+    create table staff(id int primary key, store_id int references store);
+    create table customer(rep int, foreign key (rep) references staff(id)) as select store_id from store;
+    """
+  expect outcome.printed(sql, "customer", "store", prefers_using: true) == """
+    FROM customer c1
+    JOIN staff s1
+      ON s1.id = c1.rep
+    JOIN store s2
+      ON s2.store_id = s1.store_id
+    """
+  expect outcome.warned_lines(sql) == [3]
 }
