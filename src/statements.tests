@@ -648,3 +648,38 @@ test "MariaDB's ADD UNIQUE INDEX IF NOT EXISTS is skipped as CREATE's is" {
     == (false, [3])
   expect after_names(each(last, "alter table t add index j (y)"), last) == (true, [])
 }
+
+test "a table that takes more columns from a query is read as one with LIKE is, however it's written" {
+  options = each("", "engine = InnoDB character set utf8", "with (fillfactor = 70)", "ignore")
+  query = each(
+    "select id from p",
+    "((select id from p) union (select 1))",
+    "with q as (select id from p) select * from q",
+    "(with q as (select id from p) select * from q)",
+    "table p",
+    "values row(1)",
+  )
+  start = "{tables};\ncreate table c (a int references p"
+  sql = "{start}) {options}{each(" ", "\n", " AS ")}{query};"
+  expect load.from_sql(sql) == load.from_sql("{start}, like p)")
+}
+
+test "a query needs no semicolon after an AS, or in a MySQL file" {
+  sql = "create table c (a int) " + each("as", "engine = InnoDB") + "\nselect 1 b"
+  expect warned_lines(sql) == [1]
+}
+
+test "nothing else after a table's list gives it columns" {
+  rest = each(
+    each("as node", "stored as parquet", "with system versioning", "with (a = 1)", ")") + ";",
+    "partition by list (a) (partition one values in (1));",
+    "\ninsert into c select 1;",
+    "\ntruncate table d;",
+    "\nif exists (select 1) select 2;",
+    "\ndeclare @v as table (b int);",
+    "\nset @v = (select 1);",
+    "\nselect 1",
+    "\nselect 1;\nGO",
+  )
+  expect load.from_sql("create table c (a int) {rest}") == load.from_sql("create table c (a int)")
+}
