@@ -25,7 +25,7 @@ Routes:
 
 With `--using`:
 - A join has one USING line in place of its ON and AND lines if each of its pairs of columns prints exactly alike, in case and in quoting. The names are in the order of the comparisons. That goes for routes, walks and the Joins panel.
-- But it keeps its ON if a table before the one that it's joined to has a column with one of those names, unless that table is itself joined to the next by a USING with that name. Here case and quoting don't tell names apart, since some databases ignore them. A table that takes columns by LIKE or INHERITS is taken to have every name.
+- But it keeps its ON if a table before the one that it's joined to has a column with one of those names, unless that table is itself joined to the next by a USING with that name. Here case and quoting don't tell names apart, since some databases ignore them. A table that takes columns by LIKE or INHERITS, or from a SELECT, is taken to have every name.
 
 Avoiding:
 - The routes that remain keep their order, and pages of 20, `+` and `r` go by them. After a change among the routes, the first page is listed afresh, from the same end, with the first route selected.
@@ -41,7 +41,7 @@ The file:
 - An index's name with no schema finds a temporary table's index, or else the default schema's, or else the only one of that name. Under IF EXISTS, it doesn't find that last one.
 - When the file drops or renames an index whose name it hasn't defined, no CREATE UNIQUE INDEX above that has no name counts, and each has a warning. ALTER TABLE … RENAME TO may mean an index, unless it names a table of the file. If the name has no schema and is defined only in other schemas, just the default schema's indexes are left out. If it has been dropped or renamed before, just those since then are.
 - A constraint that's declared counts even if the database doesn't enforce it. A key that's declared twice counts once, whatever the order of its columns.
-- A key or a unique constraint is left out whole, with a warning, if its table or one of its columns is missing or ambiguous, or if its columns don't pair up. So is a key inside a DO block or in a string that EXEC, SET, DECLARE or PREPARE is given, a table with no list of columns, and the columns that come from LIKE or INHERITS. Temporary tables are passed over, with a warning only if they have a key. MySQL's `/*! … */` and MariaDB's `/*M! … */` are comments, with a warning at their first line if they have the whole word REFERENCES.
+- A key or a unique constraint is left out whole, with a warning, if its table or one of its columns is missing or ambiguous, or if its columns don't pair up. So is a key inside a DO block or in a string that EXEC, SET, DECLARE or PREPARE is given, a table with no list of columns, and the columns that come from LIKE, INHERITS or a SELECT. Temporary tables are passed over, with a warning only if they have a key. MySQL's `/*! … */` and MariaDB's `/*M! … */` are comments, with a warning at their first line if they have the whole word REFERENCES.
 - A `*/` in a string, a quoted name or an inner comment doesn't end `/*! … */` or `/*M! … */`, unless it's in a `--` or `#` comment and ends its line or its statement. If that would leave one open, it and the later ones end at their first `*/`. In a file with no sign of MySQL, `/*!` with no number opens an ordinary comment.
 - The file is refused, with the line, if a definition can't be parsed, if it defines a table or a column twice, or if it drops or renames any part of a table after defining it, as a history of migrations does. That includes a unique index that ALTER INDEX or ALTER TABLE renames, and a schema or a database that the table's name or a USE puts it in. A drop counts even under an IF, in a DO block or in a string that may be run, if it spells out the name. A file with no tables is refused too.
 - A table that's dropped by DROP TABLE, and then defined as a view of the same name, is a stand-in if it has no unique constraint, and no key is from it or could be to it. It isn't listed, has no warning, and doesn't get the file refused. The drop and the view have to be in the table's schema, which a USE may give the view. What's added after the view is the view's, and any other drop or change is refused.
@@ -50,6 +50,7 @@ The file:
 - A key is left out, with a warning, if it names its parent with no schema, and the file defines that name both with no schema and in the schema of the key's own table. If a CREATE INDEX gives the index a schema and its table none, the table is looked up in that schema.
 - When a key or an index looks up a name, views and left-out tables count as tables do, except that a key passes over views that aren't materialized. If the name finds one of them, or could, the key or the unique index is left out with a warning, as is whatever else ALTER TABLE adds. That covers a table from SELECT … INTO, and one in a DO block or a string. One that's dropped or renamed still counts, until a listed table takes its name.
 - As in SQL Server, a definition needs no semicolon before it, and one ADD covers a list of columns and constraints. A definition under an IF counts, whatever the condition.
+- A SELECT after a table's list of columns gives it more if there's an AS between them, or the file is MySQL's, or a semicolon ends it in a file that has no GO. Otherwise it's SQL Server's next statement.
 - In a file that has a GO, a procedure, a function or a trigger runs to the next GO, and nothing in its body is read as a definition or a drop.
 - There's no option for the dialect. The file is taken to be MySQL's, with backslash escapes in its strings and `#` comments, if a line begins with `/*!` and a number, or a CREATE TABLE names its ENGINE or gives a column a COMMENT. A COMMENT is no sign after a string whose end depends on whether backslashes are escapes, nor after a `$$` or a `$tag$` in its own statement. With no sign, a `#` comment among a table's columns is refused.
 - In any other file, the first string whose closing quote follows an odd number of backslashes has a warning, unless the file has set `standard_conforming_strings` on by then, and not off again. So does text in double quotes, which is a string to MySQL. If there's none, a string such as `'5\''` has that warning, but only if the file has REFERENCES in a string or a comment.

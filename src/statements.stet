@@ -59,14 +59,14 @@ pub type Script {
 
 pub fn parse(text: Str) -> Script {
   var script = Script {}
-  warnings = tokens.each_statement(text, words => script.read(words))
+  warnings = tokens.each_statement(text, (words, may_run_on) => script.read(words, may_run_on))
   script.warnings.append(warnings)
   script
 }
 
-fn Script.read(edit self, words: [Token]) {
+fn Script.read(edit self, words: [Token], may_run_on: Bool) {
   first_new = @statements.size
-  @read_definition(words)
+  @read_definition(words, may_run_on)
 
   strings = dynamic_sql.strings_to_run(words)
   for string in strings { @read_changes_in(string) }
@@ -80,14 +80,14 @@ const table_changes: List<Str> = [
   "drop table", "drop tables", "drop foreign table", "rename table", "rename tables",
 ]
 
-fn Script.read_definition(edit self, words: [Token]) {
+fn Script.read_definition(edit self, words: [Token], may_run_on: Bool) {
   var reader = Reader.new(words, words[0].line)
   if reader.eat("create") {
     reader.eat_any(["or replace", "or alter"])
     @create_view(reader) catch _ {}  // A view never gets a file refused.
     reader.eat_any(["unlogged", "foreign", "virtual", "external"])
     if reader.eat("table") {
-      @create_table(edit reader)
+      @create_table(edit reader, may_run_on)
     } else if eat_temporary(edit reader) {
       if reader.eat("table") { @create_temporary(edit reader) }
     } else if reader.eat("unique") {
@@ -138,10 +138,10 @@ fn Script.read_changes_in(edit self, string: Token) {
     var is_routine: Bool? = none
 
     // A string may be only a piece of a statement, or not SQL at all, so a mistake is passed over.
-    tokens.each_statement(code, words => {
+    tokens.each_statement(code, (words, may_run_on) => {
       if is_routine is none { is_routine = tokens.defines_a_routine(words) }
       if is_routine == true { return }
-      @read_definition(words) catch _ {}
+      @read_definition(words, may_run_on) catch _ {}
       pending.append(dynamic_sql.strings_to_run(words).map(inner => dynamic_sql.code_in(inner)))
     }) catch _ {}
   }
@@ -196,7 +196,7 @@ fn Script.change(edit self, line: Int, table: TableName) {
   @statements.push(Statement { line, action: :change, table })
 }
 
-fn Script.create_table(edit self, edit reader: Reader) {
+fn Script.create_table(edit self, edit reader: Reader, may_run_on: Bool) {
   line = reader.next_line()
   only_if_new = reader.eat("if not exists")
   table = reader.lasting_table_name() else return
@@ -209,7 +209,9 @@ fn Script.create_table(edit self, edit reader: Reader) {
   }
 
   var members = Members {}, parts = reader.list()
-  members.has_unlisted_columns = reader.sees("inherits") or parts.any(part => part.sees("like"))
+  members.has_unlisted_columns = reader.sees("inherits")
+    or parts.any(part => part.sees("like"))
+    or ends_in_query(reader, may_run_on)
   for edit part in parts {
     refuse_hash_comment(part)
     members.parse(edit part)
@@ -218,6 +220,34 @@ fn Script.create_table(edit self, edit reader: Reader) {
   for place in table.places() { @tables_in.get_or_insert(place, []).push(table) }
   if @database is some(name) { @tables_in.get_or_insert(name, []).push(table) }
   @statements.push(Statement { line, action: :create, table, members, only_if_new })
+}
+
+// None of these is among a table's options, so what follows is another statement.
+const option_ends: List<Str> = [
+  "insert", "update", "delete", "merge", "truncate", "grant", "revoke", "deny", "declare", "exec",
+  "execute", "if", "else", "while", "begin", "end", "print", "@", ";",
+]
+
+// Returns whether a query follows a table's options. MySQL needs no AS before it, but to SQL Server
+// it would then be the next statement.
+fn ends_in_query(take reader: Reader, may_run_on: Bool) -> Bool {
+  while not (reader.rest.is_empty() or reader.eat_any(option_ends)) {
+    reader.eat_any(["nested table", "mapping table"])  // These are options in Oracle.
+    has_as = reader.eat("as")
+    if sees_query(reader) { return has_as or not may_run_on }
+    _ = reader.item() catch _ { return false }
+  }
+
+  false
+}
+
+// A WITH that's outside parentheses may be an option. If it isn't, it has an AS and a query inside.
+fn sees_query(take reader: Reader) -> Bool {
+  while reader.eat("(") {
+    if reader.sees("with") { return true }
+  }
+
+  reader.eat_any(["select", "table", "values"])
 }
 
 // If the file has listed a table of this name, this is taken to be the same one.

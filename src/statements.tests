@@ -38,13 +38,27 @@ fn schema_of(sql: Str) -> Schema? {
 type Pieces = List<(Joint, Piece)> where it.size <= 5
 
 test "a script means the same whatever is between its statements" (pieces: Pieces) {
-  var plain = "{tables}", varied = "{tables}"
-  for (joint, piece) in pieces {
+  var plain = "{tables}", varied = "{tables}", may_take_columns = false
+  for at, (joint, piece) in pieces {
+    follows_table = at == 0 or pieces[at - 1].1 == :new_table
+    if follows_table and joint is :space | :line and piece == :query { may_take_columns = true }
     plain.add(";\n{piece.sql}")
     varied.add("{joint.sql}{piece.sql}")
   }
 
-  expect schema_of(varied) == schema_of(plain)
+  // In MySQL, a query straight after a table's list gives it columns, if a semicolon ends them
+  // both.
+  if may_take_columns and not pieces.any(each => each.0 == :batch) {
+    expect listed_part(schema_of(varied)) == schema_of(plain)
+  } else {
+    expect schema_of(varied) == schema_of(plain)
+  }
+}
+
+fn listed_part(schema: Schema?) -> Schema? {
+  var listed = try schema
+  for edit table in listed.tables { table.has_unlisted_columns = false }
+  listed
 }
 
 test "a statement that only mentions a definition defines and drops nothing" {
@@ -672,6 +686,7 @@ test "a query needs no semicolon after an AS, or in a MySQL file" {
 test "nothing else after a table's list gives it columns" {
   rest = each(
     each("as node", "stored as parquet", "with system versioning", "with (a = 1)", ")") + ";",
+    "nested table a store as b;",
     "partition by list (a) (partition one values in (1));",
     "\ninsert into c select 1;",
     "\ntruncate table d;",

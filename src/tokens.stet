@@ -48,16 +48,21 @@ type Lexer {
   warnings: List<Problem> = [],
 }
 
-// Calls `handle` with each statement's tokens, which leave out the comments and the semicolon.
+// Calls `handle` with each statement's tokens, which leave out the comments and the semicolon. It's
+// also told whether they may run on into another statement, as SQL Server allows.
 // Returns warnings about keys that may not be among those tokens.
-pub fn each_statement(text: Str, handle: fn([Token]) fails Problem) -> ignorable List<Problem> {
+pub fn each_statement(
+  text: Str,
+  handle: fn([Token], Bool) fails Problem,
+) -> ignorable List<Problem> {
   var lexer = Lexer.new(text, looks_like_mysql(text)), backslashes = Backslashes.new()
   lexer.has_batches = reaches_go(lexer)
   while not lexer.scanner.is_at_end() {
     tokens = lexer.statement()
     if tokens.is_empty() { continue }
     if not lexer.is_mysql { backslashes.read(tokens) }
-    handle(tokens)
+    is_ended = text[..lexer.scanner.offset()].ends_with(lexer.terminator)
+    handle(tokens, not lexer.is_mysql and (lexer.has_batches or not is_ended))
   }
 
   if backslashes.warning(text) is some(warning) { lexer.warnings.push(warning) }

@@ -3,7 +3,10 @@ import ./outcome
 // Returns each statement with a space between its tokens.
 fn split(text: Str) -> List<Text> {
   var statements = List<Text>()
-  each_statement(text, tokens => statements.push(tokens.map(token => "{token.text}").join(" ")))
+  each_statement(
+    text,
+    (tokens, _) => statements.push(tokens.map(token => "{token.text}").join(" ")),
+  )
   statements
 }
 
