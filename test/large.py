@@ -132,3 +132,26 @@ def long_chain(label, options):
 
 assert long_chain("a chain of 2,000, with ON", []).count("\n  ON ") == 1_999
 assert long_chain("a chain of 2,000, with USING", ["--using"]).count("\n  USING (") == 1_999
+
+
+def passes_views_quickly(label, name):
+    """Each of 10,000 tables has a stand-in, two views, and a trigger with */ in a string."""
+    with open("large.sql", "w") as file:
+        for at in range(10_000):
+            table, view, totals = (name.format(at, kind) for kind in ("t", "v", "m"))
+            bare = totals.split(".")[-1]
+            file.write(
+                f"create table {view} (id int);\n"
+                f"create table {table} (id int primary key, up int references {bare} (id)) engine=InnoDB;\n"
+                f"/*!50003 trigger k before insert on {table} for each row set new.up = '*/5' */;\n"
+                f"drop table {view}; create view {view} as select 1;\n"
+                f"create materialized view {totals} as select 1; create unique index k on {bare} (id);\n"
+            )
+
+    began = time.monotonic()
+    assert printed("large.sql", "q", seconds=20) == ""
+    print(f"{label}: {time.monotonic() - began:.1f} s")
+
+
+passes_views_quickly("views in one schema", "{1}{0}")
+passes_views_quickly("views in a schema each", "s{0}.{1}")
