@@ -1,19 +1,21 @@
 # Notes
 
 ## Open questions
-- Is it all right that `--using` leaves some joins as ON though their names agree? SQL looks for a USING name in all the tables joined so far. After `FROM picks p1 JOIN bins b1 ON b1.id = p1.bin`, where both have a `site`, `JOIN depots d1 USING (site)` is an error in standard SQL, and SQLite silently compares `p1.site`, which isn't the key. That breaks rule 1, so such a join keeps its ON.
+- Should ENGINE stop being a sign of MySQL after a string whose end depends on backslashes, as COMMENT has? After `default '\'`, a value such as `'1) engine'` still gets the file read as MySQL's, which can lose tables with no warning. It stays a sign, as the owner asked, since real MySQL files have `\'` before their first ENGINE.
+- Is it all right that `CREATE TABLE t (…) SELECT …;` gives t more columns in a file with no GO and no sign of MySQL? To SQL Server that's two statements, and the warning is then needless. It's taken MySQL's way, since otherwise USING could find another table's column.
 
 ## Rules that must always hold
-1. Every printed join follows a key that the file declares, and compares all of that key's columns.
+1. Every printed join follows a key that the file declares, between the tables that it's declared for, and compares all of that key's columns.
 2. A route is flagged whenever one of its steps can multiply rows, judging by the declared unique constraints.
 3. A table that appears twice gets two distinct aliases.
 4. A listed route leads from the first marked table to the second. It uses nothing that I avoid, and no shorter route that's clear of it all is left out.
 5. A key that can't be understood is never guessed at. A key that isn't used is never left out without telling me.
-6. A join is printed without its comment only on the strength of a unique constraint that the real table still has at the file's end, within the limits that README.md gives.
-7. An ordinary dump opens, also one that drops everything before defining it.
+6. A join is printed without its comment only on the strength of a unique constraint of that very table, which the real one still has at the file's end, within the limits that README.md gives.
+7. An ordinary dump opens, also one that drops everything before defining it, or has stand-ins for its views.
 8. Avoiding never hides a shorter route, or the fact that two tables are connected, without telling me.
 9. Without `--using`, every join is printed with ON.
 10. The Joins panel shows the text that Enter prints.
+11. A join keeps its ON where USING could find another table's column.
 
 ## Other rules
 Routes:
@@ -43,7 +45,7 @@ The file:
 - A constraint that's declared counts even if the database doesn't enforce it. A key that's declared twice counts once, whatever the order of its columns.
 - A key or a unique constraint is left out whole, with a warning, if its table or one of its columns is missing or ambiguous, or if its columns don't pair up. So is a key inside a DO block or in a string that EXEC, SET, DECLARE or PREPARE is given, a table with no list of columns, and the columns that come from LIKE, INHERITS or a SELECT. Temporary tables are passed over, with a warning only if they have a key. MySQL's `/*! … */` and MariaDB's `/*M! … */` are comments, with a warning at their first line if they have the whole word REFERENCES.
 - A `*/` in a string, a quoted name or an inner comment doesn't end `/*! … */` or `/*M! … */`, unless it's in a `--` or `#` comment and ends its line or its statement. If that would leave one open, it and the later ones end at their first `*/`. In a file with no sign of MySQL, `/*!` with no number opens an ordinary comment.
-- The file is refused, with the line, if a definition can't be parsed, if it defines a table or a column twice, or if it drops or renames any part of a table after defining it, as a history of migrations does. That includes a unique index that ALTER INDEX or ALTER TABLE renames, and a schema or a database that the table's name or a USE puts it in. A drop counts even under an IF, in a DO block or in a string that may be run, if it spells out the name. A file with no tables is refused too.
+- The file is refused, with the line, if a definition can't be parsed, if it defines a table or a column twice, or if it drops or renames any part of a table after defining it, as a history of migrations does, unless that's the drop of a stand-in. That includes a unique index that ALTER INDEX or ALTER TABLE renames, and a schema or a database that the table's name or a USE puts it in. A drop counts even under an IF, in a DO block or in a string that may be run, if it spells out the name. A file with no tables is refused too.
 - A table that's dropped by DROP TABLE, and then defined as a view of the same name, is a stand-in if it has no unique constraint, and no key is from it or could be to it. It isn't listed, has no warning, and doesn't get the file refused. The drop and the view have to be in the table's schema, which a USE may give the view. What's added after the view is the view's, and any other drop or change is refused.
 - The file is refused, with the later one's line, if a temporary table and a real one share a name, whatever its case and their schemas. That covers one in `pg_temp`, one from SELECT … INTO TEMP or a renaming, and one in a DO block or a string that may be run. SQL Server's `#b` isn't `b`, and a schema named `temp` is like any other.
 - A name matches as in PostgreSQL if it can, and otherwise whatever its case. `users` finds `x.users` if there's only one. Of qualified names, only those in `public`, `dbo` or `main` find a table that's defined with no schema. USE and search_path play no part in that. `CREATE TABLE IF NOT EXISTS public.t` after `t` is a second table.

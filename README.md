@@ -46,7 +46,7 @@ With `--using`, a join whose columns have the same names in both tables, in case
     JOIN products p1
       USING (sku)
 
-SQL looks for such a name in all the tables joined so far. If refunds had a `sku` of its own, `USING (sku)` would be an error, or would compare the wrong one. So a join keeps its ON if a table further back has one of its names, in any case or quoting, unless USING has merged that column already. A table with LIKE or INHERITS is taken to have every name. Other columns that the screen doesn't list, such as one that a DO block adds, aren't checked.
+SQL looks for such a name in all the tables joined so far. If refunds had a `sku` of its own, `USING (sku)` would be an error, or would compare the wrong one. So a join keeps its ON if a table further back has one of its names, in any case or quoting, unless USING has merged that column already. A table that takes columns by LIKE or INHERITS, or from a SELECT, is taken to have every name. Other columns that the screen doesn't list, such as one that a DO block adds, aren't checked.
 
 Leave the option off for SQL Server, which has no USING.
 
@@ -76,16 +76,24 @@ An arrow points the way that its key does, so in `customers ← orders`, it's or
 
 Give it the schema as UTF-8 SQL, such as `pg_dump --schema-only`, `mysqldump --no-data` or SQLite's `.schema` writes. It reads CREATE TABLE, ALTER TABLE … ADD and CREATE UNIQUE INDEX, and passes over views, functions and data. Press `w` to see what it couldn't use.
 
+A key or a unique index is left out, with a warning, if it could be meant for a view or a table that isn't listed. So is a key that SQLite and PostgreSQL would read differently, such as `references customers` in `archive.orders` when there's both a `customers` and an `archive.customers`. Write the parent's schema to settle that. The tables that some MySQL exports define as stand-ins for views aren't listed.
+
 ### Limits
 
 The file is read and not run, so some things can't be told from it.
 
 **A MySQL file with no sign of its dialect** is read with no backslash escapes, so whatever lies between two `\'` is taken for a string, and keys may be missing. There's a warning at the first such string. Mark the file as MySQL's by giving it a first line of `/*!40101 */`.
 
+**Comments outside MySQL are taken to nest,** unless that leaves one open. SQLite's don't, so there a comment such as `/* logs/*.gz */` can hide columns and keys up to a later `*/`, with no warning, or get the file refused.
+
+**MySQL databases that share a table's name must be dumped apart.** In one file, that table is defined twice, and the file is refused.
+
 **In a file that changes what it defines,** a table may be listed though it's gone, or a join may lack its comment. If yours does any of these, open a fresh dump of the database instead:
 - `CREATE TABLE IF NOT EXISTS public.t` after `t` is a second table.
 - These are passed over: a drop whose table's name is computed, a DROP TYPE or DROP OWNED that cascades, and the drop of a schema or a database that only `\connect` or search_path put a table in.
 - So are a drop inside `/*! … */`, the replacing of an index by CREATE OR REPLACE or DROP_EXISTING, and the drop of a constraint that was added above its table's CREATE TABLE, if the drop is above that too.
+- ROLLBACK and CALL are passed over, so an index counts though it's rolled back, or a procedure drops it.
+- A view or a left-out table that's moved to another schema is still known by its old name.
 - An index's IF NOT EXISTS is checked only against the names that the file gives to indexes, and not against a table's, or one that the database chose. The condition of an IF is taken to hold.
 
 ## What's proved, and what's tested
@@ -95,8 +103,9 @@ The proofs begin once the file has been parsed into statements, and end at the t
 **From the statements to the schema,** it's proved that:
 - Each key in the schema is one that a statement declares. It has all of that key's columns, paired as they're declared, or with the parent's primary key if none are named.
 - Each unique constraint in the schema is a declared one, with all of its columns.
-- Keys and constraints go to tables and columns with the names that the statement gives, apart from case and a prefix such as `archive.` that one side leaves out. Choosing the right one among several, such as `customers` and `archive.customers`, isn't proved, and goes wrong with SQLite's attached databases.
+- Keys and constraints go to tables and columns with the names that the statement gives, apart from case and a prefix such as `archive.` that one side leaves out. Choosing the right one among several, such as `customers` and `archive.customers`, or between a table and a view, is only tested.
 - Each key that a statement declares is in the schema, or else there's a warning at its line or its statement's. That leaves out the keys of an ADD IF NOT EXISTS, and of a CREATE TABLE IF NOT EXISTS whose table is defined already.
+- No statement that declares a key or a unique constraint is passed over as a stand-in's. That no key points to a stand-in is only tested.
 
 **Of the routes between two marked tables,** it's proved that:
 - Each leads from the first table to the second with no gap. It uses no key twice, and visits no table twice, except to end where it began when both marks are on one table.
@@ -121,13 +130,15 @@ What's proved there about rows and values assumes that a key's two columns agree
 
 **Only tested:**
 - Parsing the file, and warning about a key that the parser doesn't understand. SQLite's own account of 90 random schemas is compared with the printed joins, which SQLite also runs. Keys and constraints are tried at every width up to 33 columns. PostgreSQL, MySQL and SQL Server are tested with handwritten samples of their dumps, and by checking that many ways to write one script give the same schema.
-- Which table or column a name finds when several are alike, and that an ambiguous one finds none. For tables, that's compared with a model that tries them all.
+- Which table or column a name finds when several are alike, and that an ambiguous one finds none. For tables, that's compared with a model that tries them all. Keys and indexes are tried in every arrangement of three databases, and with each kind of view and left-out table in a real one's place.
+- Which tables are stand-ins. That's compared with a model, on every history of four steps.
+- Which files are MySQL's, and where a `/*! … */` ends. Both are tried with drawn strings.
 - The warnings about a backslash and about a key in `/*! … */`, and that a procedure's body defines nothing.
 - Which unique indexes still count at the file's end. That's compared with a model of how PostgreSQL names, skips, renames and drops them.
 - That a file is refused if it drops what it has defined, or if a temporary table has a real one's name. That a good file isn't refused, and that a good key or constraint is kept and not just warned about.
 - That a name is quoted as its definition is, and that an alias is small letters and a number.
 - That the table which you select is the one that's marked, that the route which you select is the one that's printed, and what's printed to a terminal, where control characters are replaced.
-- That `--using`, and nothing else, asks for USING, that the Joins panel shows what Enter prints, that LIKE and INHERITS are noticed, and that columns which print alike are known by one name. On 120 random walks, SQLite gets the same rows with USING as with ON, and the text is compared with a model of how SQL finds the names.
+- That `--using`, and nothing else, asks for USING, that the Joins panel shows what Enter prints, that LIKE, INHERITS and a table's SELECT are noticed, and that columns which print alike are known by one name. On 120 random walks, SQLite gets the same rows with USING as with ON, and the text is compared with a model of how SQL finds the names.
 - That `x`, `c`, the two lists and the command line avoid or lift just what you chose, and that the routes which remain keep their order among equals. That order is compared with a model that tries every route.
 - What's drawn, including that each row shows its own route and its label, the marks, counts and messages about avoiding, and the filter and the keys.
 - Speed, on schemas of up to 10,000 tables, which may share their names among 5,000 schemas, or all point to two hubs that are avoided.

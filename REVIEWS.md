@@ -1,5 +1,7 @@
 # Reviews
 
+Each review describes the commit that it names. Of their bugs, two are still open: the first review's 3 (a column named `like`) and the second's 5 (two slips in the list of columns). The first's 2 and the second's 4 are now among README.md's limits. The rest are mended, as is the refusal of a view's stand-in.
+
 ## 2027-01-06, at 20f1bb6
 
 I ran the built program on a terminal, and checked doubtful joins in SQLite 3.40. No other database was run, so the samples of other dialects are handwritten.
