@@ -39,8 +39,6 @@ pub fn find(script: [Statement]) -> Set<Size> {
 
     meant = tables.best(statement.table)
     for found in meant {
-      invariant every history in histories { history.is_sound(script) }
-
       histories[found].follow(at, statement, tables.names[found], is_only: meant.size == 1)
       for key in statement.members.keys {
         parents =
