@@ -46,7 +46,7 @@ With `--using`, a join whose columns have the same names in both tables, in case
     JOIN products p1
       USING (sku)
 
-SQL looks for such a name in all the tables joined so far. If refunds had a `sku` of its own, `USING (sku)` would be an error, or would compare the wrong one. So a join keeps its ON if a table further back has one of its names, in any case or quoting, unless USING has merged that column already. A table that takes columns by LIKE or INHERITS, or from a SELECT, is taken to have every name. Other columns that the screen doesn't list, such as one that a DO block adds, aren't checked.
+SQL looks for such a name in all the tables joined so far. If refunds had a `sku` of its own, `USING (sku)` would be an error, or would compare the wrong one. So a join keeps its ON if a table further back has one of its names, in any case or quoting, unless USING has merged that column already. A table that takes columns by LIKE or INHERITS, or from a SELECT, is taken to have every name.
 
 Leave the option off for SQL Server, which has no USING.
 
@@ -78,15 +78,32 @@ Give it the schema as UTF-8 SQL, such as `pg_dump --schema-only`, `mysqldump --n
 
 A key or a unique index is left out, with a warning, if it could be meant for a view or a table that isn't listed. So is a key that SQLite and PostgreSQL would read differently, such as `references customers` in `archive.orders` when there's both a `customers` and an `archive.customers`. Write the parent's schema to settle that. The tables that some MySQL exports define as stand-ins for views aren't listed.
 
-### Limits
+## Limits
 
 The file is read and not run, so some things can't be told from it.
 
 **A MySQL file with no sign of its dialect** is read with no backslash escapes, so whatever lies between two `\'` is taken for a string, and keys may be missing. There's a warning at the first such string. Mark the file as MySQL's by giving it a first line of `/*!40101 */`.
 
-**Comments outside MySQL are taken to nest,** unless that leaves one open. SQLite's don't, so there a comment such as `/* logs/*.gz */` can hide columns and keys up to a later `*/`, with no warning, or get the file refused.
+**Keys or tables can be missed with no warning:**
+- Keys are missed in a file that `\i` includes, between REM or `#` comments that have apostrophes, and after a `--` if lines end in CR alone.
+- A file that's cut off in its last statement may open, without the rest of that statement.
+- After a string that ends in a backslash, a value such as `'1) engine'` gets the file read as MySQL's, which can hide tables.
+- Comments outside MySQL are taken to nest, unless that leaves one open. SQLite's don't, so there a comment such as `/* logs/*.gz */` can hide columns and keys up to a later `*/`, or get the file refused.
 
-**MySQL databases that share a table's name must be dumped apart.** In one file, that table is defined twice, and the file is refused.
+**A join can be wrong, or have the wrong comment:**
+- A key can find the wrong table under search_path, or if it points to a MySQL database named `main`.
+- A disabled index counts as a unique constraint, and MODIFY … UNIQUE doesn't.
+- In SQLite, a key's two columns may disagree on which values are equal, if their types differ or only one has `COLLATE NOCASE`. Then a join with no comment can multiply rows, and USING can give different rows from ON.
+- `--using` doesn't check a column that a DO block adds, or any other that the screen doesn't list, unless it comes from LIKE, INHERITS or a SELECT.
+
+**Some good files are refused:**
+- MySQL databases that share a table's name must be dumped apart. In one file, that table is defined twice.
+- A key with PERIOD, a name such as `shop..p`, or a view's column named `exec` before a string with a drop gets a file refused.
+- A dump can't be piped in, so save it to a file first.
+
+**Some names are misread or hard to tell apart:**
+- A column named `like`, a table named `go`, a type such as `identity.role` and the index `KEY a (2fa)` are misread.
+- Long names that differ only at the end may look alike on the screen.
 
 **In a file that changes what it defines,** a table may be listed though it's gone, or a join may lack its comment. If yours does any of these, open a fresh dump of the database instead:
 - `CREATE TABLE IF NOT EXISTS public.t` after `t` is a second table.
@@ -98,7 +115,7 @@ The file is read and not run, so some things can't be told from it.
 
 ## What's proved, and what's tested
 
-The proofs begin once the file has been parsed into statements, and end at the text that's printed. So they say nothing of a key that parsing misses or misreads. It's also proved that splitting off the file's next statement never gets stuck. That the rest finishes, and that nothing panics, is only tested. REVIEWS.md lists the known bugs.
+The proofs begin once the file has been parsed into statements, and end at the text that's printed. So they say nothing of a key that parsing misses or misreads. It's also proved that splitting off the file's next statement never gets stuck. That the rest finishes, and that nothing panics, is only tested.
 
 **From the statements to the schema,** it's proved that:
 - Each key in the schema is one that a statement declares. It has all of that key's columns, paired as they're declared, or with the parent's primary key if none are named.
@@ -124,7 +141,7 @@ The proofs begin once the file has been parsed into statements, and end at the t
 - Every appearance of a table has an alias of its own.
 - When the output isn't a terminal, printing a route writes just that text and a line break, for the schema that was loaded. At most one route is printed, and nothing else writes to standard output but the screen and the command line's help.
 
-What's proved there about rows and values assumes that a key's two columns agree on which values are equal. In SQLite they may not, if their types differ or only one has `COLLATE NOCASE`. Then a join with no comment can multiply rows, and USING can give different rows from ON.
+What's proved there about rows and values assumes that a key's two columns agree on which values are equal. The limits above say when SQLite's don't.
 
 **Checked on every call:** that a route has no gap, whenever one is turned into joins. That covers the ones that you walk by hand.
 
