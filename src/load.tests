@@ -1,3 +1,5 @@
+import ./outcome
+
 fn table_of(members: Str) -> Table { from_sql("create table t ({members})").schema.tables[0] }
 
 fn columns_of(members: Str) -> List<Text> {
@@ -158,6 +160,26 @@ test "a table is defined once" {
 
   loaded = from_sql("create table t (a); create table if not exists t (b)")
   expect loaded.schema.tables == [table_of("a")]
+}
+
+test "a USE doesn't tell two tables of one name apart" {
+  expect from_sql("""
+    USE a;
+    CREATE TABLE p(id int primary key);
+    USE b;
+    CREATE TABLE p(id int primary key);
+    """) fails Problem { line: 4, message: "p is defined twice" }
+}
+
+test "a foreign table is listed, and a virtual one with no list of columns is left out" {
+  sql = """
+    CREATE TABLE p(id int primary key);
+    CREATE TABLE c(x int references p);
+    CREATE VIRTUAL TABLE notes USING fts5(body);
+    CREATE FOREIGN TABLE far(x int references p) SERVER s;
+    """
+  expect outcome.tables(sql) == ["p", "c", "far"] and outcome.warned_lines(sql) == [3]
+  expect outcome.printed(sql, "far", "p") == "FROM far f1\nJOIN p p1\n  ON p1.id = f1.x"
 }
 
 test "a key can be on a column or on the table, and can point to a later table" {

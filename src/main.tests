@@ -111,6 +111,19 @@ test "a mistake in the file is reported with its line" {
   expect Log.lines == [`schema-walker: shop.sql, line 2: expected a name, but found (`]
 }
 
+test "a file that moves or renames a table exits with 1, and gives the line" {
+  Fs.write_file(
+    "shop.sql",
+    """
+      CREATE TABLE p(id int primary key);
+      CREATE TABLE c(x int references p);
+      ALTER TABLE c {each("SET SCHEMA old", "RENAME AS d")};
+      """,
+  )
+  expect main() == 1
+  expect Log.lines is [line] and line.starts_with("schema-walker: shop.sql, line 3: this drops or")
+}
+
 test "a file with no tables is refused" {
   Fs.write_file("shop.sql", "select 1;")
   expect main() == 1 and Log.lines == [`schema-walker: shop.sql defines no tables`]

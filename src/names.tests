@@ -180,6 +180,25 @@ test "a view or a left-out table goes by its new name after a renaming" {
     == ["c old"]
 }
 
+test "an index may be meant for a view that's renamed or temporary, if that has its table's name" {
+  view = "CREATE VIEW v AS SELECT 1 x;"
+  flag = "  -- can multiply rows: many c1 per p1"
+  (views, warned, comment) = each<(Text, List<Int>, Str)>(
+    ("{view}\nALTER VIEW v RENAME TO c;", [5], flag),
+    (view, [], ""),
+    ("CREATE TEMP VIEW c AS SELECT 1 x;", [4], flag),
+  )
+  sql = """
+    CREATE TABLE p(id int primary key);
+    CREATE TABLE raw.c(x int references p);
+    {views}
+    CREATE UNIQUE INDEX u ON c(x);
+    """
+  expect outcome.warned_lines(sql) == warned
+  expect outcome.printed(sql, "p", "raw.c")
+    == "FROM p p1\nJOIN raw.c c1{comment}\n  ON c1.x = p1.id"
+}
+
 test "nothing hides a table if it's skipped for having that table's name, or defines no name" {
   other = each(
     "create table if not exists t as select 1 x",

@@ -9,6 +9,8 @@ const shop_sql: [u8] = embed "../examples/shop.sql"
 const down = "\x1b[B"
 const escape = "\x1b"
 const left = "\x1b[D"
+const right = "\x1b[C"
+const backspace = "\x7f"
 
 type Driver { schema: Schema, warnings: List<Problem>, app: App, session: ui.Session }
 
@@ -82,6 +84,19 @@ test "keys can be followed either way, and retraced" {
   expect user.current() == "orders" and user.app.step_row == 1
   user.press(left + left)
   expect user.current() == "customers" and user.session.focused_name() == "tables"
+}
+
+const p_and_c = "CREATE TABLE p(id int primary key);\nCREATE TABLE c(x int references p);"
+const c_to_p = "FROM c c1\nJOIN p p1\n  ON p1.id = c1.x"
+
+test "Right goes to a table's keys and then follows one, and Backspace goes back" {
+  (last_key, last_join) = each(
+    ("", "\nJOIN c c2  -- can multiply rows: many c2 per p1\n  ON c2.x = p1.id"),
+    (backspace, ""),
+  )
+  var user = Driver.new(p_and_c)
+  user.press("{right.repeat(3)}{last_key}p")
+  expect user.printed() == c_to_p + last_join
 }
 
 test "choosing a table in the list starts a new walk" {
@@ -232,6 +247,18 @@ test "each route in the list has its own flag, and the selected one is printed" 
   expect printed.count("JOIN") == moves + 1 and printed.contains(joins.flag) == (moves == 1)
 }
 
+test "Space marks a table, as m does" {
+  var user = Driver.new(p_and_c)
+  user.press(" /p\r \r")
+  expect user.printed() == c_to_p
+}
+
+test "among the routes, Backspace and Left go back to the tables" {
+  var user = Driver.new(p_and_c)
+  expect user.press("m{down}m").contains("1 route from c to p")
+  expect user.press(each(backspace, left)).contains("Tables") and user.app.routes is none
+}
+
 test "a table can be marked twice" {
   var user = shop()
   expect user.press("/employees\rmm").contains("JOIN employees e2")
@@ -353,6 +380,13 @@ test "a key that was left out is announced on every screen, and explained" {
   expect user.press("m{down}m").contains("1 definition couldn't be used")
   expect user.press("w").contains("Line 2: A foreign key of b is left out")
   expect not user.press(escape).contains("Line 2") and user.app.routes is not none
+}
+
+test "w or q closes the warnings, and the program goes on" {
+  var user = Driver.new(p_and_c.replace("references p", "references gone"))
+  before = user.press("")
+  expect user.press("w").contains("Line 2: ")
+  expect user.press(each("w", "q")) == before and not user.session.has_quit()
 }
 
 const table_a = "create table a(id int primary key);"
