@@ -1,6 +1,7 @@
 // Follows each index's name through a file, to find the unique indexes that can't be relied on.
+import ./members { IndexDef, Members }
 import ./names { Name, TableName }
-import ./statements { Statement }
+import ./statements { Target }
 import ./tokens { Problem }
 
 // All that's known of an index that the file only renames is its new name.
@@ -12,8 +13,11 @@ type Index {
   is_constraint: Bool = false,
 }
 
-// A CREATE UNIQUE INDEX that leaves the name to the database. `at` is the statement's position.
-type Unnamed { at: Size, line: Int }
+// Where a statement stands, among the statements and in the file.
+pub data Site { position: Size, line: Int }
+
+// The table that an index is on, as its statement writes it and with its full name.
+pub data Owner { written: TableName, full: TableName }
 
 // Names are in lower case here.
 pub type Indexes {
@@ -24,54 +28,72 @@ pub type Indexes {
   by_name: Map<Text, Map<Text, List<Index>>> = Map(),
   // The tables that have been given a unique index of each name, in any schema.
   unique_tables: Map<Text, List<TableName>> = Map(),
-  // Those that still count, by schema and in order.
-  unnamed: Map<Text, List<Unnamed>> = Map(),
+  // Each CREATE UNIQUE INDEX that gives no name and still counts, by schema and in order.
+  unnamed: Map<Text, List<Site>> = Map(),
   // Where each schema's name was last dropped or renamed. No index above that still has it.
   removed_at: Map<(Text, Text), Size> = Map(),
 }
 
 pub fn Indexes.new() -> Indexes { Indexes {} }
 
-// `at` is the statement's position, and `table` is the full name of the table that it's about.
-pub fn Indexes.define(edit self, at: Size, statement: Statement, table: TableName) {
-  is_certain = not statement.members.uniques.is_empty()
-  for def in statement.members.indexes {
-    name = def.name else {
-      if is_certain {
-        @unnamed.get_or_insert(table.schema(), []).push(Unnamed { at, line: statement.line })
-      }
+// A CREATE TABLE's own indexes are never skipped.
+pub fn Indexes.create_with_table(edit self, table: TableName, defs: [IndexDef]) {
+  owner = Owner { written: table, full: table }
+  for def in defs { @take_name(owner, def, is_certain: true) }
+}
 
+pub fn Indexes.may_create(edit self, owner: Owner, defs: [IndexDef]) {
+  for def in defs {
+    if @in_the_way(owner, def).is_empty() { @take_name(owner, def, is_certain: false) }
+  }
+}
+
+pub fn Indexes.add(edit self, site: Site, owner: Owner, added: Members) {
+  adds_unique = not added.uniques.is_empty()
+  for def in added.indexes {
+    name = def.name else {
+      if adds_unique { @unnamed.get_or_insert(owner.full.schema(), []).push(site) }
       continue
     }
 
-    index = Index {
-      table,
-      unique_columns: def.unique_columns,
-      is_certain,
-      is_constraint: def.is_constraint,
-    }
+    earlier = @in_the_way(owner, def)
+    twin: read Index? = earlier.first_where(index => index.is_twin_of(owner.full, def))
 
-    edit namesakes = @namesakes(table.schema(), name)
-    if def.only_if_new and statement.action == :add and not namesakes.is_empty() {
-      if not is_certain { continue }
-      twin: read Index? = namesakes.first_where(earlier => earlier.is_twin_of(index))
-
-      // If only a string makes its twin, then one of the two is sure to be there.
-      if twin?.is_certain != false {
-        if twin is none {
-          message = "The unique index {name.text} is left out: an index above has that name."
-          @warnings.push(Problem { line: statement.line, message })
-        }
-
-        _ = @left_out.add(at)
-        continue
+    // If only a string makes its twin, then one of the two is sure to be there.
+    if earlier.is_empty() or twin?.is_certain == false {
+      @take_name(owner, def, is_certain: true)
+    } else if adds_unique {
+      if twin is none {
+        message = "The unique index {name.text} is left out: an index above has that name."
+        @warnings.push(Problem { line: site.line, message })
       }
-    }
 
-    namesakes.push(index)
-    if def.unique_columns is not none and not def.is_constraint {
-      @unique_tables.get_or_insert(name.text.lower_ascii(), []).push(statement.table)
+      _ = @left_out.add(site.position)
     }
+  }
+}
+
+// Returns the indexes for whose sake the database skips this one, if it's under IF NOT EXISTS.
+fn Indexes.in_the_way(self, owner: Owner, def: IndexDef) -> [Index] {
+  from self
+
+  if not def.only_if_new { return [] }
+  name = def.name else return []
+  schemas = @by_name.get(name.text.lower_ascii()) else return []
+  schemas.get(owner.full.schema()) else []
+}
+
+fn Indexes.take_name(edit self, owner: Owner, def: IndexDef, is_certain: Bool) {
+  name = def.name else return
+  @namesakes(owner.full.schema(), name).push(Index {
+    table: owner.full,
+    unique_columns: def.unique_columns,
+    is_certain,
+    is_constraint: def.is_constraint,
+  })
+
+  if def.unique_columns is not none and not def.is_constraint {
+    @unique_tables.get_or_insert(name.text.lower_ascii(), []).push(owner.written)
   }
 }
 
@@ -80,50 +102,49 @@ fn Indexes.namesakes(edit self, schema: Str, name: Name) -> edit List<Index> {
 }
 
 // Returns whether both are unique, on the same table and columns.
-fn Index.is_twin_of(self, other: Index) -> Bool {
+fn Index.is_twin_of(self, table: TableName, other: IndexDef) -> Bool {
   mine = @unique_columns else return false
   theirs = other.unique_columns else return false
-  @table == other.table and folded(mine) == folded(theirs)
+  @table == table and folded(mine) == folded(theirs)
 }
 
 fn folded(columns: [Name]) -> Set<Text> { Set.of(columns.map(name => name.text.lower_ascii())) }
 
-// The statement drops or renames an index. Returns the tables that may have had it as a unique one.
-pub fn Indexes.remove(edit self, at: Size, statement: Statement) -> List<TableName> {
-  name = statement.table.name
-  @doubt_unnamed(at, statement)
-  if statement.action == :drop_index_on { return [] }
-  schema = @schema_of(statement)
+// Drops an index, or renames it if there's a new name. Returns the tables that may have had it as a
+// unique one.
+pub fn Indexes.remove(edit self, site: Site, target: Target, new_name: Name?) -> List<TableName> {
+  name = target.name.name
+  @doubt_unnamed(site.line, target.name)
+  @removed_at[(target.name.schema(), name.text.lower_ascii())] = site.position
+  schema = @schema_of(target)
   edit namesakes = @namesakes(schema, name)
-  is_gone = namesakes is [only] and not (only.is_constraint and statement.action == :drop_index)
+  is_gone = namesakes is [only] and not (only.is_constraint and new_name is none)
   index = if is_gone { namesakes.remove(0) } else { Index {} }
   if namesakes.is_empty() { _ = @by_name[name.text.lower_ascii()].swap_remove(schema) }
-  if statement.action is :rename(new_name) { @namesakes(schema, new_name).push(index) }
+  if new_name is some(renamed) { @namesakes(schema, renamed).push(index) }
   @unique_tables.swap_remove(name.text.lower_ascii()) else []
 }
 
 // If the file hasn't defined this name, the database may have given it to an index that has none.
-fn Indexes.doubt_unnamed(edit self, at: Size, statement: Statement) {
-  name = statement.table.name.text.lower_ascii()
-  written = statement.table.schema()
+pub fn Indexes.doubt_unnamed(edit self, line: Int, removed: TableName) {
+  name = removed.name.text.lower_ascii()
+  written = removed.schema()
   since = @removed_at.get((written, name)) else 0
-  if statement.action != :drop_index_on { @removed_at[(written, name)] = at }
 
   // Without a schema, it may mean an index that's defined elsewhere, or one of the default schema.
   var schemas = List<Text>()
   if @by_name.get(name) is some(defined) and not defined.is_empty() {
-    is_bare = statement.table.qualifiers.is_empty()
+    is_bare = removed.qualifiers.is_empty()
     if defined.has(written) or (is_bare and defined.has(names.temporary_schema)) { return }
     if is_bare { schemas = [written] }
   }
 
   for schema in if schemas.is_empty() { @unnamed.keys() } else { schemas } {
     edit above = @unnamed.get(schema) else continue
-    for index in above.split_off(above.partition_point(index => index.at < since)) {
-      message =
-        "A unique index with no name is left out: line {statement.line} may drop or rename it."
+    for index in above.split_off(above.partition_point(index => index.position < since)) {
+      message = "A unique index with no name is left out: line {line} may drop or rename it."
       @warnings.push(Problem { line: index.line, message })
-      _ = @left_out.add(index.at)
+      _ = @left_out.add(index.position)
     }
 
     if above.is_empty() { _ = @unnamed.swap_remove(schema) }
@@ -132,10 +153,10 @@ fn Indexes.doubt_unnamed(edit self, at: Size, statement: Statement) {
 
 // A name with no schema means a temporary index first, and then one in the default schema. After
 // that it finds the only index of its name, unless the statement allows for there being none.
-fn Indexes.schema_of(self, statement: Statement) -> Text {
-  written = statement.table.schema()
-  schemas = @by_name.get(statement.table.name.text.lower_ascii()) else return written
-  if not statement.table.qualifiers.is_empty() { return written }
+fn Indexes.schema_of(self, target: Target) -> Text {
+  written = target.name.schema()
+  schemas = @by_name.get(target.name.name.text.lower_ascii()) else return written
+  if not target.name.qualifiers.is_empty() { return written }
   if schemas.has(names.temporary_schema) { return names.temporary_schema }
-  if schemas.size == 1 and not statement.if_exists { schemas.keys()[0] } else { written }
+  if schemas.size == 1 and not target.if_exists { schemas.keys()[0] } else { written }
 }

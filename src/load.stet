@@ -2,12 +2,12 @@
 part load_rules
 
 import ./directory { Directory }
-import ./indexes { Indexes }
+import ./indexes { Indexes, Owner, Site }
 import ./members { KeyDef, Members }
 import ./names { Fit, Name, TableName }
 import ./schema { Column, ColumnId, ColumnPair, ForeignKey, Schema, Table, TableId, Unique }
 import ./stand_ins
-import ./statements { Statement }
+import ./statements { Definition, Statement }
 import ./temporary { TableNames }
 import ./tokens { Problem }
 import ./unlisted { Unlisted }
@@ -58,11 +58,13 @@ fn Catalog.gather(script: [Statement], edit warnings: List<Problem>) -> Catalog 
   passed_over = stand_ins.find(script)
   for at, statement in script {
     invariant every draft in catalog.drafts {
-      any done in script[..at] { done.action == :create and done.table == draft.name }
+      any done in script[..at] {
+        done.action is :create_table(created) and created.table == draft.name
+      }
     }
 
     invariant every index, done in script[..at] {
-      done.action == :add
+      done.action is :add_to_table(_)
         or is_gathered(done, catalog.drafts, warnings)
         or is_repeated(done, script[..index])
     }
@@ -72,9 +74,10 @@ fn Catalog.gather(script: [Statement], edit warnings: List<Problem>) -> Catalog 
     if statement.omission() is some(warning) { warnings.push(warning) }
     catalog.follow_indexes(at, statement, table_names, edit indexes)
     catalog.follow_unlisted(at, statement)
-    if statement.action == :create { catalog.define(statement) }
-    if statement.action is :drop | :change {
-      catalog.refuse_change(statement.line, statement.table)
+    match statement.action {
+      :create_table(created) => catalog.define(statement.line, created)
+      :drop_table(table) | :change_table(table) => catalog.refuse_change(statement.line, table)
+      else => {}
     }
   }
 
@@ -82,14 +85,15 @@ fn Catalog.gather(script: [Statement], edit warnings: List<Problem>) -> Catalog 
   for at, statement in script {
     invariant adds_nothing(catalog.drafts, script)
     invariant every index, done in script {
-      (done.action == :add and index >= at)
+      (done.action is :add_to_table(_) and index >= at)
         or is_gathered(done, catalog.drafts, warnings)
         or is_repeated(done, script[..index])
     }
 
+    :add_to_table(added) = statement.action else continue
     is_left_out =
-      passed_over.has(at) or (indexes.left_out.has(at) and statement.members.keys.is_empty())
-    if statement.action == :add and not is_left_out { catalog.extend(at, statement, edit warnings) }
+      passed_over.has(at) or (indexes.left_out.has(at) and added.members.keys.is_empty())
+    if not is_left_out { catalog.extend(at, statement.line, added, edit warnings) }
   }
 
   catalog
@@ -111,22 +115,22 @@ fn Catalog.to_schema(self, edit warnings: List<Problem>) -> Schema {
   schema
 }
 
-fn Catalog.define(edit self, statement: Statement) {
+fn Catalog.define(edit self, line: Int, created: Definition) {
   claim if succeeds {
-    @drafts == old @drafts + [Draft { name: statement.table, members: statement.members }]
-      or (statement.only_if_new
+    @drafts == old @drafts + [Draft { name: created.table, members: created.members }]
+      or (created.only_if_new
         and @drafts == old @drafts
-        and any draft in @drafts { statement.table.can_mean(draft.name) })
+        and any draft in @drafts { created.table.can_mean(draft.name) })
   }
 
-  name = statement.table
+  name = created.table
   if not @listed.fitting(name, :exact).is_empty() {
-    if statement.only_if_new { return }
-    fail Problem { line: statement.line, message: "{name.text()} is defined twice" }
+    if created.only_if_new { return }
+    fail Problem { line, message: "{name.text()} is defined twice" }
   }
 
   @listed.add(name)
-  @drafts.push(Draft { name, members: statement.members })
+  @drafts.push(Draft { name, members: created.members })
 }
 
 // Dumps often drop a table before they define it, which is harmless. But passing over a later drop
@@ -146,54 +150,79 @@ fn Catalog.follow_indexes(
   table_names: TableNames,
   edit indexes: Indexes,
 ) {
-  written = statement.table
-  is_temporary = written.qualifiers.is_empty() and table_names.is_temporary(written.name)
-  if statement.action is :drop_index | :drop_index_on
-      or (statement.action is :rename(_) and not is_temporary) {
-    for table in indexes.remove(at, statement) { @refuse_change(statement.line, table) }
-  } else if statement.action == :create {
-    if not @skips(statement) { indexes.define(at, statement, written) }
-  } else if not statement.members.indexes.is_empty() {
-    table = if is_temporary {
-      TableName.temporary(written.name)
-    } else {
-      (@drafts[@find(written, is_for_key: false, at)].name) catch _ { written }
+  site = Site { position: at, line: statement.line }
+  var changed = List<TableName>()
+  match statement.action {
+    :create_table(created) if not @skips(created.table, created.only_if_new) => {
+      indexes.create_with_table(created.table, created.members.indexes)
     }
-
-    indexes.define(at, statement, table)
+    :add_to_table(added) if not added.members.indexes.is_empty() => {
+      indexes.add(site, @owner(at, added.table, table_names), added.members)
+    }
+    :may_create_indexes(table, defs) => indexes.may_create(@owner(at, table, table_names), defs)
+    :drop_index(target) => changed = indexes.remove(site, target, none)
+    :drop_index_on(index) => indexes.doubt_unnamed(statement.line, index)
+    :rename_table_or_index(target, new_name) if not is_temporary(target.name, table_names) => {
+      changed = indexes.remove(site, target, new_name)
+    }
+    else => {}
   }
+
+  for table in changed { @refuse_change(statement.line, table) }
 }
 
-// Returns whether this defines a name under IF NOT EXISTS, and a listed table has that name.
-fn Catalog.skips(self, statement: Statement) -> Bool {
-  statement.only_if_new and not @listed.fitting(statement.table, :exact).is_empty()
+fn is_temporary(written: TableName, table_names: TableNames) -> Bool {
+  written.qualifiers.is_empty() and table_names.is_temporary(written.name)
+}
+
+fn Catalog.owner(self, at: Size, written: TableName, table_names: TableNames) -> Owner {
+  full = if is_temporary(written, table_names) {
+    TableName.temporary(written.name)
+  } else {
+    (@drafts[@find(written, is_for_key: false, at)].name) catch _ { written }
+  }
+
+  Owner { written, full }
+}
+
+// Returns whether a name is defined under IF NOT EXISTS, and a listed table has that name.
+fn Catalog.skips(self, name: TableName, only_if_new: Bool) -> Bool {
+  only_if_new and not @listed.fitting(name, :exact).is_empty()
 }
 
 fn Catalog.follow_unlisted(edit self, at: Size, statement: Statement) {
   @left_out.follow(at, statement)
   @views.follow(at, statement)
-  if @skips(statement) { return }
   match statement.action {
-    :create_unlisted | :create_unread | :create_materialized_view => @left_out.add(statement.table)
-    :create_view => @views.add(statement.table)
+    :create_unlisted(table, only_if_new) if not @skips(table, only_if_new) => @left_out.add(table)
+    :create_unread(table) if not @skips(table, only_if_new: true) => @left_out.add(table)
+    :create_view(view) if not @skips(view.name, view.only_if_new) => {
+      if view.is_materialized { @left_out.add(view.name) } else { @views.add(view.name) }
+    }
     else => {}
   }
 }
 
-fn Catalog.extend(edit self, position: Size, statement: Statement, edit warnings: List<Problem>) {
+fn Catalog.extend(
+  edit self,
+  position: Size,
+  line: Int,
+  addition: Definition,
+  edit warnings: List<Problem>,
+) {
   claim (old warnings).is_prefix_of(warnings)
-  claim if statement.action == :add { is_gathered(statement, @drafts, warnings) }
+  claim addition.only_if_new or is_kept(addition, @drafts) or warns(warnings, line)
   claim @drafts.size == old @drafts.size
   claim every at, draft in @drafts {
-    draft == (old @drafts)[at] or is_extended(draft, (old @drafts)[at], statement)
+    draft == (old @drafts)[at] or is_extended(draft, (old @drafts)[at], addition)
   }
 
-  added = statement.members
+  added = addition.members
   is_for_key = not added.keys.is_empty() and added.uniques.is_empty()
-  at = @find(statement.table, is_for_key, position) catch e {
+  at = @find(addition.table, is_for_key, position) catch e {
     if Members { ..added, indexes: [] } != Members {} {
-      message = "What this adds to {statement.table.text()} is left out: {e.reason}."
-      warnings.push(Problem { line: statement.line, message })
+      message = "What this adds to {addition.table.text()} is left out: {e.reason}."
+      warnings.push(Problem { line, message })
     }
 
     return
@@ -201,7 +230,7 @@ fn Catalog.extend(edit self, position: Size, statement: Statement, edit warnings
 
   edit members = @drafts[at].members
   is_known = added.columns.any(new => members.columns.any(known => known.name.is_same(new.name)))
-  if statement.only_if_new and is_known { return }
+  if addition.only_if_new and is_known { return }
   members.columns.extend(added.columns)
   members.uniques.extend(added.uniques)
   members.keys.extend(added.keys)

@@ -27,15 +27,23 @@ spec fn builds(schema: Schema, drafts: [Draft], warnings: [Problem]) -> Bool {
     }
 }
 
-spec fn is_extended(draft: Draft, before: Draft, statement: Statement) -> Bool {
+spec fn is_extended(draft: Draft, before: Draft, added: Definition) -> Bool {
   draft.name == before.name
-    and statement.table.can_mean(draft.name)
-    and draft.members.keys == before.members.keys + statement.members.keys
-    and draft.members.uniques == before.members.uniques + statement.members.uniques
+    and added.table.can_mean(draft.name)
+    and draft.members.keys == before.members.keys + added.members.keys
+    and draft.members.uniques == before.members.uniques + added.members.uniques
 }
 
 spec fn warns(warnings: [Problem], line: Int) -> Bool {
   any warning in warnings { warning.line == line }
+}
+
+// Only these two kinds of statement declare keys and unique constraints.
+spec fn declared_by(statement: Statement) -> Definition? {
+  match statement.action {
+    :create_table(definition) | :add_to_table(definition) => definition
+    else => none
+  }
 }
 
 // Each of a draft's keys and unique constraints is from a statement about its table.
@@ -43,12 +51,16 @@ spec fn adds_nothing(drafts: [Draft], statements: [Statement]) -> Bool {
   every draft in drafts {
     (every key in draft.members.keys {
       any statement in statements {
-        statement.table.can_mean(draft.name) and statement.members.keys.has(key)
+        declared_by(statement) is some(declared)
+          and declared.table.can_mean(draft.name)
+          and declared.members.keys.has(key)
       }
     })
       and every unique in draft.members.uniques {
         any statement in statements {
-          statement.table.can_mean(draft.name) and statement.members.uniques.has(unique)
+          declared_by(statement) is some(declared)
+            and declared.table.can_mean(draft.name)
+            and declared.members.uniques.has(unique)
         }
       }
   }
@@ -56,25 +68,32 @@ spec fn adds_nothing(drafts: [Draft], statements: [Statement]) -> Bool {
 
 // This is a CREATE TABLE IF NOT EXISTS, of a table that's defined already.
 spec fn is_repeated(statement: Statement, earlier: [Statement]) -> Bool {
-  statement.action == :create and statement.only_if_new and is_defined(statement.table, earlier)
+  statement.action is :create_table(created)
+    and created.only_if_new
+    and is_defined(created.table, earlier)
 }
 
 spec fn is_defined(table: TableName, statements: [Statement]) -> Bool {
   any statement in statements {
-    statement.action == :create and table.can_mean(statement.table)
+    statement.action is :create_table(created) and table.can_mean(created.table)
   }
 }
 
 // The statement's keys are in its table's draft, unless it has a warning or is ADD IF NOT EXISTS.
 spec fn is_gathered(statement: Statement, drafts: [Draft], warnings: [Problem]) -> Bool {
-  statement.action is not :create | :add
-    or (statement.action == :add and statement.only_if_new)
-    or statement.members.keys.size == 0
-    or warns(warnings, statement.line)
-    or any draft in drafts {
-      statement.table.can_mean(draft.name)
-        and every key in statement.members.keys { draft.members.keys.has(key) }
-    }
+  match statement.action {
+    :create_table(created) => is_kept(created, drafts) or warns(warnings, statement.line)
+    :add_to_table(added) =>
+      added.only_if_new or is_kept(added, drafts) or warns(warnings, statement.line)
+    else => true
+  }
+}
+
+spec fn is_kept(declared: Definition, drafts: [Draft]) -> Bool {
+  declared.members.keys.size == 0 or any draft in drafts {
+    declared.table.can_mean(draft.name)
+      and every key in declared.members.keys { draft.members.keys.has(key) }
+  }
 }
 
 // The table has the draft's name, its columns in order, and only unique constraints that the draft

@@ -37,7 +37,8 @@ pub spec fn Name.can_mean(self, defined: Name) -> Bool {
   defined.text.bytes.equals_no_case_ascii(@text.bytes)
 }
 
-// In `shop.public.orders`, the qualifiers are `shop` and `public`.
+// In `shop.public.orders`, the qualifiers are `shop` and `public`. Views and indexes are named in
+// the same way as tables.
 pub data TableName { qualifiers: List<Name>, name: Name }
 
 fn TableName.parts(self) -> List<Name> { @qualifiers + [@name] }

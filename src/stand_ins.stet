@@ -2,7 +2,7 @@
 // drop it just before they define the view. This finds those stand-ins.
 import ./directory { Directory }
 import ./names { TableName }
-import ./statements { Statement }
+import ./statements { Action, Statement, View }
 
 // A table that ends up `replaced` is a stand-in, and one that's `real` can't become one.
 type Stage = undefined | defined | dropped | replaced | real
@@ -11,7 +11,12 @@ type Stage = undefined | defined | dropped | replaced | real
 type History { stage: Stage = :undefined, statements: List<Size> = [] }
 
 spec fn has_no_constraint(statement: Statement) -> Bool {
-  statement.members.keys.size == 0 and statement.members.uniques.size == 0
+  match statement.action {
+    :create_table(definition) | :add_to_table(definition) => {
+      definition.members.keys.size == 0 and definition.members.uniques.size == 0
+    }
+    else => true
+  }
 }
 
 spec fn History.is_sound(self, script: [Statement]) -> Bool {
@@ -24,12 +29,12 @@ pub fn find(script: [Statement]) -> Set<Size> {
     if result.has(at) { has_no_constraint(statement) }
   }
 
-  if not script.any(statement => statement.is_view()) { return Set() }
+  if not script.any(statement => statement.action is :create_view(_)) { return Set() }
   var tables = Directory.new()
   for statement in script {
-    is_table = statement.action is :create | :create_unlisted
-    if is_table and tables.fitting(statement.table, :exact).is_empty() {
-      tables.add(statement.table)
+    is_table = statement.action is :create_table(_) | :create_unlisted(_, _)
+    if is_table and subject(statement.action) is some(name) {
+      if tables.fitting(name, :exact).is_empty() { tables.add(name) }
     }
   }
 
@@ -37,10 +42,11 @@ pub fn find(script: [Statement]) -> Set<Size> {
   for at, statement in script {
     invariant every history in histories { history.is_sound(script) }
 
-    meant = tables.best(statement.table)
+    meant = tables.best(subject(statement.action) else continue)
     for found in meant {
-      histories[found].follow(at, statement, tables.names[found], is_only: meant.size == 1)
-      for key in statement.members.keys {
+      histories[found].follow(at, statement.action, tables.names[found], is_only: meant.size == 1)
+      :create_table(definition) | :add_to_table(definition) = statement.action else continue
+      for key in definition.members.keys {
         parents =
           tables.best(key.parent) + tables.best(key.parent.in_schema_of(tables.names[found]))
         for parent in parents { histories[parent].stage = :real }
@@ -51,34 +57,50 @@ pub fn find(script: [Statement]) -> Set<Size> {
   Set.of(histories.filter(each => each.stage == :replaced).flat_map(each => each.statements))
 }
 
-// The statement's name could mean this table, and `is_only` says that it could mean no other.
-fn History.follow(edit self, at: Size, statement: Statement, table: TableName, is_only: Bool) {
+// Returns the name that the action is about, if it can be a part of a table's history.
+fn subject(action: Action) -> read TableName? {
+  match action {
+    :create_table(definition) | :add_to_table(definition) => definition.table
+    :create_unlisted(table, _) | :may_create_indexes(table, _) => table
+    :drop_table(table) | :change_table(table) => table
+    :create_view(view) => view.name
+    else => none
+  }
+}
+
+// The action's name could mean this table, and `is_only` says that it could mean no other.
+fn History.follow(edit self, at: Size, action: Action, table: TableName, is_only: Bool) {
   stage = @stage
-  match statement.action {
-    :create | :create_unlisted => {
-      is_harmless = stage == :undefined or (stage == :defined and statement.only_if_new)
-      @stage = if is_harmless { :defined } else { :real }
-    }
-    :add if stage != :replaced => {}
-    :drop if stage != :undefined => {
-      is_sure = is_only and statement.table.schema() == table.schema()
+  match action {
+    :create_table(created) => @define(created.only_if_new)
+    :create_unlisted(_, only_if_new) => @define(only_if_new)
+    :add_to_table(_) | :may_create_indexes(_, _) if stage != :replaced => {}
+    :drop_table(dropped) if stage != :undefined => {
+      is_sure = is_only and dropped.schema() == table.schema()
       @stage = if is_sure and stage is :defined | :dropped { :dropped } else { :real }
     }
-    :change if stage != :undefined => @stage = :real
-    else => {
-      if stage == :dropped and is_view_for(statement, table) { @stage = :replaced }
+    :change_table(_) if stage != :undefined => @stage = :real
+    :create_view(view) => {
+      if stage == :dropped and is_view_for(view, table) { @stage = :replaced }
       return
     }
+    else => return
   }
 
   @statements.push(at)
-  if not (statement.members.keys.is_empty() and statement.members.uniques.is_empty()) {
+  :create_table(definition) | :add_to_table(definition) = action else return
+  if not (definition.members.keys.is_empty() and definition.members.uniques.is_empty()) {
     @stage = :real
   }
 }
 
+fn History.define(edit self, only_if_new: Bool) {
+  is_harmless = @stage == :undefined or (@stage == :defined and only_if_new)
+  @stage = if is_harmless { :defined } else { :real }
+}
+
 // MySQL Workbench gives the table its database, and the view a USE.
-fn is_view_for(statement: Statement, table: TableName) -> Bool {
-  is_in_use = statement.table.qualifiers.is_empty() and statement.database == table.schema()
-  statement.is_view() and (statement.table.schema() == table.schema() or is_in_use)
+fn is_view_for(view: View, table: TableName) -> Bool {
+  is_in_use = view.name.qualifiers.is_empty() and view.database == table.schema()
+  view.name.schema() == table.schema() or is_in_use
 }

@@ -1,51 +1,64 @@
-// Parses the statements that define tables, and passes over all others.
+// Parses the statements that bear on a file's schema: those that define, drop or rename a table, a
+// view or an index, or the schema or the database that holds one. It follows USE too.
 import ./dynamic_sql
 import ./members { IndexDef, Members, UniqueDef }
 import ./names { Name, TableName }
 import ./reader { Reader }
 import ./tokens { Problem, Token }
 
+// Throughout this file, `only_if_new` stands for IF NOT EXISTS.
+pub data Definition { table: TableName, members: Members, only_if_new: Bool = false }
+
+// `database` is what the last USE named, in lower case.
+pub data View { name: TableName, is_materialized: Bool, only_if_new: Bool, database: Text? }
+
+// What a drop or a renaming names. `if_exists` says that there may be no such thing.
+pub data Target { name: TableName, if_exists: Bool }
+
 pub type Action =
-  | create
-  | add
-  | drop
-  | change           // It renames the table or drops its schema, or drops or renames a part of it.
-  | create_unlisted  // The table is left out, since it has no list of columns.
-  | create_unread    // The table is made by SELECT … INTO, or by a string.
-  | create_temporary
-  | create_view
-  | create_materialized_view
-  | drop_view
-  | rename_view(Name)
-  | drop_index     // `table` is the index's name.
-  | drop_index_on  // The same, after the `change` of the table that its ON names.
-  | rename(Name)   // `table` is the old name, which may be an index's.
+  | create_table(Definition)
+  // This is an ALTER TABLE … ADD of one member, or a CREATE INDEX.
+  | add_to_table(Definition)
+  // The table is left out, since it has no list of columns.
+  | create_unlisted(table: TableName, only_if_new: Bool)
+  // The table is made by SELECT … INTO or by a string, unless it's one that's listed already.
+  | create_unread(table: TableName)
+  | create_temporary(table: TableName)
+  | drop_table(table: TableName)
+  // This renames or moves the table, drops its schema, or drops or renames a part of it.
+  | change_table(table: TableName)
+  | create_view(View)
+  | drop_view(view: TableName)
+  | rename_view(view: TableName, new_name: Name)
+  // A string makes these indexes, so their names may be taken, but they make nothing unique.
+  | may_create_indexes(table: TableName, indexes: List<IndexDef>)
+  | drop_index(Target)
+  // This comes after the `change_table` of the table that its ON names.
+  | drop_index_on(index: TableName)
+  // PostgreSQL lets ALTER TABLE rename an index, and ALTER INDEX a table.
+  | rename_table_or_index(Target, new_name: Name)
 
-// `only_if_new` stands for IF NOT EXISTS, and `if_exists` is set only in a drop or a renaming.
-pub data Statement {
-  line: Int,
-  action: Action,
-  table: TableName,
-  members: Members = Members {},
-  only_if_new: Bool = false,
-  if_exists: Bool = false,
-  // For a view, this is what the last USE named, in lower case.
-  database: Text? = none,
-}
-
-pub fn Statement.is_view(self) -> Bool { @action is :create_view | :create_materialized_view }
+// One statement of the file may give several of these, as a DROP of several tables does.
+pub data Statement { line: Int, action: Action }
 
 // Returns a warning if this defines a table that's left out, or some of whose columns are.
 pub fn Statement.omission(self) -> Problem? {
-  message = if @action == :create_unlisted {
-    "The table {@table.text()} is left out: it has no list of columns."
-  } else if @members.has_unlisted_columns {
-    "The columns that {@table.text()} takes from another table are left out."
-  } else {
-    return none
+  message = match @action {
+    :create_unlisted(table, _) => "The table {table.text()} is left out: it has no list of columns."
+    :create_table(created) if created.members.has_unlisted_columns => {
+      "The columns that {created.table.text()} takes from another table are left out."
+    }
+    else => return none
   }
 
   Problem { line: @line, message }
+}
+
+fn Statement.key_count(self) -> Int {
+  match @action {
+    :create_table(definition) | :add_to_table(definition) => definition.members.keys.size
+    else => 0
+  }
 }
 
 pub type Script {
@@ -70,7 +83,7 @@ fn Script.read(edit self, words: [Token], may_run_on: Bool) {
 
   strings = dynamic_sql.strings_to_run(words)
   for string in strings { @read_changes_in(string) }
-  key_count = @statements[first_new..].sum(each => each.members.keys.size)
+  key_count = @statements[first_new..].sum(each => each.key_count())
   if declared_key_count(words, strings) > key_count {
     @warn(words[0].line, "A foreign key is left out: this way of declaring it isn't understood.")
   }
@@ -99,20 +112,19 @@ fn Script.read_definition(edit self, words: [Token], may_run_on: Bool) {
     @alter_table(edit reader)
   } else if reader.eat_any(table_changes) {
     reader.eat("if exists")
-    action: Action = if words[0].matches("drop") { :drop } else { :change }
+    is_drop = words[0].matches("drop")
     var parts = reader.split_at_commas()
     for edit part in parts {
       table = part.lasting_table_name() else continue
-      @statements.push(Statement { line: words[0].line, action, table })
+      @push(words[0].line, if is_drop { :drop_table(table) } else { :change_table(table) })
     }
   } else if reader.eat_any(["drop view", "drop materialized view"]) {
     @drop_views(edit reader) catch _ {}
   } else if reader.eat_any(["alter view", "alter materialized view"]) {
     @alter_view(edit reader) catch _ {}
-  } else if reader.eat("drop index") {
-    @drop_index(edit reader)
-  } else if reader.eat("alter index") and words.any(word => word.matches("rename")) {
-    @drop_index(edit reader)
+  } else if reader.eat("drop index")
+      or (reader.eat("alter index") and words.any(word => word.matches("rename"))) {
+    @drop_or_rename_indexes(edit reader)
   } else if reader.eat_any(["drop schema", "drop database"]) {
     @drop_places(edit reader)
   } else if reader.eat_any(["alter schema", "alter database"]) {
@@ -147,15 +159,21 @@ fn Script.read_changes_in(edit self, string: Token) {
   }
 
   for statement in @statements.split_off(statement_count) {
-    if statement.action == :create_unread { continue }  // Here, INTO may name a variable.
-    var kept = Statement { ..statement, line: string.line }
-    kept.members = Members { indexes: statement.members.indexes }
-    if statement.action is :create | :create_unlisted {
-      @create_unread(string.line, statement.table)
-      kept.action = :add
-    }
+    @push_from_string(string.line, statement.action)
+  }
+}
 
-    @statements.push(kept)
+// Keeps the names that the action defines, and none of its columns or constraints.
+fn Script.push_from_string(edit self, line: Int, action: Action) {
+  match action {
+    :create_table(created) => {
+      @push(line, :create_unread(created.table))
+      @push(line, :may_create_indexes(created.table, created.members.indexes))
+    }
+    :add_to_table(added) => @push(line, :may_create_indexes(added.table, added.members.indexes))
+    :create_unlisted(table, _) => @push(line, :create_unread(table))
+    :create_unread(_) => {}  // Here, INTO may name a variable.
+    else => @push(line, action)
   }
 }
 
@@ -192,21 +210,17 @@ const separators = ascii_set_where(c => c is not 'a'..='z' | '0'..='9' | '_')
 
 fn Script.warn(edit self, line: Int, message: Str) { @warnings.push(Problem { line, message }) }
 
-fn Script.change(edit self, line: Int, table: TableName) {
-  @statements.push(Statement { line, action: :change, table })
+fn Script.push(edit self, line: Int, take action: Action) {
+  @statements.push(Statement { line, action })
 }
 
 fn Script.create_table(edit self, edit reader: Reader, may_run_on: Bool) {
   line = reader.next_line()
   only_if_new = reader.eat("if not exists")
   table = reader.lasting_table_name() else return
-  if table.schema() == names.temporary_schema {
-    return @statements.push(Statement { line, action: :create_temporary, table })
-  }
+  if table.schema() == names.temporary_schema { return @push(line, :create_temporary(table)) }
 
-  if not reader.sees("(") {
-    return @statements.push(Statement { line, action: :create_unlisted, table, only_if_new })
-  }
+  if not reader.sees("(") { return @push(line, :create_unlisted(table, only_if_new)) }
 
   var members = Members {}, parts = reader.list()
   members.has_unlisted_columns = reader.sees("inherits")
@@ -219,7 +233,7 @@ fn Script.create_table(edit self, edit reader: Reader, may_run_on: Bool) {
 
   for place in table.places() { @tables_in.get_or_insert(place, []).push(table) }
   if @database is some(name) { @tables_in.get_or_insert(name, []).push(table) }
-  @statements.push(Statement { line, action: :create, table, members, only_if_new })
+  @push(line, :create_table(Definition { table, members, only_if_new }))
 }
 
 // None of these is among a table's options, so what follows is another statement.
@@ -250,11 +264,6 @@ fn sees_query(take reader: Reader) -> Bool {
   reader.eat_any(["select", "table", "values"])
 }
 
-// If the file has listed a table of this name, this is taken to be the same one.
-fn Script.create_unread(edit self, line: Int, table: TableName) {
-  @statements.push(Statement { line, action: :create_unread, table, only_if_new: true })
-}
-
 const view_options: List<Str> = [
   "sql security definer",
   "sql security invoker",
@@ -281,31 +290,28 @@ fn Script.create_view(edit self, take reader: Reader) {
   }
 
   while reader.eat_any(view_options) {}
-  action: Action = if reader.eat("materialized") { :create_materialized_view } else { :create_view }
+  is_materialized = reader.eat("materialized")
   if not reader.eat("view") { return }
   only_if_new = reader.eat("if not exists")
-  table = reader.table_name()
-  @statements.push(Statement { line, action, table, only_if_new, database: @database })
+  name = reader.table_name()
+  @push(line, :create_view(View { name, is_materialized, only_if_new, database: @database }))
 }
 
 fn Script.drop_views(edit self, edit reader: Reader) {
   reader.eat("if exists")
   var parts = reader.split_at_commas()
   for edit part in parts {
-    @statements.push(Statement {
-      line: part.next_line(),
-      action: :drop_view,
-      table: part.table_name(),
-    })
+    line = part.next_line()
+    @push(line, :drop_view(part.table_name()))
   }
 }
 
 fn Script.alter_view(edit self, edit reader: Reader) {
   line = reader.next_line()
   reader.eat("if exists")
-  table = reader.table_name()
+  view = reader.table_name()
   name = new_name(reader) else return
-  @statements.push(Statement { line, action: :rename_view(name), table })
+  @push(line, :rename_view(view, name))
 }
 
 fn eat_temporary(edit reader: Reader) -> Bool {
@@ -318,7 +324,7 @@ fn Script.create_temporary(edit self, edit reader: Reader) {
   line = reader.next_line()
   reader.eat("if not exists")
   table = reader.table_name() catch _ { return }
-  @statements.push(Statement { line, action: :create_temporary, table })
+  @push(line, :create_temporary(table))
 }
 
 // In `INTO temp FROM`, temp is the name of a real table.
@@ -337,7 +343,7 @@ fn Script.select_into(edit self, words: [Token]) {
   reader.eat("unlogged")
   reader.eat("table")
   table = reader.table_name() catch _ { return }
-  if reader.rest.is_empty() or reader.sees("from") { @create_unread(line, table) }
+  if reader.rest.is_empty() or reader.sees("from") { @push(line, :create_unread(table)) }
 }
 
 // If nothing shows that the file is MySQL's, the words of its # comments would be read as SQL.
@@ -358,10 +364,10 @@ fn Script.alter_table(edit self, edit reader: Reader) {
     line = part.next_line()
     continues = replace(edit is_adding, false) and not is_other_clause(part)
     if new_name(part) is some(name) {
-      @change(line, table)
-      @statements.push(Statement { line, action: :rename(name), table, if_exists })
+      @push(line, :change_table(table))
+      @push(line, :rename_table_or_index(Target { name: table, if_exists }, name))
     } else if part.eat_any(["drop", "rename", "change", "set schema"]) {
-      @change(line, table)
+      @push(line, :change_table(table))
     } else if part.eat("add") or part.sees("constraint") or continues {
       is_adding = not members.runs_on(part)
       part.eat("column")
@@ -370,7 +376,7 @@ fn Script.alter_table(edit self, edit reader: Reader) {
       for edit each in added {
         var member = Members {}
         member.parse(edit each)
-        @statements.push(Statement { line, action: :add, table, members: member, only_if_new })
+        @push(line, :add_to_table(Definition { table, members: member, only_if_new }))
       }
     }
   }
@@ -443,11 +449,11 @@ fn Script.create_index(edit self, edit reader: Reader, is_unique: Bool) {
     added.uniques.push(UniqueDef { line, columns, is_primary: false })
   }
 
-  @statements.push(Statement { line, action: :add, table, members: added })
+  @push(line, :add_to_table(Definition { table, members: added }))
 }
 
-// This reads ALTER INDEX … RENAME too.
-fn Script.drop_index(edit self, edit reader: Reader) {
+// DROP INDEX and ALTER INDEX name an index alike. Unless it gets a new name, it's taken to be gone.
+fn Script.drop_or_rename_indexes(edit self, edit reader: Reader) {
   reader.eat("concurrently")
   if_exists = reader.eat("if exists")
   var parts = reader.split_at_commas()
@@ -456,11 +462,12 @@ fn Script.drop_index(edit self, edit reader: Reader) {
     index = part.lasting_table_name() else continue
     if part.eat("on") {
       table = part.lasting_table_name() else continue
-      @change(line, table)
-      @statements.push(Statement { line, action: :drop_index_on, table: index })
+      @push(line, :change_table(table))
+      @push(line, :drop_index_on(index))
+    } else if new_name(part) is some(name) {
+      @push(line, :rename_table_or_index(Target { name: index, if_exists }, name))
     } else {
-      action: Action = if new_name(part) is some(name) { :rename(name) } else { :drop_index }
-      @statements.push(Statement { line, action, table: index, if_exists })
+      @push(line, :drop_index(Target { name: index, if_exists }))
     }
   }
 }
@@ -481,12 +488,14 @@ fn Script.alter_place(edit self, edit reader: Reader) {
   if reader.eat_any(["rename", "modify name"]) {
     @change_tables_in(line, place)
   } else if reader.eat_any(["transfer object : :", "transfer"]) {
-    @change(line, reader.table_name())
+    @push(line, :change_table(reader.table_name()))
   }
 }
 
 fn Script.change_tables_in(edit self, line: Int, place: Name) {
-  for table in @tables_in.swap_remove(place.text.lower_ascii()) else [] { @change(line, table) }
+  for table in @tables_in.swap_remove(place.text.lower_ascii()) else [] {
+    @push(line, :change_table(table))
+  }
 }
 
 // SQL Server renames by `sp_rename 'dbo.orders.id', …`, where any of the parts may be the table.
@@ -494,6 +503,6 @@ fn Script.rename_by_procedure(edit self, words: [Token]) {
   path = words.first_where(word => word.kind == :string) else return
   for part in path.text.split('.') {
     text = part.trim_chars(ascii_set("'\"[]"))
-    @change(path.line, TableName { qualifiers: [], name: Name { text, sql: text } })
+    @push(path.line, :change_table(TableName { qualifiers: [], name: Name { text, sql: text } }))
   }
 }

@@ -393,7 +393,7 @@ test "SQL Server's #t isn't t, and a schema named temp holds real tables" {
 }
 
 // A model of how PostgreSQL names, skips, renames and drops indexes. Each table has x and y.
-table Target | sql: Str   | schema: Str | bare: Str {
+table Holder | sql: Str   | schema: Str | bare: Str {
   t          | "t"        | "public"    | "t"
   public_t   | "public.t" | "public"    | "t"
   u          | "u"        | "public"    | "u"
@@ -403,13 +403,13 @@ table Target | sql: Str   | schema: Str | bare: Str {
 type IndexName = k | j | t_x_idx  // The database gives the last to an unnamed index on t (x).
 type Field = x | y
 
-data Creation { name: IndexName?, on: Target, field: Field, is_unique: Bool, only_if_new: Bool }
+data Creation { name: IndexName?, on: Holder, field: Field, is_unique: Bool, only_if_new: Bool }
 
 // In a drop or a renaming, the index is qualified as the target is.
 type Migration =
   | create(Creation)
-  | drop(Target, IndexName)
-  | rename(Target, IndexName, IndexName, Bool)
+  | drop(Holder, IndexName)
+  | rename(Holder, IndexName, IndexName, Bool)
 
 type Migrations = List<Migration> where it.size <= 6
 
@@ -444,7 +444,7 @@ fn Database.run(edit self, line: Int, migration: Migration) -> Text? {
   }
 }
 
-fn Database.reference(edit self, place: Target, name: IndexName) -> Text {
+fn Database.reference(edit self, place: Holder, name: IndexName) -> Text {
   if @named_uniques.has(name) { @may_be_refused = true }
   place.sql.trim_suffix(place.bare) + name.name
 }
@@ -483,7 +483,7 @@ fn check_migrations(migrations: [Migration]) {
     return
   }
 
-  for at, target in [Target.t, Target.u, Target.s_t] {
+  for at, target in [Holder.t, Holder.u, Holder.s_t] {
     table = loaded.schema.tables[at]
     counted = table.uniques.map(unique => table.column_names(unique.columns))
     live = database.indexes.filter(index => {

@@ -13,9 +13,10 @@ pub fn TableNames.is_temporary(self, name: Name) -> Bool { @temporary.has(name.t
 // Fails if the statement leaves a temporary table and a real one with the same name.
 pub fn TableNames.follow(edit self, statement: Statement) {
   match statement.action {
-    :create | :create_unlisted => @add(statement.line, statement.table.name, is_temporary: false)
-    :create_temporary => @add(statement.line, statement.table.name, is_temporary: true)
-    :rename(new_name) if @is_temporary(statement.table.name) => {
+    :create_table(created) => @add(statement.line, created.table.name, is_temporary: false)
+    :create_unlisted(table, _) => @add(statement.line, table.name, is_temporary: false)
+    :create_temporary(table) => @add(statement.line, table.name, is_temporary: true)
+    :rename_table_or_index(target, new_name) if @is_temporary(target.name.name) => {
       @add(statement.line, new_name, is_temporary: true)
     }
     else => {}

@@ -1,6 +1,6 @@
 // Keeps the names of views, or of tables that are left out, since a reference may mean one of them.
 import ./directory { Directory }
-import ./names { Fit, TableName }
+import ./names { Fit, Name, TableName }
 import ./statements { Statement }
 
 // One that's dropped still counts, since a key above may point to it. That ends when a listed table
@@ -22,17 +22,24 @@ pub fn Unlisted.add(edit self, name: TableName) {
 
 // `at` is the statement's position.
 pub fn Unlisted.follow(edit self, at: Size, statement: Statement) {
-  if @fates.is_empty() or statement.action == :add { return }
-  for found in @directory.best(statement.table) {
-    match statement.action {
-      :drop | :change | :drop_view => @fates[found] = :dropped
-      :create if @fates[found] == :dropped => @fates[found] = :replaced(at)
-      :rename(name) | :rename_view(name) => {
-        @fates[found] = :dropped
-        @add(TableName { qualifiers: copy @directory.names[found].qualifiers, name })
-      }
-      else => {}
+  if @fates.is_empty() { return }
+  match statement.action {
+    :drop_table(name) | :change_table(name) | :drop_view(name) => {
+      for found in @directory.best(name) { @fates[found] = :dropped }
     }
+    :create_table(created) => for found in @directory.best(created.table) {
+      if @fates[found] == :dropped { @fates[found] = :replaced(at) }
+    }
+    :rename_table_or_index(target, new_name) => @rename(target.name, new_name)
+    :rename_view(view, new_name) => @rename(view, new_name)
+    else => {}
+  }
+}
+
+fn Unlisted.rename(edit self, old_name: TableName, name: Name) {
+  for found in @directory.best(old_name) {
+    @fates[found] = :dropped
+    @add(TableName { qualifiers: copy @directory.names[found].qualifiers, name })
   }
 }
 
