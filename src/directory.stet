@@ -27,6 +27,7 @@ pub fn Directory.add(edit self, name: TableName) {
 pub fn Directory.fitting(self, reference: TableName, fit: Fit) -> List<Size> {
   claim every at in result { at < @names.size and reference.can_mean(@names[at]) }
 
+  if @names.is_empty() { return [] }
   @candidates(reference.path(), fit).filter(at => @names[at].fit(reference) == fit)
 }
 

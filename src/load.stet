@@ -1,16 +1,15 @@
 // Builds a Schema from the statements of a SQL file.
 part load_rules
 
-import ./directory { Directory }
 import ./indexes { Indexes, Owner, Site }
 import ./members { KeyDef, Members }
-import ./names { Fit, Name, TableName }
+import ./names { Name, TableName }
+import ./namespace { Namespace, Purpose, Unusable }
 import ./schema { Column, ColumnId, ColumnPair, ForeignKey, Schema, Table, TableId, Unique }
 import ./stand_ins
 import ./statements { Definition, Statement }
 import ./temporary { TableNames }
 import ./tokens { Problem }
-import ./unlisted { Unlisted }
 
 // `warnings` lists what the file declares but the schema leaves out.
 pub data Loaded { schema: Schema, warnings: List<Problem> }
@@ -18,18 +17,9 @@ pub data Loaded { schema: Schema, warnings: List<Problem> }
 // A table whose names haven't been looked up yet.
 type Draft { name: TableName, members: Members }
 
-// Why a constraint can't be used.
-type Unusable { reason: Text }
-
-type Catalog {
-  drafts: List<Draft> = [],
-  listed: Directory = Directory.new(),
-  // Materialized views count among these, since a key may point to one.
-  left_out: Unlisted = Unlisted.new(),
-  views: Unlisted = Unlisted.new(),
-}
-  claim @listed.names.size == @drafts.size
-  claim every at, draft in @drafts { @listed.names[at] == draft.name }
+type Catalog { drafts: List<Draft> = [], namespace: Namespace = Namespace.new() }
+  claim @namespace.listed.names.size == @drafts.size
+  claim every at, draft in @drafts { @namespace.listed.names[at] == draft.name }
 
 pub fn from_sql(text: Str) -> Loaded {
   claim if succeeds and statements.parse(text) returns script {
@@ -73,7 +63,7 @@ fn Catalog.gather(script: [Statement], edit warnings: List<Problem>) -> Catalog 
     if passed_over.has(at) { continue }
     if statement.omission() is some(warning) { warnings.push(warning) }
     catalog.follow_indexes(at, statement, table_names, edit indexes)
-    catalog.follow_unlisted(at, statement)
+    catalog.namespace.follow_unlisted(at, statement)
     match statement.action {
       :create_table(created) => catalog.define(statement.line, created)
       :drop_table(table) | :change_table(table) => catalog.refuse_change(statement.line, table)
@@ -124,19 +114,17 @@ fn Catalog.define(edit self, line: Int, created: Definition) {
   }
 
   name = created.table
-  if not @listed.fitting(name, :exact).is_empty() {
-    if created.only_if_new { return }
+  if @namespace.list(name) {
+    @drafts.push(Draft { name, members: created.members })
+  } else if not created.only_if_new {
     fail Problem { line, message: "{name.text()} is defined twice" }
   }
-
-  @listed.add(name)
-  @drafts.push(Draft { name, members: created.members })
 }
 
 // Dumps often drop a table before they define it, which is harmless. But passing over a later drop
 // would leave keys and constraints that the database no longer has.
 fn Catalog.refuse_change(self, line: Int, table: TableName) {
-  if Fit.all.all(fit => @listed.fitting(table, fit).is_empty()) { return }
+  if @namespace.possible_tables(table).is_empty() { return }
   message = "this drops or renames all or part of {table.text()}, which is defined above. "
     + "Open a dump of the schema as it is now"
   fail Problem { line, message }
@@ -153,7 +141,7 @@ fn Catalog.follow_indexes(
   site = Site { position: at, line: statement.line }
   var changed = List<TableName>()
   match statement.action {
-    :create_table(created) if not @skips(created.table, created.only_if_new) => {
+    :create_table(created) if not @namespace.skips(created.table, created.only_if_new) => {
       indexes.create_with_table(created.table, created.members.indexes)
     }
     :add_to_table(added) if not added.members.indexes.is_empty() => {
@@ -179,28 +167,10 @@ fn Catalog.owner(self, at: Size, written: TableName, table_names: TableNames) ->
   full = if is_temporary(written, table_names) {
     TableName.temporary(written.name)
   } else {
-    (@drafts[@find(written, is_for_key: false, at)].name) catch _ { written }
+    (@drafts[@namespace.find(written, :other, at)].name) catch _ { written }
   }
 
   Owner { written, full }
-}
-
-// Returns whether a name is defined under IF NOT EXISTS, and a listed table has that name.
-fn Catalog.skips(self, name: TableName, only_if_new: Bool) -> Bool {
-  only_if_new and not @listed.fitting(name, :exact).is_empty()
-}
-
-fn Catalog.follow_unlisted(edit self, at: Size, statement: Statement) {
-  @left_out.follow(at, statement)
-  @views.follow(at, statement)
-  match statement.action {
-    :create_unlisted(table, only_if_new) if not @skips(table, only_if_new) => @left_out.add(table)
-    :create_unread(table) if not @skips(table, only_if_new: true) => @left_out.add(table)
-    :create_view(view) if not @skips(view.name, view.only_if_new) => {
-      if view.is_materialized { @left_out.add(view.name) } else { @views.add(view.name) }
-    }
-    else => {}
-  }
 }
 
 fn Catalog.extend(
@@ -218,8 +188,13 @@ fn Catalog.extend(
   }
 
   added = addition.members
-  is_for_key = not added.keys.is_empty() and added.uniques.is_empty()
-  at = @find(addition.table, is_for_key, position) catch e {
+  purpose: Purpose = if not added.keys.is_empty() and added.uniques.is_empty() {
+    :key
+  } else {
+    :other
+  }
+
+  at = @namespace.find(addition.table, purpose, position) catch e {
     if Members { ..added, indexes: [] } != Members {} {
       message = "What this adds to {addition.table.text()} is left out: {e.reason}."
       warnings.push(Problem { line, message })
@@ -234,45 +209,6 @@ fn Catalog.extend(
   members.columns.extend(added.columns)
   members.uniques.extend(added.uniques)
   members.keys.extend(added.keys)
-}
-
-// `at` is the position of the statement that has the name, or none for the file's end.
-fn Catalog.find(self, reference: TableName, is_for_key: Bool, at: Size? = none) -> Size {
-  claim if succeeds {
-    result < @drafts.size and reference.can_mean(@drafts[result].name)
-  }
-
-  for fit in Fit.all {
-    if not @left_out.fitting(reference, fit, at).is_empty()
-        or not (is_for_key or @views.fitting(reference, fit, at).is_empty()) {
-      fail Unusable { reason: "{reference.text()} could be a view, or a table that's left out" }
-    }
-
-    match @listed.fitting(reference, fit) {
-      [] => {}
-      [only] => return only
-      else => fail Unusable { reason: "{reference.text()} could be several tables" }
-    }
-  }
-
-  fail Unusable { reason: "the file doesn't define {reference.text()}" }
-}
-
-// SQLite looks for a key's parent beside its own table, and PostgreSQL in the default schema.
-fn Catalog.find_parent(self, child: TableName, parent: TableName) -> Size {
-  found = @find(parent, is_for_key: true)
-  sibling = parent.in_schema_of(child)
-  if sibling == parent or not @drafts[found].name.qualifiers.is_empty() { return found }
-  rivals = Fit.all.flat_map(fit => {
-    @listed.fitting(sibling, fit).map(at => @drafts[at].name)
-      + @left_out.fitting(sibling, fit, none)
-  })
-
-  if rivals.any(name => not name.qualifiers.is_empty()) {
-    fail Unusable { reason: "{parent.text()} could also be {sibling.text()}" }
-  }
-
-  found
 }
 
 fn Catalog.foreign_keys(self, schema: Schema, edit warnings: List<Problem>) -> List<ForeignKey> {
@@ -313,7 +249,7 @@ fn is_same_key(a: ForeignKey, b: ForeignKey) -> Bool {
 fn Catalog.foreign_key(self, schema: Schema, child: Size, key: KeyDef) -> ForeignKey {
   claim if succeeds { resolves(result, @drafts, child, key) }
 
-  parent = @find_parent(@drafts[child].name, key.parent)
+  parent = @namespace.find_parent(@drafts[child].name, key.parent)
   sources = @drafts[child].find_columns(key.columns)
   targets = @drafts[parent].find_columns(key.parent_columns else @drafts[parent].primary_key())
   if sources.size != targets.size {

@@ -1,14 +1,14 @@
 // Some exports define a table in place of each view, so that the views can come in any order. They
 // drop it just before they define the view. This finds those stand-ins.
-import ./directory { Directory }
 import ./names { TableName }
-import ./statements { Action, Statement, View }
+import ./namespace { Namespace }
+import ./statements { Action, Position, Statement, View }
 
 // A table that ends up `replaced` is a stand-in, and one that's `real` can't become one.
 type Stage = undefined | defined | dropped | replaced | real
 
 // `statements` has the positions of those that define the table, add to it and drop it.
-type History { stage: Stage = :undefined, statements: List<Size> = [] }
+type History { stage: Stage = :undefined, statements: List<Position> = [] }
 
 spec fn has_no_constraint(statement: Statement) -> Bool {
   match statement.action {
@@ -24,32 +24,34 @@ spec fn History.is_sound(self, script: [Statement]) -> Bool {
 }
 
 // Returns the positions of the statements that are about stand-ins.
-pub fn find(script: [Statement]) -> Set<Size> {
+pub fn find(script: [Statement]) -> Set<Position> {
   claim every at, statement in script {
     if result.has(at) { has_no_constraint(statement) }
   }
 
   if not script.any(statement => statement.action is :create_view(_)) { return Set() }
-  var tables = Directory.new()
+  var namespace = Namespace.new()
   for statement in script {
-    is_table = statement.action is :create_table(_) | :create_unlisted(_, _)
-    if is_table and subject(statement.action) is some(name) {
-      if tables.fitting(name, :exact).is_empty() { tables.add(name) }
+    match statement.action {
+      :create_table(created) => namespace.list(created.table)
+      :create_unlisted(table, _) => namespace.list(table)
+      else => {}
     }
   }
 
-  var histories = tables.names.map(_ => History {})
-  for at, statement in script {
+  tables = namespace.listed.names
+  var histories = tables.map(_ => History {})
+  for position, statement in script {
     invariant every history in histories { history.is_sound(script) }
 
-    meant = tables.best(subject(statement.action) else continue)
+    meant = namespace.possible_tables(subject(statement.action) else continue)
     for found in meant {
-      histories[found].follow(at, statement.action, tables.names[found], is_only: meant.size == 1)
+      histories[found].follow(position, statement.action, tables[found], is_only: meant.size == 1)
       :create_table(definition) | :add_to_table(definition) = statement.action else continue
       for key in definition.members.keys {
-        parents =
-          tables.best(key.parent) + tables.best(key.parent.in_schema_of(tables.names[found]))
-        for parent in parents { histories[parent].stage = :real }
+        for parent in namespace.possible_parents(tables[found], key.parent) {
+          histories[parent].stage = :real
+        }
       }
     }
   }
@@ -69,7 +71,7 @@ fn subject(action: Action) -> read TableName? {
 }
 
 // The action's name could mean this table, and `is_only` says that it could mean no other.
-fn History.follow(edit self, at: Size, action: Action, table: TableName, is_only: Bool) {
+fn History.follow(edit self, position: Position, action: Action, table: TableName, is_only: Bool) {
   stage = @stage
   match action {
     :create_table(created) => @define(created.only_if_new)
@@ -87,7 +89,7 @@ fn History.follow(edit self, at: Size, action: Action, table: TableName, is_only
     else => return
   }
 
-  @statements.push(at)
+  @statements.push(position)
   :create_table(definition) | :add_to_table(definition) = action else return
   if not (definition.members.keys.is_empty() and definition.members.uniques.is_empty()) {
     @stage = :real

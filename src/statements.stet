@@ -41,6 +41,9 @@ pub type Action =
 // One statement of the file may give several of these, as a DROP of several tables does.
 pub data Statement { line: Int, action: Action }
 
+// A statement's place among a Script's statements.
+pub type Position = Size
+
 // Returns a warning if this defines a table that's left out, or some of whose columns are.
 pub fn Statement.omission(self) -> Problem? {
   message = match @action {

@@ -1,13 +1,13 @@
-// Keeps the names of views, or of tables that are left out, since a reference may mean one of them.
+// Follows the names of views, or of tables that are left out, through drops and renamings.
 import ./directory { Directory }
-import ./names { Fit, Name, TableName }
-import ./statements { Statement }
+import ./names { Name, TableName }
+import ./statements { Action, Position }
 
-// One that's dropped still counts, since a key above may point to it. That ends when a listed table
-// takes its name, and `replaced` has the position of that statement.
-type Fate = present | dropped | replaced(Size)
+// A name is `replaced` when a listed table takes it after its drop.
+type Fate = present | dropped | replaced(Position)
 
-pub type Unlisted { directory: Directory = Directory.new(), fates: List<Fate> = [] }
+// There's a fate for each of the directory's names.
+pub type Unlisted { pub readonly directory: Directory = Directory.new(), fates: List<Fate> = [] }
 
 pub fn Unlisted.new() -> Unlisted { Unlisted {} }
 
@@ -20,15 +20,13 @@ pub fn Unlisted.add(edit self, name: TableName) {
   }
 }
 
-// `at` is the statement's position.
-pub fn Unlisted.follow(edit self, at: Size, statement: Statement) {
-  if @fates.is_empty() { return }
-  match statement.action {
+pub fn Unlisted.follow(edit self, position: Position, action: Action) {
+  match action {
     :drop_table(name) | :change_table(name) | :drop_view(name) => {
       for found in @directory.best(name) { @fates[found] = :dropped }
     }
     :create_table(created) => for found in @directory.best(created.table) {
-      if @fates[found] == :dropped { @fates[found] = :replaced(at) }
+      if @fates[found] == :dropped { @fates[found] = :replaced(position) }
     }
     :rename_table_or_index(target, new_name) => @rename(target.name, new_name)
     :rename_view(view, new_name) => @rename(view, new_name)
@@ -43,11 +41,6 @@ fn Unlisted.rename(edit self, old_name: TableName, name: Name) {
   }
 }
 
-// Returns the names that count for the statement at this position, or else at the file's end.
-pub fn Unlisted.fitting(self, reference: TableName, fit: Fit, at: Size?) -> List<TableName> {
-  if @fates.is_empty() { return [] }
-  @directory.fitting(reference, fit).filter_map(found => {
-    is_replaced = @fates[found] is :replaced(since) and (at else since) >= since
-    if is_replaced { none } else { @directory.names[found] }
-  })
+pub fn Unlisted.replaced_at(self, found: Size) -> Position? {
+  if @fates[found] is :replaced(position) { position } else { none }
 }
