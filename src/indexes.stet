@@ -1,7 +1,9 @@
 // Follows each index's name through a file, to find the unique indexes that can't be relied on.
 import ./members { IndexDef, Members }
 import ./names { Name, TableName }
-import ./statements { Target }
+import ./namespace { Namespace }
+import ./statements { Position, Statement, Target }
+import ./temporary { TableNames }
 import ./tokens { Problem }
 
 // All that's known of an index that the file only renames is its new name.
@@ -14,15 +16,15 @@ type Index {
 }
 
 // Where a statement stands, among the statements and in the file.
-pub data Site { position: Size, line: Int }
+data Site { position: Position, line: Int }
 
 // The table that an index is on, as its statement writes it and with its full name.
-pub data Owner { written: TableName, full: TableName }
+data Owner { written: TableName, full: TableName }
 
 // Names are in lower case here.
 pub type Indexes {
-  // The positions of the statements whose unique indexes don't count.
-  pub readonly left_out: Set<Size> = Set(),
+  // The statements whose unique indexes don't count.
+  void_statements: Set<Position> = Set(),
   pub readonly warnings: List<Problem> = [],
   // By name and then by schema. In MySQL and SQL Server, several tables may use one name.
   by_name: Map<Text, Map<Text, List<Index>>> = Map(),
@@ -31,24 +33,77 @@ pub type Indexes {
   // Each CREATE UNIQUE INDEX that gives no name and still counts, by schema and in order.
   unnamed: Map<Text, List<Site>> = Map(),
   // Where each schema's name was last dropped or renamed. No index above that still has it.
-  removed_at: Map<(Text, Text), Size> = Map(),
+  removed_at: Map<(Text, Text), Position> = Map(),
 }
 
 pub fn Indexes.new() -> Indexes { Indexes {} }
 
+// Returns whether what's added at this position is to be ignored, because its unique index doesn't
+// count. A key is never lost that way.
+pub fn Indexes.voids(self, position: Position, added: Members) -> Bool {
+  @void_statements.has(position) and added.keys.is_empty()
+}
+
+// Returns the tables that the statement may take a unique index from, by dropping or renaming it.
+// The namespace has what's defined above the statement.
+pub fn Indexes.follow(
+  edit self,
+  position: Position,
+  statement: Statement,
+  namespace: Namespace,
+  table_names: TableNames,
+) -> List<TableName> {
+  site = Site { position, line: statement.line }
+  match statement.action {
+    :create_table(created) if not namespace.skips(created.table, created.only_if_new) => {
+      @create_with_table(created.table, created.members.indexes)
+    }
+    :add_to_table(added) if not added.members.indexes.is_empty() => {
+      @add(site, find_owner(added.table, position, namespace, table_names), added.members)
+    }
+    :may_create_indexes(table, defs) => {
+      @may_create(find_owner(table, position, namespace, table_names), defs)
+    }
+    :drop_index(target) => return @remove(site, target, none)
+    :drop_index_on(index) => @doubt_unnamed(statement.line, index)
+    :rename_table_or_index(target, new_name) if not table_names.finds_temporary(target.name) => {
+      return @remove(site, target, new_name)
+    }
+    else => {}
+  }
+
+  []
+}
+
+// An index takes its name even if it's on a view, or on a table that the file doesn't define.
+fn find_owner(
+  written: TableName,
+  position: Position,
+  namespace: Namespace,
+  table_names: TableNames,
+) -> Owner {
+  full = if table_names.finds_temporary(written) {
+    TableName.temporary(written.name)
+  } else {
+    (namespace.listed.names[namespace.find(written, :other, position)]) catch _ { written }
+  }
+
+  Owner { written, full }
+}
+
 // A CREATE TABLE's own indexes are never skipped.
-pub fn Indexes.create_with_table(edit self, table: TableName, defs: [IndexDef]) {
+fn Indexes.create_with_table(edit self, table: TableName, defs: [IndexDef]) {
   owner = Owner { written: table, full: table }
   for def in defs { @take_name(owner, def, is_certain: true) }
 }
 
-pub fn Indexes.may_create(edit self, owner: Owner, defs: [IndexDef]) {
+fn Indexes.may_create(edit self, owner: Owner, defs: [IndexDef]) {
   for def in defs {
     if @in_the_way(owner, def).is_empty() { @take_name(owner, def, is_certain: false) }
   }
 }
 
-pub fn Indexes.add(edit self, site: Site, owner: Owner, added: Members) {
+fn Indexes.add(edit self, site: Site, owner: Owner, added: Members) {
   adds_unique = not added.uniques.is_empty()
   for def in added.indexes {
     name = def.name else {
@@ -68,7 +123,7 @@ pub fn Indexes.add(edit self, site: Site, owner: Owner, added: Members) {
         @warnings.push(Problem { line: site.line, message })
       }
 
-      _ = @left_out.add(site.position)
+      _ = @void_statements.add(site.position)
     }
   }
 }
@@ -112,7 +167,7 @@ fn folded(columns: [Name]) -> Set<Text> { Set.of(columns.map(name => name.text.l
 
 // Drops an index, or renames it if there's a new name. Returns the tables that may have had it as a
 // unique one.
-pub fn Indexes.remove(edit self, site: Site, target: Target, new_name: Name?) -> List<TableName> {
+fn Indexes.remove(edit self, site: Site, target: Target, new_name: Name?) -> List<TableName> {
   name = target.name.name
   @doubt_unnamed(site.line, target.name)
   @removed_at[(target.name.schema(), name.text.lower_ascii())] = site.position
@@ -126,7 +181,7 @@ pub fn Indexes.remove(edit self, site: Site, target: Target, new_name: Name?) ->
 }
 
 // If the file hasn't defined this name, the database may have given it to an index that has none.
-pub fn Indexes.doubt_unnamed(edit self, line: Int, removed: TableName) {
+fn Indexes.doubt_unnamed(edit self, line: Int, removed: TableName) {
   name = removed.name.text.lower_ascii()
   written = removed.schema()
   since = @removed_at.get((written, name)) else 0
@@ -144,7 +199,7 @@ pub fn Indexes.doubt_unnamed(edit self, line: Int, removed: TableName) {
     for index in above.split_off(above.partition_point(index => index.position < since)) {
       message = "A unique index with no name is left out: line {line} may drop or rename it."
       @warnings.push(Problem { line: index.line, message })
-      _ = @left_out.add(index.position)
+      _ = @void_statements.add(index.position)
     }
 
     if above.is_empty() { _ = @unnamed.swap_remove(schema) }

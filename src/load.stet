@@ -1,7 +1,7 @@
 // Builds a Schema from the statements of a SQL file.
 part load_rules
 
-import ./indexes { Indexes, Owner, Site }
+import ./indexes { Indexes }
 import ./members { KeyDef, Members }
 import ./names { Name, TableName }
 import ./namespace { Namespace, Purpose, Unusable }
@@ -62,7 +62,10 @@ fn Catalog.gather(script: [Statement], edit warnings: List<Problem>) -> Catalog 
     table_names.follow(statement)
     if passed_over.has(at) { continue }
     if statement.omission() is some(warning) { warnings.push(warning) }
-    catalog.follow_indexes(at, statement, table_names, edit indexes)
+    for table in indexes.follow(at, statement, catalog.namespace, table_names) {
+      catalog.refuse_change(statement.line, table)
+    }
+
     catalog.namespace.follow_unlisted(at, statement)
     match statement.action {
       :create_table(created) => catalog.define(statement.line, created)
@@ -81,9 +84,8 @@ fn Catalog.gather(script: [Statement], edit warnings: List<Problem>) -> Catalog 
     }
 
     :add_to_table(added) = statement.action else continue
-    is_left_out =
-      passed_over.has(at) or (indexes.left_out.has(at) and added.members.keys.is_empty())
-    if not is_left_out { catalog.extend(at, statement.line, added, edit warnings) }
+    if passed_over.has(at) or indexes.voids(at, added.members) { continue }
+    catalog.extend(at, statement.line, added, edit warnings)
   }
 
   catalog
@@ -128,49 +130,6 @@ fn Catalog.refuse_change(self, line: Int, table: TableName) {
   message = "this drops or renames all or part of {table.text()}, which is defined above. "
     + "Open a dump of the schema as it is now"
   fail Problem { line, message }
-}
-
-// A unique index that's renamed is refused too, as any other part of a table is.
-fn Catalog.follow_indexes(
-  self,
-  at: Size,
-  statement: Statement,
-  table_names: TableNames,
-  edit indexes: Indexes,
-) {
-  site = Site { position: at, line: statement.line }
-  var changed = List<TableName>()
-  match statement.action {
-    :create_table(created) if not @namespace.skips(created.table, created.only_if_new) => {
-      indexes.create_with_table(created.table, created.members.indexes)
-    }
-    :add_to_table(added) if not added.members.indexes.is_empty() => {
-      indexes.add(site, @owner(at, added.table, table_names), added.members)
-    }
-    :may_create_indexes(table, defs) => indexes.may_create(@owner(at, table, table_names), defs)
-    :drop_index(target) => changed = indexes.remove(site, target, none)
-    :drop_index_on(index) => indexes.doubt_unnamed(statement.line, index)
-    :rename_table_or_index(target, new_name) if not is_temporary(target.name, table_names) => {
-      changed = indexes.remove(site, target, new_name)
-    }
-    else => {}
-  }
-
-  for table in changed { @refuse_change(statement.line, table) }
-}
-
-fn is_temporary(written: TableName, table_names: TableNames) -> Bool {
-  written.qualifiers.is_empty() and table_names.is_temporary(written.name)
-}
-
-fn Catalog.owner(self, at: Size, written: TableName, table_names: TableNames) -> Owner {
-  full = if is_temporary(written, table_names) {
-    TableName.temporary(written.name)
-  } else {
-    (@drafts[@namespace.find(written, :other, at)].name) catch _ { written }
-  }
-
-  Owner { written, full }
 }
 
 fn Catalog.extend(

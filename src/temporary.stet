@@ -1,5 +1,5 @@
 // A temporary table hides a real one of its name, so what's added by that name may go to either.
-import ./names { Name }
+import ./names { Name, TableName }
 import ./statements { Statement }
 import ./tokens { Problem }
 
@@ -8,7 +8,12 @@ pub type TableNames { real: Set<Text>, temporary: Set<Text> }
 
 pub fn TableNames.new() -> TableNames { TableNames { real: Set(), temporary: Set() } }
 
-pub fn TableNames.is_temporary(self, name: Name) -> Bool { @temporary.has(name.text.lower_ascii()) }
+fn TableNames.is_temporary(self, name: Name) -> Bool { @temporary.has(name.text.lower_ascii()) }
+
+// Only a name with no schema finds a temporary table.
+pub fn TableNames.finds_temporary(self, reference: TableName) -> Bool {
+  reference.qualifiers.is_empty() and @is_temporary(reference.name)
+}
 
 // Fails if the statement leaves a temporary table and a real one with the same name.
 pub fn TableNames.follow(edit self, statement: Statement) {
