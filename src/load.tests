@@ -1,4 +1,5 @@
 import ./outcome
+import ./schema { Table, Unique }
 
 fn table_of(members: Str) -> Table { from_sql("create table t ({members})").schema.tables[0] }
 

@@ -1,22 +1,28 @@
 // What the loader's claims mean. A statement's names become a draft's, and those become positions.
-part of load
+import ./catalog { Draft }
+import ./load { Loaded }
+import ./members { KeyDef }
+import ./names { Name, TableName }
+import ./schema { ColumnId, ForeignKey, Schema, Table }
+import ./statements { Definition, Statement }
+import ./tokens { Problem }
 
 // The schema has the statements' keys and unique constraints, whole, and none that they don't have.
-spec fn is_faithful(loaded: Loaded, statements: [Statement]) -> Bool {
+pub spec fn is_faithful(loaded: Loaded, statements: [Statement]) -> Bool {
   any drafts: List<Draft> {
     gathers(drafts, statements, loaded.warnings) and builds(loaded.schema, drafts, loaded.warnings)
   }
 }
 
 // The first half, from statements to drafts.
-spec fn gathers(drafts: [Draft], statements: [Statement], warnings: [Problem]) -> Bool {
+pub spec fn gathers(drafts: [Draft], statements: [Statement], warnings: [Problem]) -> Bool {
   adds_nothing(drafts, statements) and every at, statement in statements {
     is_gathered(statement, drafts, warnings) or is_repeated(statement, statements[..at])
   }
 }
 
 // The second half, from drafts to the schema. No key is made up, or dropped in silence.
-spec fn builds(schema: Schema, drafts: [Draft], warnings: [Problem]) -> Bool {
+pub spec fn builds(schema: Schema, drafts: [Draft], warnings: [Problem]) -> Bool {
   schema.tables.size == drafts.size
     and (every at, draft in drafts { describes(schema.tables[at], draft) })
     and (every key in schema.keys { is_declared(key, drafts) })
@@ -27,14 +33,14 @@ spec fn builds(schema: Schema, drafts: [Draft], warnings: [Problem]) -> Bool {
     }
 }
 
-spec fn is_extended(draft: Draft, before: Draft, added: Definition) -> Bool {
+pub spec fn is_extended(draft: Draft, before: Draft, added: Definition) -> Bool {
   draft.name == before.name
     and added.table.can_mean(draft.name)
     and draft.members.keys == before.members.keys + added.members.keys
     and draft.members.uniques == before.members.uniques + added.members.uniques
 }
 
-spec fn warns(warnings: [Problem], line: Int) -> Bool {
+pub spec fn warns(warnings: [Problem], line: Int) -> Bool {
   any warning in warnings { warning.line == line }
 }
 
@@ -47,7 +53,7 @@ spec fn declared_by(statement: Statement) -> Definition? {
 }
 
 // Each of a draft's keys and unique constraints is from a statement about its table.
-spec fn adds_nothing(drafts: [Draft], statements: [Statement]) -> Bool {
+pub spec fn adds_nothing(drafts: [Draft], statements: [Statement]) -> Bool {
   every draft in drafts {
     (every key in draft.members.keys {
       any statement in statements {
@@ -67,7 +73,7 @@ spec fn adds_nothing(drafts: [Draft], statements: [Statement]) -> Bool {
 }
 
 // This is a CREATE TABLE IF NOT EXISTS, of a table that's defined already.
-spec fn is_repeated(statement: Statement, earlier: [Statement]) -> Bool {
+pub spec fn is_repeated(statement: Statement, earlier: [Statement]) -> Bool {
   statement.action is :create_table(created)
     and created.only_if_new
     and is_defined(created.table, earlier)
@@ -80,7 +86,7 @@ spec fn is_defined(table: TableName, statements: [Statement]) -> Bool {
 }
 
 // The statement's keys are in its table's draft, unless it has a warning or is ADD IF NOT EXISTS.
-spec fn is_gathered(statement: Statement, drafts: [Draft], warnings: [Problem]) -> Bool {
+pub spec fn is_gathered(statement: Statement, drafts: [Draft], warnings: [Problem]) -> Bool {
   match statement.action {
     :create_table(created) => is_kept(created, drafts) or warns(warnings, statement.line)
     :add_to_table(added) =>
@@ -89,7 +95,7 @@ spec fn is_gathered(statement: Statement, drafts: [Draft], warnings: [Problem]) 
   }
 }
 
-spec fn is_kept(declared: Definition, drafts: [Draft]) -> Bool {
+pub spec fn is_kept(declared: Definition, drafts: [Draft]) -> Bool {
   declared.members.keys.size == 0 or any draft in drafts {
     declared.table.can_mean(draft.name)
       and every key in declared.members.keys { draft.members.keys.has(key) }
@@ -98,7 +104,7 @@ spec fn is_kept(declared: Definition, drafts: [Draft]) -> Bool {
 
 // The table has the draft's name, its columns in order, and only unique constraints that the draft
 // has.
-spec fn describes(table: Table, draft: Draft) -> Bool {
+pub spec fn describes(table: Table, draft: Draft) -> Bool {
   (if draft.name.sql() returns sql { table.sql == sql })
     and table.columns.size == draft.members.columns.size
     and (every at, column in draft.members.columns { table.columns[at].sql == column.name.sql })
@@ -108,14 +114,14 @@ spec fn describes(table: Table, draft: Draft) -> Bool {
 }
 
 // There's one of the draft's columns for each name, in order, and it has that name.
-spec fn are_named(columns: [ColumnId], wanted: [Name], draft: Draft) -> Bool {
+pub spec fn are_named(columns: [ColumnId], wanted: [Name], draft: Draft) -> Bool {
   columns.size == wanted.size and every at, column in columns {
     column < draft.members.columns.size and wanted[at].can_mean(draft.members.columns[column].name)
   }
 }
 
 // The key is the one that this child declares: the same parent, and the same columns pair by pair.
-spec fn resolves(key: ForeignKey, drafts: [Draft], child: Int, declared: KeyDef) -> Bool {
+pub spec fn resolves(key: ForeignKey, drafts: [Draft], child: Int, declared: KeyDef) -> Bool {
   if Int(key.child) != child or child >= drafts.size or Int(key.parent) >= drafts.size {
     return false
   }
@@ -133,14 +139,14 @@ spec fn resolves(key: ForeignKey, drafts: [Draft], child: Int, declared: KeyDef)
     }
 }
 
-spec fn is_declared(key: ForeignKey, drafts: [Draft]) -> Bool {
+pub spec fn is_declared(key: ForeignKey, drafts: [Draft]) -> Bool {
   child = Int(key.child)
   child < drafts.size
     and any declared in drafts[child].members.keys { resolves(key, drafts, child, declared) }
 }
 
 // One of the keys is the declared one, though its pairs may be in another order.
-spec fn has_key(keys: [ForeignKey], drafts: [Draft], child: Int, declared: KeyDef) -> Bool {
+pub spec fn has_key(keys: [ForeignKey], drafts: [Draft], child: Int, declared: KeyDef) -> Bool {
   any key: ForeignKey {
     resolves(key, drafts, child, declared) and any kept in keys { joins_alike(kept, key) }
   }

@@ -28,6 +28,13 @@ pub data Members {
   has_unlisted_columns: Bool = false,
 }
 
+// Returns whether the schema would be the same without these, as it is without a plain index.
+pub fn Members.has_only_index_names(self) -> Bool { Members { ..self, indexes: [] } == Members {} }
+
+pub fn Members.shares_a_column_with(self, other: Members) -> Bool {
+  @columns.any(mine => other.columns.any(theirs => theirs.name.is_same(mine.name)))
+}
+
 const constraint_starts: List<Str> = ["constraint", "primary key", "unique", "foreign key", "check"]
 
 // In SQL Server, one of these may follow a definition with no semicolon between them.

@@ -3,6 +3,7 @@
 // A name finds what it fits best, among the listed tables, the tables that are left out and the
 // views. It's usable only if that's one listed table and nothing else.
 import ./directory { Directory }
+import ./members { Members }
 import ./names { Fit, TableName }
 import ./statements { Position, Statement }
 import ./unlisted { Unlisted }
@@ -15,6 +16,11 @@ pub data Unusable { reason: Text }
 
 // Only a key passes over the views.
 pub type Purpose = key | other
+
+// Returns why a statement that adds these members names a table.
+pub fn Purpose.of(added: Members) -> Purpose {
+  if not added.keys.is_empty() and added.uniques.is_empty() { :key } else { :other }
+}
 
 pub type Namespace {
   pub readonly listed: Directory = Directory.new(),
