@@ -1,6 +1,7 @@
 // Finds out whether a file that's read with no backslash escapes may have been meant with them.
+import ./problem { Problem }
 import ./reader { Reader }
-import ./tokens { Problem, Token }
+import ./tokens { Token }
 
 pub type Backslashes {
   // The file has set standard_conforming_strings on.

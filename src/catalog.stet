@@ -4,10 +4,10 @@ import ./load_rules { adds_nothing, gathers, is_extended, is_gathered, is_kept, 
 import ./members { Members }
 import ./names { TableName }
 import ./namespace { Namespace, Purpose }
+import ./problem { Problem }
 import ./stand_ins
 import ./statements { Definition, Position, Statement }
 import ./temporary { TableNames }
-import ./tokens { Problem }
 
 // A table whose names haven't been looked up yet.
 pub data Draft { name: TableName, members: Members }

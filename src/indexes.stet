@@ -2,9 +2,9 @@
 import ./members { IndexDef, Members }
 import ./names { Name, TableName }
 import ./namespace { Namespace }
+import ./problem { Problem }
 import ./statements { Position, Statement, Target }
 import ./temporary { TableNames }
-import ./tokens { Problem }
 
 // All that's known of an index that the file only renames is its new name.
 type Index {

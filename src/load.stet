@@ -1,10 +1,10 @@
 // Loads a SQL file: parses its statements, gathers a draft of each table, and resolves the drafts.
 import ./catalog { Catalog }
 import ./load_rules { is_faithful, warns }
+import ./problem { Problem }
 import ./resolve
 import ./schema { Schema }
 import ./statements
-import ./tokens { Problem }
 
 // `warnings` lists what the file declares but the schema leaves out.
 pub data Loaded { schema: Schema, warnings: List<Problem> }

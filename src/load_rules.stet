@@ -3,9 +3,9 @@ import ./catalog { Draft }
 import ./load { Loaded }
 import ./members { KeyDef }
 import ./names { Name, TableName }
+import ./problem { Problem }
 import ./schema { ColumnId, ForeignKey, Schema, Table }
 import ./statements { Definition, Statement }
-import ./tokens { Problem }
 
 // The schema has the statements' keys and unique constraints, whole, and none that they don't have.
 pub spec fn is_faithful(loaded: Loaded, statements: [Statement]) -> Bool {

@@ -1,6 +1,7 @@
 // A position in a statement's tokens, with methods that consume what comes next.
 import ./names { Name, TableName }
-import ./tokens { Problem, Token }
+import ./problem { Problem }
+import ./tokens { Token }
 
 // `line` is that of the last token that was consumed.
 pub type Reader { pub readonly rest: [Token], line: Int }

@@ -4,8 +4,8 @@ import ./load_rules { are_named, builds, describes, has_key, is_declared, resolv
 import ./members { KeyDef }
 import ./names { Name }
 import ./namespace { TableNumber, Unusable }
+import ./problem { Problem }
 import ./schema { Column, ColumnId, ColumnPair, ForeignKey, Schema, Table, TableId, Unique }
-import ./tokens { Problem }
 
 pub fn to_schema(catalog: Catalog, edit warnings: List<Problem>) -> Schema {
   claim if succeeds { builds(result, catalog.drafts, warnings) }

@@ -1,7 +1,7 @@
 // These tests are about the tables that an export defines in place of its views.
 import ./load
 import ./outcome
-import ./tokens { Problem }
+import ./problem { Problem }
 
 const export = """
   CREATE TABLE jobs(id int primary key, cron text) ENGINE=InnoDB;

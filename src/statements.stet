@@ -3,8 +3,9 @@
 import ./dynamic_sql
 import ./members { IndexDef, Members, UniqueDef }
 import ./names { Name, TableName }
+import ./problem { Problem }
 import ./reader { Reader }
-import ./tokens { Problem, Token }
+import ./tokens { Token }
 
 // Throughout this file, `only_if_new` stands for IF NOT EXISTS.
 pub data Definition { table: TableName, members: Members, only_if_new: Bool = false }

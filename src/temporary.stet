@@ -1,7 +1,7 @@
 // A temporary table hides a real one of its name, so what's added by that name may go to either.
 import ./names { Name, TableName }
+import ./problem { Problem }
 import ./statements { Statement }
-import ./tokens { Problem }
 
 // The tables so far, by their names in lower case and without their schemas.
 pub type TableNames { real: Set<Text>, temporary: Set<Text> }

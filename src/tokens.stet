@@ -2,9 +2,7 @@
 // the client commands that dumps of PostgreSQL, MySQL, SQLite and SQL Server use.
 import scan { Scanner }
 import ./backslashes { Backslashes }
-
-// Something in the file that the user should hear about.
-pub data Problem { line: Int, message: Text }
+import ./problem { Problem }
 
 // A number counts as a word.
 pub type Kind = word | quoted_name | string | symbol

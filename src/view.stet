@@ -5,10 +5,10 @@ import ./app { App }
 import ./avoid_view
 import ./filter
 import ./labels { accent, caution, muted }
+import ./problem { Problem }
 import ./routes_view
 import ./schema { Schema, TableId }
 import ./table_view
-import ./tokens { Problem }
 
 // This runs again after every key, so the state changes only inside a handler.
 pub fn show(schema: Schema, warnings: [Problem], edit app: App) {
