@@ -2,7 +2,9 @@
 // the client commands that dumps of PostgreSQL, MySQL, SQLite and SQL Server use.
 import scan { Scanner }
 import ./backslashes { Backslashes }
+import ./comments { Comments }
 import ./problem { Problem }
+import ./quotes
 
 // A number counts as a word.
 pub type Kind = word | quoted_name | string | symbol
@@ -35,8 +37,7 @@ type Lexer {
   line: Int = 1,
   // MySQL's strings have backslash escapes, and its comments can begin with #.
   is_mysql: Bool,
-  comments_nest: Bool,
-  comments_may_run: Bool = true,
+  comments: Comments,
   // MySQL's DELIMITER command changes this.
   terminator: Terminator = ";",
   // The file has a GO, so it's in SQL Server's batches.
@@ -80,7 +81,7 @@ pub fn count_references(text: Str) -> Int {
 }
 
 fn Lexer.new(text: Str, is_mysql: Bool) -> Lexer {
-  Lexer { scanner: scan.new(text), is_mysql, comments_nest: not is_mysql }
+  Lexer { scanner: scan.new(text), is_mysql, comments: Comments.new(is_mysql) }
 }
 
 // Its dumps have lines such as `/*!40101 SET …`. Any other file has to be read as MySQL would read
@@ -181,7 +182,7 @@ fn Lexer.statement_tokens(edit self) -> List<Token> {
 
     start = @scanner.offset()
     follows_space = start > gap_start
-    kind = @eat_token(tokens.last(), follows_space)
+    kind = @eat_token(tokens.last(), follows_space) catch unclosed { fail unclosed.problem(@line) }
     text = @scanner.text[start..@scanner.offset()]
     tokens.push(Token { kind, text, line: @line, follows_space })
     @count_lines_since(start)
@@ -260,16 +261,15 @@ fn Lexer.skip_copied_rows(edit self) {
   claim @scanner.remaining() <= (old self).scanner.remaining()
 
   start = @scanner.offset()
-  @skip_past("\n\\.", "COPY")
+  quotes.skip_past(edit @scanner, "\n\\.", :copied_rows) catch unclosed {
+    fail unclosed.problem(@line)
+  }
+
   @count_lines_since(start)
 }
 
 fn Lexer.count_lines_since(edit self, start: Size) {
   @line += @scanner.text_since(start).count("\n")
-}
-
-fn Lexer.unclosed(self, what: Str) -> Problem {
-  Problem { line: @line, message: "this {what} is never closed" }
 }
 
 // Skips spaces and comments. Files that were joined together may each have a byte-order mark.
@@ -281,7 +281,7 @@ fn Lexer.skip_gap(edit self) {
     if @scanner.eat("--") or (@is_mysql and @scanner.eat("#")) {
       _ = @scanner.eat_until('\n')
     } else if @scanner.eat("/*") {
-      @skip_block_comment()
+      @comments.skip(edit @scanner, @terminator) catch unclosed { fail unclosed.problem(@line) }
       if hides_key(@scanner.text_since(start)) {
         message = "A foreign key is left out: it's in a comment that only MySQL or MariaDB runs."
         @warnings.push(Problem { line: @line, message })
@@ -300,105 +300,36 @@ fn hides_key(comment: Str) -> Bool {
   count_references(code.trim_start_chars(ascii_set("0123456789"))) > 0
 }
 
-fn Lexer.skip_past(edit self, end: Str, what: Str) {
-  claim @scanner.remaining() <= (old self).scanner.remaining()
-
-  _ = @scanner.eat_until_text(end)
-  if not @scanner.eat(end) { fail @unclosed(what) }
-}
-
-fn Lexer.skip_block_comment(edit self) {
-  claim @scanner.remaining() <= (old self).scanner.remaining()
-
-  if @comments_may_run and @sees_code() {
-    start = @scanner
-    if @skip_code() catch _ { false } { return }
-    @scanner = start
-    @comments_may_run = false  // So the file isn't one that MySQL could run.
-  }
-
-  if @comments_nest {
-    var ahead = @scanner, depth = 1
-    while depth > 0 and not ahead.is_at_end() {
-      if ahead.eat("/*") {
-        depth += 1
-      } else if ahead.eat("*/") {
-        depth -= 1
-      } else {
-        _ = ahead.next()
-      }
-    }
-
-    if depth == 0 {
-      @scanner = ahead
-      return
-    }
-
-    @comments_nest = false  // So the file is for a database whose comments don't, such as SQLite.
-  }
-
-  @skip_past("*/", "comment")
-}
-
-// This comes after a `/*`. Outside MySQL, a `/*!` with no number opens a remark for Doxygen.
-fn Lexer.sees_code(self) -> Bool {
-  if @scanner.rest.starts_with("M!") { return true }
-  code = @scanner.rest.strip_prefix("!") else return false
-  @is_mysql or code.get(0) is some('0'..='9')
-}
-
-// Skips past the `*/` that ends the code in a comment, and returns false if there's none.
-fn Lexer.skip_code(edit self) -> Bool {
-  claim @scanner.remaining() <= (old self).scanner.remaining()
-
-  while not @scanner.is_at_end() {
-    if @scanner.eat("*/") {
-      return true
-    } else if @scanner.eat(`'`) {
-      @skip_escaped(`'`)
-    } else if @scanner.eat(`"`) {
-      @skip_escaped(`"`)
-    } else if @scanner.eat("`") {
-      @skip_quoted("`", "name")
-    } else if @scanner.eat("/*") {
-      @skip_past("*/", "comment")
-    } else if @scanner.eat("--") or @scanner.eat("#") {
-      while not (@scanner.peek() is none | some('\n') or @sees_last_close()) { _ = @scanner.next() }
-    } else {
-      _ = @scanner.next()
-    }
-  }
-
-  false
-}
-
-// mysqldump puts its `*/` on the code's last line, even if that ends in a comment.
-fn Lexer.sees_last_close(self) -> Bool {
-  after = @scanner.rest.strip_prefix("*/") else return false
-  rest = after.trim_start_chars(ascii_set(" \t\r"))
-  rest.get(0) is none | some('\n' | ';') or rest.starts_with(@terminator)
-}
-
 fn Lexer.eat_token(edit self, previous: read Token?, follows_space: Bool) -> Kind {
   claim if succeeds and not (old self).scanner.is_at_end() {
     @scanner.remaining() < (old self).scanner.remaining()
   }
 
   if @scanner.eat(`'`) {
-    if @is_mysql { @skip_escaped(`'`) } else { @skip_quoted(`'`, "string") }
+    if @is_mysql {
+      quotes.skip_escaped(edit @scanner, `'`)
+    } else {
+      quotes.skip_quoted(edit @scanner, `'`, :string)
+    }
+
     :string
   } else if @scanner.eat("E'") or @scanner.eat("e'") {
-    @skip_escaped(`'`)
+    quotes.skip_escaped(edit @scanner, `'`)
     :string
   } else if dollar_quote(@scanner.rest) is some(quote) and not @is_mysql {
     _ = @scanner.eat(quote)
-    @skip_past(quote, "string")
+    quotes.skip_past(edit @scanner, quote, :string)
     :string
   } else if @scanner.eat(`"`) {
-    if @is_mysql { @skip_escaped(`"`) } else { @skip_quoted(`"`, "name") }
+    if @is_mysql {
+      quotes.skip_escaped(edit @scanner, `"`)
+    } else {
+      quotes.skip_quoted(edit @scanner, `"`, :quoted_name)
+    }
+
     :quoted_name
   } else if @scanner.eat("`") {
-    @skip_quoted("`", "name")
+    quotes.skip_quoted(edit @scanner, "`", :quoted_name)
     :quoted_name
   } else if @scanner.eat("[") {
     if @opens_array(previous, follows_space) {
@@ -406,7 +337,7 @@ fn Lexer.eat_token(edit self, previous: read Token?, follows_space: Bool) -> Kin
       return :symbol
     }
 
-    @skip_quoted("]", "name")
+    quotes.skip_quoted(edit @scanner, "]", :quoted_name)
     :quoted_name
   } else if @scanner.peek() is some(char) and is_word_char(char) {
     _ = @scanner.next()
@@ -440,27 +371,4 @@ fn Lexer.opens_array(self, previous: read Token?, follows_space: Bool) -> Bool {
   if follows_space or before.matches_any(["(", ",", "."]) { return false }
   inside = @scanner.rest.cut(']').0
   inside.to_int() is not none or inside.starts_with("'") or inside.contains("[")
-}
-
-// Like `skip_quoted`, but a backslash also takes the character after it.
-fn Lexer.skip_escaped(edit self, quote: Str) {
-  claim @scanner.remaining() <= (old self).scanner.remaining()
-
-  while not @scanner.is_at_end() {
-    if @scanner.eat(quote) {
-      if not @scanner.eat(quote) { return }
-    } else if @scanner.next() == '\\' {
-      _ = @scanner.next()
-    }
-  }
-
-  fail @unclosed("string")
-}
-
-// Skips past the closing quote. A doubled quote stands for itself.
-fn Lexer.skip_quoted(edit self, quote: Str, what: Str) {
-  claim @scanner.remaining() <= (old self).scanner.remaining()
-
-  @skip_past(quote, what)
-  while @scanner.eat(quote) { @skip_past(quote, what) }
 }
