@@ -1,10 +1,11 @@
 // Finds the SQL that a statement runs from a string, as DO and EXEC do.
+import ./splitter
 import ./tokens { Token }
 
 // Returns the strings that may be run, including those that are stored in a variable first.
 pub fn strings_to_run(words: [Token]) -> List<Token> {
   var strings = List<Token>(), is_running = words[0].matches_any(["do", "set"])
-  if tokens.defines_a_routine(words) { return strings }
+  if splitter.defines_a_routine(words) { return strings }
   for at, word in words {
     if word.kind == :string or word.text.starts_with("\"") {
       if is_running { strings.push(word) }

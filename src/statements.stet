@@ -5,6 +5,7 @@ import ./members { IndexDef, Members, UniqueDef }
 import ./names { Name, TableName }
 import ./problem { Problem }
 import ./reader { Reader }
+import ./splitter
 import ./tokens { Token }
 
 // Throughout this file, `only_if_new` stands for IF NOT EXISTS.
@@ -76,7 +77,7 @@ pub type Script {
 
 pub fn parse(text: Str) -> Script {
   var script = Script {}
-  warnings = tokens.each_statement(text, (words, may_run_on) => script.read(words, may_run_on))
+  warnings = splitter.each_statement(text, (words, may_run_on) => script.read(words, may_run_on))
   script.warnings.append(warnings)
   script
 }
@@ -135,12 +136,12 @@ fn Script.read_definition(edit self, words: [Token], may_run_on: Bool) {
     @alter_place(edit reader)
   } else if reader.eat("use") and reader.sees_name() {
     @database = reader.name().text.lower_ascii()
-  } else if not tokens.defines_a_routine(words) {
+  } else if not splitter.defines_a_routine(words) {
     @select_into(words)
   }
 
   if words.find_where(word => word.matches("sp_rename")) is some(at)
-      and not tokens.defines_a_routine(words) {
+      and not splitter.defines_a_routine(words) {
     @rename_by_procedure(words[at..])
   }
 }
@@ -154,8 +155,8 @@ fn Script.read_changes_in(edit self, string: Token) {
     var is_routine: Bool? = none
 
     // A string may be only a piece of a statement, or not SQL at all, so a mistake is passed over.
-    tokens.each_statement(code, (words, may_run_on) => {
-      if is_routine is none { is_routine = tokens.defines_a_routine(words) }
+    splitter.each_statement(code, (words, may_run_on) => {
+      if is_routine is none { is_routine = splitter.defines_a_routine(words) }
       if is_routine == true { return }
       @read_definition(words, may_run_on) catch _ {}
       pending.append(dynamic_sql.strings_to_run(words).map(inner => dynamic_sql.code_in(inner)))

@@ -1,7 +1,6 @@
-// Splits a SQL file into statements, and each statement into tokens. It knows the quoting and
-// the client commands that dumps of PostgreSQL, MySQL, SQLite and SQL Server use.
+// Splits a SQL file into tokens. It knows the quoting that PostgreSQL, MySQL, SQLite and SQL Server
+// use.
 import scan { Scanner }
-import ./backslashes { Backslashes }
 import ./comments { Comments }
 import ./problem { Problem }
 import ./quotes
@@ -30,43 +29,7 @@ fn is_word_char(char: Char) -> Bool {
 
 const word_chars = ascii_set_where(c => c is 'a'..='z' | 'A'..='Z' | '0'..='9' | '_')
 
-type Terminator = Text where it.size > 0
-
-type Lexer {
-  scanner: Scanner,
-  line: Int = 1,
-  // MySQL's strings have backslash escapes, and its comments can begin with #.
-  is_mysql: Bool,
-  comments: Comments,
-  // MySQL's DELIMITER command changes this.
-  terminator: Terminator = ";",
-  // The file has a GO, so it's in SQL Server's batches.
-  has_batches: Bool = false,
-  // How many of an array's brackets are open.
-  array_depth: Int = 0,
-  warnings: List<Problem> = [],
-}
-
-// Calls `handle` with each statement's tokens, which leave out the comments and the semicolon. It's
-// also told whether they may run on into another statement, as SQL Server allows.
-// Returns warnings about keys that may not be among those tokens.
-pub fn each_statement(
-  text: Str,
-  handle: fn([Token], Bool) fails Problem,
-) -> ignorable List<Problem> {
-  var lexer = Lexer.new(text, looks_like_mysql(text)), backslashes = Backslashes.new()
-  lexer.has_batches = reaches_go(lexer)
-  while not lexer.scanner.is_at_end() {
-    tokens = lexer.statement()
-    if tokens.is_empty() { continue }
-    if not lexer.is_mysql { backslashes.read(tokens) }
-    is_ended = text[..lexer.scanner.offset()].ends_with(lexer.terminator)
-    handle(tokens, not lexer.is_mysql and (lexer.has_batches or not is_ended))
-  }
-
-  if backslashes.warning(text) is some(warning) { lexer.warnings.push(warning) }
-  lexer.warnings
-}
+pub fn first_word(text: Str) -> Str { text[..text.skip(0, word_chars)] }
 
 // Counts REFERENCES as a whole word, even in a string or a comment.
 pub fn count_references(text: Str) -> Int {
@@ -80,184 +43,45 @@ pub fn count_references(text: Str) -> Int {
   count
 }
 
-fn Lexer.new(text: Str, is_mysql: Bool) -> Lexer {
+pub type Terminator = Text where it.size > 0
+
+pub type Lexer {
+  pub readonly scanner: Scanner,
+  pub readonly line: Int = 1,
+  // MySQL's strings have backslash escapes, and its comments can begin with #.
+  pub readonly is_mysql: Bool,
+  // What ends a statement, and so a word too. MySQL's DELIMITER command changes it.
+  pub terminator: Terminator = ";",
+  comments: Comments,
+  // How many of an array's brackets are open.
+  array_depth: Int = 0,
+  pub readonly warnings: List<Problem> = [],
+}
+
+pub fn Lexer.new(text: Str, is_mysql: Bool) -> Lexer {
   Lexer { scanner: scan.new(text), is_mysql, comments: Comments.new(is_mysql) }
 }
 
-// Its dumps have lines such as `/*!40101 SET …`. Any other file has to be read as MySQL would read
-// it, to tell a table's options from the same words in a comment or a string.
-fn looks_like_mysql(text: Str) -> Bool {
-  claim terminates
-
-  for line in text.trim_prefix("\u{feff}").split('\n') {
-    if line.starts_with("/*!") and line.get(3) is some('0'..='9') { return true }
-  }
-
-  var lexer = Lexer.new(text, true), is_in_doubt = false
-  while not lexer.scanner.is_at_end() {
-    decreases lexer.scanner.remaining()
-
-    tokens = lexer.statement() catch _ { return false }
-    if is_mysql_table(tokens, is_in_doubt) { return true }
-    if tokens.any(token => token.has_escaped_quote()) { is_in_doubt = true }
-  }
-
-  false
-}
-
-// A routine that comes before the first GO runs on to it. Only reading the file can tell a GO from
-// a line of a comment, a string or data, but most files have no such line at all.
-fn reaches_go(take lexer: Lexer) -> Bool {
-  claim terminates
-
-  if not lexer.scanner.rest.split('\n').any(line => is_go(line.trim_start())) { return false }
-  while not (lexer.has_batches or lexer.scanner.is_at_end()) {
-    decreases lexer.scanner.remaining()
-
-    _ = lexer.statement() catch _ { return false }
-  }
-
-  lexer.has_batches
-}
-
-// Returns whether this is a CREATE TABLE that names an engine, or gives a column a COMMENT. After a
-// string that other databases end somewhere else, a COMMENT is in doubt, since it may be a value.
-fn is_mysql_table(tokens: [Token], take is_in_doubt: Bool) -> Bool {
-  if not (tokens.size > 2 and tokens[0].matches("create") and tokens[1].matches("table")) {
-    return false
-  }
-
-  var depth = 0, is_after_list = false
-  for at, token in tokens[..tokens.size - 1] {
-    if token.matches("(") { depth += 1 }
-    if token.matches(")") { (depth, is_after_list) = (depth - 1, true) }
-    if token.has_escaped_quote() or dollar_quote(token.text) is not none { is_in_doubt = true }
-    is_comment = depth == 1 and token.matches("comment") and tokens[at + 1].kind == :string
-    if is_comment and not is_in_doubt { return true }
-    if depth == 0 and token.matches_any(["select", "insert", "update", "delete"]) { return false }
-    if depth == 0 and is_after_list and token.matches("engine") { return true }
-  }
-
-  false
-}
-
-// Consumes a statement, and any rows of data that belong to it.
-fn Lexer.statement(edit self) -> List<Token> {
-  claim terminates
+// `previous` is the token before it in its statement.
+pub fn Lexer.token(edit self, previous: read Token?, follows_space: Bool) -> Token {
   claim if succeeds and not (old self).scanner.is_at_end() {
     @scanner.remaining() < (old self).scanner.remaining()
   }
 
-  tokens = @statement_tokens()
-  is_copy = tokens.first() is some(first) and first.matches("copy")
-  if is_copy and tokens.any(token => token.matches("stdin")) { @skip_copied_rows() }
-  tokens
+  if previous is none { @array_depth = 0 }
+  start = @scanner.offset()
+  line = @line
+  kind = @eat_token(previous, follows_space) catch unclosed { fail unclosed.problem(line) }
+  @count_lines_since(start)
+  Token { kind, text: @scanner.text[start..@scanner.offset()], line, follows_space }
 }
 
-fn Lexer.statement_tokens(edit self) -> List<Token> {
-  claim if succeeds and not (old self).scanner.is_at_end() {
-    @scanner.remaining() < (old self).scanner.remaining()
-  }
+pub fn Lexer.eat_terminator(edit self) -> Bool { @scanner.eat(@terminator) }
 
-  var tokens = List<Token>()
-  @array_depth = 0
-  loop {
-    invariant @scanner.remaining() + tokens.size <= (old self).scanner.remaining()
-    decreases @scanner.remaining()
-
-    gap_start = @scanner.offset()
-    line_before = @line
-    @skip_gap()
-    is_in_routine = @has_batches and defines_a_routine(tokens)
-    if @scanner.is_at_end() or (not is_in_routine and @scanner.eat(@terminator)) { return tokens }
-    if tokens.is_empty() and @eat_client_command() { return tokens }
-    if not tokens.is_empty() {
-      begins_line = @line > line_before
-      is_name_due = tokens[tokens.size - 1].matches_any([",", "(", "select", "where", "by"])
-      if begins_line and @sees_go() and not is_name_due { return tokens }
-      if not is_in_routine and @sees_definition(tokens) {
-        if begins_line or not (@is_mysql or can_mention_definition(tokens)) { return tokens }
-      }
-    }
-
-    start = @scanner.offset()
-    follows_space = start > gap_start
-    kind = @eat_token(tokens.last(), follows_space) catch unclosed { fail unclosed.problem(@line) }
-    text = @scanner.text[start..@scanner.offset()]
-    tokens.push(Token { kind, text, line: @line, follows_space })
-    @count_lines_since(start)
-  }
-}
-
-// Consumes a line that's meant for the database's client, such as psql, and isn't SQL.
-fn Lexer.eat_client_command(edit self) -> Bool {
-  claim if result {
-    @scanner.remaining() < (old self).scanner.remaining()
-  } else {
-    self == old self
-  }
-
-  word = first_word(@scanner.rest)
-  is_delimiter = word.equals_no_case_ascii("delimiter")
-  if not (is_delimiter or @sees_go() or @scanner.peek() is some('\\' | '#')) { return false }
-
-  if @sees_go() { @has_batches = true }
-  command = @scanner.eat_until('\n')
-  if is_delimiter and command.words().get(1) is some(terminator) { @terminator = terminator }
-  true
-}
-
-fn first_word(text: Str) -> Str { text[..text.skip(0, word_chars)] }
-
-fn Lexer.sees_go(self) -> Bool { is_go(@scanner.rest) }
-
-// GO has a line to itself, apart from a count and a comment.
-fn is_go(rest: Str) -> Bool {
-  if not first_word(rest).equals_no_case_ascii("go") { return false }
-  count = rest[2..].cut('\n').0.cut_text("--").0.trim()
-  count.is_empty() or count.to_u64() is not none
-}
-
-// SQL Server needs no semicolons, so a definition ends the statement before it, or an IF's
-// condition. Under another delimiter, it may be in the body of a procedure.
-fn Lexer.sees_definition(self, tokens: [Token]) -> Bool {
-  word = first_word(@scanner.rest)
-  if @terminator != ";" { return false }
-  if word.equals_no_case_ascii("create") { return true }
-  if not (word.equals_no_case_ascii("alter") or word.equals_no_case_ascii("drop")) { return false }
-
-  // ALTER TABLE has clauses such as DROP INDEX, which have no ON.
-  is_altering = tokens.size > 1 and tokens[0].matches("alter") and tokens[1].matches("table")
-  rest = @scanner.rest[word.size..].trim_start()
-  match first_word(rest).lower_ascii() {
-    "table" => true
-    "index" if is_altering => {
-      clause = rest[..rest.find_in(ascii_set(",;\n")) else rest.size]
-      clause.words().any(each => each.equals_no_case_ascii("on"))
-    }
-    "index" | "schema" | "database" => not is_altering
-    else => false
-  }
-}
-
-// Returns whether CREATE TABLE or the like would be a part of this statement, as it is of a GRANT.
-fn can_mention_definition(tokens: [Token]) -> Bool {
-  last = tokens.last() else return false
-  last.matches_any(["grant", "revoke", "deny", "for", "show", "explain", "do", ",", "(", "."])
-    or (tokens.get(1) is some(kind) and kind.matches_any(["publication", "extension"]))
-    or defines_a_routine(tokens)
-}
-
-// The body of one of these doesn't run with the file. In SQL Server, it's the rest of the batch.
-pub fn defines_a_routine(tokens: [Token]) -> Bool {
-  if not (tokens.first() is some(first) and first.matches_any(["create", "alter"])) { return false }
-  kind =
-    tokens.get(if tokens.size > 1 and tokens[1].matches("or") { 3 } else { 1 }) else return false
-  kind.matches_any(["proc", "procedure", "function", "trigger", "definer"])
-}
+pub fn Lexer.eat_rest_of_line(edit self) -> Str { @scanner.eat_until('\n') }
 
 // The rows after PostgreSQL's COPY aren't SQL, and end at a line of their own.
-fn Lexer.skip_copied_rows(edit self) {
+pub fn Lexer.skip_copied_rows(edit self) {
   claim @scanner.remaining() <= (old self).scanner.remaining()
 
   start = @scanner.offset()
@@ -273,7 +97,7 @@ fn Lexer.count_lines_since(edit self, start: Size) {
 }
 
 // Skips spaces and comments. Files that were joined together may each have a byte-order mark.
-fn Lexer.skip_gap(edit self) {
+pub fn Lexer.skip_gap(edit self) {
   claim @scanner.remaining() <= (old self).scanner.remaining()
 
   loop {

@@ -1,4 +1,5 @@
 import ./outcome
+import ./splitter { each_statement }
 
 // Returns each statement with a space between its tokens.
 fn split(text: Str) -> List<Text> {
