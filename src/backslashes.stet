@@ -1,4 +1,5 @@
 // Finds out whether a file that's read with no backslash escapes may have been meant with them.
+import ./doubt
 import ./problem { Problem }
 import ./reader { Reader }
 import ./tokens { Token }
@@ -21,11 +22,10 @@ pub fn Backslashes.read(edit self, words: [Token]) {
   @references_read += words.count(word => word.matches("references"))
   if @are_literal { return }
   for word in words {
-    if not word.has_escaped_quote() { continue }
-    if word.text.replace(`\\`, "").ends_with(`\` + word.text[..1]) {
-      @ends_early = @ends_early else word.line
-    } else {
-      @ends_late = @ends_late else word.line
+    match doubt.about(word) {
+      some(:ends_in_escaped_quote) => @ends_early = @ends_early else word.line
+      some(:holds_escaped_quote) => @ends_late = @ends_late else word.line
+      some(:dollar_quote) | none => {}
     }
   }
 }

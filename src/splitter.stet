@@ -1,22 +1,23 @@
 // Finds where each statement ends. It knows the client commands that dumps of PostgreSQL, MySQL,
 // SQLite and SQL Server use.
 import ./backslashes { Backslashes }
+import ./dialect
 import ./problem { Problem }
-import ./tokens { Lexer, Token, dollar_quote, first_word }
+import ./tokens { Lexer, Token, first_word }
 
-type Splitter {
+pub type Splitter {
   lexer: Lexer,
   // The file has a GO, so it's in SQL Server's batches.
   has_batches: Bool = false,
 }
 
-fn Splitter.new(text: Str, is_mysql: Bool) -> Splitter {
+pub fn Splitter.new(text: Str, is_mysql: Bool) -> Splitter {
   Splitter { lexer: Lexer.new(text, is_mysql) }
 }
 
-fn Splitter.is_at_end(self) -> Bool { @lexer.scanner.is_at_end() }
+pub fn Splitter.is_at_end(self) -> Bool { @lexer.scanner.is_at_end() }
 
-fn Splitter.remaining(self) -> Size { @lexer.scanner.remaining() }
+pub fn Splitter.remaining(self) -> Size { @lexer.scanner.remaining() }
 
 // Calls `handle` with each statement's tokens, which leave out the comments and the semicolon. It's
 // also told whether they may run on into another statement, as SQL Server allows.
@@ -25,7 +26,7 @@ pub fn each_statement(
   text: Str,
   handle: fn([Token], Bool) fails Problem,
 ) -> ignorable List<Problem> {
-  is_mysql = looks_like_mysql(text)
+  is_mysql = dialect.looks_like_mysql(text)
   var splitter = Splitter.new(text, is_mysql), backslashes = Backslashes.new()
   splitter.has_batches = reaches_go(splitter)
   while not splitter.is_at_end() {
@@ -46,27 +47,6 @@ fn Splitter.may_have_run_on(self) -> Bool {
   not @lexer.is_mysql and (@has_batches or not is_ended)
 }
 
-// Its dumps have lines such as `/*!40101 SET …`. Any other file has to be read as MySQL would read
-// it, to tell a table's options from the same words in a comment or a string.
-fn looks_like_mysql(text: Str) -> Bool {
-  claim terminates
-
-  for line in text.trim_prefix("\u{feff}").split('\n') {
-    if line.starts_with("/*!") and line.get(3) is some('0'..='9') { return true }
-  }
-
-  var splitter = Splitter.new(text, true), is_in_doubt = false
-  while not splitter.is_at_end() {
-    decreases splitter.remaining()
-
-    tokens = splitter.statement() catch _ { return false }
-    if is_mysql_table(tokens, is_in_doubt) { return true }
-    if tokens.any(token => token.has_escaped_quote()) { is_in_doubt = true }
-  }
-
-  false
-}
-
 // A routine that comes before the first GO runs on to it. Only reading the file can tell a GO from
 // a line of a comment, a string or data, but most files have no such line at all.
 fn reaches_go(take splitter: Splitter) -> Bool {
@@ -85,29 +65,8 @@ fn reaches_go(take splitter: Splitter) -> Bool {
   splitter.has_batches
 }
 
-// Returns whether this is a CREATE TABLE that names an engine, or gives a column a COMMENT. After a
-// string that other databases end somewhere else, a COMMENT is in doubt, since it may be a value.
-fn is_mysql_table(tokens: [Token], take is_in_doubt: Bool) -> Bool {
-  if not (tokens.size > 2 and tokens[0].matches("create") and tokens[1].matches("table")) {
-    return false
-  }
-
-  var depth = 0, is_after_list = false
-  for at, token in tokens[..tokens.size - 1] {
-    if token.matches("(") { depth += 1 }
-    if token.matches(")") { (depth, is_after_list) = (depth - 1, true) }
-    if token.has_escaped_quote() or dollar_quote(token.text) is not none { is_in_doubt = true }
-    is_comment = depth == 1 and token.matches("comment") and tokens[at + 1].kind == :string
-    if is_comment and not is_in_doubt { return true }
-    if depth == 0 and token.matches_any(["select", "insert", "update", "delete"]) { return false }
-    if depth == 0 and is_after_list and token.matches("engine") { return true }
-  }
-
-  false
-}
-
 // Consumes a statement, and any rows of data that belong to it.
-fn Splitter.statement(edit self) -> List<Token> {
+pub fn Splitter.statement(edit self) -> List<Token> {
   claim terminates
   claim if succeeds and not (old self).is_at_end() { @remaining() < (old self).remaining() }
 

@@ -15,12 +15,6 @@ pub fn Token.matches(self, keyword: Str) -> Bool { @text.equals_no_case_ascii(ke
 
 pub fn Token.matches_any(self, keywords: [Str]) -> Bool { keywords.any(each => @matches(each)) }
 
-// Returns whether this is a string whose end depends on whether backslashes are escapes. To MySQL,
-// what's in double quotes is a string too.
-pub fn Token.has_escaped_quote(self) -> Bool {
-  @text[0] is '\'' | '"' and @text.has('\\') and @text.replace(`\\`, "").contains(`\` + @text[..1])
-}
-
 const spaces = ascii_set(" \t\r\n\x0c")
 
 fn is_word_char(char: Char) -> Bool {
