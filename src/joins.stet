@@ -1,7 +1,7 @@
 // Turns a route into SQL's join clauses.
 import ./join_text
 import ./routes { Route }
-import ./schema { Column, ColumnId, ForeignKey, Schema, Step, Table, TableId }
+import ./schema { Column, ColumnId, Schema, Step, Table, TableId }
 
 pub const flag = "  -- can multiply rows"
 
@@ -17,18 +17,8 @@ data Join {
   is_using: Bool = false,
 }
 
-// The join is between the key's two tables, and compares the key's columns and no others.
-spec fn follows(join: Join, key: ForeignKey) -> Bool {
-  goes_up = join.earlier == key.child
-    and join.table == key.parent
-    and join.on == key.pairs.map(pair => Comparison { earlier: pair.child, joined: pair.parent })
-  goes_down = join.earlier == key.parent
-    and join.table == key.child
-    and join.on == key.pairs.map(pair => Comparison { earlier: pair.parent, joined: pair.child })
-  goes_up or goes_down
-}
-
-// The join follows the step's key in the step's direction, and has its flag.
+// The join goes from the step's start to its end, compares the columns of the step's key and no
+// others, and is flagged just if the step multiplies.
 spec fn takes(schema: Schema, join: Join, step: Step) -> Bool {
   if not schema.has_key_for(step) { return false }
   pairs = schema.keys[step.key].pairs
@@ -87,8 +77,7 @@ pub proof fn unflagged_never_multiplies(
 }
 
 fn join_for(schema: Schema, step: Step) -> Join {
-  claim follows(result, schema.keys[step.key]) and takes(schema, result, step)
-  claim result.earlier == schema.source(step) and result.table == schema.target(step)
+  claim takes(schema, result, step)
   claim result.is_flagged == not fixes_a_unique(result, schema.tables[result.table])
 
   joined = schema.target_columns(step)
@@ -185,9 +174,7 @@ data Query { joins: List<Join>, aliases: List<Text> }
 
 fn query_for(schema: Schema, route: Route, prefers_using: Bool) -> Query {
   require schema.is_connected(route)
-  claim result.joins.size == route.size and result.aliases.size == route.size + 1
-  claim every at, join in result.joins { follows(join, schema.keys[route[at].key]) }
-  claim every at, join in result.joins { takes(schema, join, route[at]) }
+  claim takes_all(schema, result.joins, route) and result.aliases.size == route.size + 1
   claim every at in 1..route.size { result.joins[at].earlier == result.joins[at - 1].table }
   claim every join in result.joins {
     join.is_flagged == not fixes_a_unique(join, schema.tables[join.table])
