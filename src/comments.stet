@@ -67,11 +67,19 @@ fn skip_nested(edit scanner: Scanner) {
   }
 }
 
+// Whatever ends the code, or may hide its end, begins with one of these.
+const code_marks = ascii_set("*'\"`/-#")
+
 fn skip_code(edit scanner: Scanner, terminator: Str) {
   claim scanner.remaining() <= (old scanner).remaining()
 
-  while not scanner.eat("*/") {
-    if scanner.eat(`'`) {
+  loop {
+    decreases scanner.remaining()
+
+    _ = scanner.eat_until_one_of(code_marks)
+    if scanner.eat("*/") {
+      return
+    } else if scanner.eat(`'`) {
       quotes.skip_escaped(edit scanner, `'`)
     } else if scanner.eat(`"`) {
       quotes.skip_escaped(edit scanner, `"`)

@@ -7,16 +7,21 @@ pub type Doubt =
   | holds_escaped_quote    // as in 'it\'s' or '5\''
   | dollar_quote           // MySQL reads the code inside a $$ string as more of the statement.
 
-pub fn about(token: Token) -> Doubt? {
-  if token.text[0] is not '\'' | '"' {
-    return if tokens.dollar_quote(token.text) is none { none } else { :dollar_quote }
+// This is asked of every token, and most are passed over by their first byte.
+pub inline fn about(token: Token) -> Doubt? {
+  match token.text[0] {
+    '\'' | '"' => about_quoted(token.text)
+    '$' if tokens.dollar_quote(token.text) is not none => :dollar_quote
+    else => none
   }
+}
 
-  if not token.text.has('\\') { return none }
+fn about_quoted(string: Str) -> Doubt? {
+  if not string.has('\\') { return none }
 
   // In a pair of backslashes, the first escapes the second. So only an odd one can escape a quote.
-  unpaired = token.text.replace(`\\`, "")
-  escaped_quote = `\` + token.text[..1]
+  unpaired = string.replace(`\\`, "")
+  escaped_quote = `\` + string[..1]
   if unpaired.ends_with(escaped_quote) { return :ends_in_escaped_quote }
   if unpaired.contains(escaped_quote) { :holds_escaped_quote } else { none }
 }

@@ -66,7 +66,7 @@ pub fn Lexer.token(edit self, previous: read Token?, follows_space: Bool) -> Tok
   start = @scanner.offset()
   line = @line
   kind = @eat_token(previous, follows_space) catch unclosed { fail unclosed.problem(line) }
-  @count_lines_since(start)
+  if kind is :string | :quoted_name { @count_lines_since(start) }
   Token { kind, text: @scanner.text[start..@scanner.offset()], line, follows_space }
 }
 
