@@ -1,24 +1,15 @@
-import ./load
 import ./outcome
-
-// Returns the clauses for the best route from the first table to the last.
-fn best_sql(sql: Str, prefers_using: Bool = false) -> Text {
-  schema = load.from_sql(sql).schema
-  first = TableId.at(schema.tables, 0)
-  last = TableId.at(schema.tables, schema.tables.size - 1)
-  to_sql(schema, routes.shortest(schema, [], first, last, 1).routes[0], prefers_using)
-}
 
 test "a join compares every column of its key, pair by pair" {
   parent = "create table order_lines (line, id, primary key (id, line));"
   child = "create table refunds (n, o, foreign key (o, n) references order_lines);"
-  expect best_sql(child + parent) == """
+  expect outcome.printed(child + parent, "refunds", "order_lines") == """
     FROM refunds r1
     JOIN order_lines ol1
       ON ol1.id = r1.o
       AND ol1.line = r1.n
     """
-  expect best_sql(parent + child) == """
+  expect outcome.printed(parent + child, "order_lines", "refunds") == """
     FROM order_lines ol1
     JOIN refunds r1  -- can multiply rows: many r1 per ol1
       ON r1.o = ol1.id
@@ -27,7 +18,8 @@ test "a join compares every column of its key, pair by pair" {
 }
 
 test "a table that appears twice gets two aliases" {
-  expect best_sql("create table employees (id primary key, manager_id references employees)") == """
+  sql = "create table employees (id primary key, manager_id references employees)"
+  expect outcome.printed(sql, "employees", "employees") == """
     FROM employees e1
     JOIN employees e2
       ON e2.id = e1.manager_id
@@ -35,30 +27,31 @@ test "a table that appears twice gets two aliases" {
 }
 
 test "names are quoted as the file quotes them, and only the step that multiplies is flagged" {
-  expect best_sql(`
+  sql = `
     create table shop."Order" ("Id" primary key);
     create table shop.[on line] ("order" references shop."Order", "a""b" references 表);
     create table 表 (鍵 primary key);
-    `)
-    == `
-      FROM shop."Order" o1
-      JOIN shop.[on line] ol1  -- can multiply rows: many ol1 per o1
-        ON ol1."order" = o1."Id"
-      JOIN 表 t1
-        ON t1.鍵 = ol1."a""b"
-      `
+    `
+  expect outcome.printed(sql, `shop."Order"`, "表") == `
+    FROM shop."Order" o1
+    JOIN shop.[on line] ol1  -- can multiply rows: many ol1 per o1
+      ON ol1."order" = o1."Id"
+    JOIN 表 t1
+      ON t1.鍵 = ol1."a""b"
+    `
 }
 
 test "a wide key has all of its comparisons" {
   width = each(1..=33)
   sources = List.filled_by(width, at => "c{at}").join(", ")
   targets = List.filled_by(width, at => "p{at}").join(", ")
-  sql = best_sql("""
+  sql = """
     create table c ({sources}, foreign key ({sources}) references p);
     create table p ({targets}, primary key ({targets}))
-    """)
+    """
   comparisons = List.filled_by(width, at => "p1.p{at} = c1.c{at}")
-  expect sql == "FROM c c1\nJOIN p p1\n  ON " + comparisons.join("\n  AND ")
+  expect outcome.printed(sql, "c", "p")
+    == "FROM c c1\nJOIN p p1\n  ON " + comparisons.join("\n  AND ")
 }
 
 test "each step of a long route is joined to the one before it" {
@@ -68,7 +61,7 @@ test "each step of a long route is joined to the one before it" {
     expected.add("\nJOIN t{at} t{at + 1}\n  ON t{at + 1}.k{at} = t{at}.id")
   }
 
-  expect best_sql(sql) == expected
+  expect outcome.printed(sql, "t0", "t12") == expected
 }
 
 test "tables with the same initials are numbered" {
@@ -83,7 +76,9 @@ test "an alias is one or two small letters and a number" (names: List<Text>) {
   }
 }
 
-fn using_sql(sql: Str) -> Text { best_sql(sql, prefers_using: true) }
+fn using_sql(sql: Str, from: Str, to: Str) -> Text {
+  outcome.printed(sql, from, to, prefers_using: true) else panic("there's no route")
+}
 
 const bins = "create table bins(site int, code int, primary key (site, code));"
 const picks = "create table picks(site int, bin int, foreign key (site, bin) references bins);"
@@ -92,8 +87,9 @@ const counts =
   "create table counts(site int, code int, foreign key (code, site) references bins (code, site));"
 
 test "USING has the names in the order of the comparisons, in both directions" {
-  expect using_sql(counts + bins) == "FROM counts c1\nJOIN bins b1\n  USING (code, site)"
-  expect using_sql(bins + counts) == """
+  expect using_sql(counts + bins, "counts", "bins")
+    == "FROM counts c1\nJOIN bins b1\n  USING (code, site)"
+  expect using_sql(bins + counts, "bins", "counts") == """
     FROM bins b1
     JOIN counts c1  -- can multiply rows: many c1 per b1
       USING (code, site)
@@ -101,7 +97,7 @@ test "USING has the names in the order of the comparisons, in both directions" {
 }
 
 test "one pair of names that differ keeps the whole join's ON" {
-  expect using_sql(picks + bins) == """
+  expect using_sql(picks + bins, "picks", "bins") == """
     FROM picks p1
     JOIN bins b1
       ON b1.site = p1.site
@@ -119,16 +115,17 @@ test "USING needs names that print exactly alike" {
     (`labels(sku int, foreign key (SKU) references parts ("sku"))`, `  USING (sku)`),
   )
 
-  expect using_sql("create table {child}; {parts}").ends_with("\n{last_line}")
+  expect using_sql("create table {child}; {parts}", child.cut('(').0, "parts")
+    .ends_with("\n{last_line}")
 }
 
 test "a wide key has all of its names in its USING" {
   names = List.filled_by(each(1..=33), at => "c{at}").join(", ")
-  sql = using_sql("""
+  sql = """
     create table c ({names}, foreign key ({names}) references p);
     create table p ({names}, primary key ({names}))
-    """)
-  expect sql == "FROM c c1\nJOIN p p1\n  USING ({names})"
+    """
+  expect using_sql(sql, "c", "p") == "FROM c c1\nJOIN p p1\n  USING ({names})"
 }
 
 test "a join keeps its ON if a table further back has the name too, however that's spelled" {
@@ -137,13 +134,13 @@ test "a join keeps its ON if a table further back has the name too, however that
     each(("région", on), ("RÉGION", on), (`"Région"`, on), ("region", "USING (région)"))
 
   (in_a, in_b) = each((other, "x"), ("x", other))
-  sql = using_sql("""
+  sql = """
     create table a (b_id references b, {in_a});
     create table b (b_id primary key, up references c, {in_b});
     create table c (id primary key, région references d);
     create table d (région primary key);
-    """)
-  expect sql == """
+    """
+  expect using_sql(sql, "a", "d") == """
     FROM a a1
     JOIN b b1
       USING (b_id)
@@ -155,18 +152,19 @@ test "a join keeps its ON if a table further back has the name too, however that
 }
 
 test "two columns that an ON compares are still two, so USING can't name them" {
-  expect using_sql(picks + bins + counts) == best_sql(picks + bins + counts)
+  sql = picks + bins + counts
+  expect outcome.printed(sql, "picks", "counts") == using_sql(sql, "picks", "counts")
 }
 
 test "a name that each USING has merged can be used again, whatever later tables have" {
-  sql = using_sql("""
+  sql = """
     create table a (id references b);
     create table b (id primary key references c);
     create table c (id primary key references d);
     create table d (id primary key, up references e);
     create table e (id primary key);
-    """)
-  expect sql == """
+    """
+  expect using_sql(sql, "a", "e") == """
     FROM a a1
     JOIN b b1
       USING (id)
@@ -181,14 +179,14 @@ test "a name that each USING has merged can be used again, whatever later tables
 
 test "a table that takes columns from another may have any name that USING hasn't merged" {
   first = each("(like e, id references b)", "(id references b) inherits (e)")
-  sql = using_sql("""
+  sql = """
     create table a {first};
     create table b (id primary key references c);
     create table c (id primary key, site references d);
     create table e (site);
     create table d (site primary key);
-    """)
-  expect sql == """
+    """
+  expect using_sql(sql, "a", "d") == """
     FROM a a1
     JOIN b b1
       USING (id)

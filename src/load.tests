@@ -12,21 +12,6 @@ fn uniques_of(members: Str) -> List<Text> {
   table.uniques.map(unique => table.column_names(unique.columns))
 }
 
-fn keys_of(sql: Str) -> List<Text> {
-  schema = from_sql(sql).schema
-  schema.keys.map(key => {
-    child = schema.tables[key.child]
-    parent = schema.tables[key.parent]
-    sources = child.column_names(key.pairs.map(pair => pair.child))
-    targets = parent.column_names(key.pairs.map(pair => pair.parent))
-    "{child.name}({sources}) {parent.name}({targets})"
-  })
-}
-
-fn warnings_of(sql: Str) -> List<Text> {
-  from_sql(sql).warnings.map(warning => "{warning.line}: {warning.message}")
-}
-
 test "a table keeps the spelling that a query needs" {
   schema = from_sql(`
     CREATE TABLE a (x int); create view v as select 1;
@@ -37,12 +22,13 @@ test "a table keeps the spelling that a query needs" {
 }
 
 test "a # can be part of a name" {
-  expect keys_of("create table p (cust# int primary key); create table c (cust# int references p)")
-    == ["c(cust#) p(cust#)"]
+  expect outcome.keys(
+    "create table p (cust# int primary key); create table c (cust# int references p)"
+  ) == ["c(cust#) p(cust#)"]
 }
 
 test "a name in brackets can follow an operator" {
-  expect keys_of(`
+  expect outcome.keys(`
     create table p (id int primary key);
     create table c ([Mfr's] int, a as (2*[Mfr's]), b int references p, c as (3*[Mfr's]))
     `)
@@ -133,13 +119,13 @@ test "a constraint on an expression makes no column unique" {
 
 test "quoted names that differ in case are different columns" {
   expect uniques_of(`"Id" int, id int, unique (ID), unique ("Id")`) == ["id", "Id"]
-  expect warnings_of(`create table t ("Id", "ID", unique (id))`)
+  expect outcome.warnings(`create table t ("Id", "ID", unique (id))`)
     == ["1: A unique constraint of t is left out: id could be several columns of t."]
 }
 
 test "a constraint on a missing column is left out whole, with a warning" {
   expect uniques_of("a, unique (a, b)") == []
-  expect warnings_of("create table t (a,\nunique (a, b))")
+  expect outcome.warnings("create table t (a,\nunique (a, b))")
     == ["2: A unique constraint of t is left out: t has no column b."]
 }
 
@@ -184,7 +170,7 @@ test "a foreign table is listed, and a virtual one with no list of columns is le
 }
 
 test "a key can be on a column or on the table, and can point to a later table" {
-  expect keys_of(`
+  expect outcome.keys(`
     create table c (
       a int not null references p (x) on delete set null,
       b int constraint k foreign key references P (Y),
@@ -196,18 +182,19 @@ test "a key can be on a column or on the table, and can point to a later table" 
 }
 
 test "a key that names no columns points to the primary key, in its order" {
-  expect keys_of(
+  expect outcome.keys(
     "create table t (a, b, c unique, d, primary key (b, a), foreign key (c, d) references t)"
   ) == ["t(c, d) t(b, a)"]
 }
 
 test "a key that's declared twice counts once" {
-  expect keys_of("create table t (a primary key, b references t, foreign key (b) references t (a))")
-    == ["t(b) t(a)"]
+  expect outcome.keys(
+    "create table t (a primary key, b references t, foreign key (b) references t (a))"
+  ) == ["t(b) t(a)"]
 }
 
 test "a key is the same whatever the order of its pairs, but not if they're paired another way" {
-  expect keys_of(`
+  expect outcome.keys(`
     create table t (a, b, x, y, foreign key (a, b) references t (x, y));
     alter table t add foreign key (b, a) references t (y, x);
     alter table t add foreign key (b, a) references t (x, y);
@@ -220,13 +207,13 @@ test "a key finds its table whatever the case, and with or without a schema" {
   (defined, reference, found) = each(
     ("public.p", "p", "public.p"),
     ("p", "public.p", "p"),
-    (`"P"`, "p", "P"),
+    (`"P"`, "p", `"P"`),
     ("dbo.p", "shop.dbo.p", "dbo.p"),
     (`"P" (x); create table p`, "P", "p"),
-    (`p (x); create table "P"`, `"P"`, "P"),
+    (`p (x); create table "P"`, `"P"`, `"P"`),
     ("a.p (x); create table b.p", "b.p", "b.p"),
   )
-  expect keys_of("create table {defined} (x); create table c (a references {reference} (x))")
+  expect outcome.keys("create table {defined} (x); create table c (a references {reference} (x))")
     == ["c(a) {found}(x)"]
 }
 
@@ -287,8 +274,8 @@ test "a key that can't be understood is left out whole, with a warning" {
     create table p (x, y, primary key (x, y)); create table one.q (x); create table two.q (x);
     create table c (a, b, foreign key {key})
     """
-  expect keys_of(sql) == []
-  expect warnings_of(sql) == ["2: A foreign key of c is left out: {reason}."]
+  expect outcome.keys(sql) == []
+  expect outcome.warnings(sql) == ["2: A foreign key of c is left out: {reason}."]
 }
 
 // Returns `c0, c1, c2` for the numbers 0, 1 and 2.
@@ -305,7 +292,7 @@ test "a key keeps all of its columns, however many it has" {
   child =
     each("create table c ({columns}, {key})", "create table c ({columns}); alter table c add {key}")
   parent = "create table p ({numbered("p", rising.reversed())}, primary key ({targets}))"
-  expect keys_of("{child}; {parent}") == ["c({sources}) p({targets})"]
+  expect outcome.keys("{child}; {parent}") == ["c({sources}) p({targets})"]
 }
 
 // A constraint that lost a column would take the flag off a join that multiplies.
@@ -368,8 +355,8 @@ test "each key is loaded just as it's declared, or else has a warning at its lin
     sql.add("create table t{table} (c0, c1, c2, c3, c4, c5, c6);")
   }
 
-  expect keys_of(sql).sorted() == expected.sorted()
-  expect from_sql(sql).warnings.map(warning => warning.line) == warned_lines
+  expect outcome.keys(sql).sorted() == expected.sorted()
+  expect outcome.warned_lines(sql) == warned_lines
 }
 
 test "a key that compares more than columns is refused" {
@@ -392,11 +379,11 @@ test "ALTER TABLE adds columns, constraints and keys, even before the table is d
     alter table c add (d int, unique (d));
     alter table c add constraint u unique using index by_d;
     """
-  expect keys_of(sql) == ["c(a) p(x)", "c(b) p(x)"]
+  expect outcome.keys(sql) == ["public.c(a) public.p(x)", "public.c(b) public.p(x)"]
   table = from_sql(sql).schema.tables[1]
   expect table.columns.map(column => column.name) == ["a", "b", "d"]
   expect table.uniques == [Unique { columns: [2], is_primary: false }]
-  expect warnings_of(sql) == []
+  expect outcome.warnings(sql) == []
 }
 
 test "SQL Server's one ADD covers a list of columns and constraints" {
@@ -453,8 +440,9 @@ test "a table whose schema is dropped isn't listed as if it were there" {
 }
 
 test "a key in a string has a warning, though no semicolon comes before its EXEC" {
-  expect warnings_of("create table t (a primary key)\nexec('alter table t add b int references t')")
-    == ["1: A foreign key is left out: this way of declaring it isn't understood."]
+  expect outcome.warnings(
+    "create table t (a primary key)\nexec('alter table t add b int references t')"
+  ) == ["1: A foreign key is left out: this way of declaring it isn't understood."]
 }
 
 test "whatever else is left out has a warning" {
@@ -478,7 +466,7 @@ test "whatever else is left out has a warning" {
       "A foreign key is left out: this way of declaring it isn't understood.",
     ),
   )
-  expect warnings_of("create table t (a primary key);\n{sql}") == ["2: {warning}"]
+  expect outcome.warnings("create table t (a primary key);\n{sql}") == ["2: {warning}"]
 }
 
 test "a key that isn't understood has a warning, whatever else its statement says" {
@@ -491,7 +479,7 @@ test "a key that isn't understood has a warning, whatever else its statement say
     "create temporary table u (b references t)",
     "set @sql = 'alter table t add foreign key (a) references t (a)'",
   )
-  expect warnings_of("create table t (a primary key);\n{sql}")
+  expect outcome.warnings("create table t (a primary key);\n{sql}")
     == ["2: A foreign key is left out: this way of declaring it isn't understood."]
 }
 
@@ -505,16 +493,16 @@ test "a privilege or a remark isn't taken for a key" {
     "insert into log values ('alter table t add b int references t')",
     "create function f() returns void as $$ alter table t add b int references t $$",
   )
-  expect warnings_of("create table t (a primary key);\n{sql}") == []
+  expect outcome.warnings("create table t (a primary key);\n{sql}") == []
 }
 
 test "a name that has REFERENCES in it isn't taken for a key" {
   code = "create table " + each("preferences", "job_references", "references_log") + " (a)"
-  expect warnings_of(each("do $$ begin {code}; end $$", "exec('{code}')")) == []
+  expect outcome.warnings(each("do $$ begin {code}; end $$", "exec('{code}')")) == []
 }
 
 test "IF NOT EXISTS skips a column that's there, but not the others that are added with it" {
-  expect keys_of(`
+  expect outcome.keys(`
     create table t (a primary key, b);
     alter table t add if not exists (b int references t, c int references t)
     `)
@@ -563,7 +551,8 @@ test "a PostgreSQL dump, whose only schema is printed but not shown" {
   expect table.columns.map(column => column.declared_type)
     == ["bigint", "character varying(20)[]", "bigint"]
   expect table.uniques == [Unique { columns: [0], is_primary: true }]
-  expect keys_of(sql) == ["User(invitedBy) User(id)"] and warnings_of(sql) == []
+  expect outcome.keys(sql) == [`public."User"(invitedBy) public."User"(id)`]
+    and outcome.warnings(sql) == []
 }
 
 test "a MySQL dump" {
@@ -581,14 +570,15 @@ test "a MySQL dump" {
     INSERT INTO `order` VALUES (1,'a\\';',NULL);
     """
   table = from_sql(sql).schema.tables[0]
-  expect table.sql == "`order`" and table.uniques == [Unique { columns: [0], is_primary: true }]
+  expect table.name == "order" and table.sql == "`order`"
+  expect table.uniques == [Unique { columns: [0], is_primary: true }]
   expect table.columns.map(column => column.declared_type)
     == ["int unsigned", "enum('a','b')", "int unsigned"]
-  expect keys_of(sql) == ["order(parent_id) order(id)"] and warnings_of(sql) == []
+  expect outcome.keys(sql) == ["`order`(parent_id) `order`(id)"] and outcome.warnings(sql) == []
 }
 
 test "a remark about an engine doesn't make a file MySQL's" {
-  expect keys_of(`
+  expect outcome.keys(`
     -- for the (search) engine
     create table p (id int primary key);
     create table c (a text default 'C:\', b int references p, c text default 'D:\');
@@ -598,7 +588,7 @@ test "a remark about an engine doesn't make a file MySQL's" {
 
 test "a key between two of MySQL's escaped quotes is kept" {
   (kind, options) = each(("comment", ""), ("default", "DEFAULT CHARSET=utf8 ENGINE=InnoDB"))
-  expect keys_of("""
+  expect outcome.keys("""
     create table p (id int primary key);
     create table c (a text {kind} 'Ann\\'s', b int references p, c text {kind} 'Bo\\'s') {options}
     """)
@@ -629,13 +619,14 @@ test "a SQL Server script" {
     GO
     `
   table = from_sql(sql).schema.tables[0]
-  expect table.sql == "[dbo].[Order Lines]"
-    and table.uniques == [Unique { columns: [0], is_primary: true }]
-  expect keys_of(sql) == ["Order Lines(Next) Order Lines(Id)"] and warnings_of(sql) == []
+  expect table.name == "Order Lines" and table.sql == "[dbo].[Order Lines]"
+  expect table.uniques == [Unique { columns: [0], is_primary: true }]
+  expect outcome.keys(sql) == ["[dbo].[Order Lines](Next) [dbo].[Order Lines](Id)"]
+    and outcome.warnings(sql) == []
 }
 
 test "a key after an IF belongs to its own table, and not to the statement before" {
-  expect keys_of(`
+  expect outcome.keys(`
     create table p (id int primary key); create table t (a int); create table u (a int);
     ALTER TABLE t ADD b int
     IF OBJECT_ID('k') IS NULL ALTER TABLE u ADD CONSTRAINT k FOREIGN KEY (a) REFERENCES p (id)
@@ -667,7 +658,7 @@ test "the body of a SQL Server procedure neither defines nor drops anything" {
     create table c (b references t);
     """
   expect from_sql(sql).schema.tables.map(table => table.name) == ["t", "c"]
-  expect keys_of(sql) == ["c(b) t(a)"] and warnings_of(sql) == []
+  expect outcome.keys(sql) == ["c(b) t(a)"] and outcome.warnings(sql) == []
 }
 
 test "a table after a procedure is kept, though the GO between them has a comment" {

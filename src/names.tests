@@ -17,7 +17,8 @@ test "a key is kept if it gives its parent's schema, or its own schema has no su
     (archived.replace("references ", "references archive."), "archive.customers"),
     (archived.replace(archived.lines()[1], ""), "customers"),
   )
-  expect outcome.keys(sql) == ["archive.orders {parent}"] and outcome.warned_lines(sql) == []
+  expect outcome.keys(sql) == ["archive.orders(customer_id) {parent}(id)"]
+    and outcome.warned_lines(sql) == []
 }
 
 test "an index is in the schema that its own name gives" {
@@ -59,7 +60,7 @@ test "a key joins the table that the databases which could run the file agree on
   sql = each("{parents}\n{key}", "\n{key}; {parents}")
   meant = holders.filter(prefix => prefix == home or prefix == "" or not holders.has(""))
   joined = outcome.keys(sql).map(pair => "{pair.words().list()[1]}")
-  expect joined == if meant is [only] { ["{only}{name}"] } else { [] }
+  expect joined == if meant is [only] { ["{only}{name}(id)"] } else { [] }
   expect outcome.warned_lines(sql) == if joined.is_empty() { [2] } else { [] }
 }
 
@@ -80,6 +81,8 @@ test "an index counts for the table in its own database and no other, or has a w
   expect outcome.warned_lines(sql) == if holders.has(home) { [] } else { [2] }
 }
 
+const orders_key = "raw.orders(customer_id) raw.customers(id)"
+
 fn shadowed(third_line: Str) -> Text {
   """
     CREATE TABLE raw.customers(id int primary key);
@@ -94,7 +97,7 @@ test "an index or a key that's meant for a view or a left-out table doesn't go t
   (kind, warned) = each(("MATERIALIZED VIEW", [4, 5][..]), ("TABLE", [3, 4, 5]))
   sql = shadowed("CREATE {kind} orders AS SELECT DISTINCT customer_id FROM raw.orders;")
   expect outcome.tables(sql) == ["raw.customers", "raw.orders", "notes"]
-  expect outcome.warned_lines(sql) == warned and outcome.keys(sql) == ["raw.orders raw.customers"]
+  expect outcome.warned_lines(sql) == warned and outcome.keys(sql) == [orders_key]
   expect outcome.printed(sql, "raw.customers", "raw.orders") == """
     FROM raw.customers c1
     JOIN raw.orders o1  -- can multiply rows: many o1 per c1
@@ -104,7 +107,7 @@ test "an index or a key that's meant for a view or a left-out table doesn't go t
 
 test "with no such view, both go to the only table of that name" {
   sql = shadowed("")
-  expect outcome.keys(sql) == ["raw.orders raw.customers", "notes raw.orders"]
+  expect outcome.keys(sql) == [orders_key, "notes(customer_id) raw.orders(customer_id)"]
   expect outcome.unique_in(sql, "customer_id") == ["raw.orders"] and outcome.warned_lines(sql) == []
 }
 
@@ -141,7 +144,7 @@ test "a view or a left-out table counts as a table does, except that a key passe
   start = "create table {listed}t (x);\n{usage};\n"
   sql = start + hidden.sql.replace("*", "{place}t")
   model = start + if is_key and hidden.is_plain_view { "" } else { "create table {place}t (x)" }
-  keys = outcome.keys(model).filter(key => not key.words().has("{place}t"))
+  keys = outcome.keys(model).filter(key => not key.words().has("{place}t(x)"))
   uniques = outcome.unique_in(model, "x").filter(table => table != "{place}t")
   expect outcome.keys(sql) == keys and outcome.unique_in(sql, "x") == uniques
   expect outcome.warned_lines(sql).has(2) == (keys.is_empty() and uniques.is_empty())
@@ -165,7 +168,7 @@ test "a table that takes a dropped one's name has the later indexes and not the 
     each("drop table t", "drop view if exists other, t cascade", "drop materialized view public.t")
   earlier = "create unique index j on t (z)"
   sql = "{hidden}; {drop}; {hidden};\n{earlier};\n{drop}; create table t (x, z); {uses_of_t}"
-  expect outcome.keys(sql) == ["c t"] and outcome.unique_in(sql, "x") == ["t"]
+  expect outcome.keys(sql) == ["c(y) t(x)"] and outcome.unique_in(sql, "x") == ["t"]
   expect outcome.unique_in(sql, "z") == [] and outcome.warned_lines(sql).has(2)
 }
 
@@ -177,7 +180,7 @@ test "a view or a left-out table goes by its new name after a renaming" {
       .count(line => line == 2)
     == 2
   expect outcome.keys("{hidden}; create table old (x); create table c (y references old (x))")
-    == ["c old"]
+    == ["c(y) old(x)"]
 }
 
 test "an index may be meant for a view that's renamed or temporary, if that has its table's name" {
@@ -211,7 +214,7 @@ test "nothing hides a table if it's skipped for having that table's name, or def
     "create view",
   )
   sql = "create table t (x); {other}; {uses_of_t}"
-  expect outcome.keys(sql) == ["c t"] and outcome.unique_in(sql, "x") == ["t"]
+  expect outcome.keys(sql) == ["c(y) t(x)"] and outcome.unique_in(sql, "x") == ["t"]
 }
 
 test "a view's index takes its name in the view's schema, and has no warning unless it's unique" {

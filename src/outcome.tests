@@ -6,10 +6,16 @@ import ./schema { Schema, TableId }
 
 pub fn tables(sql: Str) -> List<Text> { load.from_sql(sql).schema.tables.map(table => table.sql) }
 
-// Returns each key's table, and the one that it points to.
+// Returns each key as in `orders(customer_id) customers(id)`.
 pub fn keys(sql: Str) -> List<Text> {
   schema = load.from_sql(sql).schema
-  schema.keys.map(key => "{schema.tables[key.child].sql} {schema.tables[key.parent].sql}")
+  schema.keys.map(key => {
+    child = schema.tables[key.child]
+    parent = schema.tables[key.parent]
+    sources = child.column_names(key.pairs.map(pair => pair.child))
+    targets = parent.column_names(key.pairs.map(pair => pair.parent))
+    "{child.sql}({sources}) {parent.sql}({targets})"
+  })
 }
 
 // Returns the tables that have a unique constraint on just this column.
@@ -17,6 +23,10 @@ pub fn unique_in(sql: Str, column: Str) -> List<Text> {
   load.from_sql(sql).schema.tables
     .filter(table => table.uniques.any(unique => table.column_names(unique.columns) == column))
     .map(table => table.sql)
+}
+
+pub fn warnings(sql: Str) -> List<Text> {
+  load.from_sql(sql).warnings.map(warning => "{warning.line}: {warning.message}")
 }
 
 pub fn warned_lines(sql: Str) -> List<Int> { load.from_sql(sql).warnings.map(each => each.line) }

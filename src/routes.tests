@@ -38,13 +38,18 @@ test "a route from a table to itself doesn't just go out and come back by one ke
   expect routes_in(sql, 0, 0) == ["staff", "staff", "teams staff", "teams staff"]
 }
 
-test "a few of a trillion equally short routes are found at once" {
+// Each table has two keys to the one before it, so there are 2^40 routes from t0 to t40.
+fn doubled_chain() -> Text {
   var sql = "create table t0 (id primary key);"
   for at in 1..=40 {
     sql.add("create table t{at} (id primary key, a references t{at - 1}, b references t{at - 1});")
   }
 
-  (_, found) = search(sql, 0, 40, 20)
+  sql
+}
+
+test "a few of a trillion equally short routes are found at once" {
+  (_, found) = search(doubled_chain(), 0, 40, 20)
   expect found.has_more and Set.of(found.routes).size == 20
 }
 
@@ -193,12 +198,7 @@ test "avoiding takes out just the routes that use something avoided" (
 }
 
 test "a trillion routes through an avoided table aren't tried" {
-  var sql = "create table t0 (id primary key);"
-  for at in 1..=40 {
-    sql.add("create table t{at} (id primary key, a references t{at - 1}, b references t{at - 1});")
-  }
-
-  schema = load.from_sql(sql).schema
+  schema = load.from_sql(doubled_chain()).schema
   avoided: List<Avoidance> = [:table(TableId.at(schema.tables, each(1, 20, 39)))]
   (first, last) = (TableId.at(schema.tables, 0), TableId.at(schema.tables, 40))
   expect shortest(schema, avoided, first, last, 20) == Found { routes: [], has_more: false }

@@ -1,5 +1,6 @@
 // These tests draw many ways to write one script, which all have to give the same schema.
 import ./load
+import ./outcome
 import ./schema { Schema }
 
 const tables = "create table p (id int primary key); create table t (a int); create table u (a int)"
@@ -277,27 +278,27 @@ test "whatever strings are around a MySQL key, it's kept, or the user is told" (
   expect unmarked.schema.keys.size == 1 or not unmarked.warnings.is_empty()
 }
 
-fn warned_lines(sql: Str) -> List<Int> { load.from_sql(sql).warnings.map(each => each.line) }
-
 test "only the first string that ends in an odd number of backslashes has a warning" {
   first = each(0..=4)
   second = each(0..=3)
   sql = "select 1,\n'a\n{`\`.repeat(first)}';\ninsert into t values (N'{`\`.repeat(second)}')"
-  expect warned_lines(sql) == if first % 2 == 1 { [2] } else if second % 2 == 1 { [4] } else { [] }
+  expect outcome.warned_lines(sql)
+    == if first % 2 == 1 { [2] } else if second % 2 == 1 { [4] } else { [] }
 }
 
 test "a backslash that can't hide a key has no warning" {
   harmless = each(`select 'a\b', E'\'', E'\\', $$\$$`, `select 'a\''b'`, `-- '\'`, `/* '\' */`)
-  expect warned_lines("{tables}; {harmless}\n; alter table t add foreign key (a) references p")
-    == []
+  expect outcome.warned_lines(
+    "{tables}; {harmless}\n; alter table t add foreign key (a) references p"
+  ) == []
 }
 
 test "a string may end in a backslash just while standard_conforming_strings is on" {
   start = each("SET", "set session") + " standard_conforming_strings " + each("=", "to")
   on = "{start} {each("on", "'ON'", "true")};"
   string = `select 'C:\';`
-  expect warned_lines("{on} {string}") == []
-  expect warned_lines(
+  expect outcome.warned_lines("{on} {string}") == []
+  expect outcome.warned_lines(
     each(
       "{string} {on}",
       "/* {on} */ {string}",
@@ -328,7 +329,8 @@ test "whichever part of a key MySQL would run from a comment, the comment has a 
 test "each such comment has one warning, wherever it stands" {
   comment = "/*!50000 references p,\nb int references p */"
   start = each("", "/*!40101 */ ")
-  expect warned_lines("{start}{tables}; create table c (a int {comment});\n {comment}") == [1, 3]
+  expect outcome.warned_lines("{start}{tables}; create table c (a int {comment});\n {comment}")
+    == [1, 3]
 }
 
 test "no other comment has a warning" {
@@ -341,7 +343,7 @@ test "no other comment has a warning" {
       + each("preferences", "job_references", "references2", "references$", "éreferences")
       + " */",
   )
-  expect warned_lines("{tables};\n{comment}") == []
+  expect outcome.warned_lines("{tables};\n{comment}") == []
 }
 
 test "a routine has no effect, whatever is in its body and whichever batch it is" (body: Pieces) {
@@ -680,7 +682,7 @@ test "a table that takes more columns from a query is read as one with LIKE is, 
 
 test "a query needs no semicolon after an AS, or in a MySQL file" {
   sql = "create table c (a int) " + each("as", "engine = InnoDB") + "\nselect 1 b"
-  expect warned_lines(sql) == [1]
+  expect outcome.warned_lines(sql) == [1]
 }
 
 test "nothing else after a table's list gives it columns" {
