@@ -42,3 +42,9 @@ fn id_of(schema: Schema, name: Str) -> TableId {
   at = schema.tables.find_where(table => table.sql == name) else panic("{name} isn't listed")
   TableId.at(schema.tables, at)
 }
+
+// Returns none if the script is refused.
+pub fn schema_of(sql: Str) -> Schema? {
+  loaded = load.from_sql(sql) catch _ { return none }
+  loaded.schema
+}
