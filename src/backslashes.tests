@@ -1,6 +1,7 @@
 // These tests are about files that mean one thing with backslash escapes, and another without.
 import ./load
-import ./outcome
+import ./outcome { a_to_b }
+import ./samples { table_a }
 
 test "a value of 'comment' doesn't make a file MySQL's, after a string that ends in a backslash" {
   (start, warned) = each(("", [2][..]), ("SET standard_conforming_strings = on;\n", []))
@@ -88,4 +89,16 @@ test "a COMMENT is a sign of MySQL only if the strings above end in one place, b
 test "a COMMENT's own string may have an escape" {
   sql = `create table m (a int comment 'it\'s')`
   expect outcome.tables(sql) == ["m"] and outcome.warned_lines(sql) == []
+}
+
+test "a key between two escaped quotes has a warning, until the file is marked as MySQL's" {
+  b = `create table b(x text default 'it\'s', a_id int references a, y text default 'he\'s');`
+  expect a_to_b([table_a, b]) == (:no_route, [2])
+  expect a_to_b(["/*!40101 */", table_a, b]) == (:flagged, [])
+}
+
+test "a string that ends in a backslash has a warning, unless the file says that it may" {
+  b = `create table b(x text default 'C:\', a_id int references a);`
+  expect a_to_b([table_a, b]) == (:flagged, [2])
+  expect a_to_b(["SET standard_conforming_strings = on;", table_a, b]) == (:flagged, [])
 }

@@ -1,6 +1,6 @@
 import ./load
-import ./outcome { schema_of }
-import ./samples { Runner, tables }
+import ./outcome { a_to_b, schema_of }
+import ./samples { Runner, table_a, table_b, tables }
 
 // A model of how PostgreSQL names, skips, renames and drops indexes. Each table has x and y.
 table IndexedTable | sql: Str   | schema: Str | bare: Str {
@@ -277,4 +277,41 @@ test "MariaDB's ADD UNIQUE INDEX IF NOT EXISTS is skipped as CREATE's is" {
   expect after_names("alter table t add index {each("", "if not exists")} k (y)", last)
     == (false, [3])
   expect after_names(each(last, "alter table t add index j (y)"), last) == (true, [])
+}
+
+test "a unique index that ALTER TABLE renames is refused" {
+  index = "create unique index k on b(a_id);"
+  expect a_to_b([
+    table_a,
+    table_b,
+    index,
+    "alter table k rename to j;",
+    "drop index j;",
+  ]) fails Problem { line: 4, .. }
+}
+
+test "a unique index that the database skips doesn't count" {
+  index = "create unique index if not exists k on b(a_id);"
+  expect a_to_b([table_a, table_b, "create index k on b(id);", index]) == (:flagged, [4])
+  expect a_to_b([table_a, table_b, index, index]) == (:safe, [])
+}
+
+test "an index in another schema doesn't take a name" {
+  lines: List<Str> = [
+    table_a,
+    "create table s.c(id int);",
+    "create index k on s.c(id);",
+    "create table t.b(a_id int references a);",
+    "create unique index if not exists k on t.b(a_id);",
+  ]
+  expect a_to_b(lines, "t.b") == (:safe, [])
+}
+
+test "a unique index with no name doesn't count once it may have been dropped" {
+  index = "create unique index on b(a_id);"
+  drop = "drop index b_a_id_idx;"
+  expect a_to_b([table_a, table_b, index, drop]) == (:flagged, [3])
+  expect a_to_b([table_a, table_b, drop, index]) == (:safe, [])
+  expect a_to_b([table_a, table_b, index, "create index k on b(id);", "drop index k;"])
+    == (:safe, [])
 }

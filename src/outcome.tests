@@ -48,3 +48,20 @@ pub fn schema_of(sql: Str) -> Schema? {
   loaded = load.from_sql(sql) catch _ { return none }
   loaded.schema
 }
+
+pub type Verdict = no_route | flagged | safe
+
+// For a file whose one key may be from b (a_id) to a (id), this returns what's said of the route
+// from a to b, and the line of each warning.
+pub fn a_to_b(lines: [Str], b: Str = "b") -> (Verdict, List<Int>) {
+  sql = lines.join("\n")
+  schema = load.from_sql(sql).schema
+  found = routes.shortest(schema, [], id_of(schema, "a"), id_of(schema, b), 2)
+  route = found.routes.first() else return (:no_route, warned_lines(sql))
+  expect found.routes.size == 1
+
+  is_flagged = schema.any_can_multiply(route)
+  comment = if is_flagged { "  -- can multiply rows: many b1 per a1" } else { "" }
+  expect printed(sql, "a", b) == "FROM a a1\nJOIN {b} b1{comment}\n  ON b1.a_id = a1.id"
+  (if is_flagged { :flagged } else { :safe }, warned_lines(sql))
+}

@@ -56,3 +56,6 @@ pub fn Runner.of(self, code: Str) -> Text {
     :prepared => "prepare step from {string}"
   }
 }
+
+pub const table_a = "create table a(id int primary key);"
+pub const table_b = "create table b(id int, a_id int references a);"

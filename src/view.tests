@@ -3,6 +3,7 @@ import extra/tui { Frame }
 import ./avoid_options
 import ./joins
 import ./load
+import ./samples { table_a }
 
 const shop_sql: [u8] = embed "../examples/shop.sql"
 
@@ -389,115 +390,10 @@ test "w or q closes the warnings, and the program goes on" {
   expect user.press(each("w", "q")) == before and not user.session.has_quit()
 }
 
-const table_a = "create table a(id int primary key);"
-const table_b = "create table b(id int, a_id int references a);"
-
-type Verdict = no_route | flagged | safe
-
-// Marks a and then b. Returns what's said of their one route, and the line of each warning.
-fn a_to_b(lines: [Str], b_as_printed: Str = "b") -> (Verdict, List<Int>) {
-  var user = Driver.new(lines.join("\n"))
-  warned_lines = user.warnings.map(warning => warning.line)
-  is_flagged = user.press("/a\rm/\x15b\rm").contains("! multiplies")
-  list = user.app.routes else panic("the routes aren't listed")
-  if list.found.routes.is_empty() { return (:no_route, warned_lines) }
-  expect list.found.routes.size == 1
-
-  user.press("\r")
-  comment = if is_flagged { "  -- can multiply rows: many b1 per a1" } else { "" }
-  expect user.printed() == "FROM a a1\nJOIN {b_as_printed} b1{comment}\n  ON b1.a_id = a1.id"
-  (if is_flagged { :flagged } else { :safe }, warned_lines)
-}
-
-test "a key between two escaped quotes has a warning, until the file is marked as MySQL's" {
-  b = `create table b(x text default 'it\'s', a_id int references a, y text default 'he\'s');`
-  expect a_to_b([table_a, b]) == (:no_route, [2])
-  expect a_to_b(["/*!40101 */", table_a, b]) == (:flagged, [])
-}
-
-test "a string that ends in a backslash has a warning, unless the file says that it may" {
-  b = `create table b(x text default 'C:\', a_id int references a);`
-  expect a_to_b([table_a, b]) == (:flagged, [2])
-  expect a_to_b(["SET standard_conforming_strings = on;", table_a, b]) == (:flagged, [])
-}
-
 test "the warning about a backslash says how to mark the file" {
   var user = Driver.new(`create table a (x text default 'C:\')`)
   expect user.press("w").contains("/*!40101 */")
   expect user.warnings[0].message.contains("keys may be missing if the file is MySQL's")
-}
-
-test "a key in a comment that MySQL runs is left out, with a warning" {
-  b = "create table b(a_id int);"
-  key = "/*!40000 ALTER TABLE b ADD FOREIGN KEY (a_id) REFERENCES a(id) */;"
-  expect a_to_b([table_a, b, key]) == (:no_route, [3])
-  expect a_to_b([table_a, b, "/*!40000 ALTER TABLE b DISABLE KEYS */;"]) == (:no_route, [])
-}
-
-test "a procedure before the first GO defines nothing" {
-  lines: List<Str> = [
-    "create procedure p as begin",
-    "create table c(id int);",
-    "alter table b add unique (a_id);",
-    "end",
-    "GO",
-    table_a,
-    table_b,
-  ]
-  expect a_to_b(lines) == (:flagged, [])
-  expect Driver.new(lines.join("\n")).listed() == ["a", "b"]
-}
-
-test "a unique index on a temporary table doesn't count for the real one of that name" {
-  lines: List<Str> = [
-    table_a,
-    table_b,
-    "create temp table b(a_id int);",
-    "create unique index on b(a_id);",
-  ]
-  expect a_to_b(lines) fails Problem { line: 3, .. }
-}
-
-test "a unique index that ALTER TABLE renames is refused" {
-  index = "create unique index k on b(a_id);"
-  expect a_to_b([
-    table_a,
-    table_b,
-    index,
-    "alter table k rename to j;",
-    "drop index j;",
-  ]) fails Problem { line: 4, .. }
-}
-
-test "a unique index that the database skips doesn't count" {
-  index = "create unique index if not exists k on b(a_id);"
-  expect a_to_b([table_a, table_b, "create index k on b(id);", index]) == (:flagged, [4])
-  expect a_to_b([table_a, table_b, index, index]) == (:safe, [])
-}
-
-test "an index in another schema doesn't take a name" {
-  lines: List<Str> = [
-    table_a,
-    "create table s.c(id int);",
-    "create index k on s.c(id);",
-    "create table t.b(a_id int references a);",
-    "create unique index if not exists k on t.b(a_id);",
-  ]
-  expect a_to_b(lines, "t.b") == (:safe, [])
-}
-
-test "a unique index with no name doesn't count once it may have been dropped" {
-  index = "create unique index on b(a_id);"
-  drop = "drop index b_a_id_idx;"
-  expect a_to_b([table_a, table_b, index, drop]) == (:flagged, [3])
-  expect a_to_b([table_a, table_b, drop, index]) == (:safe, [])
-  expect a_to_b([table_a, table_b, index, "create index k on b(id);", "drop index k;"])
-    == (:safe, [])
-}
-
-test "a dump may drop everything before it defines it" {
-  drops = "DROP INDEX IF EXISTS k;\nDROP TABLE IF EXISTS b;\nDROP TABLE IF EXISTS a;"
-  expect a_to_b([drops, table_a, table_b, "CREATE UNIQUE INDEX k ON b(a_id);"]) == (:safe, [])
 }
 
 // Filters the list down to this table, and goes back to the list.
