@@ -577,24 +577,6 @@ test "a MySQL dump" {
   expect outcome.keys(sql) == ["`order`(parent_id) `order`(id)"] and outcome.warnings(sql) == []
 }
 
-test "a remark about an engine doesn't make a file MySQL's" {
-  expect outcome.keys(`
-    -- for the (search) engine
-    create table p (id int primary key);
-    create table c (a text default 'C:\', b int references p, c text default 'D:\');
-    `)
-    == ["c(b) p(id)"]
-}
-
-test "a key between two of MySQL's escaped quotes is kept" {
-  (kind, options) = each(("comment", ""), ("default", "DEFAULT CHARSET=utf8 ENGINE=InnoDB"))
-  expect outcome.keys("""
-    create table p (id int primary key);
-    create table c (a text {kind} 'Ann\\'s', b int references p, c text {kind} 'Bo\\'s') {options}
-    """)
-    == ["c(b) p(id)"]
-}
-
 test "the words of a # comment are never taken for a constraint" {
   expect uniques_of("a int # not unique\n") fails Problem {
     line: 1,

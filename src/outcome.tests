@@ -3,6 +3,7 @@ import ./joins
 import ./load
 import ./routes
 import ./schema { Schema, TableId }
+import ./splitter
 
 pub fn tables(sql: Str) -> List<Text> { load.from_sql(sql).schema.tables.map(table => table.sql) }
 
@@ -64,4 +65,14 @@ pub fn a_to_b(lines: [Str], b: Str = "b") -> (Verdict, List<Int>) {
   comment = if is_flagged { "  -- can multiply rows: many b1 per a1" } else { "" }
   expect printed(sql, "a", b) == "FROM a a1\nJOIN {b} b1{comment}\n  ON b1.a_id = a1.id"
   (if is_flagged { :flagged } else { :safe }, warned_lines(sql))
+}
+
+// Returns each statement with a space between its tokens.
+pub fn split(text: Str) -> List<Text> {
+  var statements = List<Text>()
+  splitter.each_statement(
+    text,
+    (tokens, _) => statements.push(tokens.map(token => "{token.text}").join(" ")),
+  )
+  statements
 }

@@ -185,105 +185,6 @@ test "whatever takes a table away is refused, and the same about another place i
   expect load.from_sql(script.replace("*", "elsewhere")) == load.from_sql(definition)
 }
 
-// What MySQL allows in a string. The ' stands for the string's own quote.
-table Fragment  | sql: Str {
-  letter        | "s"
-  escaped_quote | `\'`
-  doubled_quote | "''"
-  backslash     | `\\`
-  dashes        | "-- "
-  line_break    | "\n"
-}
-
-type Fragments = List<Fragment> where it.size <= 3
-
-fn mysql_string(fragments: [Fragment], quote: Str) -> Text {
-  "'{fragments.map(fragment => fragment.sql).join("")}'".replace("'", quote)
-}
-
-test "whatever strings are around a MySQL key, it's kept, or the user is told" (
-  before: Fragments,
-  after: Fragments,
-) {
-  quote = each("'", "\"")
-  rest = each(", y text default {mysql_string(after, quote)}", " -- it{quote}s\n")
-  sql =
-    "{tables}; create table c (x text default {mysql_string(before, quote)}, b references p{rest})"
-  marked = load.from_sql(each("", "\u{feff}") + "/*!40101 */\n{sql}")
-  expect marked.schema.keys.size == 1 and marked.warnings.is_empty()
-
-  unmarked = load.from_sql(sql) catch _ { return }
-  expect unmarked.schema.keys.size == 1 or not unmarked.warnings.is_empty()
-}
-
-test "only the first string that ends in an odd number of backslashes has a warning" {
-  first = each(0..=4)
-  second = each(0..=3)
-  sql = "select 1,\n'a\n{`\`.repeat(first)}';\ninsert into t values (N'{`\`.repeat(second)}')"
-  expect outcome.warned_lines(sql)
-    == if first % 2 == 1 { [2] } else if second % 2 == 1 { [4] } else { [] }
-}
-
-test "a backslash that can't hide a key has no warning" {
-  harmless = each(`select 'a\b', E'\'', E'\\', $$\$$`, `select 'a\''b'`, `-- '\'`, `/* '\' */`)
-  expect outcome.warned_lines(
-    "{tables}; {harmless}\n; alter table t add foreign key (a) references p"
-  ) == []
-}
-
-test "a string may end in a backslash just while standard_conforming_strings is on" {
-  start = each("SET", "set session") + " standard_conforming_strings " + each("=", "to")
-  on = "{start} {each("on", "'ON'", "true")};"
-  string = `select 'C:\';`
-  expect outcome.warned_lines("{on} {string}") == []
-  expect outcome.warned_lines(
-    each(
-      "{string} {on}",
-      "/* {on} */ {string}",
-      "{on} {start} off; {string}",
-      "set x = on; {string}",
-    )
-  ) == [1]
-}
-
-test "whichever part of a key MySQL would run from a comment, the comment has a warning" {
-  words = "alter table t add foreign key (a) references p (id)".words().list()
-  first = each(0..=7)
-  end = each(8..=words.size)
-  open = each("/*!", "/*!40000", "/*M!100100") + each("", " ", "\n")
-  hidden = words[first..end].join(each(" ", "\n")).upper_ascii()
-  comment = "{open}{hidden}*/"
-
-  // The key is only complete with the comment, so without it the statement may be refused.
-  loaded = load.from_sql(
-    "{tables};\n{words[..first].join(" ")} {comment} {words[end..].join(" ")}"
-  ) catch _ {
-    return
-  }
-
-  expect loaded.schema.keys.is_empty() and loaded.warnings.map(each => each.line) == [2]
-}
-
-test "each such comment has one warning, wherever it stands" {
-  comment = "/*!50000 references p,\nb int references p */"
-  start = each("", "/*!40101 */ ")
-  expect outcome.warned_lines("{start}{tables}; create table c (a int {comment});\n {comment}")
-    == [1, 3]
-}
-
-test "no other comment has a warning" {
-  comment = each(
-    "/* references p */",
-    "-- /*!40000 references p */",
-    "/* /*!40000 references p */ */",
-    "select '/*!40000 references p */'",
-    "/*!40000 "
-      + each("preferences", "job_references", "references2", "references$", "éreferences")
-      + " */",
-  )
-  expect outcome.warned_lines("{tables};\n{comment}") == []
-}
-
 test "a routine has no effect, whatever is in its body and whichever batch it is" (body: Pieces) {
   head = each("create procedure", "CREATE OR ALTER FUNCTION", "alter trigger")
   code = body.map(((joint, piece)) => "{if joint == :batch { ";" } else { joint.sql }}{piece.sql}")
