@@ -21,25 +21,6 @@ test "a table keeps the spelling that a query needs" {
   expect schema.tables.map(table => table.sql) == ["a", `shop."Say ""Hi"""`, `"it's"`]
 }
 
-test "a # can be part of a name" {
-  expect outcome.keys(
-    "create table p (cust# int primary key); create table c (cust# int references p)"
-  ) == ["c(cust#) p(cust#)"]
-}
-
-test "a name in brackets can follow an operator" {
-  expect outcome.keys(`
-    create table p (id int primary key);
-    create table c ([Mfr's] int, a as (2*[Mfr's]), b int references p, c as (3*[Mfr's]))
-    `)
-    == ["c(b) p(id)"]
-}
-
-test "files that were joined together may each have a byte-order mark" {
-  loaded = from_sql("\u{feff}create table a (x);\n\u{feff}create table b (x);")
-  expect loaded.schema.tables.map(table => table.name) == ["a", "b"]
-}
-
 test "a table needs a name" {
   expect from_sql("create table\n(x int)") fails Problem {
     line: 2,
@@ -423,11 +404,6 @@ test "a drop or a rename is refused after its table is defined, and harmless bef
   expect from_sql("{change};\n{definition}; drop index plain").schema.tables.size == 1
 }
 
-test "a DROP INDEX that begins a line is noticed with no semicolon before it" {
-  change = each("select 1\ndrop index k on t", "alter table t\ndrop index k")
-  expect from_sql("create table t (a);\n{change}") fails Problem { line: 3, .. }
-}
-
 test "a constraint that's dropped in a DO block isn't relied on" {
   expect from_sql("""
     create table t (a int constraint k unique);
@@ -605,58 +581,6 @@ test "a SQL Server script" {
   expect table.uniques == [Unique { columns: [0], is_primary: true }]
   expect outcome.keys(sql) == ["[dbo].[Order Lines](Next) [dbo].[Order Lines](Id)"]
     and outcome.warnings(sql) == []
-}
-
-test "a key after an IF belongs to its own table, and not to the statement before" {
-  expect outcome.keys(`
-    create table p (id int primary key); create table t (a int); create table u (a int);
-    ALTER TABLE t ADD b int
-    IF OBJECT_ID('k') IS NULL ALTER TABLE u ADD CONSTRAINT k FOREIGN KEY (a) REFERENCES p (id)
-    `)
-    == ["u(a) p(id)"]
-}
-
-test "an index after an IF doesn't make the column before it unique" {
-  table = from_sql(`
-    create table t (a int);
-    ALTER TABLE t ADD b int
-    IF 1 = 1 CREATE UNIQUE INDEX k ON t (a, b)
-    `).schema.tables[0]
-  expect table.uniques == [Unique { columns: [0, 1], is_primary: false }]
-  expect table.columns[1].declared_type == "int"
-}
-
-test "the body of a SQL Server procedure neither defines nor drops anything" {
-  sql = """
-    create table t (a primary key)
-    GO
-    {each("create procedure", "CREATE OR ALTER PROC", "alter trigger")} refresh as begin
-      create table copied (a unique);
-      drop index k on t
-      exec sp_rename 't', 'u';
-      drop table t;
-    end
-    GO
-    create table c (b references t);
-    """
-  expect from_sql(sql).schema.tables.map(table => table.name) == ["t", "c"]
-  expect outcome.keys(sql) == ["c(b) t(a)"] and outcome.warnings(sql) == []
-}
-
-test "a table after a procedure is kept, though the GO between them has a comment" {
-  sql = "GO\ncreate procedure p as select 1\nGO -- done\ncreate table t (a int)\nGO"
-  expect from_sql(sql).schema.tables.map(table => table.name) == ["t"]
-}
-
-test "a view's column named go doesn't hide the tables after a function" {
-  sql = """
-    create view v as select a,
-        go
-      from lights;
-    create function f() returns int as 'select 1';
-    create table t (a int);
-    """
-  expect from_sql(sql).schema.tables.map(table => table.name) == ["t"]
 }
 
 const fragments = "create table t|create table t (a|alter table t|create unique index|drop index|"

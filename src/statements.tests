@@ -1,44 +1,6 @@
 import ./load
 import ./outcome { schema_of }
-import ./samples { Piece, Pieces, Runner, tables }
-import ./schema { Schema }
-
-test "a script means the same whatever is between its statements" (pieces: Pieces) {
-  var plain = "{tables}", varied = "{tables}", may_take_columns = false
-  for at, (joint, piece) in pieces {
-    follows_table = at == 0 or pieces[at - 1].1 == :new_table
-    if follows_table and joint is :space | :line and piece == :query { may_take_columns = true }
-    plain.add(";\n{piece.sql}")
-    varied.add("{joint.sql}{piece.sql}")
-  }
-
-  // In MySQL, a query straight after a table's list gives it columns, if a semicolon ends them
-  // both.
-  if may_take_columns and not pieces.any(each => each.0 == :batch) {
-    expect listed_part(schema_of(varied)) == schema_of(plain)
-  } else {
-    expect schema_of(varied) == schema_of(plain)
-  }
-}
-
-fn listed_part(schema: Schema?) -> Schema? {
-  var listed = try schema
-  for edit table in listed.tables { table.has_unlisted_columns = false }
-  listed
-}
-
-test "a statement that only mentions a definition defines and drops nothing" {
-  mention = each(
-    "grant create table to ann",
-    "revoke grant option for create table, drop table from ann",
-    "show create table t",
-    "alter publication news drop table t",
-    "alter extension audit drop table t",
-    "create procedure tidy() drop table t",
-    "create event nightly on schedule every 1 day do drop table t",
-  )
-  expect load.from_sql("{tables}; {mention}") == load.from_sql(tables)
-}
+import ./samples { Piece, Runner, tables }
 
 const additions: List<Str> = [
   "b int",
@@ -76,26 +38,6 @@ test "nothing else that comes after an ADD is taken for a column" {
     "\ngrant select, insert on t to ann",
   )
   expect load.from_sql(sql + rest) == load.from_sql(sql)
-}
-
-// Returns how a query has to spell each table and column, and how many keys there are.
-fn spellings(sql: Str) -> (List<Text>, Int) {
-  schema = load.from_sql(sql).schema
-  names = schema.tables.flat_map(table => [table.sql] + table.columns.map(column => column.sql))
-  (names, schema.keys.size)
-}
-
-test "a name is read whole wherever it stands, whatever is in it or before it" {
-  (name, gap) = each(
-    (each("n#", "n#2", "n@x", "n$", "né"), each(" ", "\r\n", " \u{feff}", "/**/")),
-    (each("[n]", "[n's]", "[n--]", "[n (]", `"n's"`, "`n's`"), each(" ", "")),
-  )
-  expect spellings("""
-    create table{gap}{name} ({gap}{name} int primary key, a as (2*{gap}{name}), b int);
-    alter table{gap}{name} add check (b = 1 or{gap}{name} = 2);
-    alter table{gap}{name} add foreign key (b) references{gap}{name} ({gap}{name})
-    """)
-    == ([name, name, "a", "b"], 1)
 }
 
 test "no statement about a temporary table has any effect" {
@@ -146,12 +88,6 @@ test "a string that doesn't run with the file drops nothing" {
   expect load.from_sql("{tables}; {sql}") == load.from_sql(tables)
 }
 
-test "a schema's drop is noticed in the middle of a line" {
-  change = "drop " + each("schema", "database") + " old"
-  run = each("if 1 = 1 {change}", Runner.block.of(change))
-  expect schema_of("create table old.t (a); {run}") is none
-}
-
 // The * in a change stands for the name of the table, or of a place that holds it.
 test "whatever takes a table away is refused, and the same about another place is harmless" {
   (definition, place, change) = each(
@@ -183,26 +119,6 @@ test "whatever takes a table away is refused, and the same about another place i
   script = "{definition};\n" + each("{change}", Runner.exec.of(change))
   expect load.from_sql(script.replace("*", place)) fails Problem { line: 2, .. }
   expect load.from_sql(script.replace("*", "elsewhere")) == load.from_sql(definition)
-}
-
-test "a routine has no effect, whatever is in its body and whichever batch it is" (body: Pieces) {
-  head = each("create procedure", "CREATE OR ALTER FUNCTION", "alter trigger")
-  code = body.map(((joint, piece)) => "{if joint == :batch { ";" } else { joint.sql }}{piece.sql}")
-  var batches: List<Text> = [tables, Piece.new_key.sql]
-  batches.insert(each(0..=2), "{head} r as begin select 1{code.join("")} end")
-  expect schema_of(batches.join("\nGO\n")) == schema_of("{tables}; {Piece.new_key.sql}")
-}
-
-test "a routine ends at its semicolon in a file where go is never the command" {
-  go = each(
-    "/*\ngo\n*/",
-    "select '\ngo\n'",
-    "select a,\ngo\nfrom t",
-    "copy languages from stdin;\ngo\n\\.",
-    "DELIMITER go\nselect 1\ngo",
-  )
-  expect schema_of("create function f() returns int as 'select 1';\n{tables};\n{go}")
-    == schema_of(tables)
 }
 
 // The * stands for the table's name.

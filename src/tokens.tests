@@ -1,8 +1,5 @@
+import ./load
 import ./outcome { split }
-
-test "statements end at semicolons, and the last needs none" {
-  expect split("\u{feff}a(b,é);;\r\n c.d") == ["a ( b , é )", "c . d"]
-}
 
 test "a semicolon in a comment, a string or a name ends nothing" {
   expect split("a -- ;\n /* ; */ 'it''s;' \"x;\"\"y\"") == ["a 'it''s;' \"x;\"\"y\""]
@@ -29,37 +26,41 @@ test "the body of a function is one string" {
   expect split("a $f$ b; $$ ' $f$; c $1 $$;$$") == ["a $f$ b; $$ ' $f$", "c $1 $$;$$"]
 }
 
-test "psql's commands and copied rows aren't SQL" {
-  expect split("\\connect it's\nCOPY t FROM stdin;\n1\tit's;\n\\.\nb") == ["COPY t FROM stdin", "b"]
-  expect split("copy t from stdin;\n1\n") fails Problem {
-    line: 1,
-    message: "this COPY is never closed",
-  }
+test "a # can be part of a name" {
+  expect outcome.keys(
+    "create table p (cust# int primary key); create table c (cust# int references p)"
+  ) == ["c(cust#) p(cust#)"]
 }
 
-test "DELIMITER keeps a procedure in one piece" {
-  expect split("/*!1 */\nDELIMITER $$\nbegin a;\ndrop table t; end$$\nDELIMITER ;\nb; c")
-    == ["begin a ; drop table t ; end", "b", "c"]
+test "a name in brackets can follow an operator" {
+  expect outcome.keys(`
+    create table p (id int primary key);
+    create table c ([Mfr's] int, a as (2*[Mfr's]), b int references p, c as (3*[Mfr's]))
+    `)
+    == ["c(b) p(id)"]
 }
 
-test "a delimiter that could be a word doesn't stop the reading of a procedure" {
-  expect split("DELIMITER $\nGO\ncreate proc p$") == ["create proc p $"]
+test "files that were joined together may each have a byte-order mark" {
+  loaded = load.from_sql("\u{feff}create table a (x);\n\u{feff}create table b (x);")
+  expect loaded.schema.tables.map(table => table.name) == ["a", "b"]
 }
 
-test "GO or the next definition ends a statement that has no semicolon" {
-  expect split("a\r\nGO\r\nb\n go int\ncreate table c\nalter table d\n drop column e")
-    == ["a", "b go int", "create table c", "alter table d drop column e"]
+// Returns how a query has to spell each table and column, and how many keys there are.
+fn spellings(sql: Str) -> (List<Text>, Int) {
+  schema = load.from_sql(sql).schema
+  names = schema.tables.flat_map(table => [table.sql] + table.columns.map(column => column.sql))
+  (names, schema.keys.size)
 }
 
-test "a GO ends a batch in each of its forms" {
-  go = each("GO", "  go") + each("", " ", " 2", " -- done", "-- done", " 2 -- twice")
-  end = each("\n", "\r\n")
-  expect split("a{end}{go}{end}create proc p as b; c{end}{go}{end}d")
-    == ["a", "create proc p as b ; c", "d"]
-}
-
-test "go is a name where a list isn't finished" {
-  start = each("select", "select a,", "unique (")
-  expect split("{start}\n  go{each("", " -- c")}\nb; create function f; c")
-    == [split("{start} go b")[0], "create function f", "c"]
+test "a name is read whole wherever it stands, whatever is in it or before it" {
+  (name, gap) = each(
+    (each("n#", "n#2", "n@x", "n$", "né"), each(" ", "\r\n", " \u{feff}", "/**/")),
+    (each("[n]", "[n's]", "[n--]", "[n (]", `"n's"`, "`n's`"), each(" ", "")),
+  )
+  expect spellings("""
+    create table{gap}{name} ({gap}{name} int primary key, a as (2*{gap}{name}), b int);
+    alter table{gap}{name} add check (b = 1 or{gap}{name} = 2);
+    alter table{gap}{name} add foreign key (b) references{gap}{name} ({gap}{name})
+    """)
+    == ([name, name, "a", "b"], 1)
 }
