@@ -2,7 +2,7 @@
 import ./joins
 import ./load
 import ./routes
-import ./schema { Schema, TableId }
+import ./schema { Schema, Table, TableId }
 import ./splitter
 
 pub fn tables(sql: Str) -> List<Text> { load.from_sql(sql).schema.tables.map(table => table.sql) }
@@ -75,4 +75,17 @@ pub fn split(text: Str) -> List<Text> {
     (tokens, _) => statements.push(tokens.map(token => "{token.text}").join(" ")),
   )
   statements
+}
+
+pub fn table_of(members: Str) -> Table {
+  load.from_sql("create table t ({members})").schema.tables[0]
+}
+
+pub fn columns_of(members: Str) -> List<Text> {
+  table_of(members).columns.map(column => "{column.name}: {column.declared_type}")
+}
+
+pub fn uniques_of(members: Str) -> List<Text> {
+  table = table_of(members)
+  table.uniques.map(unique => table.column_names(unique.columns))
 }

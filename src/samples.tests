@@ -59,3 +59,8 @@ pub fn Runner.of(self, code: Str) -> Text {
 
 pub const table_a = "create table a(id int primary key);"
 pub const table_b = "create table b(id int, a_id int references a);"
+
+// Returns `c0, c1, c2` for the numbers 0, 1 and 2.
+pub fn numbered(letter: Str, numbers: [Int]) -> Text {
+  numbers.map(at => "{letter}{at}").join(", ")
+}

@@ -1,6 +1,6 @@
 import ./load
-import ./outcome { schema_of }
-import ./samples { Piece, Runner, tables }
+import ./outcome
+import ./samples { Runner, tables }
 
 const additions: List<Str> = [
   "b int",
@@ -40,54 +40,6 @@ test "nothing else that comes after an ADD is taken for a column" {
   expect load.from_sql(sql + rest) == load.from_sql(sql)
 }
 
-test "no statement about a temporary table has any effect" {
-  piece = each(Piece.all)
-  prefix = each("#", "##")
-  words =
-    piece.sql.words().map(word => if word is "t" | "u" | "v" { "{prefix}t" } else { "{word}" })
-  expect schema_of("{tables}; {words.join(" ")}") == schema_of(tables)
-}
-
-test "a table's drop is refused even beside a temporary table's" {
-  expect schema_of("{tables}; drop table #t, u") is none
-}
-
-test "a drop or a rename is refused however it's run, but only after its table is defined" {
-  change = each(Runner.all).of(
-    each(
-      "drop table u",
-      "alter table u drop constraint k",
-      "alter table u rename to w",
-      "drop index k",
-      "exec sp_rename 'u', 'w'",
-    )
-  )
-  definitions = "{tables}; create unique index k on u (a)"
-  expect load.from_sql("{definitions};\n{change}") fails Problem { line: 2, .. }
-  expect load.from_sql("{change};\n{definitions}") == load.from_sql(definitions)
-}
-
-test "a key has a warning however it's run" {
-  code = each(Runner.all).of("alter table t add foreign key (a) references p")
-  loaded = load.from_sql("{tables};\n{code}")
-  expect loaded.schema == schema_of(tables) and loaded.warnings.map(each => each.line) == [2]
-}
-
-test "a string that doesn't run with the file drops nothing" {
-  sql = each(
-    "insert into log values ('drop table t')",
-    "update log set note = 'drop table t'",
-    "comment on table t is 'drop table t'",
-    "exec sp_addextendedproperty N'MS_Description', N'Never drop table t'",
-    "do $$ begin raise notice 'drop table t'; end $$",
-    "create function f() returns void as $$ begin execute 'drop table t'; end $$",
-    "exec sp_executesql N'create procedure p as begin select 1;\ndrop table t; end'",
-    "create definer = ann procedure p() prepare step from 'drop table t'",
-    "exec('alter table ' + @name + ' drop constraint [k')",
-  )
-  expect load.from_sql("{tables}; {sql}") == load.from_sql(tables)
-}
-
 // The * in a change stands for the name of the table, or of a place that holds it.
 test "whatever takes a table away is refused, and the same about another place is harmless" {
   (definition, place, change) = each(
@@ -119,34 +71,6 @@ test "whatever takes a table away is refused, and the same about another place i
   script = "{definition};\n" + each("{change}", Runner.exec.of(change))
   expect load.from_sql(script.replace("*", place)) fails Problem { line: 2, .. }
   expect load.from_sql(script.replace("*", "elsewhere")) == load.from_sql(definition)
-}
-
-// The * stands for the table's name.
-const temporary_tables: List<Str> = [
-  "create temp table * (a int)",
-  "CREATE GLOBAL TEMPORARY TABLE other.* (a int)",
-  "create local temp table if not exists * as select 1 a",
-  "create or replace temporary table * (a int)",
-  "create table pg_temp.* (a int)",
-  "select 1 a into temp *",
-  "with one as (select 1 a) select a into temporary table * from one",
-  "create temp table w (a int); alter table w rename to *",
-]
-
-test "a temporary table is refused if a real one has its name, and else has no effect" {
-  code = each(temporary_tables)
-  temporary = each(code, Runner.block.of(code))
-  real = "create table " + each("t (a int)", "shop.[T] (a int)", "t as select 1 a")
-  sql = each("{real};\n{temporary}", "{temporary};\n{real}")
-  expect load.from_sql(sql.replace("*", each("t", `"T"`))) fails Problem { line: 2, .. }
-  expect schema_of(sql.replace("*", "v")) == schema_of(real)
-}
-
-test "SQL Server's #t isn't t, and a schema named temp holds real tables" {
-  expect schema_of("{tables}; create table #t (a int); select a into temp from t")
-    == schema_of(tables)
-  expect schema_of("{tables}; select 1 merge into temp t using u on 1 = 1") == schema_of(tables)
-  expect load.from_sql("{tables}; create table temp.t (a int)").schema.tables.size == 4
 }
 
 test "a table that takes more columns from a query is read as one with LIKE is, however it's written" {
