@@ -197,7 +197,7 @@ test "a table that takes columns from another may have any name that USING hasn'
     """
 }
 
-test "a table that takes more columns from a SELECT may have any name too" {
+test "a table that takes more columns from a SELECT may have any name" {
   sql = """
     create table store(store_id int primary key);
     create table staff(id int primary key, store_id int references store);

@@ -35,7 +35,7 @@ table Event   | sql: Str {
   other_view  | "create view s.t as select 1 x"
 }
 
-// The ticket's rule. What's added after the view is the view's.
+// A model of the rule in NOTES.md. What's added after the view is the view's.
 fn is_stand_in(events: [Event]) -> Bool {
   dropped = events.find(:drop) else return false
   replaced = dropped + (events[dropped..].find(:view) else return false)
@@ -61,7 +61,7 @@ fn check_events(events: [Event]) {
 
 test "a drop is refused unless it's of a stand-in" (events: List<Event>) { check_events(events) }
 
-test "the same holds for every history of four events" {
+test "a drop is refused unless it's of a stand-in, in every history of four events" {
   for a in Event.all {
     for b in Event.all {
       for c in Event.all {

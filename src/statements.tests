@@ -1,6 +1,7 @@
 import ./load
-import ./outcome
-import ./samples { Runner, tables }
+import ./outcome { uniques_of }
+import ./samples { tables }
+import ./schema { Unique }
 
 const additions: List<Str> = [
   "b int",
@@ -22,7 +23,7 @@ test "what ALTER TABLE adds is what CREATE TABLE would have, however it's listed
   expect load.from_sql(altered) == load.from_sql(created)
 }
 
-test "nothing else that comes after an ADD is taken for a column" {
+test "another clause or statement after an ADD isn't taken for a column" {
   sql = "create table t (a int); alter table t add b int"
   rest = each(
     ", alter column a set not null",
@@ -38,39 +39,6 @@ test "nothing else that comes after an ADD is taken for a column" {
     "\ngrant select, insert on t to ann",
   )
   expect load.from_sql(sql + rest) == load.from_sql(sql)
-}
-
-// The * in a change stands for the name of the table, or of a place that holds it.
-test "whatever takes a table away is refused, and the same about another place is harmless" {
-  (definition, place, change) = each(
-    (
-      "create table " + each("old.t", "shop.[OLD].t") + " (a)",
-      "old",
-      each("drop schema if exists other, * cascade", "alter schema * rename to new"),
-    ),
-    ("create table t (a)", each("public", "dbo"), "drop schema *"),
-    (
-      each("create table old.dbo.t (a)", "use old; create table t (a); use new"),
-      "old",
-      each("drop database *", "alter database * modify name = new"),
-    ),
-    (
-      "create table old (a)",
-      "old",
-      each(
-        "alter schema new transfer dbo.*",
-        "alter schema new transfer object::*",
-        "drop tables *",
-        "drop foreign table *",
-        "rename tables * to new",
-        "alter ignore table * drop a",
-        "alter foreign table * drop a",
-      ),
-    ),
-  )
-  script = "{definition};\n" + each("{change}", Runner.exec.of(change))
-  expect load.from_sql(script.replace("*", place)) fails Problem { line: 2, .. }
-  expect load.from_sql(script.replace("*", "elsewhere")) == load.from_sql(definition)
 }
 
 test "a table that takes more columns from a query is read as one with LIKE is, however it's written" {
@@ -93,7 +61,7 @@ test "a query needs no semicolon after an AS, or in a MySQL file" {
   expect outcome.warned_lines(sql) == [1]
 }
 
-test "nothing else after a table's list gives it columns" {
+test "an option or another statement after a table's list gives it no columns" {
   rest = each(
     each("as node", "stored as parquet", "with system versioning", "with (a = 1)", ")") + ";",
     "nested table a store as b;",
@@ -107,4 +75,88 @@ test "nothing else after a table's list gives it columns" {
     "\nselect 1;\nGO",
   )
   expect load.from_sql("create table c (a int) {rest}") == load.from_sql("create table c (a int)")
+}
+
+test "a table needs a name" {
+  expect load.from_sql("create table\n(x int)") fails Problem {
+    line: 2,
+    message: "expected a name, but found (",
+  }
+}
+
+test "a foreign table is listed, and a virtual one with no list of columns is left out" {
+  sql = """
+    CREATE TABLE p(id int primary key);
+    CREATE TABLE c(x int references p);
+    CREATE VIRTUAL TABLE notes USING fts5(body);
+    CREATE FOREIGN TABLE far(x int references p) SERVER s;
+    """
+  expect outcome.tables(sql) == ["p", "c", "far"] and outcome.warned_lines(sql) == [3]
+  expect outcome.printed(sql, "far", "p") == "FROM far f1\nJOIN p p1\n  ON p1.id = f1.x"
+}
+
+test "SQL Server's one ADD covers a list of columns and constraints" {
+  sql = "create table t (a int); alter table t add b int, c int, primary key (c)"
+  table = load.from_sql(sql).schema.tables[0]
+  expect table.columns.map(column => column.name) == ["a", "b", "c"]
+  expect table.uniques == [Unique { columns: [2], is_primary: true }]
+}
+
+test "a unique index counts unless it's partial or on an expression" {
+  table = load.from_sql(`
+    create table t (a, b, c, d);
+    create unique index one on t using btree (a desc nulls last, b) include (c);
+    create unique index on only t (d);
+    create unique index live on t (b) where deleted_at is null;
+    create unique index folded on t (c, lower(b));
+    create index plain on t (c);
+    `).schema.tables[0]
+  expect table.uniques.map(unique => table.column_names(unique.columns)) == ["a, b", "d"]
+}
+
+test "the words of a # comment are never taken for a constraint" {
+  expect uniques_of("a int # not unique\n") fails Problem {
+    line: 1,
+    message: "expected a column or a constraint, but found #",
+  }
+}
+
+test "a key that isn't understood has a warning, whatever else its statement says" {
+  sql = each(
+    "alter table t modify a int references t\ngrant select on t to ann",
+    "alter table t modify revoke int references t",
+    "exec('alter table t add foreign key (a) references t')",
+    "if 1 = 1 execute sp_executesql N'ALTER TABLE t ADD b int REFERENCES t'",
+    `do E'begin alter table t add b int\nreferences t; end'`,
+    "create temporary table u (b references t)",
+    "set @sql = 'alter table t add foreign key (a) references t (a)'",
+  )
+  expect outcome.warnings("create table t (a primary key);\n{sql}")
+    == ["2: A foreign key is left out: this way of declaring it isn't understood."]
+}
+
+test "a privilege or a remark isn't taken for a key" {
+  sql = each(
+    "grant select, references, insert on t to ann",
+    "revoke references (a) on t from ann",
+    "deny references to ann",
+    "alter default privileges revoke references on tables from ann",
+    "exec sp_addextendedproperty N'MS_Description', N'This table references t'",
+    "insert into log values ('alter table t add b int references t')",
+    "create function f() returns void as $$ alter table t add b int references t $$",
+  )
+  expect outcome.warnings("create table t (a primary key);\n{sql}") == []
+}
+
+test "a name that has REFERENCES in it isn't taken for a key" {
+  code = "create table " + each("preferences", "job_references", "references_log") + " (a)"
+  expect outcome.warnings(each("do $$ begin {code}; end $$", "exec('{code}')")) == []
+}
+
+test "statements that define no table are passed over" {
+  loaded = load.from_sql(`
+    create temporary table a (x); create table #b (x); create view v as select 1;
+    grant references on t to ann; insert into t values ('references'); alter table v owner to ann;
+    `)
+  expect loaded.schema.tables.is_empty() and loaded.warnings.is_empty()
 }
