@@ -100,7 +100,7 @@ test "the terminal is put back after SIGTERM" {
   expect Terminal.mode is :normal and Signals.exit_signal == :term
 }
 
-test "it says so if there's no terminal" {
+test "the program says so if there's no terminal" {
   Terminal.attached = false
   expect main() == 1 and Log.lines.any(line => line.contains("can't use the terminal"))
 }
@@ -139,7 +139,7 @@ const two_schemas = `
   create table t.users(id int, boss int references s.users);
   `
 
-test "it opens with what the command line avoids" {
+test "the program opens with what the command line avoids" {
   run_as_written()
   Fs.write_file("shop.sql", two_schemas)
   (options, count) = each(

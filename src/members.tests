@@ -1,8 +1,12 @@
 import ./load
-import ./outcome { columns_of, table_of, uniques_of }
+import ./outcome { table_of, uniques_of }
 import ./problem { Problem }
 import ./samples { numbered }
 import ./schema { Unique }
+
+fn columns_of(members: Str) -> List<Text> {
+  table_of(members).columns.map(column => "{column.name}: {column.declared_type}")
+}
 
 test "a column has a name and the type as it's written" {
   expect columns_of("a numeric(10, 2) NOT NULL, b, c text[] default array['x', 'y'], check (a > 0)")

@@ -81,10 +81,6 @@ pub fn table_of(members: Str) -> Table {
   load.from_sql("create table t ({members})").schema.tables[0]
 }
 
-pub fn columns_of(members: Str) -> List<Text> {
-  table_of(members).columns.map(column => "{column.name}: {column.declared_type}")
-}
-
 pub fn uniques_of(members: Str) -> List<Text> {
   table = table_of(members)
   table.uniques.map(unique => table.column_names(unique.columns))

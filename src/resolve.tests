@@ -1,5 +1,5 @@
 import ./outcome { uniques_of }
-import ./samples { numbered, numbered }
+import ./samples { numbered }
 
 test "quoted names that differ in case are different columns" {
   expect uniques_of(`"Id" int, id int, unique (ID), unique ("Id")`) == ["id", "Id"]
