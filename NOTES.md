@@ -13,7 +13,7 @@
 ## Other rules
 
 ### Routes and joins
-- A walk may visit a table twice and use a key twice, though a listed route doesn't.
+- A walk may visit a table twice, and use a key twice.
 - Whether a step multiplies is judged in the direction of travel, from the first marked table. A step to a parent is flagged too if the columns that the key points to aren't unique.
 - Leaving the routes clears both marks.
 - Every join is an inner join. Every table gets an alias, which is up to two initials and a number.
@@ -64,7 +64,6 @@ A file with no tables is refused. So is a file that does one of these, and the m
 
 ### The screen and the output
 - The filter matches any part of a name, whatever its case and accents. It lists a table with that whole name first, then other matching names, then tables with a matching column. Following a key to a table that it hides clears it.
-- Right does what Enter does among the tables, and Backspace what Left does on either screen. `q` closes the `x` list, the `a` list or the warnings without quitting, and `w` or Esc closes the warnings too.
 - Alt and a key is read as Esc and then that key.
 - If all the tables are in one schema, the screen leaves that schema's name out. Printed names are always qualified and quoted as their definitions are.
 - Control characters in a name are replaced when printing to a terminal, and kept otherwise.

@@ -1,11 +1,19 @@
 # Schema Walker
 
-A full-screen terminal program for finding your way around a database. It reads a SQL file of table definitions, lets you follow foreign keys in both directions, and prints the joins that connect two tables.
+Schema Walker helps you find your way around a database that you don't know yet. Say that it has three hundred tables, and you need to learn how customers connect to refunds. Open a SQL file of its table definitions, and mark those two tables. The program lists the shortest routes between them, and prints the one that you choose as SQL joins. It fills the terminal, and never connects to the database.
+
+## Joining two tables
+
+Build the program, and open the example, from this folder:
 
     stet build
     tmp/main examples/shop.sql
 
-Type `/customers`, Enter and `m` to mark that table. Then press Esc, and type `/refunds`, Enter and `m`. Two routes are listed. Press Down and Enter, and the program ends and prints:
+1. Type `/customers`, Enter and `m`, to find that table and mark it.
+2. Press Esc to clear the filter. Then type `/refunds`, Enter and `m`, and two routes are listed.
+3. Press Down and Enter to choose the second.
+
+The program ends, and prints:
 
     FROM customers c1
     JOIN orders o1  -- can multiply rows: many o1 per c1
@@ -15,6 +23,8 @@ Type `/customers`, Enter and `m` to mark that table. Then press Esc, and type `/
     JOIN refunds r1  -- can multiply rows: many r1 per ol1
       ON r1.order_id = ol1.order_id
       AND r1.line_number = ol1.line_number
+
+A comment marks each join that can turn one row into several, which would inflate a sum or a count. Routes with the fewest joins are listed first, and among those, the ones with the fewest such comments. You can also follow foreign keys by hand, in both directions, and print that walk.
 
 Only the joins go to standard output, so `tmp/main examples/shop.sql > joins.sql` saves them.
 
@@ -32,13 +42,13 @@ If every table points to tenants and users, hundreds of short routes go through 
 
 Both options can be repeated. Give a table's name as the screen shows it, or with its schema added or left off, in any case. Among several matches, the one that's shown exactly so wins. If that leaves none or several, or no one-column key has the column's name, the program exits with 2.
 
-You can also avoid things as you go, with `x` and `c`, until you lift them or the program ends. They have a `✕`, and both screens count them. If that costs you the shortest route, or all of them, the list says so, as in `Shortest without avoiding: 2 joins`. You can still browse, mark and walk through anything.
+You can also avoid things as you go, with `x` and `c`, until you lift them or the program ends. They have a `✕`, and both screens count them. If that costs you the shortest route, or all of them, the list says so, as in `Shortest without avoiding: 2 joins`. The routes that remain keep their order. You can still browse, mark and walk through anything.
 
 To try it, run `tmp/main examples/shop.sql --avoid employees`, and mark customers and refunds. Only the route above is left.
 
 ## USING
 
-With `--using`, a join whose columns have the same names in both tables, in case and in quoting, gets one USING line in place of its ON and AND lines. That goes for routes, walks and the Joins panel, whatever you avoid. Run `tmp/main examples/shop.sql --using`, and mark refunds and products:
+Joins are printed with ON. With `--using`, a join whose columns have the same names in both tables, in case and in quoting, gets one USING line in place of its ON and AND lines, with the names in the same order. That goes for routes, walks and the Joins panel, whatever you avoid. Run `tmp/main examples/shop.sql --using`, and mark refunds and products:
 
     FROM refunds r1
     JOIN order_lines ol1
@@ -46,7 +56,7 @@ With `--using`, a join whose columns have the same names in both tables, in case
     JOIN products p1
       USING (sku)
 
-SQL looks for such a name in all the tables joined so far. If refunds had a `sku` of its own, `USING (sku)` would be an error, or would compare the wrong one. So a join keeps its ON if a table further back has one of its names, in any case or quoting, unless USING has merged that column already. A table that takes columns by LIKE or INHERITS, or from a SELECT, is taken to have every name.
+SQL looks for such a name in all the tables joined so far. If refunds had a `sku` of its own, `USING (sku)` would be an error, or would compare the wrong one. So a join keeps its ON if a table further back has one of its names, in any case or quoting, unless that table is itself joined to the next by a USING with that name. A table that takes columns by LIKE or INHERITS, or from a SELECT, is taken to have every name.
 
 Leave the option off for SQL Server, which has no USING.
 
@@ -70,11 +80,13 @@ Leave the option off for SQL Server, which has no USING.
 | `w` | Show what couldn't be used from the file, if anything | The same |
 | `q` | Quit | Quit |
 
+Among the tables, Right works as Enter does. On both screens, Backspace goes back as Left does. While a list or the warnings are open, Esc or `q` just closes them, and `w` closes the warnings too.
+
 An arrow points the way that its key does, so in `customers ← orders`, it's orders that has the key. A key that's labeled `many`, or a route that's labeled `! multiplies`, can turn one row into several.
 
 ## The file
 
-Give it the schema as UTF-8 SQL, such as `pg_dump --schema-only`, `mysqldump --no-data` or SQLite's `.schema` writes. It reads CREATE TABLE, ALTER TABLE … ADD and CREATE UNIQUE INDEX, and passes over views, functions and data. Press `w` to see what it couldn't use.
+Give the program the schema as UTF-8 SQL, such as `pg_dump --schema-only`, `mysqldump --no-data` or SQLite's `.schema` writes. It reads CREATE TABLE, ALTER TABLE … ADD and CREATE UNIQUE INDEX, and lists no views, functions or data. Press `w` to see what it couldn't use. A file that drops or renames any part of a table after defining it, as a history of migrations does, is refused, within the limits below.
 
 A key or a unique index is left out, with a warning, if it could be meant for a view or a table that isn't listed. So is a key that SQLite and PostgreSQL would read differently, such as `references customers` in `archive.orders` when there's both a `customers` and an `archive.customers`. Write the parent's schema to settle that. The tables that some MySQL exports define as stand-ins for views aren't listed.
 
@@ -115,7 +127,11 @@ The file is read and not run, so some things can't be told from it.
 
 ## What's proved, and what's tested
 
-The proofs begin once the file has been parsed into statements, and end at the text that's printed. So they say nothing of a key that parsing misses or misreads. It's also proved that splitting off the file's next statement never gets stuck. That the rest finishes, and that nothing panics, is only tested.
+In short, finding routes and writing joins are proved, and reading the SQL file and the screen are mostly only tested. If the file was read rightly, and each name found the right table, it's proved that every printed join follows a declared key with all of its columns, and has a comment just when the unique constraints let it multiply rows. It's also proved that a table which appears twice gets two aliases, and that the shortest routes come first. The rest of this section gives the details.
+
+### What's proved
+
+The proofs begin once the file has been parsed into statements, and end at the text that's printed. So they say nothing of a key that parsing misses or misreads. Of parsing, it's proved that splitting off the file's next statement never gets stuck.
 
 **From the statements to the schema,** it's proved that:
 - Each key in the schema is one that a statement declares. It has all of that key's columns, paired as they're declared, or with the parent's primary key if none are named.
@@ -143,19 +159,23 @@ The proofs begin once the file has been parsed into statements, and end at the t
 
 What's proved there about rows and values assumes that a key's two columns agree on which values are equal. The limits above say when SQLite's don't.
 
-**Checked on every call:** that a route has no gap, whenever one is turned into joins. That covers the ones that you walk by hand.
+That a route has no gap is also checked on every call that turns one into joins. That covers the ones that you walk by hand.
 
-**Only tested:**
-- Parsing the file, and warning about a key that the parser doesn't understand. SQLite's own account of 90 random schemas is compared with the printed joins, which SQLite also runs. Keys and constraints are tried at every width up to 33 columns. PostgreSQL, MySQL and SQL Server are tested with handwritten samples of their dumps, and by checking that many ways to write one script give the same schema.
-- Which table or column a name finds when several are alike, and that an ambiguous one finds none. For tables, that's compared with a model that tries them all. Keys and indexes are tried in every arrangement of three databases, and with each kind of view and left-out table in a real one's place.
-- Which tables are stand-ins. That's compared with a model, on every history of four steps.
-- Which files are MySQL's, and where a `/*! … */` ends. Both are tried with drawn strings.
-- The warnings about a backslash and about a key in `/*! … */`, and that a procedure's body defines nothing.
-- Which unique indexes still count at the file's end. That's compared with a model of how PostgreSQL names, skips, renames and drops them.
-- That a file is refused if it drops what it has defined, or if a temporary table has a real one's name. That a good file isn't refused, and that a good key or constraint is kept and not just warned about.
-- That a name is quoted as its definition is, and that an alias is small letters and a number.
-- That the table which you select is the one that's marked, that the route which you select is the one that's printed, and what's printed to a terminal, where control characters are replaced.
-- That `--using`, and nothing else, asks for USING, that the Joins panel shows what Enter prints, that LIKE, INHERITS and a table's SELECT are noticed, and that columns which print alike are known by one name. On 120 random walks, SQLite gets the same rows with USING as with ON, and the text is compared with a model of how SQL finds the names.
-- That `x`, `c`, the two lists and the command line avoid or lift just what you chose, and that the routes which remain keep their order among equals. That order is compared with a model that tries every route.
-- What's drawn, including that each row shows its own route and its label, the marks, counts and messages about avoiding, and the filter and the keys.
-- Speed, on schemas of up to 10,000 tables, which may share their names among 5,000 schemas, or all point to two hubs that are avoided.
+### What's only tested
+
+**Reading the file** is tested in these ways:
+- SQLite's own account of 90 random schemas is compared with the printed joins, which SQLite also runs. Keys and constraints are tried at every width up to 33 columns.
+- PostgreSQL, MySQL and SQL Server are tested with handwritten samples of their dumps, and by checking that many ways to write one script give the same schema.
+- Drawn strings test which files are MySQL's, and where a `/*! … */` ends.
+- Models say which of several alike tables a name finds, which tables are stand-ins, and which unique indexes still count at the file's end. Keys and indexes are also tried in every arrangement of three databases, and with each kind of view and left-out table in a real one's place.
+- Examples test which of several alike columns a name finds, that a procedure's body defines nothing, and that LIKE, INHERITS and a table's SELECT are noticed. They test the warnings about a backslash, a key in `/*! … */` and a key that the parser doesn't understand.
+- Examples also test that a file is refused if it drops what it has defined, or if a temporary table has a real one's name. They test that a good file opens, and that a good key or constraint is kept and not just warned about.
+
+**Of the screen and the output,** tests check the following:
+- The table that you select is the one that's marked, and the route that you select is the one that's printed. The Joins panel shows that text.
+- Each row shows its own route and its label. The filter, the keys, and the marks, counts and messages about avoiding work as described above.
+- `x`, `c`, the two lists and the command line avoid or lift just what you chose. The order of equal routes is compared with a model that tries every route.
+- A name is quoted as its definition is, and an alias is small letters and a number. Control characters are replaced when printing to a terminal.
+- Only `--using` asks for USING, and columns that print alike are known by one name. On 120 random walks, SQLite gets the same rows with USING as with ON, and the text is compared with a model of how SQL finds the names.
+
+**That the program finishes and doesn't panic** is only tested too. Its speed is tested on schemas of up to 10,000 tables, which may share their names among 5,000 schemas, or all point to two hubs that are avoided.
